@@ -1,0 +1,17 @@
+# Notes
+
+## Open questions
+SPEC.md is a short brief, so these were decided here.
+- **Who speaks when?** The sides alternate, one bit each, and the first side starts. The conversation itself says when it's over.
+- **What can the link do?** It can change any bit, but it can't lose or add one. Both sides count the same bit slots.
+- **Where do the hashes' keys come from?** The caller gives both sides the same key. The package doesn't exchange one.
+- **Must both sides report the same outcome?** No protocol can promise that, since the last message may be damaged. If the budget ends during the long checks, one side can succeed while the other fails.
+
+## Rules that must always hold
+1. On a clean link, I get exactly the conversation that I'd have had with no protection, and nothing is rewound.
+2. If I'm told that a transcript is agreed, it's the right one, whatever the noise did (short of a coincidence in a long hash).
+3. My side only ever returns to a state that it really saved.
+4. My side keeps only a logarithmic number of saved states.
+5. My side never goes over the bit budget, and if that ends before the long checks agree, I'm told that it failed.
+6. Every bit on the link is accounted for, as conversation, checking or repeating.
+7. Noise only costs me in proportion to how long it lasted. Once the link is clean again, the sides find each other and finish.
