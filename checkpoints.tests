@@ -1,0 +1,66 @@
+// Saves each position's own number, up to `last`.
+fn counted_to(last: Int) -> Checkpoints<Int> {
+  var saved = Checkpoints.new(0)
+  for n in 1..=last { saved.save(n) }
+  saved
+}
+
+fn Checkpoints.positions(self) -> List<Size> {
+  var positions = List<Size>()
+  for position in 0..=@position {
+    if @get(position) is not none { positions.push(position) }
+  }
+
+  positions
+}
+
+expect counted_to(0).positions() == [0]
+expect counted_to(13).positions() == [0, 8, 10, 12, 13]
+expect counted_to(16).positions() == [0, 8, 12, 14, 15, 16]
+expect counted_to(1_000_000).count() == 21
+
+test "without rewinds, there's always a saved position within four times the distance asked for" {
+  last = each(1..200)
+  saved = counted_to(last)
+  expect saved.position_back(0) == last
+  for distance in [1, 2, 4, 8, 16, 32] {
+    expect min(distance, last) <= last - saved.position_back(distance) < 4 * distance
+  }
+}
+
+type Step = save(u8) | rewind(u8)
+
+test "what's kept is a thinned copy of a list that keeps everything" (steps: List<Step>) {
+  // Every value is different, so one from an abandoned branch would be noticed.
+  var saved = Checkpoints.new(0), model: List<Int> = [0], saves = 0, farthest = 0
+  for step in steps {
+    match step {
+      :save(count) => for _ in 0..count % 20 {
+        saves += 1
+        saved.save(saves)
+        model.push(saves)
+      }
+      :rewind(distance) => {
+        position = saved.position_back(distance)
+        expect position == (saved.positions().filter(p => p < model.size - distance).max() else 0)
+        saved.rewind_to(position)
+        model.truncate(position + 1)
+      }
+    }
+
+    farthest = max(farthest, saved.position)
+    expect saved.position == model.size - 1 and saved.latest() == model[model.size - 1]
+    expect saved.positions().all(position => saved.get(position) == model[position])
+    expect saved.count() == saved.positions().size
+    expect saved.count() <= 1 + farthest.bit_width()
+  }
+}
+
+test "a search finds only what's kept and near enough" {
+  saved = counted_to(13)
+  expect saved.find_within(3, n => n == 10) == 10
+  expect saved.find_within(2, n => n == 10) is none
+  expect saved.find_within(13, n => n == 11) is none
+  expect saved.find_within(13, n => n == 0) == 0
+  expect saved.find_within(12, n => n == 0) is none
+}
