@@ -1,0 +1,64 @@
+// The keyed hashes that the two sides compare.
+//
+// Each saved state has a 64-bit digest of the whole transcript so far, which is chained from the
+// one before, so no stretch is hashed twice. Digests are never sent. What's sent is a fingerprint,
+// which is a hash of a digest and the number of the round. So if two short fingerprints match by
+// chance, that doesn't make them any likelier to match in the next round.
+
+import siphash
+
+pub type Key = [u8; 16]
+
+// The first side has the first turn.
+pub type Role = first | second
+
+// Fingerprints for different purposes are unrelated, so one can't be taken for another.
+pub type Purpose = stretch_check | meeting_check | ending_check | offer | long_check | farewell
+
+pub const empty_digest: u64 = 0
+
+pub fn Role.other(self) -> Role {
+  if self is :first { :second } else { :first }
+}
+
+// Returns the digest of a transcript of `turns` turns, from an earlier digest and the bytes since.
+// The count tells zeros that were said from those that only fill the last byte.
+pub fn next_digest(key: Key, earlier: u64, turns: Size, bytes: [u8]) -> u64 {
+  siphash.siphash13(key, earlier +% u64(turns), bytes)
+}
+
+// Returns the 64 bits that a side sends for a digest in the body of a round.
+pub fn fingerprint(key: Key, digest: u64, round: Size, purpose: Purpose, sender: Role) -> u64 {
+  label = (u64(round) << 4) | (u64(Int(purpose)) << 1) | u64(Int(sender))
+  siphash.siphash13(key, digest, label.le_bytes())
+}
+
+// The two checks that end a round. Only as many of their low bits are sent as the settings say.
+pub data ShortChecks { first: u32, second: u32 }
+
+// One hash has enough bits for both sides, and this is worked out in every round.
+pub fn short_checks(key: Key, digest: u64, round: Size, purpose: Purpose) -> ShortChecks {
+  both = fingerprint(key, digest, round, purpose, :first)
+  ShortChecks { first: u32.wrap(both), second: u32(both >> 32) }
+}
+
+pub fn ShortChecks.sent_by(self, sender: Role) -> u64 {
+  if sender is :first { @first } else { @second }
+}
+
+// The bits that a side has heard in one part of a round, starting from the lowest.
+pub type Heard { bits: u64 = 0, pub readonly size: Int = 0 } where 0 <= size <= 64
+
+pub fn Heard.new() -> Heard { Heard {} }
+
+// A fingerprint has 64 bits, and whatever follows those in a long round is only filler.
+pub fn Heard.push(edit self, bit: Bool) {
+  if @size == 64 { return }
+  @bits |= u64(Int(bit)) << @size
+  @size += 1
+}
+
+// Whether all that was heard matches the low bits of a fingerprint.
+pub fn Heard.matches(self, fingerprint: u64) -> Bool {
+  (@bits ^ fingerprint).trailing_zeros() >= @size
+}
