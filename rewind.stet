@@ -2,6 +2,8 @@
 
 pub module
 
+import ./history
 import ./transcript
 
+pub trait Conversation = history.Conversation
 pub type Transcript = transcript.Transcript

@@ -1,0 +1,45 @@
+// A conversation for tests, and the plain, unprotected way to hold it.
+
+import ./history { Conversation }
+
+// Each bit depends on this side's secret and on every bit before it, so one wrong bit changes all
+// that follows. It remembers all that it said and heard, which shows what state it's really in.
+pub data Chatter { secret: u64, turns: Size, mixed: u64 = 0, log: List<Bool> = [] }
+
+fn mix(n: u64) -> u64 {
+  product = (n +% 1) *% 0x9e37_79b9_7f4a_7c15
+  product ^ (product >> 29)
+}
+
+fn Chatter.record(edit self, bit: Bool) {
+  if @log.size >= @turns { panic("a turn was taken after the end") }
+  @mixed = mix(@mixed ^ u64(Int(bit)))
+  @log.push(bit)
+}
+
+pub Chatter is Conversation {
+  fn is_over(self) -> Bool { @log.size == @turns }
+
+  fn say(edit self) -> Bool {
+    bit = (mix(@mixed ^ @secret) >> 63) == 1
+    @record(bit)
+    bit
+  }
+
+  fn hear(edit self, bit: Bool) { @record(bit) }
+}
+
+pub fn chatter(secret: u64, turns: Size) -> Chatter { Chatter { secret, turns } }
+
+// Returns what two sides say to each other over a perfect link, with no protection.
+pub fn unprotected<C: Conversation>(take first: C, take second: C) -> List<Bool> {
+  var a = first, b = second, bits = List<Bool>()
+  while not a.is_over() {
+    is_firsts_turn = bits.size % 2 == 0
+    bit = if is_firsts_turn { a.say() } else { b.say() }
+    if is_firsts_turn { b.hear(bit) } else { a.hear(bit) }
+    bits.push(bit)
+  }
+
+  bits
+}

@@ -1,0 +1,76 @@
+// One side's copy of the conversation: where it is now, and the states that it can return to.
+
+import ./checkpoints { Checkpoints }
+import ./fingerprints { Key }
+import ./transcript { Transcript }
+
+// One device's half of a conversation. The sides take turns, one bit each, and the first starts.
+//
+// It's copied to save it, and a copy may be resumed later, so it has to keep all of its state in
+// itself. Put large inputs in a `Frozen`, so that the copies share them. It may hear bits that the
+// other side never said, and has to put up with those until it's rewound.
+pub trait Conversation: Owned + Copy {
+  // Whether the last turn has been taken. Given the same transcript, both sides have to agree.
+  is_over(self) -> Bool uses nothing
+
+  // Takes this side's turn.
+  say(edit self) -> Bool uses nothing
+
+  // Takes in the other side's turn.
+  hear(edit self, bit: Bool) uses nothing
+}
+
+// A conversation as it was after `turns` turns, whose transcript has this digest.
+pub data Checkpoint<C: Conversation> { conversation: C, turns: Size, digest: u64 }
+
+pub type History<C: Conversation> {
+  pub readonly conversation: C,
+  pub readonly transcript: Transcript,
+  pub readonly saved: Checkpoints<Checkpoint<C>>,
+  // The turns that were taken and then rewound.
+  pub readonly turns_undone: Size,
+}
+
+pub fn History.new(take conversation: C) -> History<C> {
+  start = Checkpoint { conversation, turns: 0, digest: fingerprints.empty_digest }
+  History {
+    conversation,
+    transcript: Transcript.new(),
+    saved: Checkpoints.new(start),
+    turns_undone: 0,
+  }
+}
+
+pub fn History.say(edit self) -> Bool {
+  bit = @conversation.say()
+  @transcript.push(bit)
+  bit
+}
+
+pub fn History.hear(edit self, bit: Bool) {
+  @conversation.hear(bit)
+  @transcript.push(bit)
+}
+
+// Returns the digest of the transcript, including the turns since the last save.
+pub fn History.digest(self, key: Key) -> u64 {
+  latest = @saved.latest()
+  new_bytes = @transcript.bytes[latest.turns / 8..]
+  fingerprints.next_digest(key, latest.digest, @transcript.size, new_bytes)
+}
+
+// Saves the present state, whose digest the caller has already worked out in order to check it.
+pub fn History.save(edit self, digest: u64) {
+  @saved.save(Checkpoint { conversation: @conversation, turns: @transcript.size, digest })
+}
+
+// Returns to a saved state, and forgets all that came after it.
+pub fn History.rewind_to(edit self, position: Size) {
+  require @saved.get(position) is not none
+
+  @saved.rewind_to(position)
+  checkpoint = @saved.latest()
+  @turns_undone += @transcript.size - checkpoint.turns
+  @conversation = checkpoint.conversation
+  @transcript.truncate(checkpoint.turns)
+}
