@@ -1,0 +1,241 @@
+// One end of a protected conversation, as a state machine that sends and receives single bits.
+//
+// The link's time is cut into rounds that all have the same shape, so two sides that disagree about
+// everything else still agree on who sends each bit:
+//
+//     | body: `stretch` bits, alternating | the first side's check | the second side's check |
+//
+// What a side puts in the body depends on its `Activity`. The round passes if the other side's
+// short check is what this side expected.
+
+import ./fingerprints { Heard, Key, Purpose, Role, ShortChecks }
+import ./history { Conversation, History }
+import ./transcript { Transcript }
+
+// Each side has half of a body, and a fingerprint of under 16 bits would match too often by chance.
+pub type Stretch = Int where 32 <= it <= 1 << 56 and it % 2 == 0
+
+// With fewer than 4 bits, wrong stretches would pass about as often as they could be taken back.
+// The two sides' checks share one 64-bit hash.
+pub type CheckBits = Int where 4 <= it <= 32
+
+// Both sides need the same settings.
+pub data Settings {
+  // Picks the hashes. Use 16 fresh random bytes, which whoever causes the noise doesn't know.
+  key: Key,
+  // The most bits that may cross the link, counting both directions.
+  budget: Size,
+  // The turns between checks.
+  stretch: Stretch = 64,
+  // The size of each side's short check.
+  check_bits: CheckBits = 8,
+}
+
+// What the caller has to do for the next bit on the link.
+pub type Action = send | receive | stop
+
+// Where the bits on the link went, counting both directions.
+pub data Cost {
+  // The turns that are in the transcript.
+  conversation: Size,
+  // Short checks, long checks, searches for a meeting point, and the filler in the last stretch.
+  checking: Size,
+  // The turns that were rewound.
+  repeating: Size,
+}
+
+pub fn Cost.total(self) -> Int { @conversation + @checking + @repeating }
+
+// `conversation` is this side's state after the last turn of the transcript.
+pub data Agreement<C: Conversation> { transcript: Transcript, conversation: C, cost: Cost }
+
+// Why there's no agreed transcript, and what had been spent by then.
+pub type Failure = out_of_budget(Cost) | stopped_early(Cost)
+
+Failure is Shown {
+  fn text(self) -> Text {
+    match self {
+      :out_of_budget(cost) =>
+        "the budget of {cost.total()} bits ended before the long checks agreed"
+      :stopped_early(cost) => "stopped after {cost.total()} bits, before the long checks agreed"
+    }
+  }
+}
+
+// How many bits of long check have to match, with no mismatch between them.
+const long_check_bits = 64
+
+type Part = body | first_check | second_check
+
+// What a side uses a round's body for. Each has its own check, so that a round only passes if both
+// sides were doing the same thing.
+table Activity | check: Purpose {
+  talking      | :stretch_check
+  confirming   | :ending_check
+}
+
+pub type Side<C: Conversation> {
+  role: Role,
+  settings: Settings,
+  history: History<C>,
+  bits_used: Size = 0,
+
+  round: Size = 0,
+  activity: Activity = :talking,
+  part: Part = :body,
+  bits_left_in_part: Size = 0,
+  // What's left to send in this part, from the lowest bit.
+  outgoing: u64 = 0,
+  heard: Heard = Heard.new(),
+  // The digest that this round's checks are about, and what they should be.
+  digest: u64 = 0,
+  checks: ShortChecks = ShortChecks { first: 0, second: 0 },
+  is_round_failed: Bool = false,
+
+  long_check_matched: Size = 0,
+  is_agreed: Bool = false,
+}
+
+pub fn Side.new(role: Role, take conversation: C, settings: Settings) -> Side<C> {
+  var side = Side<C> { role, settings, history: History.new(conversation) }
+  side.start_round()
+  side
+}
+
+// Says what to do next. Once this is `:stop`, call `finish`.
+pub fn Side.action(self) -> Action {
+  if @is_agreed or @bits_used >= @settings.budget { return :stop }
+  is_firsts_bit = match @part {
+    :body => (@bits_left_in_part & 1) == 0
+    :first_check => true
+    :second_check => false
+  }
+
+  if is_firsts_bit == (@role is :first) { :send } else { :receive }
+}
+
+// Returns the bit to put on the link.
+pub fn Side.send(edit self) -> Bool {
+  require @action() is :send
+
+  bit = if @is_turn() { @history.say() } else { @next_outgoing_bit() }
+  @count_bit()
+  bit
+}
+
+// Takes in the bit that came over the link. If nothing came, pass either value.
+pub fn Side.receive(edit self, bit: Bool) {
+  require @action() is :receive
+
+  if @is_turn() { @history.hear(bit) } else { @heard.push(bit) }
+  @count_bit()
+}
+
+// Returns the agreed transcript. It may be called at any time, such as when the link is lost.
+pub fn Side.finish(take self) -> Agreement<C> fails Failure {
+  kept = @history.transcript.size
+  repeating = @history.turns_undone
+  cost = Cost { conversation: kept, checking: @bits_used - kept - repeating, repeating }
+  if not @is_agreed {
+    fail if @bits_used >= @settings.budget { :out_of_budget(cost) } else { :stopped_early(cost) }
+  }
+
+  Agreement { transcript: @history.transcript, conversation: @history.conversation, cost }
+}
+
+// Whether the next bit on the link is a turn of the conversation.
+fn Side.is_turn(self) -> Bool {
+  @part is :body and @activity is :talking and not @history.conversation.is_over()
+}
+
+fn Side.next_outgoing_bit(edit self) -> Bool {
+  bit = (@outgoing & 1) == 1
+  @outgoing >>= 1
+  bit
+}
+
+fn Side.count_bit(edit self) {
+  @bits_used += 1
+  @bits_left_in_part -= 1
+  if @bits_left_in_part == 0 { @end_part() }
+}
+
+fn Side.end_part(edit self) {
+  match @part {
+    :body => {
+      @end_body()
+      @start_check(:first_check)
+    }
+    :first_check => {
+      @end_check()
+      @start_check(:second_check)
+    }
+    :second_check => {
+      @end_check()
+      @end_round()
+      @start_round()
+    }
+  }
+}
+
+fn Side.start_round(edit self) {
+  @round += 1
+  @activity = if @history.conversation.is_over() { :confirming } else { :talking }
+  @is_round_failed = false
+  @part = :body
+  @bits_left_in_part = @settings.stretch
+  @heard = Heard.new()
+  @outgoing = match @activity {
+    :talking => 0
+    :confirming => @latest_fingerprint(:long_check, @role)
+  }
+}
+
+fn Side.end_body(edit self) {
+  if @activity is :confirming { @read_long_check() }
+  @digest = if @activity is :talking {
+    @history.digest(@settings.key)
+  } else {
+    @history.saved.latest().digest
+  }
+
+  @checks = fingerprints.short_checks(@settings.key, @digest, @round, @activity.check)
+}
+
+// A side that already knows that the round has failed spoils its check, so the other fails it too.
+fn Side.start_check(edit self, part: Part) {
+  check = @checks.sent_by(@role)
+  @part = part
+  @bits_left_in_part = @settings.check_bits
+  @heard = Heard.new()
+  @outgoing = if @is_round_failed { ~check } else { check }
+}
+
+// The side that sent this check has heard nothing, and that matches anything.
+fn Side.end_check(edit self) {
+  if not @heard.matches(@checks.sent_by(@role.other())) { @is_round_failed = true }
+}
+
+fn Side.end_round(edit self) {
+  if @activity is not :talking { return }
+  if @is_round_failed {
+    @history.rewind_to(@history.saved.position)
+  } else {
+    @history.save(@digest)
+  }
+}
+
+// A long check may not fit in one body, so it's added up over rounds, each with a fresh hash.
+fn Side.read_long_check(edit self) {
+  if @heard.matches(@latest_fingerprint(:long_check, @role.other())) {
+    @long_check_matched += @heard.size
+    if @long_check_matched >= long_check_bits { @is_agreed = true }
+  } else {
+    @long_check_matched = 0
+    @is_round_failed = true
+  }
+}
+
+fn Side.latest_fingerprint(self, purpose: Purpose, sender: Role) -> u64 {
+  fingerprints.fingerprint(@settings.key, @history.saved.latest().digest, @round, purpose, sender)
+}
