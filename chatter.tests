@@ -4,7 +4,14 @@ import ./history { Conversation }
 
 // Each bit depends on this side's secret and on every bit before it, so one wrong bit changes all
 // that follows. It remembers all that it said and heard, which shows what state it's really in.
-pub data Chatter { secret: u64, turns: Size, mixed: u64 = 0, log: List<Bool> = [] }
+pub data Chatter {
+  secret: u64,
+  turns: Size,
+  // An impostor says the opposite in this turn.
+  lie_at: Size? = none,
+  mixed: u64 = 0,
+  log: List<Bool> = [],
+}
 
 fn mix(n: u64) -> u64 {
   product = (n +% 1) *% 0x9e37_79b9_7f4a_7c15
@@ -21,7 +28,7 @@ pub Chatter is Conversation {
   fn is_over(self) -> Bool { @log.size == @turns }
 
   fn say(edit self) -> Bool {
-    bit = (mix(@mixed ^ @secret) >> 63) == 1
+    bit = ((mix(@mixed ^ @secret) >> 63) == 1) != (@lie_at == @log.size)
     @record(bit)
     bit
   }

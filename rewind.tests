@@ -1,3 +1,5 @@
+import arrays
+import random
 import ./chatter { Chatter, chatter, unprotected }
 
 // A round of these settings has 32 bits of body, and then two checks of 8.
@@ -114,3 +116,82 @@ test "settings outside their ranges are refused" {
   expect Stretch.of(30) is none and Stretch.of(33) is none and Stretch.of(32) == 32
   expect CheckBits.of(3) is none and CheckBits.of(33) is none
 }
+
+test "a flip in the second check leaves one side a stretch ahead, and a search brings it back" {
+  flipped = round_bits + each(40..48)
+  var both = pair(256, settings_with(2000))
+  both.run(at => at == flipped)
+
+  // Eight rounds of talk, four that are lost, and the long check.
+  expect both.expect_both_right().total() == (8 + 4 + 3) * round_bits + 32
+}
+
+// Has a side spend some rounds with an impostor, who has the key and so passes every check. After
+// `clean_rounds`, their link turns every bit around.
+fn mislead(
+  edit victim: Side<Chatter>,
+  take impostor: Side<Chatter>,
+  rounds: Int,
+  clean_rounds: Int,
+) {
+  var other = impostor
+  for at in 0..rounds * round_bits {
+    is_flipped = at >= clean_rounds * round_bits
+    if victim.action() is :send {
+      other.receive(victim.send() != is_flipped)
+    } else {
+      victim.receive(other.send() != is_flipped)
+    }
+  }
+}
+
+// Returns two sides whose transcripts share some stretches, and then differ for some more.
+fn led_apart(turns: Size, shared_stretches: Int, first_extra: Int, second_extra: Int) -> Pair {
+  settings = settings_with(1_000_000)
+  var both = pair(turns, settings)
+  fake_first = Chatter { ..chatter(1, turns), lie_at: 32 * shared_stretches }
+  fake_second = Chatter { ..chatter(~u64(1), turns), lie_at: 32 * shared_stretches + 1 }
+  rounds = shared_stretches + max(first_extra, second_extra)
+  mislead(
+    edit both.first,
+    Side.new(:second, fake_second, settings),
+    rounds,
+    shared_stretches + first_extra,
+  )
+  mislead(
+    edit both.second,
+    Side.new(:first, fake_first, settings),
+    rounds,
+    shared_stretches + second_extra,
+  )
+  both
+}
+
+test "sides that went separate ways meet again, at a cost in proportion to how far they went" {
+  shared_stretches = each(0, 1, 31, 32, 33, 70)
+  first_extra = each(0, 1, 2, 5, 40)
+  second_extra = each(0, 1, 3, 40)
+  var both = led_apart(32 * 120, shared_stretches, first_extra, second_extra)
+  both.run(_ => false)
+  apart = max(first_extra, second_extra)
+  cost = both.expect_both_right()
+  expect cost.repeating >= 32 * first_extra
+  expect cost.total() <= (120 + 4 + 20 * apart) * round_bits
+}
+
+test "the long check catches sides that each finished a different conversation" {
+  var both = led_apart(32 * 10, 6, 4, 4)
+  both.run(_ => false)
+  expect both.expect_both_right().repeating >= 4 * 32
+}
+
+test "a burst of noise costs at most about twice its length" (seed: u32) {
+  var rng = random.new(seed)
+  start = rng.below(50 * round_bits)
+  length = rng.below(200 * round_bits)
+  var both = pair(32 * 60, Settings { ..settings_with(100_000), key: random_key(edit rng) })
+  both.run(at => start <= at < start + length and rng.chance(0.5))
+  expect both.expect_both_right().total() <= (60 + 4 + 10) * round_bits + 2 * length
+}
+
+fn random_key(edit rng: random.Rng) -> Key { arrays.map([0; 16], _ => u8.wrap(rng.next())) }

@@ -10,6 +10,7 @@
 
 import ./fingerprints { Heard, Key, Purpose, Role, ShortChecks }
 import ./history { Conversation, History }
+import ./search { Search }
 import ./transcript { Transcript }
 
 // Each side has half of a body, and a fingerprint of under 16 bits would match too often by chance.
@@ -71,6 +72,7 @@ type Part = body | first_check | second_check
 // sides were doing the same thing.
 table Activity | check: Purpose {
   talking      | :stretch_check
+  searching    | :meeting_check
   confirming   | :ending_check
 }
 
@@ -78,6 +80,7 @@ pub type Side<C: Conversation> {
   role: Role,
   settings: Settings,
   history: History<C>,
+  search: Search = Search.new(),
   bits_used: Size = 0,
 
   round: Size = 0,
@@ -180,19 +183,30 @@ fn Side.end_part(edit self) {
 
 fn Side.start_round(edit self) {
   @round += 1
-  @activity = if @history.conversation.is_over() { :confirming } else { :talking }
+  @activity = @next_activity()
   @is_round_failed = false
   @part = :body
   @bits_left_in_part = @settings.stretch
   @heard = Heard.new()
   @outgoing = match @activity {
     :talking => 0
+    :searching => @offer()
     :confirming => @latest_fingerprint(:long_check, @role)
   }
 }
 
+fn Side.next_activity(self) -> Activity {
+  if @search.is_needed() { return :searching }
+  if @history.conversation.is_over() { :confirming } else { :talking }
+}
+
 fn Side.end_body(edit self) {
-  if @activity is :confirming { @read_long_check() }
+  match @activity {
+    :talking => {}
+    :searching => @read_offer()
+    :confirming => @read_long_check()
+  }
+
   @digest = if @activity is :talking {
     @history.digest(@settings.key)
   } else {
@@ -217,11 +231,45 @@ fn Side.end_check(edit self) {
 }
 
 fn Side.end_round(edit self) {
-  if @activity is not :talking { return }
   if @is_round_failed {
-    @history.rewind_to(@history.saved.position)
-  } else {
-    @history.save(@digest)
+    @search.note_failure()
+    if @activity is :talking { @history.rewind_to(@history.saved.position) }
+    return
+  }
+
+  match @activity {
+    :talking => {
+      @history.save(@digest)
+      @search.note_progress()
+    }
+    :searching => @search.note_meeting()
+    :confirming => @search.note_progress()
+  }
+}
+
+// Returns the fingerprint of a saved state that this side is willing to go back to.
+fn Side.offer(self) -> u64 {
+  saved = @history.saved
+  back = saved.position_back(@search.distance())
+  position = if saved.position - back <= @search.allowance { back } else { saved.position }
+  checkpoint = saved.get(position) else panic("only saved positions are offered")
+  fingerprints.fingerprint(@settings.key, checkpoint.digest, @round, :offer, @role)
+}
+
+// If this side has the state that the other offered, it goes back there. It compares the offer with
+// all that it can reach, so the two needn't agree on how long they've been searching.
+fn Side.read_offer(edit self) {
+  found = @history.saved.find_within(@search.allowance, checkpoint => {
+    sender = @role.other()
+    @heard.matches(
+      fingerprints.fingerprint(@settings.key, checkpoint.digest, @round, :offer, sender)
+    )
+  })
+
+  if found is some(position) and position < @history.saved.position {
+    @search.spend(@history.saved.position - position)
+    @history.rewind_to(position)
+    @long_check_matched = 0
   }
 }
 
