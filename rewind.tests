@@ -98,12 +98,15 @@ test "it fails exactly when the budget ends before the long checks agree" {
   }
 }
 
+// The rest of that round, and a round of farewells.
+const bits_to_leave_after_96_turns = 8 * round_bits
+
 test "a mismatch starts the long check again" {
   var both = pair(96, settings_with(1000))
 
   // This damages what each side hears in the third round of the long check.
   both.run(at => at == 5 * round_bits or at == 5 * round_bits + 1)
-  expect both.expect_both_right().total() == bits_to_agree_on_96_turns + 3 * round_bits
+  expect both.expect_both_right().total() == bits_to_leave_after_96_turns + 3 * round_bits
 }
 
 test "finishing early is a different failure" {
@@ -122,8 +125,8 @@ test "a flip in the second check leaves one side a stretch ahead, and a search b
   var both = pair(256, settings_with(2000))
   both.run(at => at == flipped)
 
-  // Eight rounds of talk, four that are lost, and the long check.
-  expect both.expect_both_right().total() == (8 + 4 + 3) * round_bits + 32
+  // Eight rounds of talk, four that are lost, four of long check, and the farewells.
+  expect both.expect_both_right().total() == (8 + 4 + 4 + 1) * round_bits
 }
 
 // Has a side spend some rounds with an impostor, who has the key and so passes every check. After
@@ -176,7 +179,7 @@ test "sides that went separate ways meet again, at a cost in proportion to how f
   apart = max(first_extra, second_extra)
   cost = both.expect_both_right()
   expect cost.repeating >= 32 * first_extra
-  expect cost.total() <= (120 + 4 + 20 * apart) * round_bits
+  expect cost.total() <= (120 + 5 + 20 * apart) * round_bits
 }
 
 test "the long check catches sides that each finished a different conversation" {
@@ -191,7 +194,32 @@ test "a burst of noise costs at most about twice its length" (seed: u32) {
   length = rng.below(200 * round_bits)
   var both = pair(32 * 60, Settings { ..settings_with(100_000), key: random_key(edit rng) })
   both.run(at => start <= at < start + length and rng.chance(0.5))
-  expect both.expect_both_right().total() <= (60 + 4 + 10) * round_bits + 2 * length
+  expect both.expect_both_right().total() <= (60 + 5 + 10) * round_bits + 2 * length
 }
 
 fn random_key(edit rng: random.Rng) -> Key { arrays.map([0; 16], _ => u8.wrap(rng.next())) }
+
+test "whichever one or two bits are flipped, both sides agree and leave" {
+  one = each(0..8 * round_bits)
+  for gap in [0, 1, 8, 47, 48, 100] {
+    var both = pair(70, settings_with(100_000))
+    both.run(at => at == one or at == one + gap)
+    expect both.expect_right(both.first).total() <= 22 * round_bits
+    expect both.expect_right(both.second).total() <= 22 * round_bits
+  }
+}
+
+test "a side that has agreed stays for one that hasn't" {
+  var both = pair(96, settings_with(100_000))
+
+  // For 30 rounds of the long check, the second side can't hear the first.
+  both.run(at => 3 * round_bits <= at < 33 * round_bits and at % round_bits == 0)
+  expect both.expect_both_right().total() < 50 * round_bits
+}
+
+test "if the budget ends before one side has heard the long check, only that side fails" {
+  var both = pair(96, settings_with(bits_to_leave_after_96_turns))
+  both.run(at => at == 6 * round_bits)
+  _ = both.expect_right(both.first)
+  expect both.second.finish() fails :out_of_budget(_)
+}

@@ -8,6 +8,7 @@
 // What a side puts in the body depends on its `Activity`. The round passes if the other side's
 // short check is what this side expected.
 
+import ./ending { Ending, Reply }
 import ./fingerprints { Heard, Key, Purpose, Role, ShortChecks }
 import ./history { Conversation, History }
 import ./search { Search }
@@ -63,8 +64,8 @@ Failure is Shown {
   }
 }
 
-// How many bits of long check have to match, with no mismatch between them.
-const long_check_bits = 64
+// What the long checks agreed on.
+data Agreed<C: Conversation> { transcript: Transcript, conversation: C }
 
 type Part = body | first_check | second_check
 
@@ -95,8 +96,9 @@ pub type Side<C: Conversation> {
   checks: ShortChecks = ShortChecks { first: 0, second: 0 },
   is_round_failed: Bool = false,
 
-  long_check_matched: Size = 0,
-  is_agreed: Bool = false,
+  ending: Ending = Ending.new(),
+  // This is a copy, since a side that has agreed still follows the other if that one rewinds.
+  agreed: Agreed<C>? = none,
 }
 
 pub fn Side.new(role: Role, take conversation: C, settings: Settings) -> Side<C> {
@@ -107,7 +109,7 @@ pub fn Side.new(role: Role, take conversation: C, settings: Settings) -> Side<C>
 
 // Says what to do next. Once this is `:stop`, call `finish`.
 pub fn Side.action(self) -> Action {
-  if @is_agreed or @bits_used >= @settings.budget { return :stop }
+  if @ending.may_leave or @bits_used >= @settings.budget { return :stop }
   is_firsts_bit = match @part {
     :body => (@bits_left_in_part & 1) == 0
     :first_check => true
@@ -136,14 +138,19 @@ pub fn Side.receive(edit self, bit: Bool) {
 
 // Returns the agreed transcript. It may be called at any time, such as when the link is lost.
 pub fn Side.finish(take self) -> Agreement<C> fails Failure {
-  kept = @history.transcript.size
-  repeating = @history.turns_undone
-  cost = Cost { conversation: kept, checking: @bits_used - kept - repeating, repeating }
-  if not @is_agreed {
-    fail if @bits_used >= @settings.budget { :out_of_budget(cost) } else { :stopped_early(cost) }
+  cost = @cost()
+  agreed = take @agreed else {
+    fail if cost.total() >= @settings.budget { :out_of_budget(cost) } else { :stopped_early(cost) }
   }
 
-  Agreement { transcript: @history.transcript, conversation: @history.conversation, cost }
+  Agreement { transcript: agreed.transcript, conversation: agreed.conversation, cost }
+}
+
+// Returns what has been spent so far.
+pub fn Side.cost(self) -> Cost {
+  turns_taken = @history.transcript.size + @history.turns_undone
+  kept = if @agreed is some(agreed) { agreed.transcript.size } else { @history.transcript.size }
+  Cost { conversation: kept, checking: @bits_used - turns_taken, repeating: turns_taken - kept }
 }
 
 // Whether the next bit on the link is a turn of the conversation.
@@ -191,7 +198,7 @@ fn Side.start_round(edit self) {
   @outgoing = match @activity {
     :talking => 0
     :searching => @offer()
-    :confirming => @latest_fingerprint(:long_check, @role)
+    :confirming => @latest_fingerprint(@ending.purpose(), @role)
   }
 }
 
@@ -231,6 +238,7 @@ fn Side.end_check(edit self) {
 }
 
 fn Side.end_round(edit self) {
+  @ending.note_round(@activity is :confirming and not @is_round_failed)
   if @is_round_failed {
     @search.note_failure()
     if @activity is :talking { @history.rewind_to(@history.saved.position) }
@@ -269,19 +277,22 @@ fn Side.read_offer(edit self) {
   if found is some(position) and position < @history.saved.position {
     @search.spend(@history.saved.position - position)
     @history.rewind_to(position)
-    @long_check_matched = 0
+    @ending.note_rewind()
   }
 }
 
-// A long check may not fit in one body, so it's added up over rounds, each with a fresh hash.
 fn Side.read_long_check(edit self) {
-  if @heard.matches(@latest_fingerprint(:long_check, @role.other())) {
-    @long_check_matched += @heard.size
-    if @long_check_matched >= long_check_bits { @is_agreed = true }
-  } else {
-    @long_check_matched = 0
-    @is_round_failed = true
+  reply = @reply()
+  if reply is :mismatch { @is_round_failed = true }
+  @ending.note_reply(reply, @heard.size)
+  if @ending.is_agreed and @agreed is none {
+    @agreed = Agreed { transcript: @history.transcript, conversation: @history.conversation }
   }
+}
+
+fn Side.reply(self) -> Reply {
+  if @heard.matches(@latest_fingerprint(:long_check, @role.other())) { return :long_check }
+  if @heard.matches(@latest_fingerprint(:farewell, @role.other())) { :farewell } else { :mismatch }
 }
 
 fn Side.latest_fingerprint(self, purpose: Purpose, sender: Role) -> u64 {

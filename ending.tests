@@ -1,0 +1,39 @@
+fn after_replies(replies: [Reply]) -> Ending {
+  var ending = Ending.new()
+  for reply in replies {
+    ending.note_reply(reply, 32)
+    ending.note_round(reply is not :mismatch)
+  }
+
+  ending
+}
+
+test "it takes 64 matching bits in a row to agree" {
+  expect not after_replies([:long_check, :mismatch, :long_check]).is_agreed
+  expect after_replies([:mismatch, :long_check, :farewell]).is_agreed
+  expect after_replies([:long_check, :long_check, :mismatch]).is_agreed
+}
+
+test "a rewind starts the long check again" {
+  var ending = after_replies([:long_check])
+  ending.note_rewind()
+  ending.note_reply(:long_check, 32)
+  expect not ending.is_agreed
+}
+
+test "a side stays until it has sent a farewell and heard one" {
+  expect not after_replies(List.filled(100, Reply.long_check)).may_leave
+  expect not after_replies([:farewell, :farewell]).may_leave
+  expect after_replies([:farewell, :farewell, :farewell]).may_leave
+}
+
+test "after that, it leaves even if no round passes" {
+  var ending = after_replies([:long_check, :long_check])
+  ending.note_reply(:farewell, 32)
+  for _ in 0..8 {
+    expect not ending.may_leave
+    ending.note_round(false)
+  }
+
+  expect ending.may_leave
+}
