@@ -223,3 +223,90 @@ test "if the budget ends before one side has heard the long check, only that sid
   _ = both.expect_right(both.first)
   expect both.second.finish() fails :out_of_budget(_)
 }
+
+// Under these settings, a short check matches by chance in one round of 16.
+fn weakest_settings(edit rng: random.Rng, budget: Size) -> Settings {
+  Settings { key: random_key(edit rng), budget, stretch: 32, check_bits: 4 }
+}
+
+test "steady noise of 1 in 100 is survived, even with the shortest checks" (
+  seed: u32,
+  turns: Turns,
+) {
+  var rng = random.new(seed)
+  var both = pair(turns, weakest_settings(edit rng, 40_000), seed)
+  both.run(_ => rng.chance(0.01))
+  _ = both.expect_both_right()
+}
+
+// What the link does for a while.
+type Weather = clean | some_flips | many_flips | garbage | inverted | stuck(Bool) | echo | replay
+data Spell { weather: Weather, length: u8 }
+type Forecast = List<Spell> where it.size <= 12
+
+// Runs both sides through the spells, and then over a clean link.
+fn Pair.run_through(edit self, forecast: Forecast, edit rng: random.Rng) {
+  weathers = forecast.flat_map(spell => List.filled(4 * Int(spell.length), spell.weather))
+  var sent = List<Bool>()
+  connect(edit @first, edit @second, (at, bit) => {
+    sent.push(bit)
+    match weathers.get(at) else :clean {
+      :clean => bit
+      :some_flips => bit != rng.chance(0.02)
+      :many_flips => bit != rng.chance(0.1)
+      :garbage => rng.chance(0.5)
+      :inverted => not bit
+      :stuck(value) => value
+      :echo => sent[max(sent.size - 2, 0)]
+      :replay => sent[max(sent.size - 41, 0)]
+    }
+  })
+}
+
+test "whatever the link does, a side ends with the right transcript or at the end of its budget" (
+  seed: u32,
+  turns: Turns,
+  forecast: Forecast,
+) {
+  var rng = random.new(seed)
+  budget = rng.below(4000)
+  var both = pair(turns, weakest_settings(edit rng, budget), seed)
+  both.run_through(forecast, edit rng)
+  for end in [both.first, both.second] {
+    expect end.cost().total() <= budget
+    agreement = end.finish() catch failure {
+      expect failure is :out_of_budget(cost) and cost.total() == budget
+      continue
+    }
+
+    expect agreement.transcript.bits() == both.expected
+  }
+}
+
+test "whatever the link did, both sides finish once it's clean" (
+  seed: u32,
+  turns: Turns,
+  forecast: Forecast,
+) {
+  var rng = random.new(seed)
+  noisy_bits = forecast.sum(spell => 4 * Int(spell.length))
+  var both = pair(turns, weakest_settings(edit rng, 2 * turns + 4 * noisy_bits + 4000), seed)
+  both.run_through(forecast, edit rng)
+  _ = both.expect_both_right()
+}
+
+test "sides with different keys never agree" {
+  var both = pair(96, settings_with(100_000))
+  both.second = pair(96, Settings { ..settings_with(100_000), key: [8; 16] }).second
+  both.run(_ => false)
+  expect both.first.finish() fails :out_of_budget(_)
+  expect both.second.finish() fails :out_of_budget(_)
+}
+
+test "sides that disagree about when the conversation is over never agree" {
+  var both = pair(96, settings_with(100_000))
+  both.second = pair(each(64, 95, 97), settings_with(100_000)).second
+  both.run(_ => false)
+  expect both.first.finish() fails :out_of_budget(_)
+  expect both.second.finish() fails :out_of_budget(_)
+}
