@@ -3,8 +3,6 @@
 // A side that has agreed can't leave at once, since the other may have missed its long check. It
 // goes on sending one, marked as a farewell, until it hears a farewell back.
 
-import ./fingerprints { Purpose }
-
 // How many bits of long check have to match, with no mismatch between them. They may not fit in one
 // body, so they're added up over rounds, each with a fresh hash.
 const long_check_bits = 64
@@ -26,11 +24,6 @@ pub type Ending {
 }
 
 pub fn Ending.new() -> Ending { Ending {} }
-
-// Returns the kind of long check that this side sends.
-pub fn Ending.purpose(self) -> Purpose {
-  if @is_agreed { :farewell } else { :long_check }
-}
 
 // Takes in a reply of `bits` bits.
 pub fn Ending.note_reply(edit self, reply: Reply, bits: Size) {

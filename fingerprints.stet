@@ -33,6 +33,14 @@ pub fn fingerprint(key: Key, digest: u64, round: Size, purpose: Purpose, sender:
   siphash.siphash13(key, digest, label.le_bytes())
 }
 
+// Returns a round's part of the long check. A farewell is one from a side that has already agreed.
+// The lowest bit tells them apart, since the parts that are sent could otherwise match by chance,
+// and a missed farewell keeps a side waiting.
+pub fn long_check(key: Key, digest: u64, round: Size, is_farewell: Bool, sender: Role) -> u64 {
+  purpose: Purpose = if is_farewell { :farewell } else { :long_check }
+  (fingerprint(key, digest, round, purpose, sender) <<% 1) | u64(Int(is_farewell))
+}
+
 // The two checks that end a round. Only as many of their low bits are sent as the settings say.
 pub data ShortChecks { first: u32, second: u32 }
 

@@ -60,6 +60,14 @@ test "a clean link gives the unprotected conversation, and nothing is rewound" (
   }
 }
 
+test "a farewell isn't missed where its hash matches the long check's" {
+  key: Key = [0, 0, 2, 2, 0, 2, 225, 225, 2, 2, 1, 2, 1, 1, 0, 0]
+  var both = pair(1, Settings { key, budget: 100_000, stretch: 32, check_bits: 4 }, 0)
+  both.run(_ => false)
+  expect both.expect_right(both.first).total() == 6 * 40
+  expect both.expect_right(both.second).total() == 6 * 40
+}
+
 test "on a clean link, the turns cross as they are" {
   var both = pair(100, settings_with(1000)), bodies = List<Bool>()
   connect(edit both.first, edit both.second, (at, bit) => {
@@ -113,6 +121,13 @@ test "finishing early is a different failure" {
   var end = Side.new(:first, chatter(1, 96), settings_with(1000))
   _ = end.send()
   expect end.finish() fails :stopped_early(Cost { conversation: 1, checking: 0, repeating: 0 })
+}
+
+test "a failure says how many bits were spent" {
+  cost = Cost { conversation: 60, checking: 30, repeating: 10 }
+  expect "{Failure.out_of_budget(cost)}"
+    == "the budget of 100 bits ended before the long checks agreed"
+  expect "{Failure.stopped_early(cost)}" == "stopped after 100 bits, before the long checks agreed"
 }
 
 test "settings outside their ranges are refused" {

@@ -198,7 +198,7 @@ fn Side.start_round(edit self) {
   @outgoing = match @activity {
     :talking => 0
     :searching => @offer()
-    :confirming => @latest_fingerprint(@ending.purpose(), @role)
+    :confirming => @long_check(@role, is_farewell: @ending.is_agreed)
   }
 }
 
@@ -291,10 +291,16 @@ fn Side.read_long_check(edit self) {
 }
 
 fn Side.reply(self) -> Reply {
-  if @heard.matches(@latest_fingerprint(:long_check, @role.other())) { return :long_check }
-  if @heard.matches(@latest_fingerprint(:farewell, @role.other())) { :farewell } else { :mismatch }
+  if @heard.matches(@long_check(@role.other(), is_farewell: false)) { return :long_check }
+  if @heard.matches(@long_check(@role.other(), is_farewell: true)) { :farewell } else { :mismatch }
 }
 
-fn Side.latest_fingerprint(self, purpose: Purpose, sender: Role) -> u64 {
-  fingerprints.fingerprint(@settings.key, @history.saved.latest().digest, @round, purpose, sender)
+fn Side.long_check(self, sender: Role, is_farewell: Bool) -> u64 {
+  fingerprints.long_check(
+    @settings.key,
+    @history.saved.latest().digest,
+    @round,
+    is_farewell,
+    sender,
+  )
 }
