@@ -1,5 +1,8 @@
 // A conversation for tests, and the plain, unprotected way to hold it.
 
+import arrays
+import random
+import ./fingerprints { Key }
 import ./history { Conversation }
 
 // Each bit depends on this side's secret and on every bit before it, so one wrong bit changes all
@@ -50,3 +53,5 @@ pub fn unprotected<C: Conversation>(take first: C, take second: C) -> List<Bool>
 
   bits
 }
+
+pub fn random_key(edit rng: random.Rng) -> Key { arrays.map([0; 16], _ => u8.wrap(rng.next())) }

@@ -1,6 +1,5 @@
-import arrays
 import random
-import ./chatter { Chatter, chatter, unprotected }
+import ./chatter { Chatter, chatter, random_key, unprotected }
 
 // A round of these settings has 32 bits of body, and then two checks of 8.
 const round_bits = 48
@@ -202,17 +201,6 @@ test "the long check catches sides that each finished a different conversation" 
   both.run(_ => false)
   expect both.expect_both_right().repeating >= 4 * 32
 }
-
-test "a burst of noise costs at most about twice its length" (seed: u32) {
-  var rng = random.new(seed)
-  start = rng.below(50 * round_bits)
-  length = rng.below(200 * round_bits)
-  var both = pair(32 * 60, Settings { ..settings_with(100_000), key: random_key(edit rng) })
-  both.run(at => start <= at < start + length and rng.chance(0.5))
-  expect both.expect_both_right().total() <= (60 + 5 + 10) * round_bits + 2 * length
-}
-
-fn random_key(edit rng: random.Rng) -> Key { arrays.map([0; 16], _ => u8.wrap(rng.next())) }
 
 test "whichever one or two bits are flipped, both sides agree and leave" {
   one = each(0..8 * round_bits)

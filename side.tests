@@ -1,7 +1,7 @@
 // These tests look inside a side. rewind.tests has those that a user could write.
 
 import random
-import ./chatter { Chatter, chatter, unprotected }
+import ./chatter { Chatter, chatter, random_key, unprotected }
 import ./rewind { connect }
 
 test "a side keeps what it agreed on, even if it's then rewound" {
@@ -16,6 +16,14 @@ test "a side keeps what it agreed on, even if it's then rewound" {
   expected = unprotected(chatter(1, 96), chatter(2, 96))
   expect first.history.transcript.bits() != expected
   expect first.finish().transcript.bits() == expected
+}
+
+fn pass_bit(edit first: Side<Chatter>, edit second: Side<Chatter>, is_flipped: Bool) {
+  if first.action() is :send {
+    second.receive(first.send() != is_flipped)
+  } else {
+    first.receive(second.send() != is_flipped)
+  }
 }
 
 // Watches a side from outside, and remembers every state that it has saved and not gone back past.
@@ -44,16 +52,49 @@ test "under noise, a side keeps few states, and only returns to those that it sa
   var first_watcher = Watcher { saved: [chatter(1, 1000)] }
   var second_watcher = Watcher { saved: [chatter(2, 1000)] }
   while first.action() is not :stop and second.action() is not :stop {
-    is_flipped = rng.chance(0.02)
-    if first.action() is :send {
-      second.receive(first.send() != is_flipped)
-    } else {
-      first.receive(second.send() != is_flipped)
-    }
-
+    pass_bit(edit first, edit second, is_flipped: rng.chance(0.02))
     first_watcher.check(first)
     second_watcher.check(second)
   }
 
   expect first_watcher.turns_undone > 0 and first_watcher.farthest == 32
+}
+
+// Runs 60 stretches through one burst of garbage, and returns how many were saved although wrong.
+fn expect_cheap_burst(seed: u32) -> Int {
+  var rng = random.new(seed)
+  start = rng.below(50 * 48)
+  length = rng.below(200 * 48)
+  settings = Settings { key: random_key(edit rng), budget: 100_000, stretch: 32 }
+  var first = Side.new(:first, chatter(1, 32 * 60), settings)
+  var second = Side.new(:second, chatter(~u64(1), 32 * 60), settings)
+  expected = unprotected(first.history.conversation, second.history.conversation)
+
+  var wrong_saves = 0
+  while first.action() is not :stop and second.action() is not :stop {
+    positions = [first.history.saved.position, second.history.saved.position]
+    is_flipped = start <= first.bits_used < start + length and rng.chance(0.5)
+    pass_bit(edit first, edit second, is_flipped)
+    wrong_saves += Int(first.has_saved_wrong(positions[0], expected))
+    wrong_saves += Int(second.has_saved_wrong(positions[1], expected))
+  }
+
+  // A stretch that passes by chance leads the sides apart, which can cost 20 rounds to mend.
+  expect first.bits_used <= (60 + 5 + 10 + 20 * wrong_saves) * 48 + 2 * length
+  expect first.finish().transcript.bits() == expected
+  expect second.finish().transcript.bits() == expected
+  wrong_saves
+}
+
+fn Side.has_saved_wrong(self, earlier_position: Size, expected: [Bool]) -> Bool {
+  @history.saved.position > earlier_position
+    and @history.transcript.bits() != expected[..@history.transcript.size]
+}
+
+test "a burst of noise costs at most about twice its length" (seed: u32) {
+  _ = expect_cheap_burst(seed)
+}
+
+test "a burst in which a short check passes by chance is mended too" {
+  expect expect_cheap_burst(87_252_246) == 1
 }
