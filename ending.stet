@@ -1,25 +1,30 @@
 // Decides when a finished conversation is agreed, and when a side may leave.
 //
 // A side that has agreed can't leave at once, since the other may have missed its long check. It
-// goes on sending one, marked as a farewell, until it hears a farewell back.
+// goes on sending one, marked as a farewell, until it has heard a whole farewell back.
 
-// How many bits of long check have to match, with no mismatch between them. They may not fit in one
-// body, so they're added up over rounds, each with a fresh hash.
+// How many bits have to match to make a long check or a farewell. They may not fit in one body, so
+// they're added up over rounds, each with a fresh hash.
 const long_check_bits = 64
 
 // Once both have agreed, a side only stays so that the other can hear that and leave too. It can't
-// tell whether the other has already gone, so it gives up after this many failed rounds.
-const farewell_attempts = 8
+// tell whether the other has already gone, so it gives up after this many rounds.
+const max_rounds_waited = 16
 
 // What a side heard from the other in a round of the long check.
 pub type Reply = mismatch | long_check | farewell
 
 pub type Ending {
+  // The bits of long check that have matched since the last mismatch.
   matched_bits: Size = 0,
   pub readonly is_agreed: Bool = false,
-  // Whether this side has both sent and heard a farewell.
-  is_mutual: Bool = false,
-  failed_farewells: Size = 0,
+
+  // The bits of farewell that this side has heard while it sent its own.
+  farewell_bits: Size = 0,
+  farewell_bits_this_round: Size = 0,
+  // Those that came in rounds that passed, in which the other side must have heard as many.
+  farewell_bits_returned: Size = 0,
+  rounds_waited: Size = 0,
   pub readonly may_leave: Bool = false,
 }
 
@@ -28,7 +33,7 @@ pub fn Ending.new() -> Ending { Ending {} }
 // Takes in a reply of `bits` bits.
 pub fn Ending.note_reply(edit self, reply: Reply, bits: Size) {
   if @is_agreed {
-    if reply is :farewell { @is_mutual = true }
+    if reply is :farewell { @farewell_bits_this_round = bits }
   } else {
     @matched_bits = if reply is :mismatch { 0 } else { @matched_bits + bits }
     @is_agreed = @matched_bits >= long_check_bits
@@ -38,9 +43,11 @@ pub fn Ending.note_reply(edit self, reply: Reply, bits: Size) {
 // What matched so far was about a transcript that this side no longer has.
 pub fn Ending.note_rewind(edit self) { @matched_bits = 0 }
 
-// `is_confirmed` says that this was a round of the long check, and that it passed.
-pub fn Ending.note_round(edit self, is_confirmed: Bool) {
-  if not @is_mutual { return }
-  if not is_confirmed { @failed_farewells += 1 }
-  @may_leave = is_confirmed or @failed_farewells >= farewell_attempts
+pub fn Ending.note_round(edit self, has_passed: Bool) {
+  if not @is_agreed { return }
+  if @farewell_bits >= long_check_bits { @rounds_waited += 1 }
+  @farewell_bits += @farewell_bits_this_round
+  if has_passed { @farewell_bits_returned += @farewell_bits_this_round }
+  @farewell_bits_this_round = 0
+  @may_leave = @farewell_bits_returned >= long_check_bits or @rounds_waited >= max_rounds_waited
 }

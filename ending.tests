@@ -21,18 +21,23 @@ test "a rewind starts the long check again" {
   expect not ending.is_agreed
 }
 
-test "a side stays until it has sent a farewell and heard one" {
+test "a side stays until it has heard 64 bits of farewell while it sent its own" {
   expect not after_replies(List.filled(100, Reply.long_check)).may_leave
-  expect not after_replies([:farewell, :farewell]).may_leave
-  expect after_replies([:farewell, :farewell, :farewell]).may_leave
+  expect not after_replies([:farewell, :farewell, :farewell]).may_leave
+  expect after_replies([:farewell, :farewell, :farewell, :mismatch, :farewell]).may_leave
 }
 
-test "after that, it leaves even if no round passes" {
+test "part of a farewell, which may be chance, never makes a side leave" {
+  replies: List<Reply> = [:long_check, :long_check, :farewell]
+  expect not after_replies(replies + List.filled(100, Reply.mismatch)).may_leave
+}
+
+test "after a whole farewell, a side leaves even if no round passes" {
   var ending = after_replies([:long_check, :long_check])
-  ending.note_reply(:farewell, 32)
-  for _ in 0..8 {
+  ending.note_reply(:farewell, 64)
+  for _ in 0..=16 {
     expect not ending.may_leave
-    ending.note_round(false)
+    ending.note_round(has_passed: false)
   }
 
   expect ending.may_leave

@@ -63,8 +63,8 @@ test "a farewell isn't missed where its hash matches the long check's" {
   key: Key = [0, 0, 2, 2, 0, 2, 225, 225, 2, 2, 1, 2, 1, 1, 0, 0]
   var both = pair(1, Settings { key, budget: 100_000, stretch: 32, check_bits: 4 }, 0)
   both.run(_ => false)
-  expect both.expect_right(both.first).total() == 6 * 40
-  expect both.expect_right(both.second).total() == 6 * 40
+  expect both.expect_right(both.first).total() == 9 * 40
+  expect both.expect_right(both.second).total() == 9 * 40
 }
 
 test "on a clean link, the turns cross as they are" {
@@ -105,8 +105,8 @@ test "it fails exactly when the budget ends before the long checks agree" {
   }
 }
 
-// The rest of that round, and a round of farewells.
-const bits_to_leave_after_96_turns = 8 * round_bits
+// The rest of that round, and four rounds of farewells.
+const bits_to_leave_after_96_turns = 11 * round_bits
 
 test "a mismatch starts the long check again" {
   var both = pair(96, settings_with(1000))
@@ -139,8 +139,8 @@ test "a flip in the second check leaves one side a stretch ahead, and a search b
   var both = pair(256, settings_with(2000))
   both.run(at => at == flipped)
 
-  // Eight rounds of talk, four that are lost, four of long check, and the farewells.
-  expect both.expect_both_right().total() == (8 + 4 + 4 + 1) * round_bits
+  // Eight rounds of talk, four that are lost, four of long check, and four of farewells.
+  expect both.expect_both_right().total() == (8 + 4 + 4 + 4) * round_bits
 }
 
 // Has a side spend some rounds with an impostor, who has the key and so passes every check. After
@@ -193,7 +193,7 @@ test "sides that went separate ways meet again, at a cost in proportion to how f
   apart = max(first_extra, second_extra)
   cost = both.expect_both_right()
   expect cost.repeating >= 32 * first_extra
-  expect cost.total() <= (120 + 5 + 20 * apart) * round_bits
+  expect cost.total() <= (120 + 8 + 20 * apart) * round_bits
 }
 
 test "the long check catches sides that each finished a different conversation" {
@@ -203,12 +203,14 @@ test "the long check catches sides that each finished a different conversation" 
 }
 
 test "whichever one or two bits are flipped, both sides agree and leave" {
-  one = each(0..8 * round_bits)
+  one = each(0..11 * round_bits)
+
+  // That's 11 rounds on a clean link, 4 lost to each flip, and the wait for a side that has left.
   for gap in [0, 1, 8, 47, 48, 100] {
     var both = pair(70, settings_with(100_000))
     both.run(at => at == one or at == one + gap)
-    expect both.expect_right(both.first).total() <= 22 * round_bits
-    expect both.expect_right(both.second).total() <= 22 * round_bits
+    expect both.expect_right(both.first).total() <= (11 + 2 * 4 + 16) * round_bits
+    expect both.expect_right(both.second).total() <= (11 + 2 * 4 + 16) * round_bits
   }
 }
 
@@ -221,7 +223,7 @@ test "a side that has agreed stays for one that hasn't" {
 }
 
 test "if the budget ends before one side has heard the long check, only that side fails" {
-  var both = pair(96, settings_with(bits_to_leave_after_96_turns))
+  var both = pair(96, settings_with(8 * round_bits))
   both.run(at => at == 6 * round_bits)
   _ = both.expect_right(both.first)
   expect both.second.finish() fails :out_of_budget(_)
@@ -232,14 +234,22 @@ fn weakest_settings(edit rng: random.Rng, budget: Size) -> Settings {
   Settings { key: random_key(edit rng), budget, stretch: 32, check_bits: 4 }
 }
 
-test "steady noise of 1 in 100 is survived, even with the shortest checks" (
-  seed: u32,
-  turns: Turns,
-) {
+fn expect_steady_noise_survived(seed: u32, turns: Turns) {
   var rng = random.new(seed)
   var both = pair(turns, weakest_settings(edit rng, 40_000), seed)
   both.run(_ => rng.chance(0.01))
   _ = both.expect_both_right()
+}
+
+test "steady noise of 1 in 100 is survived, even with the shortest checks" (
+  seed: u32,
+  turns: Turns,
+) {
+  expect_steady_noise_survived(seed, turns)
+}
+
+test "a side doesn't leave because one round looked like a farewell" {
+  expect_steady_noise_survived(2_681_615_416, 141)
 }
 
 // What the link does for a while.

@@ -238,7 +238,7 @@ fn Side.end_check(edit self) {
 }
 
 fn Side.end_round(edit self) {
-  @ending.note_round(@activity is :confirming and not @is_round_failed)
+  @ending.note_round(has_passed: not @is_round_failed)
   if @is_round_failed {
     @search.note_failure()
     if @activity is :talking { @history.rewind_to(@history.saved.position) }

@@ -80,7 +80,7 @@ fn expect_cheap_burst(seed: u32) -> Int {
   }
 
   // A stretch that passes by chance leads the sides apart, which can cost 20 rounds to mend.
-  expect first.bits_used <= (60 + 5 + 10 + 20 * wrong_saves) * 48 + 2 * length
+  expect first.bits_used <= (60 + 8 + 10 + 20 * wrong_saves) * 48 + 2 * length
   expect first.finish().transcript.bits() == expected
   expect second.finish().transcript.bits() == expected
   wrong_saves
