@@ -15,27 +15,54 @@ pub type Checkpoints<T: Owned> {
   // The newest position that's saved.
   pub readonly position: Size,
 }
+  // This is what makes the number of states logarithmic.
+  claim @slots.size == @position.bit_width()
+  claim every level, slot in @slots {
+    if slot is some(kept) {
+      0 < kept.position <= @position and kept.position.trailing_zeros() == level
+    }
+  }
+  claim @position == 0
+    or @slots[@position.trailing_zeros()] is some(kept) and kept.position == @position
 
 pub fn Checkpoints.new(take start: T) -> Checkpoints<T> {
+  claim result.position == 0 and identical(result.get(0), some(old start))
+
   Checkpoints { start, slots: [], position: 0 }
 }
 
 // Returns what was saved at a position, if it's still kept.
 pub fn Checkpoints.get(self, position: Size) -> read T? {
+  claim if position > @position { result is none }
+  claim if position == @position or position == 0 { result is not none }
+
   if position == 0 { return @start }
   slot = try try @slots.get(position.trailing_zeros())
   if slot.position == position { slot.value } else { none }
 }
 
 pub fn Checkpoints.latest(self) -> read T {
+  claim identical(some(result), @get(@position))
+
   @get(@position) else panic("the newest position is always kept")
 }
 
 // Returns how many states are kept.
-pub fn Checkpoints.count(self) -> Int { 1 + @slots.count(slot => slot is not none) }
+pub fn Checkpoints.count(self) -> Int {
+  claim result <= 1 + @position.bit_width()
+
+  1 + @slots.count(slot => slot is not none)
+}
 
 // Saves a state at the next position, in place of the previous one of its level.
 pub fn Checkpoints.save(edit self, take value: T) {
+  claim @position == old @position + 1 and identical(@get(@position), some(old value))
+
+  // What's kept from before is never changed, though it may be dropped.
+  claim every other: Size {
+    other == @position or @get(other) is none or identical(@get(other), (old self).get(other))
+  }
+
   @position += 1
   level = @position.trailing_zeros()
   if level == @slots.size { @slots.push(none) }
@@ -46,6 +73,16 @@ pub fn Checkpoints.save(edit self, take value: T) {
 pub fn Checkpoints.rewind_to(edit self, position: Size) {
   require @get(position) is not none
 
+  claim @position == position
+  claim every other: Size {
+    if other <= position {
+      identical(@get(other), (old self).get(other))
+    } else {
+      @get(other) is none
+    }
+  }
+
+  @slots.truncate(position.bit_width())
   for edit slot in @slots {
     if slot is some(kept) and kept.position > position { slot = none }
   }
@@ -55,6 +92,9 @@ pub fn Checkpoints.rewind_to(edit self, position: Size) {
 
 // Returns the newest saved position that's at least `distance` back, or else 0.
 pub fn Checkpoints.position_back(self, distance: Size) -> Size {
+  claim @get(result) is not none
+  claim result == 0 or result <= @position - distance
+
   var newest: Size = 0
   for slot in @slots {
     if slot is some(kept) and newest < kept.position <= @position - distance {
@@ -67,6 +107,10 @@ pub fn Checkpoints.position_back(self, distance: Size) -> Size {
 
 // Returns a saved position, at most `distance` back, whose state passes a test.
 pub fn Checkpoints.find_within(self, distance: Size, matches: fn(T) -> Bool) -> Size? {
+  claim if result is some(found) {
+    @get(found) is not none and 0 <= @position - found <= distance
+  }
+
   for slot in @slots {
     if slot is some(kept) and @position - kept.position <= distance and matches(kept.value) {
       return kept.position
