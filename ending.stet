@@ -27,11 +27,24 @@ pub type Ending {
   rounds_waited: Size = 0,
   pub readonly may_leave: Bool = false,
 }
+  claim if @may_leave { @is_agreed }
+  claim every pub method except [note_reply] {
+    @is_agreed == old @is_agreed and @matched_bits <= old @matched_bits
+  }
 
-pub fn Ending.new() -> Ending { Ending {} }
+pub fn Ending.new() -> Ending {
+  claim not result.is_agreed and result.matched_bits == 0
+
+  Ending {}
+}
 
 // Takes in a reply of `bits` bits.
 pub fn Ending.note_reply(edit self, reply: Reply, bits: Size) {
+  claim @is_agreed == (old @is_agreed or reply is not :mismatch and old @matched_bits + bits >= 64)
+  claim if not @is_agreed {
+    @matched_bits == if reply is :mismatch { 0 } else { old @matched_bits + bits }
+  }
+
   if @is_agreed {
     if reply is :farewell { @farewell_bits_this_round = bits }
   } else {

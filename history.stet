@@ -30,6 +30,12 @@ pub type History<C: Conversation> {
   // The turns that were taken and then rewound.
   pub readonly turns_undone: Size,
 }
+  // Nothing else puts a state among the saved ones.
+  claim every pub method except [save] {
+    every position: Size {
+      @saved.get(position) is none or identical(@saved.get(position), (old @saved).get(position))
+    }
+  }
 
 pub fn History.new(take conversation: C) -> History<C> {
   start = Checkpoint { conversation, turns: 0, digest: fingerprints.empty_digest }
@@ -61,12 +67,24 @@ pub fn History.digest(self, key: Key) -> u64 {
 
 // Saves the present state, whose digest the caller has already worked out in order to check it.
 pub fn History.save(edit self, digest: u64) {
+  claim @saved.position == old @saved.position + 1
+  claim identical(@saved.latest().conversation, old @conversation)
+  claim @saved.latest().turns == old @transcript.size
+  claim every position in 0..@saved.position {
+    @saved.get(position) is none or identical(@saved.get(position), (old @saved).get(position))
+  }
+
   @saved.save(Checkpoint { conversation: @conversation, turns: @transcript.size, digest })
 }
 
 // Returns to a saved state, and forgets all that came after it.
 pub fn History.rewind_to(edit self, position: Size) {
   require @saved.get(position) is not none
+
+  claim (old @saved).get(position) is some(earlier)
+    and identical(@conversation, earlier.conversation)
+    and @transcript.size == earlier.turns
+  claim @transcript.size + @turns_undone == old @transcript.size + old @turns_undone
 
   @saved.rewind_to(position)
   checkpoint = @saved.latest()

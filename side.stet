@@ -100,8 +100,12 @@ pub type Side<C: Conversation> {
   // This is a copy, since a side that has agreed still follows the other if that one rewinds.
   agreed: Agreed<C>? = none,
 }
+  claim @bits_used <= @settings.budget
+  claim (@agreed is not none) == @ending.is_agreed
 
 pub fn Side.new(role: Role, take conversation: C, settings: Settings) -> Side<C> {
+  claim result.bits_used == 0 and result.settings == settings and not result.ending.is_agreed
+
   var side = Side<C> { role, settings, history: History.new(conversation) }
   side.start_round()
   side
@@ -109,6 +113,11 @@ pub fn Side.new(role: Role, take conversation: C, settings: Settings) -> Side<C>
 
 // Says what to do next. Once this is `:stop`, call `finish`.
 pub fn Side.action(self) -> Action {
+  claim if @bits_used == @settings.budget { result is :stop }
+
+  // A side never gives up while it has bits left.
+  claim if result is :stop { @ending.is_agreed or @bits_used == @settings.budget }
+
   if @ending.may_leave or @bits_used >= @settings.budget { return :stop }
   is_firsts_bit = match @part {
     :body => (@bits_left_in_part & 1) == 0
@@ -123,6 +132,8 @@ pub fn Side.action(self) -> Action {
 pub fn Side.send(edit self) -> Bool {
   require @action() is :send
 
+  claim @bits_used == old @bits_used + 1 and @settings == old @settings
+
   bit = if @is_turn() { @history.say() } else { @next_outgoing_bit() }
   @count_bit()
   bit
@@ -132,12 +143,23 @@ pub fn Side.send(edit self) -> Bool {
 pub fn Side.receive(edit self, bit: Bool) {
   require @action() is :receive
 
+  claim @bits_used == old @bits_used + 1 and @settings == old @settings
+
   if @is_turn() { @history.hear(bit) } else { @heard.push(bit) }
   @count_bit()
 }
 
 // Returns the agreed transcript. It may be called at any time, such as when the link is lost.
 pub fn Side.finish(take self) -> Agreement<C> fails Failure {
+  claim fails == not old @ending.is_agreed
+  claim if not old @ending.is_agreed and old @bits_used == old @settings.budget {
+    fails :out_of_budget(_)
+  }
+
+  claim if succeeds {
+    result.cost.total() == old @bits_used and result.cost.conversation == result.transcript.size
+  }
+
   cost = @cost()
   agreed = take @agreed else {
     fail if cost.total() >= @settings.budget { :out_of_budget(cost) } else { :stopped_early(cost) }
@@ -148,6 +170,8 @@ pub fn Side.finish(take self) -> Agreement<C> fails Failure {
 
 // Returns what has been spent so far.
 pub fn Side.cost(self) -> Cost {
+  claim result.total() == @bits_used
+
   turns_taken = @history.transcript.size + @history.turns_undone
   kept = if @agreed is some(agreed) { agreed.transcript.size } else { @history.transcript.size }
   Cost { conversation: kept, checking: @bits_used - turns_taken, repeating: turns_taken - kept }
@@ -165,6 +189,8 @@ fn Side.next_outgoing_bit(edit self) -> Bool {
 }
 
 fn Side.count_bit(edit self) {
+  proved require @bits_used < @settings.budget
+
   @bits_used += 1
   @bits_left_in_part -= 1
   if @bits_left_in_part == 0 { @end_part() }

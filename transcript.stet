@@ -7,6 +7,7 @@ pub type Transcript {
   // The number of turns.
   pub readonly size: Size = 0,
 }
+  claim @bytes.size == @size.ceil_div(8)
 
 pub Transcript is Equal
 
@@ -30,6 +31,8 @@ pub fn Transcript.bit(self, turn: Int) -> Bool {
 pub fn Transcript.bits(self) -> List<Bool> { List.filled_by(@size, turn => @bit(turn)) }
 
 internal fn Transcript.push(edit self, bit: Bool) {
+  claim @size == old @size + 1
+
   if (@size & 7) == 0 { @bytes.push(0) }
   @bytes[@size >> 3] |= u8(Int(bit)) << (7 - (@size & 7))
   @size += 1
@@ -38,6 +41,8 @@ internal fn Transcript.push(edit self, bit: Bool) {
 // Keeps only the first `size` turns.
 internal fn Transcript.truncate(edit self, size: Size) {
   require size <= @size
+
+  claim @size == size
 
   @bytes.truncate(size.ceil_div(8))
   if (size & 7) != 0 { @bytes[size >> 3] &= ~(u8(0xff) >> (size & 7)) }
