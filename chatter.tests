@@ -1,6 +1,5 @@
 // A conversation for tests, and the plain, unprotected way to hold it.
 
-import arrays
 import random
 import ./fingerprints { Key }
 import ./history { Conversation }
@@ -54,4 +53,8 @@ pub fn unprotected<C: Conversation>(take first: C, take second: C) -> List<Bool>
   bits
 }
 
-pub fn random_key(edit rng: random.Rng) -> Key { arrays.map([0; 16], _ => u8.wrap(rng.next())) }
+pub fn random_key(edit rng: random.Rng) -> Key {
+  var key: Key = [0; 16]
+  for edit byte in key { byte = u8.wrap(rng.next()) }
+  key
+}

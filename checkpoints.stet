@@ -94,9 +94,18 @@ pub fn Checkpoints.rewind_to(edit self, position: Size) {
 pub fn Checkpoints.position_back(self, distance: Size) -> Size {
   claim @get(result) is not none
   claim result == 0 or result <= @position - distance
+  claim every other: Size {
+    if @get(other) is not none and other <= @position - distance { other <= result }
+  }
 
   var newest: Size = 0
-  for slot in @slots {
+  for level, slot in @slots {
+    invariant every done in 0..level {
+      if @slots[done] is some(kept) and kept.position <= @position - distance {
+        kept.position <= newest
+      }
+    }
+
     if slot is some(kept) and newest < kept.position <= @position - distance {
       newest = kept.position
     }

@@ -38,6 +38,9 @@ pub type History<C: Conversation> {
   }
 
 pub fn History.new(take conversation: C) -> History<C> {
+  claim result.saved.position == 0
+  claim identical(result.saved.latest().conversation, old conversation)
+
   start = Checkpoint { conversation, turns: 0, digest: fingerprints.empty_digest }
   History {
     conversation,
