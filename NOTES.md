@@ -15,3 +15,12 @@ SPEC.md is a short brief, so these were decided here.
 5. My side never goes over the bit budget, and if that ends before the long checks agree, I'm told that it failed.
 6. Every bit on the link is accounted for, as conversation, checking or repeating.
 7. Noise only costs me in proportion to how long it lasted. Once the link is clean again, the sides find each other and finish.
+
+## Other rules
+- A flipped turn repeats its whole stretch, and the last stretch is padded to full length. The padding counts as checking.
+- A side gives up at most one saved stretch for each round that has failed.
+- A side that has agreed, but never hears that the other has, stays until the budget ends and then succeeds. The bits that it spends count as checking.
+- A side that has heard that both agreed leaves within 16 more rounds.
+- Sides with different keys, or that disagree about when the conversation is over, fail when the budget ends.
+- In a failure's cost, `conversation` counts the turns that the side held at the time, which may be wrong ones.
+- `connect` panics if both sides want to send, or both to receive, as when they have the same role.
