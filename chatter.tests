@@ -9,9 +9,12 @@ import ./history { Conversation }
 pub data Chatter {
   secret: u64,
   turns: Size,
+  // It ends sooner if this many ones have been said, so a wrong bit can change its length.
+  max_ones: Size? = none,
   // An impostor says the opposite in this turn.
   lie_at: Size? = none,
   mixed: u64 = 0,
+  ones: Size = 0,
   log: List<Bool> = [],
 }
 
@@ -21,13 +24,14 @@ fn mix(n: u64) -> u64 {
 }
 
 fn Chatter.record(edit self, bit: Bool) {
-  if @log.size >= @turns { panic("a turn was taken after the end") }
+  if @is_over() { panic("a turn was taken after the end") }
   @mixed = mix(@mixed ^ u64(Int(bit)))
+  @ones += Int(bit)
   @log.push(bit)
 }
 
 pub Chatter is Conversation {
-  fn is_over(self) -> Bool { @log.size == @turns }
+  fn is_over(self) -> Bool { @log.size == @turns or @ones == @max_ones }
 
   fn say(edit self) -> Bool {
     bit = ((mix(@mixed ^ @secret) >> 63) == 1) != (@lie_at == @log.size)

@@ -53,3 +53,19 @@ test "any one wrong bit changes all later digests, until it's rewound" {
   for _ in 0..3 { wrong.hear_and_save(List.filled(10, false)) }
   expect right.saved.latest() == wrong.saved.latest()
 }
+
+test "a digest covers every turn since the last save, however many and wherever they start" {
+  saved_turns = each(0..9)
+  new_turns = each(1, 41, 64, 300)
+  var start = History.new(chatter(1, 1000)), digests = Set<u64>()
+  start.hear_and_save(List.filled(saved_turns, false))
+
+  // The last of these has no turn that's set.
+  for set_turn in 0..=new_turns {
+    var history = copy start
+    for turn in 0..new_turns { history.hear(turn == set_turn) }
+    digests.add(history.digest(key))
+  }
+
+  expect digests.size == new_turns + 1
+}

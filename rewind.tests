@@ -8,9 +8,9 @@ fn settings_with(budget: Size) -> Settings { Settings { key: [7; 16], budget, st
 
 data Pair { first: Side<Chatter>, second: Side<Chatter>, expected: List<Bool> }
 
-fn pair(turns: Size, settings: Settings, secret: u64 = 1) -> Pair {
-  first = chatter(secret, turns)
-  second = chatter(~secret, turns)
+fn pair(turns: Size, settings: Settings, secret: u64 = 1, max_ones: Size? = none) -> Pair {
+  first = Chatter { secret, turns, max_ones }
+  second = Chatter { secret: ~secret, turns, max_ones }
   Pair {
     first: Side.new(:first, first, settings),
     second: Side.new(:second, second, settings),
@@ -257,9 +257,13 @@ type Weather = clean | some_flips | many_flips | garbage | inverted | stuck(Bool
 data Spell { weather: Weather, length: u8 }
 type Forecast = List<Spell> where it.size <= 12
 
+fn weather_by_bit(forecast: Forecast) -> List<Weather> {
+  forecast.flat_map(spell => List.filled(4 * Int(spell.length), spell.weather))
+}
+
 // Runs both sides through the spells, and then over a clean link.
 fn Pair.run_through(edit self, forecast: Forecast, edit rng: random.Rng) {
-  weathers = forecast.flat_map(spell => List.filled(4 * Int(spell.length), spell.weather))
+  weathers = weather_by_bit(forecast)
   var sent = List<Bool>()
   connect(edit @first, edit @second, (at, bit) => {
     sent.push(bit)
@@ -276,6 +280,18 @@ fn Pair.run_through(edit self, forecast: Forecast, edit rng: random.Rng) {
   })
 }
 
+fn Pair.expect_right_or_out_of(self, budget: Size) {
+  for end in [@first, @second] {
+    expect end.cost().total() <= budget
+    _ = end.finish() catch failure {
+      expect failure is :out_of_budget(cost) and cost.total() == budget
+      continue
+    }
+
+    _ = @expect_right(end)
+  }
+}
+
 test "whatever the link does, a side ends with the right transcript or at the end of its budget" (
   seed: u32,
   turns: Turns,
@@ -285,15 +301,7 @@ test "whatever the link does, a side ends with the right transcript or at the en
   budget = rng.below(4000)
   var both = pair(turns, weakest_settings(edit rng, budget), seed)
   both.run_through(forecast, edit rng)
-  for end in [both.first, both.second] {
-    expect end.cost().total() <= budget
-    agreement = end.finish() catch failure {
-      expect failure is :out_of_budget(cost) and cost.total() == budget
-      continue
-    }
-
-    expect agreement.transcript.bits() == both.expected
-  }
+  both.expect_right_or_out_of(budget)
 }
 
 test "whatever the link did, both sides finish once it's clean" (
@@ -302,10 +310,74 @@ test "whatever the link did, both sides finish once it's clean" (
   forecast: Forecast,
 ) {
   var rng = random.new(seed)
-  noisy_bits = forecast.sum(spell => 4 * Int(spell.length))
+  noisy_bits = weather_by_bit(forecast).size
   var both = pair(turns, weakest_settings(edit rng, 2 * turns + 4 * noisy_bits + 4000), seed)
   both.run_through(forecast, edit rng)
   _ = both.expect_both_right()
+}
+
+// Any settings, and a conversation whose length may depend on what's said.
+data Trial { seed: u32, half_stretch: HalfStretch, check_bits: CheckBits, ending: Length }
+type Length = after_turns(Turns) | after_ones(Turns)
+
+fn Trial.pair(self, edit rng: random.Rng, budget: Size) -> Pair {
+  key = random_key(edit rng)
+  settings = Settings { key, budget, stretch: 2 * @half_stretch, check_bits: @check_bits }
+  match @ending {
+    :after_turns(turns) => pair(turns, settings, @seed)
+    :after_ones(ones) => pair(2000, settings, @seed, max_ones: ones)
+  }
+}
+
+test "with any settings and any link, a side is right or has spent its budget" (
+  trial: Trial,
+  forecast: Forecast,
+) {
+  var rng = random.new(trial.seed)
+  budget = rng.below(8000)
+  var both = trial.pair(edit rng, budget)
+  both.run_through(forecast, edit rng)
+  both.expect_right_or_out_of(budget)
+}
+
+test "with any settings, both sides finish once the link is clean" (
+  trial: Trial,
+  forecast: Forecast,
+) {
+  var rng = random.new(trial.seed)
+  var both = trial.pair(edit rng, 100_000)
+  both.run_through(forecast, edit rng)
+  _ = both.expect_both_right()
+}
+
+// Heavy noise fails a stretch in many places at once, which would hide a part that isn't hashed.
+test "with any settings, about one flip in every three rounds is survived" (trial: Trial) {
+  var rng = random.new(trial.seed)
+  var both = trial.pair(edit rng, 100_000)
+  flips_per_bit = 1.0 / F64(6 * (trial.half_stretch + trial.check_bits))
+  both.run(_ => rng.chance(flips_per_bit))
+  _ = both.expect_both_right()
+}
+
+test "a flip in any turn is caught, wherever in a byte the stretches and the conversation end" {
+  stretch = each(32, 34, 36, 38, 64, 70, 128, 130, 256)
+  turns = 3 * stretch - each(0, 5)
+  start = pair(turns, Settings { key: [7; 16], budget: 10_000, stretch, check_bits: 32 })
+  for turn in 0..turns {
+    var both = copy start
+    both.run(at => at == turn + 64 * (turn / stretch))
+    expect both.expect_both_right().repeating == min(stretch, turns - turn / stretch * stretch)
+  }
+}
+
+test "a flip that ends the conversation too soon or too late for one side is mended" {
+  // Some of these end just before a stretch does, and some just after.
+  start = pair(1000, Settings { key: [7; 16], budget: 10_000 }, max_ones: each(24..42))
+  for flipped in 0..160 {
+    var both = copy start
+    both.run(at => at == flipped)
+    _ = both.expect_both_right()
+  }
 }
 
 test "sides with different keys never agree" {
