@@ -42,7 +42,7 @@ fn main() {
 ```
 ```text
 heard 200 in 1000000110000101
-448 bits of checking, 16 repeated
+528 bits of checking, 16 repeated
 ```
 
 The package does no input or output. On a real device, drive one side yourself, where `Link` is your own port:
@@ -77,12 +77,12 @@ demo/main.stet has two devices book a meeting at four levels of noise, with and 
 Time is cut into rounds of `stretch + 2 * check_bits` bits: a body, and then a short check from each side.
 1. **Talking.** The body is the next turns of the conversation. If the checks agree, each side saves its state. If not, it tries that stretch again.
 2. **Searching.** After two failures in a row, the body is a hash of a saved state that the side offers to meet at. The offers go back by doubling distances, and a side that has the offered state returns to it. States are thinned as they age, so after n stretches a side keeps at most log2(n) + 2.
-3. **Confirming.** Once the conversation is over, the body is a long check of the whole transcript. A side agrees when 64 bits in a row have matched. It keeps that result, and stays until the other side says that it has agreed too.
+3. **Confirming.** Once the conversation is over, the body is a long check of the whole transcript. A side agrees when 64 bits in a row have matched. It keeps that result, and stays until the other side says that it has agreed too, and that it knows that both have.
 
 If the hashes (SipHash-1-3) behave as random ones, a wrong transcript has a chance of about 2^-60 each time that it reaches the long check. The design follows Haeupler's meeting points, from "Interactive Channel Capacity Revisited" (2014), but is a simpler variant, and doesn't claim that paper's rates.
 
 ## What it costs
-A clean run takes one round for each stretch, and then from two to eight more to end it (four by default). Noise adds to that, so leave room in the budget. bench/main.stet measured these on ten million turns, with random flips:
+A clean run takes one round for each stretch, and then from three to nine more to end it (five by default). Noise adds to that, so leave room in the budget. bench/main.stet measured these on ten million turns, with random flips:
 
 | Flips | `stretch` | Share of the link that's conversation, with checks of 4 bits | With 8 bits |
 |-|-:|-:|-:|

@@ -1,7 +1,11 @@
 // Decides when a finished conversation is agreed, and when a side may leave.
 //
 // A side that has agreed can't leave at once, since the other may have missed its long check. It
-// goes on sending one, marked as a farewell, until it has heard a whole farewell back.
+// goes on sending one, marked as a farewell, until it has heard a whole farewell back. The other
+// may have missed that too, so it then sends receipts, and leaves when it hears one. A round that
+// passes wouldn't do for a receipt, since noise can turn a spoiled short check into a good one.
+
+import ./fingerprints { Message }
 
 // How many bits have to match to make a long check or a farewell. They may not fit in one body, so
 // they're added up over rounds, each with a fresh hash.
@@ -12,7 +16,7 @@ const long_check_bits = 64
 const max_rounds_waited = 16
 
 // What a side heard from the other in a round of the long check.
-pub type Reply = mismatch | long_check | farewell
+pub type Reply = mismatch | long_check | farewell | receipt
 
 pub type Ending {
   // The bits of long check that have matched since the last mismatch.
@@ -22,8 +26,7 @@ pub type Ending {
   // The bits of farewell that this side has heard while it sent its own.
   farewell_bits: Size = 0,
   farewell_bits_this_round: Size = 0,
-  // Those that came in rounds that passed, in which the other side must have heard as many.
-  farewell_bits_returned: Size = 0,
+  has_receipt_this_round: Bool = false,
   rounds_waited: Size = 0,
   pub readonly may_leave: Bool = false,
 }
@@ -38,6 +41,12 @@ pub fn Ending.new() -> Ending {
   Ending {}
 }
 
+// Returns what this side has to say in a round of the long check.
+pub fn Ending.message(self) -> Message {
+  if not @is_agreed { return :long_check }
+  if @farewell_bits >= long_check_bits { :receipt } else { :farewell }
+}
+
 // Takes in a reply of `bits` bits.
 pub fn Ending.note_reply(edit self, reply: Reply, bits: Size) {
   claim @is_agreed == (old @is_agreed or reply is not :mismatch and old @matched_bits + bits >= 64)
@@ -46,7 +55,8 @@ pub fn Ending.note_reply(edit self, reply: Reply, bits: Size) {
   }
 
   if @is_agreed {
-    if reply is :farewell { @farewell_bits_this_round = bits }
+    if reply is :farewell | :receipt { @farewell_bits_this_round = bits }
+    @has_receipt_this_round = reply is :receipt
   } else {
     @matched_bits = if reply is :mismatch { 0 } else { @matched_bits + bits }
     @is_agreed = @matched_bits >= long_check_bits
@@ -58,9 +68,12 @@ pub fn Ending.note_rewind(edit self) { @matched_bits = 0 }
 
 pub fn Ending.note_round(edit self, has_passed: Bool) {
   if not @is_agreed { return }
-  if @farewell_bits >= long_check_bits { @rounds_waited += 1 }
+  if @message() is :receipt {
+    @rounds_waited += 1
+    @may_leave = (@has_receipt_this_round and has_passed) or @rounds_waited >= max_rounds_waited
+  }
+
   @farewell_bits += @farewell_bits_this_round
-  if has_passed { @farewell_bits_returned += @farewell_bits_this_round }
   @farewell_bits_this_round = 0
-  @may_leave = @farewell_bits_returned >= long_check_bits or @rounds_waited >= max_rounds_waited
+  @has_receipt_this_round = false
 }

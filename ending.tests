@@ -24,7 +24,25 @@ test "a rewind starts the long check again" {
 test "a side stays until it has heard 64 bits of farewell while it sent its own" {
   expect not after_replies(List.filled(100, Reply.long_check)).may_leave
   expect not after_replies([:farewell, :farewell, :farewell]).may_leave
-  expect after_replies([:farewell, :farewell, :farewell, :mismatch, :farewell]).may_leave
+  replies: List<Reply> = [:farewell, :farewell, :farewell, :mismatch, :farewell]
+  expect after_replies(replies[..4]).message() is :farewell
+  expect after_replies(replies).message() is :receipt
+  expect after_replies(replies + [:receipt]).may_leave
+}
+
+test "a side only leaves early on a receipt, in a round that passed and in which it sent its own" {
+  agreed: List<Reply> = [:long_check, :long_check]
+  expect not after_replies(agreed + List.filled(17, Reply.farewell)).may_leave
+  expect not after_replies(agreed + [:receipt, :receipt]).may_leave
+
+  var ending = after_replies(agreed + [:receipt, :receipt])
+  ending.note_reply(:receipt, 32)
+  ending.note_round(has_passed: false)
+  ending.note_round(has_passed: true)
+  expect not ending.may_leave
+  ending.note_reply(:receipt, 32)
+  ending.note_round(has_passed: true)
+  expect ending.may_leave
 }
 
 test "part of a farewell, which may be chance, never makes a side leave" {

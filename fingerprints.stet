@@ -13,7 +13,18 @@ pub type Key = [u8; 16]
 pub type Role = first | second
 
 // Fingerprints for different purposes are unrelated, so one can't be taken for another.
-pub type Purpose = stretch_check | meeting_check | ending_check | offer | long_check | farewell
+pub type Purpose =
+  | stretch_check
+  | meeting_check
+  | ending_check
+  | offer
+  | long_check
+  | farewell
+  | receipt
+
+// What a side's long check says of it. A farewell comes from a side that has already agreed, and a
+// receipt from one that has also heard a whole farewell.
+pub type Message = long_check | farewell | receipt
 
 pub const empty_digest: u64 = 0
 
@@ -33,12 +44,17 @@ pub fn fingerprint(key: Key, digest: u64, round: Size, purpose: Purpose, sender:
   siphash.siphash13(key, digest, label.le_bytes())
 }
 
-// Returns a round's part of the long check. A farewell is one from a side that has already agreed.
-// The lowest bit tells them apart, since the parts that are sent could otherwise match by chance,
-// and a missed farewell keeps a side waiting.
-pub fn long_check(key: Key, digest: u64, round: Size, is_farewell: Bool, sender: Role) -> u64 {
-  purpose: Purpose = if is_farewell { :farewell } else { :long_check }
-  (fingerprint(key, digest, round, purpose, sender) <<% 1) | u64(Int(is_farewell))
+// Returns a round's part of the long check. The two lowest bits tell the messages apart, since the
+// parts that are sent could otherwise match by chance, and a missed message keeps a side waiting.
+pub fn long_check(key: Key, digest: u64, round: Size, message: Message, sender: Role) -> u64 {
+  match message {
+    :long_check => fingerprint(key, digest, round, :long_check, sender) <<% 1
+    :farewell => (fingerprint(key, digest, round, :farewell, sender) <<% 1) | 1
+    :receipt => {
+      farewell_bit = fingerprint(key, digest, round, :farewell, sender) & 1
+      (fingerprint(key, digest, round, :receipt, sender) <<% 2) | ((farewell_bit ^ 1) << 1) | 1
+    }
+  }
 }
 
 // The two checks that end a round. Only as many of their low bits are sent as the settings say.

@@ -23,6 +23,11 @@ test "each round, purpose and sender has its own fingerprint" {
   expect seen.size == 40 * Purpose.all.size * 2
 }
 
+test "the two lowest bits tell a round's three messages apart" (digest: u64, round: Size) {
+  low_bits = Message.all.map(message => long_check(key, digest, round, message, :first) & 3)
+  expect Set.of(low_bits).size == 3
+}
+
 test "the 4-bit checks of two transcripts match in about one round of 16, for each side apart" {
   var first = 0, second = 0, both = 0
   for round in 0..25_600 {

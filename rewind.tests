@@ -63,8 +63,8 @@ test "a farewell isn't missed where its hash matches the long check's" {
   key: Key = [0, 0, 2, 2, 0, 2, 225, 225, 2, 2, 1, 2, 1, 1, 0, 0]
   var both = pair(1, Settings { key, budget: 100_000, stretch: 32, check_bits: 4 }, 0)
   both.run(_ => false)
-  expect both.expect_right(both.first).total() == 9 * 40
-  expect both.expect_right(both.second).total() == 9 * 40
+  expect both.expect_right(both.first).total() == 10 * 40
+  expect both.expect_right(both.second).total() == 10 * 40
 }
 
 test "on a clean link, the turns cross as they are" {
@@ -105,8 +105,8 @@ test "it fails exactly when the budget ends before the long checks agree" {
   }
 }
 
-// The rest of that round, and four rounds of farewells.
-const bits_to_leave_after_96_turns = 11 * round_bits
+// The rest of that round, four rounds of farewells, and one of receipts.
+const bits_to_leave_after_96_turns = 12 * round_bits
 
 test "a mismatch starts the long check again" {
   var both = pair(96, settings_with(1000))
@@ -139,8 +139,8 @@ test "a flip in the second check leaves one side a stretch ahead, and a search b
   var both = pair(256, settings_with(2000))
   both.run(at => at == flipped)
 
-  // Eight rounds of talk, four that are lost, four of long check, and four of farewells.
-  expect both.expect_both_right().total() == (8 + 4 + 4 + 4) * round_bits
+  // Eight rounds of talk, four that are lost, four of long check, and five to take leave.
+  expect both.expect_both_right().total() == (8 + 4 + 4 + 5) * round_bits
 }
 
 // Has a side spend some rounds with an impostor, who has the key and so passes every check. After
@@ -193,7 +193,7 @@ test "sides that went separate ways meet again, at a cost in proportion to how f
   apart = max(first_extra, second_extra)
   cost = both.expect_both_right()
   expect cost.repeating >= 32 * first_extra
-  expect cost.total() <= (120 + 8 + 20 * apart) * round_bits
+  expect cost.total() <= (120 + 9 + 20 * apart) * round_bits
 }
 
 test "the long check catches sides that each finished a different conversation" {
@@ -203,15 +203,24 @@ test "the long check catches sides that each finished a different conversation" 
 }
 
 test "whichever one or two bits are flipped, both sides agree and leave" {
-  one = each(0..11 * round_bits)
+  one = each(0..12 * round_bits)
 
-  // That's 11 rounds on a clean link, 4 lost to each flip, and the wait for a side that has left.
+  // That's 12 rounds on a clean link, and the rest for the flips and a wait for a side that's gone.
   for gap in [0, 1, 8, 47, 48, 100] {
     var both = pair(70, settings_with(100_000))
     both.run(at => at == one or at == one + gap)
-    expect both.expect_right(both.first).total() <= (11 + 2 * 4 + 16) * round_bits
-    expect both.expect_right(both.second).total() <= (11 + 2 * 4 + 16) * round_bits
+    expect both.expect_right(both.first).total() <= (12 + 23) * round_bits
+    expect both.expect_right(both.second).total() <= (12 + 23) * round_bits
   }
+}
+
+test "noise that damages a farewell and mends the check that says so leaves nobody waiting" {
+  var both = pair(96, Settings { key: [7; 16], budget: 100_000 })
+  both.run(at => 383 <= at <= 391)
+
+  // That's one round more than on a clean link.
+  expect both.expect_right(both.first).total() == 8 * 80
+  expect both.expect_right(both.second).total() == 8 * 80
 }
 
 test "a side that has agreed stays for one that hasn't" {

@@ -9,7 +9,7 @@
 // short check is what this side expected.
 
 import ./ending { Ending, Reply }
-import ./fingerprints { Heard, Key, Purpose, Role, ShortChecks }
+import ./fingerprints { Heard, Key, Message, Purpose, Role, ShortChecks }
 import ./history { Conversation, History }
 import ./search { Search }
 import ./transcript { Transcript }
@@ -224,7 +224,7 @@ fn Side.start_round(edit self) {
   @outgoing = match @activity {
     :talking => 0
     :searching => @offer()
-    :confirming => @long_check(@role, is_farewell: @ending.is_agreed)
+    :confirming => @long_check(@role, @ending.message())
   }
 }
 
@@ -317,16 +317,15 @@ fn Side.read_long_check(edit self) {
 }
 
 fn Side.reply(self) -> Reply {
-  if @heard.matches(@long_check(@role.other(), is_farewell: false)) { return :long_check }
-  if @heard.matches(@long_check(@role.other(), is_farewell: true)) { :farewell } else { :mismatch }
+  sender = @role.other()
+  if @heard.matches(@long_check(sender, :long_check)) { return :long_check }
+  if @heard.matches(@long_check(sender, :farewell)) { return :farewell }
+
+  // A receipt answers a farewell. To accept one any sooner would weaken the long check.
+  if @ending.is_agreed and @heard.matches(@long_check(sender, :receipt)) { return :receipt }
+  :mismatch
 }
 
-fn Side.long_check(self, sender: Role, is_farewell: Bool) -> u64 {
-  fingerprints.long_check(
-    @settings.key,
-    @history.saved.latest().digest,
-    @round,
-    is_farewell,
-    sender,
-  )
+fn Side.long_check(self, sender: Role, message: Message) -> u64 {
+  fingerprints.long_check(@settings.key, @history.saved.latest().digest, @round, message, sender)
 }

@@ -6,7 +6,7 @@ test "a protected pair books the right slot, or says that it gave up" {
   expect stdout.out.utf8_lossy().trim_end() == """
     With 0 flips in 1000 bits
       unprotected: Ann books slot 800, Bo books slot 800
-      protected:   Ann books slot 800, Bo books slot 800 (1602 bits of talk, 1230 of checking, 0 repeated)
+      protected:   Ann books slot 800, Bo books slot 800 (1602 bits of talk, 1278 of checking, 0 repeated)
     With 2 flips in 1000 bits
       unprotected: Ann books no slot, Bo books slot 307
       protected:   Ann books slot 800, Bo books slot 800 (1602 bits of talk, 2154 of checking, 420 repeated)
