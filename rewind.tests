@@ -223,6 +223,34 @@ test "noise that damages a farewell and mends the check that says so leaves nobo
   expect both.expect_right(both.second).total() == 8 * 80
 }
 
+// Inverts one side's first bit in each default round, and then the checks that would say so.
+fn is_hidden_flip(at: Size, side: Int) -> Bool { at % 80 == side or at % 80 >= 64 }
+
+test "wherever a burst of up to ten rounds falls, both sides leave at a cost in proportion" {
+  length = each(9, 17, 90, 170, 330, 480, 640, 800)
+  only_side = each(none, some(0), some(1))
+  clean = pair(8 * 64, Settings { key: [7; 16], budget: 100_000 })
+  for start in 0..13 * 80 by 3 {
+    var both = copy clean
+    both.run(at => {
+      start <= at < start + length and (only_side.map(side => is_hidden_flip(at, side)) else true)
+    })
+
+    for end in [both.first, both.second] {
+      // That's 13 rounds on a clean link, 4 to meet again, and the wait for a side that's gone.
+      expect both.expect_right(end).total() <= (13 + 4 + 16) * 80 + length
+    }
+  }
+}
+
+// No protocol can rule this out, as NOTES.md explains.
+test "a side that misses every farewell and receipt stays until its budget ends, and succeeds" {
+  var both = pair(96, Settings { key: [7; 16], budget: 100_000 })
+  both.run(at => 4 * 80 <= at < 22 * 80 and is_hidden_flip(at, 1))
+  expect both.expect_right(both.first).total() == 100_000
+  expect both.expect_right(both.second).total() == 22 * 80
+}
+
 test "a side that has agreed stays for one that hasn't" {
   var both = pair(96, settings_with(100_000))
 
@@ -270,9 +298,8 @@ fn weather_by_bit(forecast: Forecast) -> List<Weather> {
   forecast.flat_map(spell => List.filled(4 * Int(spell.length), spell.weather))
 }
 
-// Runs both sides through the spells, and then over a clean link.
-fn Pair.run_through(edit self, forecast: Forecast, edit rng: random.Rng) {
-  weathers = weather_by_bit(forecast)
+// Runs both sides through the weather of each bit, and then over a clean link.
+fn Pair.run_through(edit self, weathers: [Weather], edit rng: random.Rng) {
   var sent = List<Bool>()
   connect(edit @first, edit @second, (at, bit) => {
     sent.push(bit)
@@ -309,7 +336,7 @@ test "whatever the link does, a side ends with the right transcript or at the en
   var rng = random.new(seed)
   budget = rng.below(4000)
   var both = pair(turns, weakest_settings(edit rng, budget), seed)
-  both.run_through(forecast, edit rng)
+  both.run_through(weather_by_bit(forecast), edit rng)
   both.expect_right_or_out_of(budget)
 }
 
@@ -321,7 +348,7 @@ test "whatever the link did, both sides finish once it's clean" (
   var rng = random.new(seed)
   noisy_bits = weather_by_bit(forecast).size
   var both = pair(turns, weakest_settings(edit rng, 2 * turns + 4 * noisy_bits + 4000), seed)
-  both.run_through(forecast, edit rng)
+  both.run_through(weather_by_bit(forecast), edit rng)
   _ = both.expect_both_right()
 }
 
@@ -345,7 +372,7 @@ test "with any settings and any link, a side is right or has spent its budget" (
   var rng = random.new(trial.seed)
   budget = rng.below(8000)
   var both = trial.pair(edit rng, budget)
-  both.run_through(forecast, edit rng)
+  both.run_through(weather_by_bit(forecast), edit rng)
   both.expect_right_or_out_of(budget)
 }
 
@@ -355,8 +382,30 @@ test "with any settings, both sides finish once the link is clean" (
 ) {
   var rng = random.new(trial.seed)
   var both = trial.pair(edit rng, 100_000)
-  both.run_through(forecast, edit rng)
+  both.run_through(weather_by_bit(forecast), edit rng)
   _ = both.expect_both_right()
+}
+
+test "with any settings, a burst of up to ten rounds near the end leaves nobody waiting" (
+  trial: Trial,
+  weather: Weather,
+) {
+  var rng = random.new(trial.seed)
+  round = 2 * (trial.half_stretch + trial.check_bits)
+  var both = trial.pair(edit rng, 1_000_000)
+  var clean = copy both
+  clean.run(_ => false)
+  clean_bits = clean.expect_both_right().total()
+
+  start = max(clean_bits - rng.below(10 * round), 0)
+  length = rng.below(10 * round + 1)
+  both.run_through(List.filled(start, Weather.clean) + List.filled(length, weather), edit rng)
+  first_bits = both.expect_right(both.first).total()
+  second_bits = both.expect_right(both.second).total()
+  expect (first_bits - second_bits).abs() <= 16 * round
+
+  // This leaves room to mend a few stretches that passed a short check by chance.
+  expect max(first_bits, second_bits) <= clean_bits + 100 * round
 }
 
 // Heavy noise fails a stretch in many places at once, which would hide a part that isn't hashed.

@@ -229,14 +229,15 @@ fn Side.start_round(edit self) {
 }
 
 fn Side.next_activity(self) -> Activity {
-  if @search.is_needed() { return :searching }
+  // Once both have agreed there's nothing to look for, and every round is a chance to say so.
+  if @search.is_needed() and @ending.message() is not :receipt { return :searching }
   if @history.conversation.is_over() { :confirming } else { :talking }
 }
 
 fn Side.end_body(edit self) {
   match @activity {
     :talking => {}
-    :searching => @read_offer()
+    :searching => if @has_heard_receipt() { @search.note_meeting() } else { @read_offer() }
     :confirming => @read_long_check()
   }
 
@@ -320,10 +321,12 @@ fn Side.reply(self) -> Reply {
   sender = @role.other()
   if @heard.matches(@long_check(sender, :long_check)) { return :long_check }
   if @heard.matches(@long_check(sender, :farewell)) { return :farewell }
+  if @has_heard_receipt() { :receipt } else { :mismatch }
+}
 
-  // A receipt answers a farewell. To accept one any sooner would weaken the long check.
-  if @ending.is_agreed and @heard.matches(@long_check(sender, :receipt)) { return :receipt }
-  :mismatch
+// A receipt answers a farewell. To accept one any sooner would weaken the long check.
+fn Side.has_heard_receipt(self) -> Bool {
+  @ending.is_agreed and @heard.matches(@long_check(@role.other(), :receipt))
 }
 
 fn Side.long_check(self, sender: Role, message: Message) -> u64 {

@@ -79,8 +79,12 @@ fn expect_cheap_burst(seed: u32) -> Int {
     wrong_saves += Int(second.has_saved_wrong(positions[1], expected))
   }
 
+  // One side has left, and the other's bits count too.
+  connect(edit first, edit second, (_, bit) => bit)
+  bits_used = max(first.bits_used, second.bits_used)
+
   // A stretch that passes by chance leads the sides apart, which can cost 20 rounds to mend.
-  expect first.bits_used <= (60 + 8 + 10 + 20 * wrong_saves) * 48 + 2 * length
+  expect bits_used <= (60 + 9 + 9 + 20 * wrong_saves) * 48 + 2 * length
   expect first.finish().transcript.bits() == expected
   expect second.finish().transcript.bits() == expected
   wrong_saves

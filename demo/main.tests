@@ -12,7 +12,7 @@ test "a protected pair books the right slot, or says that it gave up" {
       protected:   Ann books slot 800, Bo books slot 800 (1602 bits of talk, 2154 of checking, 420 repeated)
     With 10 flips in 1000 bits
       unprotected: Ann books slot 286, Bo books slot 327
-      protected:   Ann books slot 800, Bo books slot 800 (1602 bits of talk, 4264 of checking, 1142 repeated)
+      protected:   Ann books slot 800, Bo books slot 800 (1602 bits of talk, 3592 of checking, 1142 repeated)
     With 100 flips in 1000 bits
       unprotected: Ann books slot 12, Bo books slot 3
       protected:   Ann gives up: the budget of 10000 bits ended before the long checks agreed
