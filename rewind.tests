@@ -116,6 +116,33 @@ test "a mismatch starts the long check again" {
   expect both.expect_both_right().total() == bits_to_leave_after_96_turns + 3 * round_bits
 }
 
+test "any one flip in 64 bits of long check keeps the side that hears it from agreeing" {
+  stretch = each(32, 64, 128)
+  round = stretch + 16
+  clean = pair(stretch, Settings { key: [7; 16], budget: round + 128 / stretch * round, stretch })
+  for bit in 0..128 {
+    var both = copy clean
+    both.run(at => at == round + bit / stretch * round + bit % stretch)
+    hearer = if bit % 2 == 0 { both.second } else { both.first }
+    expect hearer.finish() fails :out_of_budget(_)
+  }
+}
+
+test "one round of long check that's replayed never adds up to a whole one" {
+  var both = pair(96, settings_with(10_000)), sent = List<Bool>()
+  connect(edit both.first, edit both.second, (at, bit) => {
+    sent.push(bit)
+    if at >= 4 * round_bits and at % round_bits < 32 {
+      sent[3 * round_bits + at % round_bits]
+    } else {
+      bit
+    }
+  })
+
+  expect both.first.finish() fails :out_of_budget(_)
+  expect both.second.finish() fails :out_of_budget(_)
+}
+
 test "finishing early is a different failure" {
   var end = Side.new(:first, chatter(1, 96), settings_with(1000))
   _ = end.send()

@@ -1,6 +1,7 @@
 // These tests look inside a side. rewind.tests has those that a user could write.
 
 import random
+import siphash
 import ./chatter { Chatter, chatter, random_key, unprotected }
 import ./rewind { connect }
 
@@ -101,4 +102,100 @@ test "a burst of noise costs at most about twice its length" (seed: u32) {
 
 test "a burst in which a short check passes by chance is mended too" {
   expect expect_cheap_burst(87_252_246) == 1
+}
+
+// Passes one round between two sides with a stretch of 32 and checks of 8.
+fn pass_round(edit first: Side<Chatter>, edit second: Side<Chatter>, are_checks_flipped: Bool) {
+  for at in 0..48 {
+    pass_bit(edit first, edit second, are_checks_flipped and at == 32)
+  }
+}
+
+fn sides(turns: Size) -> (Side<Chatter>, Side<Chatter>) {
+  settings = Settings { key: [7; 16], budget: 100_000, stretch: 32 }
+  (Side.new(:first, chatter(1, turns), settings), Side.new(:second, chatter(2, turns), settings))
+}
+
+test "bits of long check that matched before a rewind don't count after it" {
+  var (first, second) = sides(96)
+  for _ in 0..4 {
+    pass_round(edit first, edit second, are_checks_flipped: false)
+  }
+
+  // Two more rounds of long check match, but fail, and so does the search until it goes back.
+  while first.history.saved.position == 3 {
+    pass_round(edit first, edit second, are_checks_flipped: true)
+  }
+
+  while first.activity is not :confirming {
+    pass_round(edit first, edit second, are_checks_flipped: false)
+  }
+
+  for _ in 0..4 {
+    expect not first.ending.is_agreed
+    pass_round(edit first, edit second, are_checks_flipped: false)
+  }
+
+  expect first.ending.is_agreed
+}
+
+test "a side gives up at most one saved stretch for each round that has failed" {
+  var (first, second) = sides(32 * 200)
+  for _ in 0..128 {
+    pass_round(edit first, edit second, are_checks_flipped: false)
+  }
+
+  // Every offer arrives, but no round passes, so the search goes back as fast as it may.
+  for failed_rounds in 1..=100 {
+    pass_round(edit first, edit second, are_checks_flipped: true)
+    expect 128 - first.history.saved.position <= failed_rounds
+    expect 128 - second.history.saved.position <= failed_rounds
+  }
+
+  expect first.history.saved.position < 128
+}
+
+// Works out a round's long check from the turns alone, with none of the package's code.
+fn plain_long_check(settings: Settings, turns: [Bool], round: Size, sender: Int) -> u64 {
+  var digest: u64 = 0
+  for start in 0..turns.size by settings.stretch {
+    end = min(start + settings.stretch, turns.size)
+    var bytes = List.filled(end.ceil_div(8), u8(0))
+    for turn in 0..end {
+      if turns[turn] { bytes[turn / 8] |= u8(128) >> (turn % 8) }
+    }
+
+    digest = siphash.siphash13(settings.key, digest +% u64(end), bytes[start / 8..])
+  }
+
+  siphash.siphash13(settings.key, digest, u64(16 * round + 8 + sender).le_bytes()) <<% 1
+}
+
+type Turns = Int where 0 <= it <= 300
+type HalfStretch = Int where 16 <= it <= 80
+
+test "the long check on the link is a fresh hash of the whole transcript in each round" (
+  key: Key,
+  turns: Turns,
+  half_stretch: HalfStretch,
+) {
+  settings = Settings { key, budget: 100_000, stretch: 2 * half_stretch }
+  var first = Side.new(:first, chatter(1, turns), settings)
+  var second = Side.new(:second, chatter(2, turns), settings)
+  var link = List<Bool>()
+  connect(edit first, edit second, (_, bit) => {
+    link.push(bit)
+    bit
+  })
+
+  said = unprotected(chatter(1, turns), chatter(2, turns))
+  talking_rounds = turns.ceil_div(settings.stretch)
+  for done in talking_rounds..talking_rounds + 64.ceil_div(half_stretch) {
+    for sender in 0..2 {
+      expected = plain_long_check(settings, said, done + 1, sender)
+      for at in 0..min(half_stretch, 64) {
+        expect link[done * (settings.stretch + 16) + 2 * at + sender] == ((expected >> at) & 1 == 1)
+      }
+    }
+  }
 }
