@@ -23,13 +23,21 @@ pub trait Conversation: Owned + Copy {
 // A conversation as it was after `turns` turns, whose transcript has this digest.
 pub data Checkpoint<C: Conversation> { conversation: C, turns: Size, digest: u64 }
 
+// A count that only proofs keep, and that has no limit.
+pub spec data Count { value: Int = 0 }
+
 pub type History<C: Conversation> {
   pub readonly conversation: C,
   pub readonly transcript: Transcript,
   pub readonly saved: Checkpoints<Checkpoint<C>>,
   // The turns that were taken and then rewound.
   pub readonly turns_undone: Size,
+  pub readonly stretches_given_up: ProofOnly<Count> = proof_only(Count {}),
 }
+  claim every pub method {
+    @stretches_given_up.value
+      == old @stretches_given_up.value + max(old @saved.position - @saved.position, 0)
+  }
   // Nothing else puts a state among the saved ones.
   claim every pub method except [save] {
     every position: Size {
@@ -89,6 +97,8 @@ pub fn History.rewind_to(edit self, position: Size) {
     and @transcript.size == earlier.turns
   claim @transcript.size + @turns_undone == old @transcript.size + old @turns_undone
 
+  @stretches_given_up =
+    proof_only(Count { value: @stretches_given_up.value + @saved.position - position })
   @saved.rewind_to(position)
   checkpoint = @saved.latest()
   @turns_undone += @transcript.size - checkpoint.turns

@@ -10,7 +10,7 @@
 
 import ./ending { Ending, Reply }
 import ./fingerprints { Heard, Key, Message, Purpose, Role, ShortChecks }
-import ./history { Conversation, History }
+import ./history { Conversation, Count, History }
 import ./search { Search }
 import ./transcript { Transcript }
 
@@ -95,6 +95,7 @@ pub type Side<C: Conversation> {
   digest: u64 = 0,
   checks: ShortChecks = ShortChecks { first: 0, second: 0 },
   is_round_failed: Bool = false,
+  failed_rounds: ProofOnly<Count> = proof_only(Count {}),
 
   ending: Ending = Ending.new(),
   // This is a copy, since a side that has agreed still follows the other if that one rewinds.
@@ -102,6 +103,8 @@ pub type Side<C: Conversation> {
 }
   claim @bits_used <= @settings.budget
   claim (@agreed is not none) == @ending.is_agreed
+  // A side gives up at most one saved stretch for each round that has failed.
+  claim @history.stretches_given_up.value + @search.allowance <= @failed_rounds.value
 
 pub fn Side.new(role: Role, take conversation: C, settings: Settings) -> Side<C> {
   claim result.bits_used == 0 and result.settings == settings and not result.ending.is_agreed
@@ -265,8 +268,11 @@ fn Side.end_check(edit self) {
 }
 
 fn Side.end_round(edit self) {
+  claim @failed_rounds.value == old @failed_rounds.value + Int(old @is_round_failed)
+
   @ending.note_round(has_passed: not @is_round_failed)
   if @is_round_failed {
+    @failed_rounds = proof_only(Count { value: @failed_rounds.value + 1 })
     @search.note_failure()
     if @activity is :talking { @history.rewind_to(@history.saved.position) }
     return
