@@ -6,6 +6,7 @@
 // chance, that doesn't make them any likelier to match in the next round.
 
 import siphash
+import ./transcript { packed }
 
 pub type Key = [u8; 16]
 
@@ -32,9 +33,31 @@ pub fn Role.other(self) -> Role {
   if self is :first { :second } else { :first }
 }
 
+// SipHash-1-3. No proof needs to look inside it.
+pub spec fn hash(key: Key, first: u64, bytes: [u8]) -> u64 {
+  opaque
+  siphash.siphash_with_prefix_spec(key[..], first, bytes, 1, 3)
+}
+
+// What the digest of a transcript should be: a chain of hashes, one for each stretch, that takes in
+// every turn.
+pub spec fn digest_of(key: Key, stretch: Int, turns: [Bool]) -> u64 {
+  opaque
+
+  require stretch > 0
+  decreases turns.size
+
+  if turns.size == 0 { return empty_digest }
+  start = turns.size - 1 - (turns.size - 1) % stretch
+  earlier = digest_of(key, stretch, turns[..start])
+  hash(key, earlier +% u64.wrap(turns.size), packed(turns)[start / 8..])
+}
+
 // Returns the digest of a transcript of `turns` turns, from an earlier digest and the bytes since.
 // The count tells zeros that were said from those that only fill the last byte.
 pub fn next_digest(key: Key, earlier: u64, turns: Size, bytes: [u8]) -> u64 {
+  claim result == hash(key, earlier +% u64(turns), bytes)
+
   siphash.siphash13(key, earlier +% u64(turns), bytes)
 }
 

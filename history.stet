@@ -1,8 +1,8 @@
 // One side's copy of the conversation: where it is now, and the states that it can return to.
 
 import ./checkpoints { Checkpoints }
-import ./fingerprints { Key }
-import ./transcript { Transcript }
+import ./fingerprints { Key, digest_of }
+import ./transcript { Transcript, bytes_are_packed_turns }
 
 // One device's half of a conversation. The sides take turns, one bit each, and the first starts.
 //
@@ -34,6 +34,20 @@ pub type History<C: Conversation> {
   pub readonly turns_undone: Size,
   pub readonly stretches_given_up: ProofOnly<Count> = proof_only(Count {}),
 }
+  // Each saved state is a point in the transcript, and they're in order.
+  claim every position: Size {
+    if @saved.get(position) is some(kept) { kept.turns <= @transcript.size }
+  }
+  claim every earlier: Size {
+    every later: Size {
+      if earlier <= later and @saved.get(earlier) is some(a) and @saved.get(later) is some(b) {
+        a.turns <= b.turns
+      }
+    }
+  }
+  claim if @saved.latest().turns == @transcript.size {
+    identical(@conversation, @saved.latest().conversation)
+  }
   claim every pub method {
     @stretches_given_up.value
       == old @stretches_given_up.value + max(old @saved.position - @saved.position, 0)
@@ -44,6 +58,26 @@ pub type History<C: Conversation> {
       @saved.get(position) is none or identical(@saved.get(position), (old @saved).get(position))
     }
   }
+
+// Each saved state ends a whole stretch or the conversation, and has the digest of all its turns.
+pub spec fn History.has_true_digests(self, key: Key, stretch: Int) -> Bool {
+  stretch > 0 and every position: Size {
+    if @saved.get(position) is some(kept) {
+      kept.digest == digest_of(key, stretch, @transcript.turns()[..kept.turns])
+        and (kept.turns % stretch == 0 or kept.conversation.is_over())
+    }
+  }
+}
+
+// The turns since the last save.
+pub spec fn History.new_turns(self) -> Int { @transcript.size - @saved.latest().turns }
+
+// Whether the turns since the last save make up a stretch, or the end of the conversation.
+pub spec fn History.has_whole_stretch(self, stretch: Int) -> Bool {
+  not @saved.latest().conversation.is_over()
+    and 0 < @new_turns() <= stretch
+    and (@new_turns() == stretch or @conversation.is_over())
+}
 
 pub fn History.new(take conversation: C) -> History<C> {
   claim result.saved.position == 0
@@ -71,6 +105,16 @@ pub fn History.hear(edit self, bit: Bool) {
 
 // Returns the digest of the transcript, including the turns since the last save.
 pub fn History.digest(self, key: Key) -> u64 {
+  claim every stretch: Size {
+    if @has_true_digests(key, stretch) and @has_whole_stretch(stretch) {
+      result == digest_of(key, stretch, @transcript.turns())
+    }
+  } by {
+    if @has_true_digests(key, stretch) and @has_whole_stretch(stretch) {
+      digest_follows(self, key, stretch)
+    }
+  }
+
   latest = @saved.latest()
   new_bytes = @transcript.bytes[latest.turns / 8..]
   fingerprints.next_digest(key, latest.digest, @transcript.size, new_bytes)
@@ -95,6 +139,8 @@ pub fn History.rewind_to(edit self, position: Size) {
   claim (old @saved).get(position) is some(earlier)
     and identical(@conversation, earlier.conversation)
     and @transcript.size == earlier.turns
+  claim @saved.position == position and @new_turns() == 0
+  claim @transcript.turns() == (old @transcript).turns()[..@transcript.size]
   claim @transcript.size + @turns_undone == old @transcript.size + old @turns_undone
 
   @stretches_given_up =
@@ -104,4 +150,21 @@ pub fn History.rewind_to(edit self, position: Size) {
   @turns_undone += @transcript.size - checkpoint.turns
   @conversation = checkpoint.conversation
   @transcript.truncate(checkpoint.turns)
+}
+
+proof fn digest_follows<C: Conversation>(history: History<C>, key: Key, stretch: Int) {
+  require history.has_true_digests(key, stretch), history.has_whole_stretch(stretch)
+
+  spec latest = history.saved.latest()
+  spec size = history.transcript.size
+  claim digest_of(key, stretch, history.transcript.turns()) == fingerprints.hash(
+    key,
+    latest.digest +% u64(size),
+    history.transcript.bytes[latest.turns / 8..],
+  )
+
+  bytes_are_packed_turns(history.transcript)
+  prove latest.turns % stretch == 0
+  prove size - 1 - (size - 1) % stretch == latest.turns
+  unfold digest_of(key, stretch, history.transcript.turns())
 }

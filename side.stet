@@ -9,7 +9,7 @@
 // short check is what this side expected.
 
 import ./ending { Ending, Reply }
-import ./fingerprints { Heard, Key, Message, Purpose, Role, ShortChecks }
+import ./fingerprints { Heard, Key, Message, Purpose, Role, ShortChecks, digest_of }
 import ./history { Conversation, Count, History }
 import ./search { Search }
 import ./transcript { Transcript }
@@ -105,6 +105,29 @@ pub type Side<C: Conversation> {
   claim (@agreed is not none) == @ending.is_agreed
   // A side gives up at most one saved stretch for each round that has failed.
   claim @history.stretches_given_up.value + @search.allowance <= @failed_rounds.value
+  // A digest is always that of the whole transcript up to its point.
+  claim @history.has_true_digests(@settings.key, @settings.stretch)
+  // When no bits are left, the side is on its way to the next part.
+  claim @bits_left_in_part == 0 or @fits_its_round()
+
+// How the history stands at this point in a round.
+spec fn Side.fits_its_round(self) -> Bool {
+  if @part is not :body or @activity is not :talking { return @fits_checks() }
+  slots = @settings.stretch - @bits_left_in_part
+  not @history.saved.latest().conversation.is_over()
+    and @history.new_turns() <= slots
+    and (@history.new_turns() == slots or @history.conversation.is_over())
+}
+
+// How it stands once the round has no more turns to take.
+spec fn Side.fits_checks(self) -> Bool {
+  match @activity {
+    :talking => @history.has_whole_stretch(@settings.stretch)
+      and @digest == digest_of(@settings.key, @settings.stretch, @history.transcript.turns())
+    :searching => @history.new_turns() == 0
+    :confirming => @history.new_turns() == 0 and @history.conversation.is_over()
+  }
+}
 
 pub fn Side.new(role: Role, take conversation: C, settings: Settings) -> Side<C> {
   claim result.bits_used == 0 and result.settings == settings and not result.ending.is_agreed
@@ -138,6 +161,7 @@ pub fn Side.send(edit self) -> Bool {
   claim @bits_used == old @bits_used + 1 and @settings == old @settings
 
   bit = if @is_turn() { @history.say() } else { @next_outgoing_bit() }
+  @bits_left_in_part -= 1
   @count_bit()
   bit
 }
@@ -149,6 +173,7 @@ pub fn Side.receive(edit self, bit: Bool) {
   claim @bits_used == old @bits_used + 1 and @settings == old @settings
 
   if @is_turn() { @history.hear(bit) } else { @heard.push(bit) }
+  @bits_left_in_part -= 1
   @count_bit()
 }
 
@@ -192,14 +217,15 @@ fn Side.next_outgoing_bit(edit self) -> Bool {
 }
 
 fn Side.count_bit(edit self) {
-  proved require @bits_used < @settings.budget
+  proved require @bits_used < @settings.budget and @fits_its_round()
 
   @bits_used += 1
-  @bits_left_in_part -= 1
   if @bits_left_in_part == 0 { @end_part() }
 }
 
 fn Side.end_part(edit self) {
+  proved require @bits_left_in_part == 0 and @fits_its_round()
+
   match @part {
     :body => {
       @end_body()
@@ -218,6 +244,8 @@ fn Side.end_part(edit self) {
 }
 
 fn Side.start_round(edit self) {
+  proved require @bits_left_in_part == 0 and @history.new_turns() == 0
+
   @round += 1
   @activity = @next_activity()
   @is_round_failed = false
@@ -238,6 +266,10 @@ fn Side.next_activity(self) -> Activity {
 }
 
 fn Side.end_body(edit self) {
+  proved require @bits_left_in_part == 0 and @part is :body and @fits_its_round()
+
+  claim @fits_checks()
+
   match @activity {
     :talking => {}
     :searching => if @has_heard_receipt() { @search.note_meeting() } else { @read_offer() }
@@ -255,6 +287,10 @@ fn Side.end_body(edit self) {
 
 // A side that already knows that the round has failed spoils its check, so the other fails it too.
 fn Side.start_check(edit self, part: Part) {
+  proved require part is not :body and @fits_checks()
+
+  claim @fits_checks() and @part == part and @bits_left_in_part == @settings.check_bits
+
   check = @checks.sent_by(@role)
   @part = part
   @bits_left_in_part = @settings.check_bits
@@ -268,6 +304,9 @@ fn Side.end_check(edit self) {
 }
 
 fn Side.end_round(edit self) {
+  proved require @bits_left_in_part == 0 and @fits_checks()
+
+  claim @history.new_turns() == 0
   claim @failed_rounds.value == old @failed_rounds.value + Int(old @is_round_failed)
 
   @ending.note_round(has_passed: not @is_round_failed)
@@ -300,6 +339,10 @@ fn Side.offer(self) -> u64 {
 // If this side has the state that the other offered, it goes back there. It compares the offer with
 // all that it can reach, so the two needn't agree on how long they've been searching.
 fn Side.read_offer(edit self) {
+  proved require @bits_left_in_part == 0 and @history.new_turns() == 0
+
+  claim @history.new_turns() == 0
+
   found = @history.saved.find_within(@search.allowance, checkpoint => {
     sender = @role.other()
     @heard.matches(
