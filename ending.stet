@@ -20,7 +20,7 @@ pub type Reply = mismatch | long_check | farewell | receipt
 
 pub type Ending {
   // The bits of long check that have matched since the last mismatch.
-  matched_bits: Size = 0,
+  pub readonly matched_bits: Size = 0,
   pub readonly is_agreed: Bool = false,
 
   // The bits of farewell that this side has heard while it sent its own.

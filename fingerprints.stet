@@ -61,9 +61,26 @@ pub fn next_digest(key: Key, earlier: u64, turns: Size, bytes: [u8]) -> u64 {
   siphash.siphash13(key, earlier +% u64(turns), bytes)
 }
 
+// What a fingerprint should be: a hash of the whole digest, and of a number that differs for each
+// round, purpose and sender.
+pub spec fn fingerprint_of(
+  key: Key,
+  digest: u64,
+  round: Size,
+  purpose: Purpose,
+  sender: Role,
+) -> u64 {
+  opaque
+  hash(key, digest, u64(16 * round + 2 * Int(purpose) + Int(sender)).le_bytes())
+}
+
 // Returns the 64 bits that a side sends for a digest in the body of a round.
 pub fn fingerprint(key: Key, digest: u64, round: Size, purpose: Purpose, sender: Role) -> u64 {
+  claim result == fingerprint_of(key, digest, round, purpose, sender)
+
   label = (u64(round) << 4) | (u64(Int(purpose)) << 1) | u64(Int(sender))
+  prove label == 16 * round + 2 * Int(purpose) + Int(sender)
+  proof unfold fingerprint_of(key, digest, round, purpose, sender)
   siphash.siphash13(key, digest, label.le_bytes())
 }
 
@@ -94,12 +111,22 @@ pub fn ShortChecks.sent_by(self, sender: Role) -> u64 {
 }
 
 // The bits that a side has heard in one part of a round, starting from the lowest.
-pub type Heard { bits: u64 = 0, pub readonly size: Int = 0 } where 0 <= size <= 64
+pub type Heard { pub readonly bits: u64 = 0, pub readonly size: Int = 0 } where 0 <= size <= 64
+  claim @size == 64 or (@bits >> @size) == 0
 
-pub fn Heard.new() -> Heard { Heard {} }
+pub fn Heard.new() -> Heard {
+  claim result.size == 0
+
+  Heard {}
+}
 
 // A fingerprint has 64 bits, and whatever follows those in a long round is only filler.
 pub fn Heard.push(edit self, bit: Bool) {
+  claim @size == min(old @size + 1, 64)
+  claim every at in 0..@size {
+    has_bit(@bits, at) == if at < old @size { has_bit(old @bits, at) } else { bit }
+  }
+
   if @size == 64 { return }
   @bits |= u64(Int(bit)) << @size
   @size += 1
@@ -107,5 +134,7 @@ pub fn Heard.push(edit self, bit: Bool) {
 
 // Whether all that was heard matches the low bits of a fingerprint.
 pub fn Heard.matches(self, fingerprint: u64) -> Bool {
+  claim result == every at in 0..@size { has_bit(@bits, at) == has_bit(fingerprint, at) }
+
   (@bits ^ fingerprint).trailing_zeros() >= @size
 }

@@ -9,6 +9,7 @@
 // short check is what this side expected.
 
 import ./ending { Ending, Reply }
+import ./evidence { Evidence, Match, is_long_check, spells }
 import ./fingerprints { Heard, Key, Message, Purpose, Role, ShortChecks, digest_of }
 import ./history { Conversation, Count, History }
 import ./search { Search }
@@ -98,6 +99,7 @@ pub type Side<C: Conversation> {
   failed_rounds: ProofOnly<Count> = proof_only(Count {}),
 
   ending: Ending = Ending.new(),
+  evidence: ProofOnly<Evidence> = proof_only(Evidence {}),
   // This is a copy, since a side that has agreed still follows the other if that one rewinds.
   agreed: Agreed<C>? = none,
 }
@@ -107,11 +109,39 @@ pub type Side<C: Conversation> {
   claim @history.stretches_given_up.value + @search.allowance <= @failed_rounds.value
   // A digest is always that of the whole transcript up to its point.
   claim @history.has_true_digests(@settings.key, @settings.stretch)
+  // Only bits that matched for the transcript that a side has now count toward agreeing on it.
+  claim if @agreed is some(agreed) {
+    @has_long_check_of(agreed.transcript)
+  } else {
+    @ending.matched_bits <= @evidence.matched_bits()
+      and @evidence.is_about(@settings.key, @history.saved.latest().digest, @role.other())
+      and (@evidence.matches.is_empty() or @history.saved.latest().conversation.is_over())
+  }
+  claim every part in @evidence.matches { part.round <= @round }
   // When no bits are left, the side is on its way to the next part.
   claim @bits_left_in_part == 0 or @fits_its_round()
 
+// Whether this side has received 64 bits of the other's long check for all of a transcript.
+spec fn Side.has_long_check_of(self, transcript: Transcript) -> Bool {
+  digest = digest_of(@settings.key, @settings.stretch, transcript.turns())
+  @evidence.matched_bits() >= 64 and @evidence.is_about(@settings.key, digest, @role.other())
+}
+
+// The bits of long check that have come in this round.
+spec fn Side.new_match(self) -> Match {
+  Match { round: @round, start: @evidence.round_start, size: @heard.size }
+}
+
+// Whether `heard` holds what has come in this round, none of which has been counted yet.
+spec fn Side.is_listening(self) -> Bool {
+  @heard.size == min(@evidence.received.size - @evidence.round_start, 64)
+    and spells(@evidence.received, @new_match(), @heard.bits)
+    and every part in @evidence.matches { part.round < @round }
+}
+
 // How the history stands at this point in a round.
 spec fn Side.fits_its_round(self) -> Bool {
+  if @part is :body and @activity is :confirming and not @is_listening() { return false }
   if @part is not :body or @activity is not :talking { return @fits_checks() }
   slots = @settings.stretch - @bits_left_in_part
   not @history.saved.latest().conversation.is_over()
@@ -131,6 +161,7 @@ spec fn Side.fits_checks(self) -> Bool {
 
 pub fn Side.new(role: Role, take conversation: C, settings: Settings) -> Side<C> {
   claim result.bits_used == 0 and result.settings == settings and not result.ending.is_agreed
+  claim result.role == role and result.evidence.received.is_empty()
 
   var side = Side<C> { role, settings, history: History.new(conversation) }
   side.start_round()
@@ -159,6 +190,7 @@ pub fn Side.send(edit self) -> Bool {
   require @action() is :send
 
   claim @bits_used == old @bits_used + 1 and @settings == old @settings
+  claim @evidence.received == old @evidence.received
 
   bit = if @is_turn() { @history.say() } else { @next_outgoing_bit() }
   @bits_left_in_part -= 1
@@ -171,8 +203,10 @@ pub fn Side.receive(edit self, bit: Bool) {
   require @action() is :receive
 
   claim @bits_used == old @bits_used + 1 and @settings == old @settings
+  claim @evidence.received == old @evidence.received + [bit]
 
   if @is_turn() { @history.hear(bit) } else { @heard.push(bit) }
+  @evidence = proof_only(Evidence { ..@evidence, received: @evidence.received + [bit] })
   @bits_left_in_part -= 1
   @count_bit()
 }
@@ -184,6 +218,7 @@ pub fn Side.finish(take self) -> Agreement<C> fails Failure {
     fails :out_of_budget(_)
   }
 
+  claim if succeeds { (old self).has_long_check_of(result.transcript) }
   claim if succeeds {
     result.cost.total() == old @bits_used and result.cost.conversation == result.transcript.size
   }
@@ -252,6 +287,7 @@ fn Side.start_round(edit self) {
   @part = :body
   @bits_left_in_part = @settings.stretch
   @heard = Heard.new()
+  @evidence = proof_only(Evidence { ..@evidence, round_start: @evidence.received.size })
   @outgoing = match @activity {
     :talking => 0
     :searching => @offer()
@@ -354,12 +390,20 @@ fn Side.read_offer(edit self) {
     @search.spend(@history.saved.position - position)
     @history.rewind_to(position)
     @ending.note_rewind()
+    @evidence =
+      proof_only(if @ending.is_agreed { @evidence } else { Evidence { ..@evidence, matches: [] } })
   }
 }
 
 fn Side.read_long_check(edit self) {
+  proved require @bits_left_in_part == 0 and @activity is :confirming
+  proved require @is_listening() and @fits_checks()
+
   reply = @reply()
   if reply is :mismatch { @is_round_failed = true }
+  spec matches = if reply is :mismatch { [] } else { @evidence.matches + [@new_match()] }
+  @evidence =
+    proof_only(if @ending.is_agreed { @evidence } else { Evidence { ..@evidence, matches } })
   @ending.note_reply(reply, @heard.size)
   if @ending.is_agreed and @agreed is none {
     @agreed = Agreed { transcript: @history.transcript, conversation: @history.conversation }
@@ -367,6 +411,13 @@ fn Side.read_long_check(edit self) {
 }
 
 fn Side.reply(self) -> Reply {
+  proved require @is_listening()
+
+  claim if not @ending.is_agreed and result is not :mismatch {
+    digest = @history.saved.latest().digest
+    is_long_check(@evidence.received, @new_match(), @settings.key, digest, @role.other())
+  }
+
   sender = @role.other()
   if @heard.matches(@long_check(sender, :long_check)) { return :long_check }
   if @heard.matches(@long_check(sender, :farewell)) { return :farewell }

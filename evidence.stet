@@ -1,0 +1,43 @@
+// What a side has to have received before it may call a transcript agreed. Only proofs use this.
+
+import ./fingerprints { Key, Role, fingerprint_of }
+
+// A part of the long check: `size` bits that came in a round, from bit `start` of those received.
+pub spec data Match { round: Size, start: Int, size: Int }
+
+pub spec data Evidence {
+  // Every bit that has come over the link.
+  received: List<Bool> = [],
+  // How many of those had come when this round began.
+  round_start: Int = 0,
+  // The parts that count toward the long check.
+  matches: List<Match> = [],
+}
+
+pub spec fn Evidence.matched_bits(self) -> Int { @matches.sum(part => part.size) }
+
+// Whether each part is the sender's hash of this digest, and no two are from the same round.
+pub spec fn Evidence.is_about(self, key: Key, digest: u64, sender: Role) -> Bool {
+  (every part in @matches { is_long_check(@received, part, key, digest, sender) })
+    and every i in 1..@matches.size { @matches[i - 1].round < @matches[i].round }
+}
+
+// The lowest bit says whether it's a farewell, and the others are the hash.
+pub spec fn is_long_check(
+  received: [Bool],
+  part: Match,
+  key: Key,
+  digest: u64,
+  sender: Role,
+) -> Bool {
+  plain = fingerprint_of(key, digest, part.round, :long_check, sender) <<% 1
+  farewell = (fingerprint_of(key, digest, part.round, :farewell, sender) <<% 1) | 1
+  spells(received, part, plain) or spells(received, part, farewell)
+}
+
+pub spec fn spells(received: [Bool], part: Match, word: u64) -> Bool {
+  0 <= part.start
+    and 0 <= part.size <= 64
+    and part.start + part.size <= received.size
+    and every at in 0..part.size { received[part.start + at] == has_bit(word, at) }
+}
