@@ -1,7 +1,8 @@
 // One side's copy of the conversation: where it is now, and the states that it can return to.
 
 import ./checkpoints { Checkpoints }
-import ./fingerprints { Key, digest_of }
+import ./fingerprints { Key, Role, digest_of }
+import ./replay { after_turn, replayed }
 import ./transcript { Transcript, bytes_are_packed_turns }
 
 // One device's half of a conversation. The sides take turns, one bit each, and the first starts.
@@ -48,6 +49,7 @@ pub type History<C: Conversation> {
   claim if @saved.latest().turns == @transcript.size {
     identical(@conversation, @saved.latest().conversation)
   }
+  claim every pub method { identical(@start(), (old self).start()) }
   claim every pub method {
     @stretches_given_up.value
       == old @stretches_given_up.value + max(old @saved.position - @saved.position, 0)
@@ -67,6 +69,27 @@ pub spec fn History.has_true_digests(self, key: Key, stretch: Int) -> Bool {
         and (kept.turns % stretch == 0 or kept.conversation.is_over())
     }
   }
+}
+
+// The conversation before its first turn.
+pub spec fn History.start(self) -> C { (@saved.get(0) else never).conversation }
+
+// The conversation and each saved state are just what the transcript up to there leads to.
+pub spec fn History.has_true_states(self, role: Role) -> Bool {
+  identical(replayed(@start(), role, @transcript.turns()), some(@conversation))
+    and every position: Size {
+      if @saved.get(position) is some(kept) {
+        identical(
+          replayed(@start(), role, @transcript.turns()[..kept.turns]),
+          some(kept.conversation),
+        ) and (kept.turns % 2 == 0 or kept.conversation.is_over())
+      }
+    }
+}
+
+// Whether a side may take the next turn.
+pub spec fn History.is_turn_of(self, role: Role) -> Bool {
+  not @conversation.is_over() and (@transcript.size % 2 == 0) == (role is :first)
 }
 
 // The turns since the last save.
@@ -93,12 +116,22 @@ pub fn History.new(take conversation: C) -> History<C> {
 }
 
 pub fn History.say(edit self) -> Bool {
+  claim @transcript.turns() == (old @transcript).turns() + [result]
+  claim if not (old @conversation).is_over() {
+    identical(after_turn(old @conversation, true, result), some(@conversation))
+  }
+
   bit = @conversation.say()
   @transcript.push(bit)
   bit
 }
 
 pub fn History.hear(edit self, bit: Bool) {
+  claim @transcript.turns() == (old @transcript).turns() + [bit]
+  claim if not (old @conversation).is_over() {
+    identical(after_turn(old @conversation, false, bit), some(@conversation))
+  }
+
   @conversation.hear(bit)
   @transcript.push(bit)
 }

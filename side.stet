@@ -12,6 +12,7 @@ import ./ending { Ending, Reply }
 import ./evidence { Evidence, Match, is_long_check, spells }
 import ./fingerprints { Heard, Key, Message, Purpose, Role, ShortChecks, digest_of }
 import ./history { Conversation, Count, History }
+import ./replay { replayed }
 import ./search { Search }
 import ./transcript { Transcript }
 
@@ -103,12 +104,21 @@ pub type Side<C: Conversation> {
   // This is a copy, since a side that has agreed still follows the other if that one rewinds.
   agreed: Agreed<C>? = none,
 }
+  claim every method {
+    @role == old @role
+      and @settings == old @settings
+      and identical(@history.start(), (old @history).start())
+  }
+  claim every method except [receive] { @evidence.received == old @evidence.received }
   claim @bits_used <= @settings.budget
   claim (@agreed is not none) == @ending.is_agreed
   // A side gives up at most one saved stretch for each round that has failed.
   claim @history.stretches_given_up.value + @search.allowance <= @failed_rounds.value
   // A digest is always that of the whole transcript up to its point.
   claim @history.has_true_digests(@settings.key, @settings.stretch)
+  // Whatever was rewound, the conversation is in the state that the transcript leads to.
+  claim @history.has_true_states(@role)
+  claim if @agreed is some(agreed) { @is_led_to(agreed.transcript, agreed.conversation) }
   // Only bits that matched for the transcript that a side has now count toward agreeing on it.
   claim if @agreed is some(agreed) {
     @has_long_check_of(agreed.transcript)
@@ -120,6 +130,12 @@ pub type Side<C: Conversation> {
   claim every part in @evidence.matches { part.round <= @round }
   // When no bits are left, the side is on its way to the next part.
   claim @bits_left_in_part == 0 or @fits_its_round()
+
+// Whether this side's conversation, given the other's turns in a transcript, says its own turns in
+// it and ends there in this state.
+spec fn Side.is_led_to(self, transcript: Transcript, end: C) -> Bool {
+  identical(replayed(@history.start(), @role, transcript.turns()), some(end)) and end.is_over()
+}
 
 // Whether this side has received 64 bits of the other's long check for all of a transcript.
 spec fn Side.has_long_check_of(self, transcript: Transcript) -> Bool {
@@ -162,6 +178,7 @@ spec fn Side.fits_checks(self) -> Bool {
 pub fn Side.new(role: Role, take conversation: C, settings: Settings) -> Side<C> {
   claim result.bits_used == 0 and result.settings == settings and not result.ending.is_agreed
   claim result.role == role and result.evidence.received.is_empty()
+  claim identical(result.history.start(), old conversation)
 
   var side = Side<C> { role, settings, history: History.new(conversation) }
   side.start_round()
@@ -189,9 +206,9 @@ pub fn Side.action(self) -> Action {
 pub fn Side.send(edit self) -> Bool {
   require @action() is :send
 
-  claim @bits_used == old @bits_used + 1 and @settings == old @settings
-  claim @evidence.received == old @evidence.received
+  claim @bits_used == old @bits_used + 1
 
+  prove if @is_turn() and @bits_left_in_part > 0 { @history.is_turn_of(@role) }
   bit = if @is_turn() { @history.say() } else { @next_outgoing_bit() }
   @bits_left_in_part -= 1
   @count_bit()
@@ -202,9 +219,10 @@ pub fn Side.send(edit self) -> Bool {
 pub fn Side.receive(edit self, bit: Bool) {
   require @action() is :receive
 
-  claim @bits_used == old @bits_used + 1 and @settings == old @settings
+  claim @bits_used == old @bits_used + 1
   claim @evidence.received == old @evidence.received + [bit]
 
+  prove if @is_turn() and @bits_left_in_part > 0 { @history.is_turn_of(@role.other()) }
   if @is_turn() { @history.hear(bit) } else { @heard.push(bit) }
   @evidence = proof_only(Evidence { ..@evidence, received: @evidence.received + [bit] })
   @bits_left_in_part -= 1
@@ -218,6 +236,7 @@ pub fn Side.finish(take self) -> Agreement<C> fails Failure {
     fails :out_of_budget(_)
   }
 
+  claim if succeeds { (old self).is_led_to(result.transcript, result.conversation) }
   claim if succeeds { (old self).has_long_check_of(result.transcript) }
   claim if succeeds {
     result.cost.total() == old @bits_used and result.cost.conversation == result.transcript.size
@@ -253,6 +272,8 @@ fn Side.next_outgoing_bit(edit self) -> Bool {
 
 fn Side.count_bit(edit self) {
   proved require @bits_used < @settings.budget and @fits_its_round()
+
+  claim @bits_used == old @bits_used + 1
 
   @bits_used += 1
   if @bits_left_in_part == 0 { @end_part() }

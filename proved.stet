@@ -1,0 +1,42 @@
+// Rules about two sides together. Each function here makes the calls that a user would, and its
+// claim is proved for every pair of conversations. Nothing runs them.
+
+import ./history { Conversation }
+import ./replay { same_turns_are_unprotected, unprotected }
+import ./rewind { connect }
+import ./side { Agreement, Settings, Side }
+
+// Whether two sides were given the whole of the unprotected conversation, and its final states.
+spec fn are_right<A: Conversation, B: Conversation>(
+  a: A,
+  b: B,
+  first: Agreement<A>,
+  second: Agreement<B>,
+) -> Bool {
+  unprotected(a, b, first.transcript.size) is some(talk)
+    and talk.first.is_over()
+    and talk.second.is_over()
+    and first.transcript.turns() == talk.turns
+    and second.transcript.turns() == talk.turns
+    and identical(first.conversation, talk.first)
+    and identical(second.conversation, talk.second)
+}
+
+// Whichever bits are flipped, two sides that finish with the same transcript have the right one.
+pub fn same_transcripts_are_right<A: Conversation, B: Conversation>(
+  a: A,
+  b: B,
+  settings: Settings,
+  flips: [Bool],
+) -> ProofOnly<Bool> {
+  claim result
+
+  var first = Side.new(:first, a, settings), second = Side.new(:second, b, settings)
+  connect(edit first, edit second, (at, bit) => bit != (flips.get(at) else false))
+  firsts = first.finish() catch _ { return proof_only(true) }
+  seconds = second.finish() catch _ { return proof_only(true) }
+  if firsts.transcript != seconds.transcript { return proof_only(true) }
+
+  proof same_turns_are_unprotected(a, b, firsts.transcript.turns())
+  proof_only(are_right(a, b, firsts, seconds))
+}
