@@ -87,6 +87,12 @@ pub fn fingerprint(key: Key, digest: u64, round: Size, purpose: Purpose, sender:
 // Returns a round's part of the long check. The two lowest bits tell the messages apart, since the
 // parts that are sent could otherwise match by chance, and a missed message keeps a side waiting.
 pub fn long_check(key: Key, digest: u64, round: Size, message: Message, sender: Role) -> u64 {
+  claim has_bit(result, 0) == (message is not :long_check)
+  claim if message is not :long_check {
+    (has_bit(result, 1) == has_bit(fingerprint_of(key, digest, round, :farewell, sender), 0))
+      == (message is :farewell)
+  }
+
   match message {
     :long_check => fingerprint(key, digest, round, :long_check, sender) <<% 1
     :farewell => (fingerprint(key, digest, round, :farewell, sender) <<% 1) | 1

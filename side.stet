@@ -8,6 +8,8 @@
 // What a side puts in the body depends on its `Activity`. The round passes if the other side's
 // short check is what this side expected.
 
+part clean_link
+
 import ./ending { Ending, Reply }
 import ./evidence { Evidence, Match, is_long_check, spells }
 import ./fingerprints { Heard, Key, Message, Purpose, Role, ShortChecks, digest_of }
@@ -207,10 +209,15 @@ pub fn Side.send(edit self) -> Bool {
   require @action() is :send
 
   claim @bits_used == old @bits_used + 1
+  claim if (old self).is_on_track() {
+    @has_followed(old self, result) and (old self).is_due_from(@role, result)
+  }
 
   prove if @is_turn() and @bits_left_in_part > 0 { @history.is_turn_of(@role) }
+  spec before = self
   bit = if @is_turn() { @history.say() } else { @next_outgoing_bit() }
   @bits_left_in_part -= 1
+  proof if before.is_on_track() and before.is_hashing() { sending_keeps_track(before, self) }
   @count_bit()
   bit
 }
@@ -221,11 +228,19 @@ pub fn Side.receive(edit self, bit: Bool) {
 
   claim @bits_used == old @bits_used + 1
   claim @evidence.received == old @evidence.received + [bit]
+  claim if (old self).is_on_track() and (old self).is_due_from(@role.other(), bit) {
+    @has_followed(old self, bit)
+  }
 
   prove if @is_turn() and @bits_left_in_part > 0 { @history.is_turn_of(@role.other()) }
+  spec before = self
   if @is_turn() { @history.hear(bit) } else { @heard.push(bit) }
   @evidence = proof_only(Evidence { ..@evidence, received: @evidence.received + [bit] })
   @bits_left_in_part -= 1
+  proof if before.is_on_track() and before.is_hashing() and before.is_due_from(@role.other(), bit) {
+    hearing_keeps_track(before, self, bit)
+  }
+
   @count_bit()
 }
 
@@ -274,6 +289,7 @@ fn Side.count_bit(edit self) {
   proved require @bits_used < @settings.budget and @fits_its_round()
 
   claim @bits_used == old @bits_used + 1
+  claim if (old self).is_on_track() { @has_counted_bit(old self) }
 
   @bits_used += 1
   if @bits_left_in_part == 0 { @end_part() }
@@ -281,6 +297,8 @@ fn Side.count_bit(edit self) {
 
 fn Side.end_part(edit self) {
   proved require @bits_left_in_part == 0 and @fits_its_round()
+
+  claim if (old self).is_on_track() { @has_ended_part(old self) }
 
   match @part {
     :body => {
@@ -433,6 +451,10 @@ fn Side.read_long_check(edit self) {
 
 fn Side.reply(self) -> Reply {
   proved require @is_listening()
+
+  claim if @heard.size >= 2 and is_start_of(@heard, @long_check(@role.other(), @ending.message())) {
+    result == reply_to(@ending)
+  }
 
   claim if not @ending.is_agreed and result is not :mismatch {
     digest = @history.saved.latest().digest

@@ -1,0 +1,259 @@
+part of side
+
+// The proof that a clean link keeps two sides in step, one bit at a time. Nothing runs this.
+
+// Passes the next bit from whichever side sends it to the other.
+internal fn pass_clean_bit<A: Conversation, B: Conversation>(edit a: Side<A>, edit b: Side<B>) {
+  proved require are_in_step(a, b) and a.action() is not :stop
+  proved require a.history.conversation.is_over() == b.history.conversation.is_over()
+
+  claim are_in_step(a, b)
+  claim identical(a.pace(), (old a).next_pace())
+
+  proof hashes_agree(a, b)
+  if a.action() is :send { b.receive(a.send()) } else { a.receive(b.send()) }
+}
+
+internal spec fn are_in_step<A: Conversation, B: Conversation>(a: Side<A>, b: Side<B>) -> Bool {
+  a.role is :first
+    and b.role is :second
+    and a.settings == b.settings
+    and identical(a.pace(), b.pace())
+    and a.history.transcript.turns() == b.history.transcript.turns()
+    and a.is_on_track()
+    and b.is_on_track()
+}
+
+proof fn hashes_agree<A: Conversation, B: Conversation>(a: Side<A>, b: Side<B>) {
+  require are_in_step(a, b)
+
+  claim if a.is_hashing() and a.bits_left_in_part > 0 {
+    every sender: Role { a.hash_from(sender) == b.hash_from(sender) }
+  }
+}
+
+// How far a side has got. On a clean link, that doesn't depend on what's said.
+spec data Pace {
+  bits_used: Int,
+  turns: Int,
+  round: Int,
+  activity: Activity,
+  part: Part,
+  bits_left: Int,
+  ending: Ending,
+}
+
+spec fn Side.pace(self) -> Pace {
+  Pace {
+    bits_used: @bits_used,
+    turns: @history.transcript.size,
+    round: @round,
+    activity: @activity,
+    part: @part,
+    bits_left: @bits_left_in_part,
+    ending: @ending,
+  }
+}
+
+spec fn Side.next_pace(self) -> Pace {
+  @pace().after_bit(@settings, @history.conversation.is_over())
+}
+
+spec fn Pace.after_bit(self, settings: Settings, is_over: Bool) -> Pace {
+  is_turn = @part is :body and @activity is :talking and not is_over
+  next = Pace {
+    ..self,
+    bits_used: @bits_used + 1,
+    turns: @turns + Int(is_turn),
+    bits_left: @bits_left - 1,
+  }
+
+  if next.bits_left == 0 { next.after_part(settings, is_over) } else { next }
+}
+
+spec fn Pace.after_part(self, settings: Settings, is_over: Bool) -> Pace {
+  var ending = @ending
+  match @part {
+    :body => {
+      if @activity is :confirming {
+        ending.note_reply(reply_to(@ending), min(settings.stretch / 2, 64))
+      }
+
+      Pace { ..self, part: :first_check, bits_left: settings.check_bits, ending }
+    }
+    :first_check => Pace { ..self, part: :second_check, bits_left: settings.check_bits }
+    :second_check => {
+      ending.note_round(has_passed: true)
+      activity: Activity = if is_over { :confirming } else { :talking }
+      Pace { ..self, round: @round + 1, activity, part: :body, bits_left: settings.stretch, ending }
+    }
+  }
+}
+
+// On a clean link, a side hears the same message that it sends.
+spec fn reply_to(ending: Ending) -> Reply {
+  match ending.message() {
+    :long_check => :long_check
+    :farewell => :farewell
+    :receipt => :receipt
+  }
+}
+
+// Whether a side has taken a step along a clean link, in which this bit crossed.
+spec fn Side.has_followed(self, before: Side<C>, bit: Bool) -> Bool {
+  turns = before.history.transcript.turns()
+  @is_on_track()
+    and identical(@pace(), before.next_pace())
+    and @history.transcript.turns() == if before.is_turn() { turns + [bit] } else { turns }
+}
+
+spec fn Side.has_counted_bit(self, before: Side<C>) -> Bool {
+  counted = Pace { ..before.pace(), bits_used: before.bits_used + 1 }
+  is_over = before.history.conversation.is_over()
+  @is_on_track()
+    and identical(
+      @pace(),
+      if counted.bits_left == 0 { counted.after_part(@settings, is_over) } else { counted },
+    )
+    and @history.transcript.turns() == before.history.transcript.turns()
+}
+
+spec fn Side.has_ended_part(self, before: Side<C>) -> Bool {
+  is_over = before.history.conversation.is_over()
+  @is_on_track()
+    and identical(@pace(), before.pace().after_part(@settings, is_over))
+    and @history.transcript.turns() == before.history.transcript.turns()
+}
+
+// Whether all that a side has heard is what a side that's in step with it would have sent.
+spec fn Side.is_on_track(self) -> Bool {
+  not @is_round_failed
+    and not @search.is_needed()
+    and @activity is not :searching
+    and @history.turns_undone == 0
+    and @bits_left_in_part
+      <= (if @part is :body { @settings.stretch } else { @settings.check_bits })
+    and (@part is :body or @checks == @due_checks())
+    and (not @is_hashing() or @has_swapped_hashes())
+}
+
+spec fn Side.due_checks(self) -> ShortChecks {
+  digest = digest_of(@settings.key, @settings.stretch, @history.transcript.turns())
+  fingerprints.short_checks(@settings.key, digest, @round, @activity.check)
+}
+
+spec fn Side.is_hashing(self) -> Bool { @part is not :body or @activity is not :talking }
+
+spec fn Side.has_swapped_hashes(self) -> Bool {
+  @heard.size == min(@bits_from(@role.other()), 64)
+    and is_start_of(@heard, @hash_from(@role.other()))
+    and @outgoing == rest_of(@hash_from(@role), @bits_from(@role))
+}
+
+// The hash that a side sends in this part of the round.
+spec fn Side.hash_from(self, sender: Role) -> u64 {
+  if @part is :body { @long_check(sender, @ending.message()) } else { @checks.sent_by(sender) }
+}
+
+// How many bits a side has sent in this part of the round.
+spec fn Side.bits_from(self, sender: Role) -> Int {
+  if @part is :body {
+    return (@settings.stretch - @bits_left_in_part + Int(sender is :first)) / 2
+  }
+
+  if (@part is :first_check) == (sender is :first) {
+    @settings.check_bits - @bits_left_in_part
+  } else {
+    0
+  }
+}
+
+// Whether a bit is the next of a side's hash, if that's what's being sent.
+spec fn Side.is_due_from(self, sender: Role, bit: Bool) -> Bool {
+  not @is_hashing() or bit == has_bit(@hash_from(sender), @bits_from(sender))
+}
+
+spec fn is_start_of(heard: Heard, hash: u64) -> Bool {
+  every at in 0..heard.size { has_bit(heard.bits, at) == has_bit(hash, at) }
+}
+
+// What's left of a hash once some of its bits have been sent.
+spec fn rest_of(hash: u64, sent: Int) -> u64 {
+  opaque
+
+  claim if sent == 0 { result == hash }
+
+  if 0 <= sent < 64 { hash >> sent } else { 0 }
+}
+
+proof fn lowest_bit_is_next(hash: u64, sent: Int) {
+  require sent >= 0
+
+  claim ((rest_of(hash, sent) & 1) == 1) == has_bit(hash, sent)
+  claim rest_of(hash, sent) >> 1 == rest_of(hash, sent + 1)
+
+  unfold rest_of(hash, sent)
+  unfold rest_of(hash, sent + 1)
+}
+
+// Whether a side has gone one bit further in a part, and its hashes are the same.
+spec fn is_a_bit_later<C: Conversation>(before: Side<C>, after: Side<C>) -> Bool {
+  after.bits_left_in_part == before.bits_left_in_part - 1
+    and after.role == before.role
+    and after.settings == before.settings
+    and after.round == before.round
+    and after.activity == before.activity
+    and after.part == before.part
+    and after.checks == before.checks
+    and identical(after.ending, before.ending)
+    and after.history.saved.latest().digest == before.history.saved.latest().digest
+}
+
+proof fn only_the_sender_moves<C: Conversation>(before: Side<C>, after: Side<C>) {
+  require before.action() is not :stop, is_a_bit_later(before, after)
+  require before.part is not :body or before.bits_left_in_part <= before.settings.stretch
+
+  spec sender = if before.action() is :send { before.role } else { before.role.other() }
+  claim after.bits_from(sender) == before.bits_from(sender) + 1 by {
+    cases before.part, before.role
+  }
+
+  claim after.bits_from(sender.other()) == before.bits_from(sender.other()) by {
+    cases before.part, before.role
+  }
+
+  prove (before.bits_left_in_part & 1) == before.bits_left_in_part % 2
+  prove before.settings.stretch % 2 == 0
+}
+
+proof fn sending_keeps_track<C: Conversation>(before: Side<C>, after: Side<C>) {
+  require before.is_on_track(), before.is_hashing(), before.action() is :send
+  require is_a_bit_later(before, after)
+  require after.outgoing == before.outgoing >> 1, identical(after.heard, before.heard)
+
+  claim after.has_swapped_hashes() and before.is_due_from(before.role, (before.outgoing & 1) == 1)
+
+  role = before.role
+  only_the_sender_moves(before, after)
+  prove after.hash_from(role) == before.hash_from(role)
+  prove after.hash_from(role.other()) == before.hash_from(role.other())
+  lowest_bit_is_next(before.hash_from(role), before.bits_from(role))
+}
+
+proof fn hearing_keeps_track<C: Conversation>(before: Side<C>, after: Side<C>, bit: Bool) {
+  require before.is_on_track(), before.is_hashing(), before.action() is :receive
+  require before.is_due_from(before.role.other(), bit)
+  require is_a_bit_later(before, after), after.outgoing == before.outgoing
+  require after.heard.size == min(before.heard.size + 1, 64)
+  require every at in 0..after.heard.size {
+    has_bit(after.heard.bits, at)
+      == if at < before.heard.size { has_bit(before.heard.bits, at) } else { bit }
+  }
+
+  claim after.has_swapped_hashes()
+
+  role = before.role
+  only_the_sender_moves(before, after)
+  prove after.hash_from(role) == before.hash_from(role)
+  prove after.hash_from(role.other()) == before.hash_from(role.other())
+}
