@@ -2,19 +2,72 @@ part of side
 
 // The proof that a clean link keeps two sides in step, one bit at a time. Nothing runs this.
 
+// Enough bits for a round for each stretch, and four for the long check.
+internal spec fn ample_budget(settings: Settings, turns: Size) -> Int {
+  (turns.ceil_div(settings.stretch) + 4) * round_bits(settings)
+}
+
+spec fn round_bits(settings: Settings) -> Int { settings.stretch + 2 * settings.check_bits }
+
+// Runs two new sides over a clean link until the first stops.
+internal fn run_on_clean_link<A: Conversation, B: Conversation>(
+  a: A,
+  b: B,
+  settings: Settings,
+  turns: Size,
+) -> (Side<A>, Side<B>) {
+  proved require ends_after(a, b, turns)
+
+  claim have_stopped_in_step(result.0, result.1, a, b)
+  claim if settings.budget >= ample_budget(settings, turns) { result.0.has_agreed() }
+
+  var first = Side.new(:first, a, settings), second = Side.new(:second, b, settings)
+  proof both_end_together(a, b, turns, first.history.transcript.turns())
+  while first.action() is not :stop {
+    invariant first.settings == settings
+    invariant identical(first.history.start(), a) and identical(second.history.start(), b)
+    invariant are_in_step(first, second) and first.pace().is_punctual(settings, turns)
+    decreases settings.budget - first.bits_used
+
+    proof both_end_together(a, b, turns, first.history.transcript.turns())
+    spec before = first.pace()
+    pass_clean_bit(edit first, edit second)
+    proof stays_punctual(before, first.pace(), settings, turns)
+  }
+
+  proof agrees_in_time(first.pace(), settings, turns)
+  (first, second)
+}
+
+internal spec fn Side.has_agreed(self) -> Bool { @ending.is_agreed }
+
+internal spec fn have_stopped_in_step<A: Conversation, B: Conversation>(
+  first: Side<A>,
+  second: Side<B>,
+  a: A,
+  b: B,
+) -> Bool {
+  are_in_step(first, second)
+    and first.action() is :stop
+    and identical(first.history.start(), a)
+    and identical(second.history.start(), b)
+}
+
 // Passes the next bit from whichever side sends it to the other.
-internal fn pass_clean_bit<A: Conversation, B: Conversation>(edit a: Side<A>, edit b: Side<B>) {
+fn pass_clean_bit<A: Conversation, B: Conversation>(edit a: Side<A>, edit b: Side<B>) {
   proved require are_in_step(a, b) and a.action() is not :stop
   proved require a.history.conversation.is_over() == b.history.conversation.is_over()
 
   claim are_in_step(a, b)
-  claim identical(a.pace(), (old a).next_pace())
+  claim identical(some(a.pace()), (old a).next_pace()) and a.settings == old a.settings
+  claim identical(a.history.start(), (old a).history.start())
+  claim identical(b.history.start(), (old b).history.start())
 
   proof hashes_agree(a, b)
   if a.action() is :send { b.receive(a.send()) } else { a.receive(b.send()) }
 }
 
-internal spec fn are_in_step<A: Conversation, B: Conversation>(a: Side<A>, b: Side<B>) -> Bool {
+spec fn are_in_step<A: Conversation, B: Conversation>(a: Side<A>, b: Side<B>) -> Bool {
   a.role is :first
     and b.role is :second
     and a.settings == b.settings
@@ -55,11 +108,11 @@ spec fn Side.pace(self) -> Pace {
   }
 }
 
-spec fn Side.next_pace(self) -> Pace {
+spec fn Side.next_pace(self) -> Pace? {
   @pace().after_bit(@settings, @history.conversation.is_over())
 }
 
-spec fn Pace.after_bit(self, settings: Settings, is_over: Bool) -> Pace {
+spec fn Pace.after_bit(self, settings: Settings, is_over: Bool) -> Pace? {
   is_turn = @part is :body and @activity is :talking and not is_over
   next = Pace {
     ..self,
@@ -71,27 +124,85 @@ spec fn Pace.after_bit(self, settings: Settings, is_over: Bool) -> Pace {
   if next.bits_left == 0 { next.after_part(settings, is_over) } else { next }
 }
 
-spec fn Pace.after_part(self, settings: Settings, is_over: Bool) -> Pace {
-  var ending = @ending
+spec fn Pace.after_part(self, settings: Settings, is_over: Bool) -> Pace? {
   match @part {
     :body => {
-      if @activity is :confirming {
-        ending.note_reply(reply_to(@ending), min(settings.stretch / 2, 64))
-      }
-
+      bits = min(settings.stretch / 2, 64)
+      ending = if @activity is :confirming { try after_clean_reply(@ending, bits) } else { @ending }
       Pace { ..self, part: :first_check, bits_left: settings.check_bits, ending }
     }
     :first_check => Pace { ..self, part: :second_check, bits_left: settings.check_bits }
     :second_check => {
-      ending.note_round(has_passed: true)
+      ending = try after_clean_round(@ending)
       activity: Activity = if is_over { :confirming } else { :talking }
       Pace { ..self, round: @round + 1, activity, part: :body, bits_left: settings.stretch, ending }
     }
   }
 }
 
+// These two are optional because, to a proof, they're none if a count overflows.
+fn after_clean_reply(ending: Ending, bits: Size) -> Ending? {
+  var next = copy ending
+  next.note_reply(reply_to(ending), bits)
+  next
+}
+
+fn after_clean_round(ending: Ending) -> Ending? {
+  var next = copy ending
+  next.note_round(has_passed: true)
+  next
+}
+
+// Whether no round has been lost, in a conversation of `total` turns.
+spec fn Pace.is_punctual(self, settings: Settings, total: Size) -> Bool {
+  body_bits = if @part is :body { settings.stretch - @bits_left } else { settings.stretch }
+  check_bits = match @part {
+    :body => 0
+    :first_check => settings.check_bits - @bits_left
+    :second_check => 2 * settings.check_bits - @bits_left
+  }
+
+  earlier_slots = (@round - 1) * settings.stretch
+  long_checks = @round - Int(@part is :body) - total.ceil_div(settings.stretch)
+  @bits_left > 0
+    and @bits_used == (@round - 1) * round_bits(settings) + body_bits + check_bits
+    and if @activity is :talking {
+      earlier_slots < total and @turns == min(earlier_slots + body_bits, total)
+    } else {
+      @turns == total and (@ending.is_agreed or 16 * long_checks <= @ending.matched_bits < 64)
+    }
+    and (@activity is not :talking or @ending.matched_bits == 0)
+}
+
+proof fn stays_punctual(pace: Pace, next: Pace, settings: Settings, total: Size) {
+  require pace.is_punctual(settings, total), pace.activity is not :searching
+  require identical(some(next), pace.after_bit(settings, pace.turns == total))
+
+  claim next.is_punctual(settings, total) by { cases pace.part, pace.activity }
+
+  prove pace.round * settings.stretch == (pace.round - 1) * settings.stretch + settings.stretch
+  prove pace.round * round_bits(settings)
+    == (pace.round - 1) * round_bits(settings) + round_bits(settings)
+  prove if (pace.round - 1) * settings.stretch < total {
+    pace.round <= total.ceil_div(settings.stretch)
+  }
+}
+
+proof fn agrees_in_time(pace: Pace, settings: Settings, total: Size) {
+  require pace.is_punctual(settings, total)
+
+  claim pace.ending.is_agreed or pace.bits_used < ample_budget(settings, total)
+
+  prove if (pace.round - 1) * settings.stretch < total {
+    pace.round <= total.ceil_div(settings.stretch)
+  }
+
+  prove pace.bits_used < pace.round * round_bits(settings)
+  prove pace.ending.is_agreed or pace.round <= total.ceil_div(settings.stretch) + 4
+}
+
 // On a clean link, a side hears the same message that it sends.
-spec fn reply_to(ending: Ending) -> Reply {
+fn reply_to(ending: Ending) -> Reply {
   match ending.message() {
     :long_check => :long_check
     :farewell => :farewell
@@ -103,7 +214,7 @@ spec fn reply_to(ending: Ending) -> Reply {
 spec fn Side.has_followed(self, before: Side<C>, bit: Bool) -> Bool {
   turns = before.history.transcript.turns()
   @is_on_track()
-    and identical(@pace(), before.next_pace())
+    and identical(some(@pace()), before.next_pace())
     and @history.transcript.turns() == if before.is_turn() { turns + [bit] } else { turns }
 }
 
@@ -112,8 +223,8 @@ spec fn Side.has_counted_bit(self, before: Side<C>) -> Bool {
   is_over = before.history.conversation.is_over()
   @is_on_track()
     and identical(
-      @pace(),
-      if counted.bits_left == 0 { counted.after_part(@settings, is_over) } else { counted },
+      some(@pace()),
+      if counted.bits_left == 0 { counted.after_part(@settings, is_over) } else { some(counted) },
     )
     and @history.transcript.turns() == before.history.transcript.turns()
 }
@@ -121,7 +232,7 @@ spec fn Side.has_counted_bit(self, before: Side<C>) -> Bool {
 spec fn Side.has_ended_part(self, before: Side<C>) -> Bool {
   is_over = before.history.conversation.is_over()
   @is_on_track()
-    and identical(@pace(), before.pace().after_part(@settings, is_over))
+    and identical(some(@pace()), before.pace().after_part(@settings, is_over))
     and @history.transcript.turns() == before.history.transcript.turns()
 }
 
@@ -133,6 +244,11 @@ spec fn Side.is_on_track(self) -> Bool {
     and @history.turns_undone == 0
     and @bits_left_in_part
       <= (if @part is :body { @settings.stretch } else { @settings.check_bits })
+    and (if @agreed is some(agreed) {
+      @activity is :confirming and agreed.transcript.turns() == @history.transcript.turns()
+    } else {
+      true
+    })
     and (@part is :body or @checks == @due_checks())
     and (not @is_hashing() or @has_swapped_hashes())
 }

@@ -2,9 +2,9 @@
 // claim is proved for every pair of conversations. Nothing runs them.
 
 import ./history { Conversation }
-import ./replay { same_turns_are_unprotected, unprotected }
+import ./replay { ends_after, same_turns_are_unprotected, unprotected }
 import ./rewind { connect }
-import ./side { Agreement, Settings, Side }
+import ./side { Agreement, Settings, Side, ample_budget, run_on_clean_link }
 
 // Whether two sides were given the whole of the unprotected conversation, and its final states.
 spec fn are_right<A: Conversation, B: Conversation>(
@@ -39,4 +39,31 @@ pub fn same_transcripts_are_right<A: Conversation, B: Conversation>(
 
   proof same_turns_are_unprotected(a, b, firsts.transcript.turns())
   proof_only(are_right(a, b, firsts, seconds))
+}
+
+// On a clean link, both sides stop together and nothing is rewound. With an ample budget they both
+// succeed, and whenever they do, it's with the unprotected conversation.
+pub fn clean_link_changes_nothing<A: Conversation, B: Conversation>(
+  a: A,
+  b: B,
+  settings: Settings,
+  turns: Size,
+) -> ProofOnly<Bool> {
+  proved require ends_after(a, b, turns)
+
+  claim result
+
+  (first, second) = run_on_clean_link(a, b, settings, turns)
+  if first.action() is not :stop or second.action() is not :stop { return proof_only(false) }
+  if first.cost().repeating > 0 or second.cost().repeating > 0 { return proof_only(false) }
+
+  firsts = first.finish() catch _ {
+    return proof_only(settings.budget < ample_budget(settings, turns))
+  }
+
+  seconds = second.finish() catch _ { return proof_only(false) }
+  proof same_turns_are_unprotected(a, b, firsts.transcript.turns())
+  proof_only(
+    are_right(a, b, firsts, seconds) and firsts.cost.repeating == 0 and seconds.cost.repeating == 0
+  )
 }

@@ -72,3 +72,39 @@ pub proof fn same_turns_are_unprotected<A: Conversation, B: Conversation>(
   unfold replayed(b, :second, turns)
   if turns.size > 0 { same_turns_are_unprotected(a, b, turns[..turns.size - 1]) }
 }
+
+// Whether the unprotected conversation has this many turns, and both sides agree that it's over.
+pub spec fn ends_after<A: Conversation, B: Conversation>(a: A, b: B, count: Size) -> Bool {
+  unprotected(a, b, count) is some(talk) and talk.first.is_over() and talk.second.is_over()
+}
+
+// Two sides that have taken the same turns are over just when they've taken all of them.
+pub proof fn both_end_together<A: Conversation, B: Conversation>(
+  a: A,
+  b: B,
+  count: Size,
+  turns: [Bool],
+) {
+  require ends_after(a, b, count)
+  require replayed(a, :first, turns) is not none, replayed(b, :second, turns) is not none
+
+  claim turns.size <= count
+  claim replayed(a, :first, turns) is some(first) and first.is_over() == (turns.size == count)
+  claim replayed(b, :second, turns) is some(second) and second.is_over() == (turns.size == count)
+
+  same_turns_are_unprotected(a, b, turns)
+  if turns.size < count { goes_on_until(a, b, turns.size, count) }
+  if turns.size > count { goes_on_until(a, b, count, turns.size) }
+}
+
+proof fn goes_on_until<A: Conversation, B: Conversation>(a: A, b: B, earlier: Int, later: Int) {
+  require 0 <= earlier < later, unprotected(a, b, later) is not none
+  decreases later
+
+  claim unprotected(a, b, earlier) is some(talk)
+    and not talk.first.is_over()
+    and not talk.second.is_over()
+
+  unfold unprotected(a, b, later)
+  if earlier < later - 1 { goes_on_until(a, b, earlier, later - 1) }
+}

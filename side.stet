@@ -14,7 +14,7 @@ import ./ending { Ending, Reply }
 import ./evidence { Evidence, Match, is_long_check, spells }
 import ./fingerprints { Heard, Key, Message, Purpose, Role, ShortChecks, digest_of }
 import ./history { Conversation, Count, History }
-import ./replay { replayed }
+import ./replay { both_end_together, ends_after, replayed }
 import ./search { Search }
 import ./transcript { Transcript }
 
