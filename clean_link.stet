@@ -178,27 +178,13 @@ proof fn stays_punctual(pace: Pace, next: Pace, settings: Settings, total: Size)
   require pace.is_punctual(settings, total), pace.activity is not :searching
   require identical(some(next), pace.after_bit(settings, pace.turns == total))
 
-  claim next.is_punctual(settings, total) by { cases pace.part, pace.activity }
-
-  prove pace.round * settings.stretch == (pace.round - 1) * settings.stretch + settings.stretch
-  prove pace.round * round_bits(settings)
-    == (pace.round - 1) * round_bits(settings) + round_bits(settings)
-  prove if (pace.round - 1) * settings.stretch < total {
-    pace.round <= total.ceil_div(settings.stretch)
-  }
+  claim next.is_punctual(settings, total)
 }
 
 proof fn agrees_in_time(pace: Pace, settings: Settings, total: Size) {
   require pace.is_punctual(settings, total)
 
   claim pace.ending.is_agreed or pace.bits_used < ample_budget(settings, total)
-
-  prove if (pace.round - 1) * settings.stretch < total {
-    pace.round <= total.ceil_div(settings.stretch)
-  }
-
-  prove pace.bits_used < pace.round * round_bits(settings)
-  prove pace.ending.is_agreed or pace.round <= total.ceil_div(settings.stretch) + 4
 }
 
 // On a clean link, a side hears the same message that it sends.
@@ -307,9 +293,6 @@ proof fn lowest_bit_is_next(hash: u64, sent: Int) {
 
   claim ((rest_of(hash, sent) & 1) == 1) == has_bit(hash, sent)
   claim rest_of(hash, sent) >> 1 == rest_of(hash, sent + 1)
-
-  unfold rest_of(hash, sent)
-  unfold rest_of(hash, sent + 1)
 }
 
 // Whether a side has gone one bit further in a part, and its hashes are the same.
@@ -330,13 +313,9 @@ proof fn only_the_sender_moves<C: Conversation>(before: Side<C>, after: Side<C>)
   require before.part is not :body or before.bits_left_in_part <= before.settings.stretch
 
   spec sender = if before.action() is :send { before.role } else { before.role.other() }
-  claim after.bits_from(sender) == before.bits_from(sender) + 1 by {
-    cases before.part, before.role
-  }
+  claim after.bits_from(sender) == before.bits_from(sender) + 1
 
-  claim after.bits_from(sender.other()) == before.bits_from(sender.other()) by {
-    cases before.part, before.role
-  }
+  claim after.bits_from(sender.other()) == before.bits_from(sender.other())
 
   prove (before.bits_left_in_part & 1) == before.bits_left_in_part % 2
   prove before.settings.stretch % 2 == 0
@@ -351,7 +330,6 @@ proof fn sending_keeps_track<C: Conversation>(before: Side<C>, after: Side<C>) {
 
   role = before.role
   only_the_sender_moves(before, after)
-  prove after.hash_from(role) == before.hash_from(role)
   prove after.hash_from(role.other()) == before.hash_from(role.other())
   lowest_bit_is_next(before.hash_from(role), before.bits_from(role))
 }

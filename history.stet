@@ -197,7 +197,4 @@ proof fn digest_follows<C: Conversation>(history: History<C>, key: Key, stretch:
   )
 
   bytes_are_packed_turns(history.transcript)
-  prove latest.turns % stretch == 0
-  prove size - 1 - (size - 1) % stretch == latest.turns
-  unfold digest_of(key, stretch, history.transcript.turns())
 }

@@ -67,9 +67,6 @@ pub proof fn same_turns_are_unprotected<A: Conversation, B: Conversation>(
     and identical(some(talk.first), replayed(a, :first, turns))
     and identical(some(talk.second), replayed(b, :second, turns))
 
-  unfold unprotected(a, b, turns.size)
-  unfold replayed(a, :first, turns)
-  unfold replayed(b, :second, turns)
   if turns.size > 0 { same_turns_are_unprotected(a, b, turns[..turns.size - 1]) }
 }
 
@@ -94,7 +91,6 @@ pub proof fn both_end_together<A: Conversation, B: Conversation>(
 
   same_turns_are_unprotected(a, b, turns)
   if turns.size < count { goes_on_until(a, b, turns.size, count) }
-  if turns.size > count { goes_on_until(a, b, count, turns.size) }
 }
 
 proof fn goes_on_until<A: Conversation, B: Conversation>(a: A, b: B, earlier: Int, later: Int) {
@@ -105,6 +101,5 @@ proof fn goes_on_until<A: Conversation, B: Conversation>(a: A, b: B, earlier: In
     and not talk.first.is_over()
     and not talk.second.is_over()
 
-  unfold unprotected(a, b, later)
   if earlier < later - 1 { goes_on_until(a, b, earlier, later - 1) }
 }

@@ -54,7 +54,6 @@ spec fn weight(turns: [Bool], turn: Int, value: u8) -> u8 {
 pub proof fn bytes_are_packed_turns(transcript: Transcript) {
   claim transcript.bytes == packed(transcript.turns())
 
-  unfold packed(transcript.turns())
   prove every at in 0..transcript.bytes.size {
     transcript.bytes[at] == packed_byte(transcript.turns(), 8 * at)
   } by {
@@ -71,8 +70,6 @@ proof fn byte_is_packed(transcript: Transcript, at: Int) {
   prove every k in 0..8 {
     (8 * at + k < turns.size and turns[8 * at + k])
       == (((transcript.bytes[at] >> (7 - k)) & 1) == 1)
-  } by {
-    prove bit_in(transcript.bytes, 8 * at + k) == (((transcript.bytes[at] >> (7 - k)) & 1) == 1)
   }
 }
 
