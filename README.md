@@ -63,6 +63,7 @@ agreement = side.finish()
 - **A conversation is copied to save it, and may be resumed from a copy.** Keep all its state in it, and put large inputs in a `Frozen`. It may hear bits that were never said, so it mustn't panic on those. Act on it only after `finish`.
 - **The link may change any bit, but not lose or add one.** If nothing arrives in a bit's time, receive either value. If the link is gone for good, call `finish`, which fails with `:stopped_early` unless the transcript was already agreed.
 - **One side can succeed while the other fails,** if the budget ends during the long checks. No protocol can rule that out.
+- **Long noise at the very end can use up the budget.** If it lasts more than ten rounds while the sides take leave, one may miss that the other has gone. That side stays until its budget ends, and then succeeds. It can't leave sooner without the risk of deserting a side that still needs it, so don't make the budget longer than you'd wait.
 
 | Setting (the same on both sides) | Meaning | Default |
 |-|-|-|
@@ -95,18 +96,21 @@ A clean run takes one round for each stretch, and then from three to nine more t
 Beyond that, use a repair code. A side takes 3 to 6 ns for each bit. Besides its saved states, it holds the transcript at one bit a turn, and a second copy of that and of the conversation once they're agreed.
 
 ## What's proved
-- A rewind gives a side exactly the conversation state that it saved at that point, and cuts its transcript to the length that it had then. A saved state is never changed, only dropped.
-- After n stretches, a side keeps at most 1 + `n.bit_width()` saved states.
-- A side never uses more bits than the budget, and only stops short of it if it has agreed.
-- `finish` succeeds exactly when the side has agreed, and otherwise fails with `:out_of_budget` if the budget has ended. Agreeing takes 64 bits of long check with no mismatch between them. Comparing those bits is only tested.
-- The three parts of the cost add up to the bits that were sent and received. How they're split between checking and repeating is only tested.
+The proofs are for any conversation and any settings, and cover calls that return. Those about two sides together are in proved.stet.
 
-The proofs cover calls that return, and some are checked only for the conversations in this package's demo and benchmark.
+- **On a clean link,** both sides stop together and nothing is rewound. If they succeed, it's with exactly the unprotected conversation and its final states, and they do succeed if the budget has a round for each stretch and four more. This supposes that the unprotected conversation ends, in the same turn for both. How soon the sides then leave is only tested.
+- **Under any noise,** two sides that finish with the same transcript have the unprotected conversation and its final states. Even one side alone only gets a finished transcript in which its own turns are what it would say, and the state that this leads to. That sides with different transcripts don't succeed rests on the hashes, and is only tested.
+- **Success needs a whole long check of the transcript that `finish` returns.** The side has received 64 bits that match the other side's hash of every turn of it, with a fresh hash for each round. One bit of each round's hash only marks a farewell. The chance of 2^-60 supposes that SipHash is sound, and isn't proved.
+- **A rewind** gives a side exactly the conversation state that it saved at that point, and cuts its transcript to the turns that it had then. A saved state is never changed, only dropped.
+- **A side gives up at most one saved stretch for each round that has failed.**
+- **After n stretches,** a side keeps at most 1 + `n.bit_width()` saved states.
+- **A side never uses more bits than the budget,** and only stops short of it if it has agreed. `finish` succeeds exactly when the side has agreed, and otherwise fails with `:out_of_budget` if the budget has ended.
+- **The three parts of the cost add up** to the bits that were sent and received. How they're split between checking and repeating under noise is only tested.
 
 ## What's only tested
-- On a clean link, the transcript is the unprotected conversation and nothing is rewound.
-- An agreed transcript is the right one, under random flips, bursts, and a link that sticks, inverts, echoes or replays.
-- Once the link is clean, the sides meet and finish, at a cost in proportion to the noise, or to how far they'd been led apart.
-- A transcript holds the bits that were said, and a rewind leaves the earlier ones alone.
+- An agreed transcript is the right one, under random flips, bursts, and a link that sticks, inverts, echoes or replays. That's tried with stretches of up to 256, all sizes of check, and conversations whose length depends on what's said.
+- A mismatch starts the long check again.
+- Once the link is clean, the sides meet and finish, at a cost in proportion to the noise, or to how far they'd been led apart. The one exception is the long noise at the very end that's described under "Using it".
+- A side only leaves once it has heard that the other has agreed, and then within 16 rounds.
 
 The ranges of the settings are checked at run time, as is a call of `send` or `receive` out of turn, which panics.

@@ -8,6 +8,7 @@
 // What a side puts in the body depends on its `Activity`. The round passes if the other side's
 // short check is what this side expected.
 
+// The claims that start from `is_on_track` are steps in this part's proof about a clean link.
 part clean_link
 
 import ./ending { Ending, Reply }
