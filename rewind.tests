@@ -286,6 +286,20 @@ test "a side that has agreed stays for one that hasn't" {
   expect both.expect_both_right().total() < 50 * round_bits
 }
 
+test "a side that has agreed stays through a long outage for one that hasn't" {
+  outage_end = 2_400_000
+  settings = Settings { key: [7; 16], budget: 2 * outage_end, stretch: 32, check_bits: 4 }
+  var both = pair(32, settings, secret: 930)
+
+  // The second side misses the last round of the long check, and then the link sticks at 1. With
+  // this secret, four of the rounds that follow look like farewells.
+  connect(edit both.first, edit both.second, (at, bit) => {
+    5 * 40 <= at < outage_end or bit != (at == 4 * 40)
+  })
+
+  expect both.expect_both_right().total() < outage_end + 100 * 40
+}
+
 test "if the budget ends before one side has heard the long check, only that side fails" {
   var both = pair(96, settings_with(8 * round_bits))
   both.run(at => at == 6 * round_bits)
