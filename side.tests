@@ -155,6 +155,76 @@ test "a side gives up at most one saved stretch for each round that has failed" 
   expect first.history.saved.position < 128
 }
 
+type HalfStretch = Int where 16 <= it <= 80
+
+// One side that has just agreed on 8 stretches, and whose link is now in the hands of a test.
+data Stray { side: Side<Chatter>, agreed_digest: u64 }
+
+fn stray(role: Role, half_stretch: HalfStretch, check_bits: CheckBits) -> Stray {
+  settings = Settings { key: [7; 16], budget: 1_000_000, stretch: 2 * half_stretch, check_bits }
+  var first = Side.new(:first, chatter(1, 8 * settings.stretch), settings)
+  var second = Side.new(:second, chatter(2, 8 * settings.stretch), settings)
+  while not first.ending.is_agreed or first.part is not :body {
+    pass_bit(edit first, edit second, is_flipped: false)
+  }
+
+  agreed_digest = first.history.saved.latest().digest
+  Stray { side: if role is :first { first } else { second }, agreed_digest }
+}
+
+// What the other side would send for this message, in the round that's about to start.
+fn Stray.body_for(self, message: Message) -> u64 {
+  key = @side.settings.key
+  fingerprints.long_check(key, @agreed_digest, @side.round, message, @side.role.other())
+}
+
+// Gives the side a round with this body, and with a short check that matches or doesn't.
+fn Stray.hear_round(edit self, body: u64, is_check_right: Bool) {
+  round = @side.round
+  while @side.round == round and @side.action() is not :stop {
+    if @side.action() is :send {
+      _ = @side.send()
+      continue
+    }
+
+    if @side.part is :body {
+      at = (@side.settings.stretch - @side.bits_left_in_part) / 2
+      @side.receive(at < 64 and ((body >> at) & 1) == 1)
+    } else {
+      bit = ((@side.checks.sent_by(@side.role.other()) >> @side.heard.size) & 1) == 1
+      @side.receive(bit == is_check_right)
+    }
+  }
+}
+
+// A round that looks like a message, after 16 or more that don't.
+data Coincidence { message: Message, extra_rounds: ExtraRounds }
+type ExtraRounds = Int where 0 <= it <= 40
+type Coincidences = List<Coincidence> where it.size <= 12
+
+// A longer body holds a whole farewell, which noise doesn't make.
+type ShortHalfStretch = Int where 16 <= it < 64
+
+test "however many rounds of an outage look like messages, a side stays if they're far apart" (
+  role: Role,
+  half_stretch: ShortHalfStretch,
+  check_bits: CheckBits,
+  coincidences: Coincidences,
+  seed: u32,
+) {
+  var rng = random.new(seed), alone = stray(role, half_stretch, check_bits)
+  for coincidence in coincidences {
+    for _ in 0..16 + coincidence.extra_rounds {
+      alone.hear_round(0, is_check_right: rng.chance(0.5))
+    }
+
+    alone.hear_round(alone.body_for(coincidence.message), is_check_right: true)
+  }
+
+  for _ in 0..100 { alone.hear_round(0, is_check_right: rng.chance(0.5)) }
+  expect alone.side.action() is not :stop
+}
+
 // Works out a round's long check from the turns alone, with none of the package's code.
 fn plain_long_check(settings: Settings, turns: [Bool], round: Size, sender: Int) -> u64 {
   var digest: u64 = 0
@@ -172,7 +242,6 @@ fn plain_long_check(settings: Settings, turns: [Bool], round: Size, sender: Int)
 }
 
 type Turns = Int where 0 <= it <= 300
-type HalfStretch = Int where 16 <= it <= 80
 
 test "the long check on the link is a fresh hash of the whole transcript in each round" (
   key: Key,
