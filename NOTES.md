@@ -21,6 +21,7 @@ SPEC.md is a short brief, so these were decided here.
 - A flipped turn repeats its whole stretch, and the last stretch is padded to full length. The padding counts as checking.
 - A side gives up at most one saved stretch for each round that has failed.
 - A side that has agreed, but never hears that the other has, stays until the budget ends and then succeeds. The bits that it spends count as checking.
+- A side only believes that the other has agreed on 64 bits of farewell. It forgets those that it has heard after 16 rounds without more, so an outage can't add up to one by chance.
 - A side that has heard that both agreed stops searching, and leaves within 16 more rounds.
 - Sides with different keys, or that disagree about when the conversation is over, fail when the budget ends.
 - In a failure's cost, `conversation` counts the turns that the side held at the time, which may be wrong ones.

@@ -15,6 +15,11 @@ const long_check_bits = 64
 // tell whether the other has already gone, so it gives up after this many rounds.
 const max_rounds_waited = 16
 
+// Now and then noise looks like part of a farewell, and a long outage would add those up to a whole
+// one. So the parts are forgotten after this many rounds without another. To forget them at the
+// first mismatch would leave a side waiting too often, since the other only stays for a while.
+const rounds_to_forget_farewell = 16
+
 // What a side heard from the other in a round of the long check.
 pub type Reply = mismatch | long_check | farewell | receipt
 
@@ -26,6 +31,7 @@ pub type Ending {
   // The bits of farewell that this side has heard while it sent its own.
   farewell_bits: Size = 0,
   farewell_bits_this_round: Size = 0,
+  rounds_since_farewell: Size = 0,
   has_receipt_this_round: Bool = false,
   rounds_waited: Size = 0,
   pub readonly may_leave: Bool = false,
@@ -71,9 +77,14 @@ pub fn Ending.note_round(edit self, has_passed: Bool) {
   if @message() is :receipt {
     @rounds_waited += 1
     @may_leave = (@has_receipt_this_round and has_passed) or @rounds_waited >= max_rounds_waited
+  } else if @farewell_bits_this_round > 0 {
+    @farewell_bits += @farewell_bits_this_round
+    @rounds_since_farewell = 0
+  } else {
+    @rounds_since_farewell += 1
+    if @rounds_since_farewell >= rounds_to_forget_farewell { @farewell_bits = 0 }
   }
 
-  @farewell_bits += @farewell_bits_this_round
   @farewell_bits_this_round = 0
   @has_receipt_this_round = false
 }

@@ -50,6 +50,13 @@ test "part of a farewell, which may be chance, never makes a side leave" {
   expect not after_replies(replies + List.filled(100, Reply.mismatch)).may_leave
 }
 
+test "parts of a farewell add up unless there are 16 rounds between them" {
+  gap = each(0..20)
+  replies: List<Reply> = [:long_check, :long_check, :farewell]
+  ending = after_replies(replies + List.filled(gap, Reply.mismatch) + [:farewell])
+  expect ending.message() == if gap < 16 { :receipt } else { :farewell }
+}
+
 test "after a whole farewell, a side leaves even if no round passes" {
   var ending = after_replies([:long_check, :long_check])
   ending.note_reply(:farewell, 64)
