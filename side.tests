@@ -225,6 +225,45 @@ test "however many rounds of an outage look like messages, a side stays if they'
   expect alone.side.action() is not :stop
 }
 
+// What noise may make of a round: it can match an offer of any saved state, or a short check.
+data Detour { offer_distance: OfferDistance?, is_check_right: Bool }
+type OfferDistance = Int where 0 <= it <= 8
+type Detours = List<Detour> where it.size <= 30
+
+fn Stray.take_detour(edit self, detour: Detour) {
+  body = detour.offer_distance.map(distance => {
+    saved = @side.history.saved
+    offered = saved.get(saved.position_back(distance)) else panic("that position is saved")
+    key = @side.settings.key
+    fingerprints.fingerprint(key, offered.digest, @side.round, :offer, @side.role.other())
+  })
+
+  @hear_round(body else 0, detour.is_check_right)
+}
+
+test "wherever noise has led a side that agreed, it leaves if it hears 64 bits of receipts" (
+  role: Role,
+  half_stretch: HalfStretch,
+  check_bits: CheckBits,
+  detours: Detours,
+  seed: u32,
+) {
+  var rng = random.new(seed), alone = stray(role, half_stretch, check_bits)
+  agreed = alone.side.finish().transcript
+  for detour in detours { alone.take_detour(detour) }
+
+  // The other side sends receipts for 16 rounds, of which just enough get through, and leaves.
+  var gets_through = List.filled_by(16, round => round < 64.ceil_div(half_stretch))
+  rng.shuffle(edit gets_through)
+  for is_heard in gets_through + List.filled(16, false) {
+    body = if is_heard { alone.body_for(:receipt) } else { 0 }
+    alone.hear_round(body, is_check_right: rng.chance(0.5))
+  }
+
+  expect alone.side.ending.may_leave
+  expect alone.side.finish().transcript == agreed
+}
+
 // Works out a round's long check from the turns alone, with none of the package's code.
 fn plain_long_check(settings: Settings, turns: [Bool], round: Size, sender: Int) -> u64 {
   var digest: u64 = 0
