@@ -22,6 +22,7 @@ SPEC.md is a short brief, so these were decided here.
 - A side gives up at most one saved stretch for each round that has failed.
 - A side that has agreed, but never hears that the other has, stays until the budget ends and then succeeds. The bits that it spends count as checking.
 - A side only believes that the other has agreed on 64 bits of farewell. It forgets those that it has heard after 16 rounds without more, so an outage can't add up to one by chance.
+- A side that has agreed listens for the other's farewell in every round, even if it's searching or has been rewound.
 - A side that has heard that both agreed stops searching, and leaves within 16 more rounds.
 - Sides with different keys, or that disagree about when the conversation is over, fail when the budget ends.
 - In a failure's cost, `conversation` counts the turns that the side held at the time, which may be wrong ones.

@@ -231,7 +231,10 @@ spec fn Side.is_on_track(self) -> Bool {
     and @bits_left_in_part
       <= (if @part is :body { @settings.stretch } else { @settings.check_bits })
     and (if @agreed is some(agreed) {
-      @activity is :confirming and agreed.transcript.turns() == @history.transcript.turns()
+      @activity is :confirming
+        and @history.conversation.is_over()
+        and agreed.transcript.turns() == @history.transcript.turns()
+        and agreed.digest == @history.saved.latest().digest
     } else {
       true
     })
@@ -305,7 +308,7 @@ spec fn is_a_bit_later<C: Conversation>(before: Side<C>, after: Side<C>) -> Bool
     and after.part == before.part
     and after.checks == before.checks
     and identical(after.ending, before.ending)
-    and after.history.saved.latest().digest == before.history.saved.latest().digest
+    and after.final_digest() == before.final_digest()
 }
 
 proof fn only_the_sender_moves<C: Conversation>(before: Side<C>, after: Side<C>) {

@@ -28,7 +28,7 @@ pub type Ending {
   pub readonly matched_bits: Size = 0,
   pub readonly is_agreed: Bool = false,
 
-  // The bits of farewell that this side has heard while it sent its own.
+  // The bits of farewell or receipt that this side has heard since it agreed.
   farewell_bits: Size = 0,
   farewell_bits_this_round: Size = 0,
   rounds_since_farewell: Size = 0,

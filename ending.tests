@@ -21,7 +21,7 @@ test "a rewind starts the long check again" {
   expect not ending.is_agreed
 }
 
-test "a side stays until it has heard 64 bits of farewell while it sent its own" {
+test "a side stays until it has heard 64 bits of farewell since it agreed" {
   expect not after_replies(List.filled(100, Reply.long_check)).may_leave
   expect not after_replies([:farewell, :farewell, :farewell]).may_leave
   replies: List<Reply> = [:farewell, :farewell, :farewell, :mismatch, :farewell]

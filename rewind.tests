@@ -270,22 +270,6 @@ test "wherever a burst of up to ten rounds falls, both sides leave at a cost in 
   }
 }
 
-test "a side that noise has rewound after it agreed still hears that the other is leaving" {
-  var both = pair(256, settings_with(10_000), secret: 3056)
-
-  // The link sticks at 0 for nine rounds, from the last bit of the farewell that the first side
-  // needs. With this secret, one of those rounds looks like an offer to go back.
-  connect(edit both.first, edit both.second, (at, bit) => {
-    bit and not 16 * round_bits - 17 <= at < 25 * round_bits
-  })
-
-  cost = both.expect_both_right()
-  expect cost.repeating > 0
-
-  // That's 17 rounds on a clean link, the noise, 4 to hear receipts, and the wait for the other.
-  expect cost.total() <= (17 + 9 + 4 + 16) * round_bits
-}
-
 // No protocol can rule this out, as NOTES.md explains.
 test "a side that misses every farewell and receipt stays until its budget ends, and succeeds" {
   var both = pair(96, Settings { key: [7; 16], budget: 100_000 })

@@ -70,7 +70,7 @@ Failure is Shown {
 }
 
 // What the long checks agreed on.
-data Agreed<C: Conversation> { transcript: Transcript, conversation: C }
+data Agreed<C: Conversation> { transcript: Transcript, conversation: C, digest: u64 }
 
 type Part = body | first_check | second_check
 
@@ -160,7 +160,7 @@ spec fn Side.is_listening(self) -> Bool {
 
 // How the history stands at this point in a round.
 spec fn Side.fits_its_round(self) -> Bool {
-  if @part is :body and @activity is :confirming and not @is_listening() { return false }
+  if @part is :body and not @is_listening() { return false }
   if @part is not :body or @activity is not :talking { return @fits_checks() }
   slots = @settings.stretch - @bits_left_in_part
   not @history.saved.latest().conversation.is_over()
@@ -174,7 +174,8 @@ spec fn Side.fits_checks(self) -> Bool {
     :talking => @history.has_whole_stretch(@settings.stretch)
       and @digest == digest_of(@settings.key, @settings.stretch, @history.transcript.turns())
     :searching => @history.new_turns() == 0
-    :confirming => @history.new_turns() == 0 and @history.conversation.is_over()
+    :confirming =>
+      @history.new_turns() == 0 and (@ending.is_agreed or @history.conversation.is_over())
   }
 }
 
@@ -235,7 +236,8 @@ pub fn Side.receive(edit self, bit: Bool) {
 
   prove if @is_turn() and @bits_left_in_part > 0 { @history.is_turn_of(@role.other()) }
   spec before = self
-  if @is_turn() { @history.hear(bit) } else { @heard.push(bit) }
+  if @is_turn() { @history.hear(bit) }
+  @heard.push(bit)
   @evidence = proof_only(Evidence { ..@evidence, received: @evidence.received + [bit] })
   @bits_left_in_part -= 1
   proof if before.is_on_track() and before.is_hashing() and before.is_due_from(@role.other(), bit) {
@@ -337,7 +339,8 @@ fn Side.start_round(edit self) {
 
 fn Side.next_activity(self) -> Activity {
   // Once both have agreed there's nothing to look for, and every round is a chance to say so.
-  if @search.is_needed() and @ending.message() is not :receipt { return :searching }
+  if @ending.message() is :receipt { return :confirming }
+  if @search.is_needed() { return :searching }
   if @history.conversation.is_over() { :confirming } else { :talking }
 }
 
@@ -346,16 +349,14 @@ fn Side.end_body(edit self) {
 
   claim @fits_checks()
 
-  match @activity {
-    :talking => {}
-    :searching => if @has_heard_receipt() { @search.note_meeting() } else { @read_offer() }
-    :confirming => @read_long_check()
-  }
+  // A side that has agreed listens whatever it's doing, since the other may be about to leave.
+  if @activity is :confirming or @ending.is_agreed { @read_long_check() }
+  if @activity is :searching { @read_offer() }
 
-  @digest = if @activity is :talking {
-    @history.digest(@settings.key)
-  } else {
-    @history.saved.latest().digest
+  @digest = match @activity {
+    :talking => @history.digest(@settings.key)
+    :searching => @history.saved.latest().digest
+    :confirming => @final_digest()
   }
 
   @checks = fingerprints.short_checks(@settings.key, @digest, @round, @activity.check)
@@ -436,17 +437,21 @@ fn Side.read_offer(edit self) {
 }
 
 fn Side.read_long_check(edit self) {
-  proved require @bits_left_in_part == 0 and @activity is :confirming
-  proved require @is_listening() and @fits_checks()
+  proved require @bits_left_in_part == 0 and @is_listening()
+  proved require @ending.is_agreed or (@activity is :confirming and @fits_checks())
 
   reply = @reply()
-  if reply is :mismatch { @is_round_failed = true }
+  if reply is :mismatch and @activity is :confirming { @is_round_failed = true }
   spec matches = if reply is :mismatch { [] } else { @evidence.matches + [@new_match()] }
   @evidence =
     proof_only(if @ending.is_agreed { @evidence } else { Evidence { ..@evidence, matches } })
   @ending.note_reply(reply, @heard.size)
   if @ending.is_agreed and @agreed is none {
-    @agreed = Agreed { transcript: @history.transcript, conversation: @history.conversation }
+    @agreed = Agreed {
+      transcript: @history.transcript,
+      conversation: @history.conversation,
+      digest: @history.saved.latest().digest,
+    }
   }
 }
 
@@ -465,14 +470,17 @@ fn Side.reply(self) -> Reply {
   sender = @role.other()
   if @heard.matches(@long_check(sender, :long_check)) { return :long_check }
   if @heard.matches(@long_check(sender, :farewell)) { return :farewell }
-  if @has_heard_receipt() { :receipt } else { :mismatch }
-}
 
-// A receipt answers a farewell. To accept one any sooner would weaken the long check.
-fn Side.has_heard_receipt(self) -> Bool {
-  @ending.is_agreed and @heard.matches(@long_check(@role.other(), :receipt))
+  // A receipt answers a farewell. To accept one any sooner would weaken the long check.
+  if @ending.is_agreed and @heard.matches(@long_check(sender, :receipt)) { return :receipt }
+  :mismatch
 }
 
 fn Side.long_check(self, sender: Role, message: Message) -> u64 {
-  fingerprints.long_check(@settings.key, @history.saved.latest().digest, @round, message, sender)
+  fingerprints.long_check(@settings.key, @final_digest(), @round, message, sender)
+}
+
+// The digest that the long checks are about. Once it's agreed, no rewind changes it.
+fn Side.final_digest(self) -> u64 {
+  if @agreed is some(agreed) { agreed.digest } else { @history.saved.latest().digest }
 }

@@ -19,6 +19,26 @@ test "a side keeps what it agreed on, even if it's then rewound" {
   expect first.finish().transcript.bits() == expected
 }
 
+test "a side that noise has rewound after it agreed still hears that the other is leaving" {
+  settings = Settings { key: [7; 16], budget: 10_000, stretch: 32 }
+  a = chatter(3056, 256)
+  b = chatter(~u64(3056), 256)
+  var first = Side.new(:first, a, settings), second = Side.new(:second, b, settings)
+
+  // The link sticks at 0 for nine rounds, from the last bit of the farewell that the first side
+  // needs. With these secrets, one of those rounds looks like an offer to go back.
+  connect(edit first, edit second, (at, bit) => bit and not 16 * 48 - 17 <= at < 25 * 48)
+  expect first.history.turns_undone > 0
+
+  for end in [first, second] {
+    // That's 17 rounds on a clean link, the noise, 4 to hear receipts, and the wait for the other.
+    expect end.bits_used <= (17 + 9 + 4 + 16) * 48
+    agreement = end.finish()
+    expect agreement.transcript.bits() == unprotected(a, b)
+    expect agreement.conversation.log == unprotected(a, b)
+  }
+}
+
 fn pass_bit(edit first: Side<Chatter>, edit second: Side<Chatter>, is_flipped: Bool) {
   if first.action() is :send {
     second.receive(first.send() != is_flipped)
