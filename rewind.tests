@@ -77,6 +77,19 @@ test "on a clean link, the turns cross as they are" {
   expect bodies[..100] == both.expected
 }
 
+test "the link is given the bits of a side that stays after the other has left" {
+  var both = pair(96, Settings { key: [7; 16], budget: 100_000 }), bits_carried = 0
+
+  // The first side misses the check that follows the second's receipt, and waits for another.
+  both.run(at => {
+    bits_carried += 1
+    at == 7 * 80 - 1
+  })
+
+  expect both.expect_right(both.second).total() == 7 * 80
+  expect both.expect_right(both.first).total() == bits_carried
+}
+
 test "a flipped turn, or a flip in the first check, costs one repeated stretch" {
   flipped = round_bits + each(0..40)
   var both = pair(96, settings_with(1000))
