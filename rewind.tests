@@ -462,6 +462,19 @@ test "with any settings, a burst of up to ten rounds near the end leaves nobody 
   expect max(first_bits, second_bits) <= clean_bits + 100 * round
 }
 
+test "the link is given every bit once and in order, whichever side stops first" (trial: Trial) {
+  var rng = random.new(trial.seed), numbers = List<Size>()
+  var both = trial.pair(edit rng, 10_000)
+  both.run(at => {
+    numbers.push(at)
+    rng.chance(0.005)
+  })
+
+  bits_used = max(both.first.cost().total(), both.second.cost().total())
+  expect numbers.size == bits_used
+  for at, number in numbers { expect number == at }
+}
+
 // Heavy noise fails a stretch in many places at once, which would hide a part that isn't hashed.
 test "with any settings, about one flip in every three rounds is survived" (trial: Trial) {
   var rng = random.new(trial.seed)
