@@ -50,8 +50,8 @@ pub fn connect<A: Conversation, B: Conversation>(
     match (first.action(), second.action()) {
       (:send, :receive) => second.receive(link(at, first.send()))
       (:receive, :send) => first.receive(link(at, second.send()))
-      (:send, :stop) => _ = first.send()
-      (:stop, :send) => _ = second.send()
+      (:send, :stop) => _ = link(at, first.send())
+      (:stop, :send) => _ = link(at, second.send())
       (:receive, :stop) => first.receive(link(at, false))
       (:stop, :receive) => second.receive(link(at, false))
       (:stop, :stop) => return
