@@ -100,11 +100,11 @@ The proofs are for any conversation and any settings, and cover calls that retur
 
 - **On a clean link,** both sides stop together and nothing is rewound. If they succeed, it's with exactly the unprotected conversation and its final states, and they do succeed if the budget has a round for each stretch and four more. This supposes that the unprotected conversation ends, in the same turn for both. How soon the sides then leave is only tested.
 - **Under any noise,** two sides that finish with the same transcript have the unprotected conversation and its final states. Even one side alone only gets a finished transcript in which its own turns are what it would say, and the state that this leads to. That sides with different transcripts don't succeed rests on the hashes, and is only tested.
-- **Success needs a whole long check of the transcript that `finish` returns.** The side has received 64 bits that match the other side's hash of every turn of it, with a fresh hash for each round. One bit of each round's hash only marks a farewell. The chance of 2^-60 supposes that SipHash is sound, and isn't proved.
+- **Success needs a whole long check of the transcript that `finish` returns.** The side has received 64 bits that match the other side's hash of every turn of it, with a fresh hash for each round. At least 60 of those are hash, since one in each round only marks a farewell. The chance of 2^-60 supposes that SipHash is sound, and isn't proved.
 - **A rewind** gives a side exactly the conversation state that it saved at that point, and cuts its transcript to the turns that it had then. A saved state is never changed, only dropped.
 - **A side gives up at most one saved stretch for each round that has failed.**
 - **After n stretches,** a side keeps at most 1 + `n.bit_width()` saved states.
-- **A side never uses more bits than the budget,** and only stops short of it if it has agreed. `finish` succeeds exactly when the side has agreed, and otherwise fails with `:out_of_budget` if the budget has ended.
+- **A side never uses more bits than the budget,** and only stops short of it if it has agreed. `finish` succeeds exactly when the side has agreed, and otherwise fails with `:out_of_budget` if the budget has ended, or `:stopped_early` if it hasn't.
 - **The three parts of the cost add up** to the bits that were sent and received. How they're split between checking and repeating under noise is only tested.
 
 ## What's only tested

@@ -16,10 +16,12 @@ pub spec data Evidence {
 
 pub spec fn Evidence.matched_bits(self) -> Int { @matches.sum(part => part.size) }
 
-// Whether each part is the sender's hash of this digest, and no two are from the same round.
+// Whether each part is the sender's hash of this digest, and no two are from the same round. One
+// bit of a part isn't hash, so it takes parts of 16 or more for 64 bits to hold 60 that are.
 pub spec fn Evidence.is_about(self, key: Key, digest: u64, sender: Role) -> Bool {
-  (every part in @matches { is_long_check(@received, part, key, digest, sender) })
-    and every i in 1..@matches.size { @matches[i - 1].round < @matches[i].round }
+  (every part in @matches {
+    part.size >= 16 and is_long_check(@received, part, key, digest, sender)
+  }) and every i in 1..@matches.size { @matches[i - 1].round < @matches[i].round }
 }
 
 // The lowest bit says whether it's a farewell, and the others are the hash.

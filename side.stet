@@ -154,6 +154,8 @@ spec fn Side.new_match(self) -> Match {
 // Whether `heard` holds what has come in this round, none of which has been counted yet.
 spec fn Side.is_listening(self) -> Bool {
   @heard.size == min(@evidence.received.size - @evidence.round_start, 64)
+    and @bits_left_in_part <= @settings.stretch
+    and @heard.size == min(@bits_from(@role.other()), 64)
     and spells(@evidence.received, @new_match(), @heard.bits)
     and every part in @evidence.matches { part.round < @round }
 }
@@ -216,6 +218,7 @@ pub fn Side.send(edit self) -> Bool {
   }
 
   prove if @is_turn() and @bits_left_in_part > 0 { @history.is_turn_of(@role) }
+  prove (@bits_left_in_part & 1) == @bits_left_in_part % 2 and @settings.stretch % 2 == 0
   spec before = self
   bit = if @is_turn() { @history.say() } else { @next_outgoing_bit() }
   @bits_left_in_part -= 1
@@ -235,6 +238,7 @@ pub fn Side.receive(edit self, bit: Bool) {
   }
 
   prove if @is_turn() and @bits_left_in_part > 0 { @history.is_turn_of(@role.other()) }
+  prove (@bits_left_in_part & 1) == @bits_left_in_part % 2 and @settings.stretch % 2 == 0
   spec before = self
   if @is_turn() { @history.hear(bit) }
   @heard.push(bit)
@@ -252,6 +256,10 @@ pub fn Side.finish(take self) -> Agreement<C> fails Failure {
   claim fails == not old @ending.is_agreed
   claim if not old @ending.is_agreed and old @bits_used == old @settings.budget {
     fails :out_of_budget(_)
+  }
+
+  claim if not old @ending.is_agreed and old @bits_used < old @settings.budget {
+    fails :stopped_early(_)
   }
 
   claim if succeeds { (old self).is_led_to(result.transcript, result.conversation) }
@@ -437,7 +445,7 @@ fn Side.read_offer(edit self) {
 }
 
 fn Side.read_long_check(edit self) {
-  proved require @bits_left_in_part == 0 and @is_listening()
+  proved require @bits_left_in_part == 0 and @part is :body and @is_listening()
   proved require @ending.is_agreed or (@activity is :confirming and @fits_checks())
 
   reply = @reply()
