@@ -63,11 +63,11 @@ agreement = side.finish()
 - **A conversation is copied to save it, and may be resumed from a copy.** Keep all its state in it, and put large inputs in a `Frozen`. It may hear bits that were never said, so it mustn't panic on those. Act on it only after `finish`.
 - **The link may change any bit, but not lose or add one.** If nothing arrives in a bit's time, receive either value. If the link is gone for good, call `finish`, which fails with `:stopped_early` unless the transcript was already agreed.
 - **One side can succeed while the other fails,** if the budget ends during the long checks. No protocol can rule that out.
-- **Long noise at the very end can use up the budget.** If it lasts more than ten rounds while the sides take leave, one may miss that the other has gone. That side stays until its budget ends, and then succeeds. It can't leave sooner without the risk of deserting a side that still needs it, so don't make the budget longer than you'd wait.
+- **Long noise at the very end can use up the budget.** If it lasts more than ten rounds while the sides take leave, one may miss that the other has gone. That side stays until its budget ends, and then succeeds. It can't leave sooner without the risk of deserting a side that still needs it, so don't make the budget longer than you'd wait. Shorter noise only does this if it happens to look like the other side's last message, which is about one round in a million with the smallest settings.
 
 | Setting (the same on both sides) | Meaning | Default |
 |-|-|-|
-| `key` | 16 fresh random bytes that pick the hashes. Whoever knows the key and controls the link can forge a conversation. | |
+| `key` | 16 random bytes that pick the hashes, fresh for each conversation. Whoever controls the link can forge a conversation if they know the key, or replay an old one if it's used again. | |
 | `budget` | The most bits that may cross the link, in both directions together. | |
 | `stretch` | The turns between checks: an even number, 32 or more. | 64 |
 | `check_bits` | The size of each side's short check, from 4 to 32. | 8 |
@@ -110,7 +110,7 @@ The proofs are for any conversation and any settings, and cover calls that retur
 ## What's only tested
 - An agreed transcript is the right one, under random flips, bursts, and a link that sticks, inverts, echoes or replays. That's tried with stretches of up to 256, all sizes of check, and conversations whose length depends on what's said.
 - A mismatch starts the long check again.
-- Once the link is clean, the sides meet and finish, at a cost in proportion to the noise, or to how far they'd been led apart. The one exception is the long noise at the very end that's described under "Using it".
-- A side only leaves once it has heard that the other has agreed, and then within 16 rounds.
+- Once the link is clean, the sides meet and finish, at a cost in proportion to the noise, or to how far they'd been led apart. The one exception is the noise at the very end that's described under "Using it".
+- A side only leaves once it has heard that the other has agreed, however long an outage lasts. It then leaves within 16 rounds, wherever noise has led it.
 
 The ranges of the settings are checked at run time, as is a call of `send` or `receive` out of turn, which panics.
