@@ -31,8 +31,8 @@ test "a side that noise has rewound after it agreed still hears that the other i
   expect first.history.turns_undone > 0
 
   for end in [first, second] {
-    // That's 17 rounds on a clean link, the noise, 4 to hear receipts, and the wait for the other.
-    expect end.bits_used <= (17 + 9 + 4 + 16) * 48
+    // After the noise, one receipt makes up the farewell, and it takes a round to answer that.
+    expect end.bits_used == (25 + 1 + 1) * 48
     agreement = end.finish()
     expect agreement.transcript.bits() == unprotected(a, b)
     expect agreement.conversation.log == unprotected(a, b)
