@@ -111,6 +111,6 @@ The proofs are for any conversation and any settings, and cover calls that retur
 - An agreed transcript is the right one, under random flips, bursts, and a link that sticks, inverts, echoes or replays. That's tried with stretches of up to 256, all sizes of check, and conversations whose length depends on what's said.
 - A mismatch starts the long check again.
 - Once the link is clean, the sides meet and finish, at a cost in proportion to the noise, or to how far they'd been led apart. The one exception is the noise at the very end that's described under "Using it".
-- A side only leaves once it has heard that the other has agreed, however long an outage lasts. It then leaves within 16 rounds, wherever noise has led it.
+- A side only leaves once it has heard that the other has agreed, even in a long outage. It then leaves within 16 rounds, wherever noise has led it.
 
 The ranges of the settings are checked at run time, as is a call of `send` or `receive` out of turn, which panics.
