@@ -1,4 +1,5 @@
 import random
+import siphash
 import ./chatter { Chatter, chatter, random_key, unprotected }
 
 // A round of these settings has 32 bits of body, and then two checks of 8.
@@ -519,4 +520,26 @@ test "sides that disagree about when the conversation is over never agree" {
   both.run(_ => false)
   expect both.first.finish() fails :out_of_budget(_)
   expect both.second.finish() fails :out_of_budget(_)
+}
+
+// These were recorded before the package had points.
+test "with points off, every bit on the link is as it always was" {
+  var recorded = List<(Int, u64)>()
+  for (stretch, flips_per_bit) in [(64, 0.0), (32, 0.02), (70, 0.01), (256, 0.002)] {
+    var rng = random.new(1), sent = List<u8>()
+    var both = pair(1000, Settings { key: [7; 16], budget: 100_000, stretch, check_bits: 4 })
+    connect(edit both.first, edit both.second, (_, bit) => {
+      sent.push(u8(Int(bit)))
+      bit != rng.chance(flips_per_bit)
+    })
+
+    recorded.push((sent.size, siphash.siphash13([7; 16], 0, sent)))
+  }
+
+  expect recorded == [
+    (1512, 10_567_043_225_710_852_054),
+    (9800, 4_837_755_081_780_517_517),
+    (3276, 7_526_711_427_384_118_786),
+    (5544, 16_298_507_459_409_514_128),
+  ]
 }
