@@ -230,11 +230,11 @@ spec fn Side.is_on_track(self) -> Bool {
     and @history.turns_undone == 0
     and @bits_left_in_part
       <= (if @part is :body { @settings.stretch } else { @settings.check_bits })
-    and (if @agreed is some(agreed) {
+    and (if @agreed_digest is some(digest) {
       @activity is :confirming
         and @history.conversation.is_over()
-        and agreed.transcript.turns() == @history.transcript.turns()
-        and agreed.digest == @history.saved.latest().digest
+        and @history.confirmed.transcript.turns() == @history.transcript.turns()
+        and digest == @history.saved.latest().digest
     } else {
       true
     })

@@ -3,7 +3,7 @@
 import ./checkpoints { Checkpoints }
 import ./fingerprints { Key, Role, digest_of }
 import ./replay { after_turn, replayed }
-import ./transcript { Transcript, bytes_are_packed_turns }
+import ./transcript { Transcript, bytes_are_packed_turns, is_prefix }
 
 // One device's half of a conversation. The sides take turns, one bit each, and the first starts.
 //
@@ -24,6 +24,9 @@ pub trait Conversation: Owned + Copy {
 // A conversation as it was after `turns` turns, whose transcript has this digest.
 pub data Checkpoint<C: Conversation> { conversation: C, turns: Size, digest: u64 }
 
+// The turns that are safe to act on, and this side's state after exactly those.
+pub data Confirmed<C: Conversation> { transcript: Transcript, conversation: C }
+
 // A count that only proofs keep, and that has no limit.
 pub spec data Count { value: Int = 0 }
 
@@ -31,6 +34,10 @@ pub type History<C: Conversation> {
   pub readonly conversation: C,
   pub readonly transcript: Transcript,
   pub readonly saved: Checkpoints<Checkpoint<C>>,
+  // This is a copy, since a side still follows the other if that one rewinds behind it.
+  pub readonly confirmed: Confirmed<C>,
+  // How many of the saved turns are confirmed ones. That's all of those, except after a rewind.
+  confirmed_turns_held: Size = 0,
   // The turns that were taken and then rewound.
   pub readonly turns_undone: Size,
   pub readonly stretches_given_up: ProofOnly<Count> = proof_only(Count {}),
@@ -111,6 +118,7 @@ pub fn History.new(take conversation: C) -> History<C> {
     conversation,
     transcript: Transcript.new(),
     saved: Checkpoints.new(start),
+    confirmed: Confirmed { transcript: Transcript.new(), conversation },
     turns_undone: 0,
   }
 }
@@ -163,7 +171,30 @@ pub fn History.save(edit self, digest: u64) {
   }
 
   @saved.save(Checkpoint { conversation: @conversation, turns: @transcript.size, digest })
+
+  // Turns that are taken again needn't come out as they did before.
+  comparable = min(@transcript.size, @confirmed.transcript.size)
+  var held = @confirmed_turns_held
+  while held < comparable and @transcript.bit(held) == @confirmed.transcript.bit(held) { held += 1 }
+  @confirmed_turns_held = held
 }
+
+// Whether every turn of the transcript is saved, and is one that was confirmed.
+pub fn History.is_confirmed(self) -> Bool { @confirmed_turns_held == @transcript.size }
+
+// Whether the saved turns begin with all that was confirmed, so that none would be taken back.
+pub fn History.may_confirm(self) -> Bool { @confirmed_turns_held == @confirmed.transcript.size }
+
+// Confirms the whole transcript, which has to be saved.
+pub fn History.confirm(edit self) {
+  proved require @may_confirm() and @new_turns() == 0
+
+  @confirmed.transcript.extend_to(@transcript)
+  @confirmed.conversation = @conversation
+  @confirmed_turns_held = @transcript.size
+}
+
+pub fn History.into_confirmed(take self) -> Confirmed<C> { take @confirmed }
 
 // Returns to a saved state, and forgets all that came after it.
 pub fn History.rewind_to(edit self, position: Size) {
@@ -183,6 +214,7 @@ pub fn History.rewind_to(edit self, position: Size) {
   @turns_undone += @transcript.size - checkpoint.turns
   @conversation = checkpoint.conversation
   @transcript.truncate(checkpoint.turns)
+  @confirmed_turns_held = min(@confirmed_turns_held, checkpoint.turns)
 }
 
 proof fn digest_follows<C: Conversation>(history: History<C>, key: Key, stretch: Int) {

@@ -69,3 +69,36 @@ test "a digest covers every turn since the last save, however many and wherever 
 
   expect digests.size == new_turns + 1
 }
+
+test "what's confirmed outlasts a rewind, and can only be added to after the same turns" {
+  wrong_turn = each(10..=30)
+  var history = History.new(chatter(1, 40))
+  for _ in 0..3 { history.hear_and_save(List.filled(10, false)) }
+  expect history.confirmed.conversation == chatter(1, 40) and not history.is_confirmed()
+  history.confirm()
+  confirmed = history.confirmed
+  expect confirmed.transcript.size == 30 and confirmed.conversation == history.conversation
+
+  history.rewind_to(0)
+  for start in [0, 10, 20, 30] {
+    expect history.may_confirm() == (start == 30 and wrong_turn == 30)
+    history.hear_and_save(List.filled_by(10, i => start + i == wrong_turn))
+    expect history.is_confirmed() == (start + 10 <= wrong_turn)
+    expect history.confirmed == confirmed
+  }
+
+  expect history.may_confirm() == (wrong_turn == 30)
+}
+
+test "confirming again adds the new turns, and takes the state after them" (
+  parts: List<List<Bool>>,
+) {
+  var history = History.new(chatter(1, 1_000_000)), heard = List<Bool>()
+  for part in parts {
+    history.hear_and_save(part)
+    history.confirm()
+    heard.extend(part)
+    expect history.confirmed.transcript.bits() == heard
+    expect history.confirmed.conversation.log == heard
+  }
+}

@@ -33,6 +33,7 @@ pub type Key = fingerprints.Key
 pub type Stretch = side.Stretch
 pub type CheckBits = side.CheckBits
 pub type Agreement<C: Conversation> = side.Agreement<C>
+pub type Confirmed<C: Conversation> = history.Confirmed<C>
 pub type Transcript = transcript.Transcript
 pub type Cost = side.Cost
 pub type Failure = side.Failure

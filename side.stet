@@ -14,7 +14,7 @@ part clean_link
 import ./ending { Ending, Reply }
 import ./evidence { Evidence, Match, is_long_check, spells }
 import ./fingerprints { Heard, Key, Message, Purpose, Role, ShortChecks, digest_of }
-import ./history { Conversation, Count, History }
+import ./history { Confirmed, Conversation, Count, History }
 import ./replay { both_end_together, ends_after, replayed }
 import ./search { Search }
 import ./transcript { Transcript }
@@ -69,9 +69,6 @@ Failure is Shown {
   }
 }
 
-// What the long checks agreed on.
-data Agreed<C: Conversation> { transcript: Transcript, conversation: C, digest: u64 }
-
 type Part = body | first_check | second_check
 
 // What a side uses a round's body for. Each has its own check, so that a round only passes if both
@@ -104,8 +101,8 @@ pub type Side<C: Conversation> {
 
   ending: Ending = Ending.new(),
   evidence: ProofOnly<Evidence> = proof_only(Evidence {}),
-  // This is a copy, since a side that has agreed still follows the other if that one rewinds.
-  agreed: Agreed<C>? = none,
+  // The digest of the whole conversation, once that's agreed.
+  agreed_digest: u64? = none,
 }
   claim every method {
     @role == old @role
@@ -114,17 +111,19 @@ pub type Side<C: Conversation> {
   }
   claim every method except [receive] { @evidence.received == old @evidence.received }
   claim @bits_used <= @settings.budget
-  claim (@agreed is not none) == @ending.is_agreed
+  claim (@agreed_digest is not none) == @ending.is_agreed
   // A side gives up at most one saved stretch for each round that has failed.
   claim @history.stretches_given_up.value + @search.allowance <= @failed_rounds.value
   // A digest is always that of the whole transcript up to its point.
   claim @history.has_true_digests(@settings.key, @settings.stretch)
   // Whatever was rewound, the conversation is in the state that the transcript leads to.
   claim @history.has_true_states(@role)
-  claim if @agreed is some(agreed) { @is_led_to(agreed.transcript, agreed.conversation) }
+  claim if @ending.is_agreed {
+    @is_led_to(@history.confirmed.transcript, @history.confirmed.conversation)
+  }
   // Only bits that matched for the transcript that a side has now count toward agreeing on it.
-  claim if @agreed is some(agreed) {
-    @has_long_check_of(agreed.transcript)
+  claim if @ending.is_agreed {
+    @has_long_check_of(@history.confirmed.transcript)
   } else {
     @ending.matched_bits <= @evidence.matched_bits()
       and @evidence.is_about(@settings.key, @history.saved.latest().digest, @role.other())
@@ -251,6 +250,14 @@ pub fn Side.receive(edit self, bit: Bool) {
   @count_bit()
 }
 
+// Returns the turns that are safe to act on, and this side's state after them. They only ever grow.
+// This copies nothing, unless the result is stored or is used after the next bit.
+pub fn Side.confirmed(self) -> read Confirmed<C> { @history.confirmed }
+
+// Whether the whole conversation is agreed, so that `finish` would succeed. The other side may
+// still need this one, and can fail if it leaves before `action` says to stop.
+pub fn Side.is_agreed(self) -> Bool { @ending.is_agreed }
+
 // Returns the agreed transcript. It may be called at any time, such as when the link is lost.
 pub fn Side.finish(take self) -> Agreement<C> fails Failure {
   claim fails == not old @ending.is_agreed
@@ -269,10 +276,11 @@ pub fn Side.finish(take self) -> Agreement<C> fails Failure {
   }
 
   cost = @cost()
-  agreed = take @agreed else {
+  if not @is_agreed() {
     fail if cost.total() >= @settings.budget { :out_of_budget(cost) } else { :stopped_early(cost) }
   }
 
+  agreed = @history.into_confirmed()
   Agreement { transcript: agreed.transcript, conversation: agreed.conversation, cost }
 }
 
@@ -281,7 +289,7 @@ pub fn Side.cost(self) -> Cost {
   claim result.total() == @bits_used
 
   turns_taken = @history.transcript.size + @history.turns_undone
-  kept = if @agreed is some(agreed) { agreed.transcript.size } else { @history.transcript.size }
+  kept = if @is_agreed() { @confirmed().transcript.size } else { @history.transcript.size }
   Cost { conversation: kept, checking: @bits_used - turns_taken, repeating: turns_taken - kept }
 }
 
@@ -454,12 +462,9 @@ fn Side.read_long_check(edit self) {
   @evidence =
     proof_only(if @ending.is_agreed { @evidence } else { Evidence { ..@evidence, matches } })
   @ending.note_reply(reply, @heard.size)
-  if @ending.is_agreed and @agreed is none {
-    @agreed = Agreed {
-      transcript: @history.transcript,
-      conversation: @history.conversation,
-      digest: @history.saved.latest().digest,
-    }
+  if @ending.is_agreed and @agreed_digest is none {
+    @history.confirm()
+    @agreed_digest = @history.saved.latest().digest
   }
 }
 
@@ -489,6 +494,4 @@ fn Side.long_check(self, sender: Role, message: Message) -> u64 {
 }
 
 // The digest that the long checks are about. Once it's agreed, no rewind changes it.
-fn Side.final_digest(self) -> u64 {
-  if @agreed is some(agreed) { agreed.digest } else { @history.saved.latest().digest }
-}
+fn Side.final_digest(self) -> u64 { @agreed_digest else @history.saved.latest().digest }

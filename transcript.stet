@@ -26,6 +26,10 @@ pub spec fn Transcript.turns(self) -> [Bool] {
   range_list(0, @size).map(turn => bit_in(@bytes, turn))
 }
 
+pub spec fn is_prefix(start: [Bool], whole: [Bool]) -> Bool {
+  start.size <= whole.size and whole[..start.size] == start
+}
+
 // Some turns as bytes, with the first in the highest bit, and zeros after the last.
 pub spec fn packed(turns: [Bool]) -> [u8] {
   opaque
@@ -119,4 +123,15 @@ internal fn Transcript.truncate(edit self, size: Size) {
   @bytes.truncate(size.ceil_div(8))
   if (size & 7) != 0 { @bytes[size >> 3] &= ~(u8(0xff) >> (size & 7)) }
   @size = size
+}
+
+// Adds the turns that a longer transcript has after these, in a time that only depends on those.
+internal fn Transcript.extend_to(edit self, longer: Transcript) {
+  proved require is_prefix(@turns(), longer.turns())
+
+  claim @size == longer.size and @turns() == longer.turns()
+
+  @bytes.truncate(@size / 8)
+  @bytes.extend(longer.bytes[@size / 8..])
+  @size = longer.size
 }

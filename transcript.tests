@@ -30,3 +30,12 @@ test "it behaves like a list of bits, and keeps no trace of what was dropped" (s
     expect transcript == transcript_of(model)
   }
 }
+
+test "extending a transcript gives the longer one, wherever in a byte each ends" (
+  start: List<Bool>,
+  rest: List<Bool>,
+) {
+  var transcript = transcript_of(start)
+  transcript.extend_to(transcript_of(start + rest))
+  expect transcript == transcript_of(start + rest)
+}
