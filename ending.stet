@@ -9,7 +9,7 @@ import ./fingerprints { Message }
 
 // How many bits have to match to make a long check or a farewell. They may not fit in one body, so
 // they're added up over rounds, each with a fresh hash.
-const long_check_bits = 64
+pub const long_check_bits = 64
 
 // Once both have agreed, a side only stays so that the other can hear that and leave too. It can't
 // tell whether the other has already gone, so it gives up after this many rounds.

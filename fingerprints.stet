@@ -13,7 +13,8 @@ pub type Key = [u8; 16]
 // The first side has the first turn.
 pub type Role = first | second
 
-// Fingerprints for different purposes are unrelated, so one can't be taken for another.
+// Fingerprints for different purposes are unrelated, so one can't be taken for another. A
+// fingerprint's label has room for eight.
 pub type Purpose =
   | stretch_check
   | meeting_check
@@ -22,9 +23,11 @@ pub type Purpose =
   | long_check
   | farewell
   | receipt
+  | point_check
 
 // What a side's long check says of it. A farewell comes from a side that has already agreed, and a
-// receipt from one that has also heard a whole farewell.
+// receipt from one that has also heard a whole farewell. At a point there are no receipts, and a
+// farewell comes from a side that needs no more rounds there.
 pub type Message = long_check | farewell | receipt
 
 pub const empty_digest: u64 = 0
@@ -59,6 +62,14 @@ pub fn next_digest(key: Key, earlier: u64, turns: Size, bytes: [u8]) -> u64 {
   claim result == hash(key, earlier +% u64(turns), bytes)
 
   siphash.siphash13(key, earlier +% u64(turns), bytes)
+}
+
+// What a point's long check is about, given its transcript's digest. Fingerprints of the two are
+// unrelated, so confirming some turns is never taken for agreeing that they're all there are.
+pub fn point_digest(digest: u64) -> u64 {
+  claim result != digest
+
+  ~digest
 }
 
 // What a fingerprint should be: a hash of the whole digest, and of a number that differs for each

@@ -2,7 +2,7 @@
 //
 // Two devices talk unprotected for a short stretch, and then swap short hashes of the conversation
 // so far. If those disagree, they back up to a point that they share and go on from there. At the
-// end, they compare long hashes.
+// end, they compare long hashes. If the settings have an interval, they do that along the way too.
 //
 // Write each device's half as a `Conversation`, and wrap it in a `Side`. The package never touches
 // the link itself:
@@ -32,6 +32,7 @@ pub type Settings = side.Settings
 pub type Key = fingerprints.Key
 pub type Stretch = side.Stretch
 pub type CheckBits = side.CheckBits
+pub type Interval = side.Interval
 pub type Agreement<C: Conversation> = side.Agreement<C>
 pub type Confirmed<C: Conversation> = history.Confirmed<C>
 pub type Transcript = transcript.Transcript

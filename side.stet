@@ -13,8 +13,9 @@ part clean_link
 
 import ./ending { Ending, Reply }
 import ./evidence { Evidence, Match, is_long_check, spells }
-import ./fingerprints { Heard, Key, Message, Purpose, Role, ShortChecks, digest_of }
+import ./fingerprints { Heard, Key, Message, Purpose, Role, ShortChecks, digest_of, point_digest }
 import ./history { Confirmed, Conversation, Count, History }
+import ./point { Point }
 import ./replay { both_end_together, ends_after, replayed }
 import ./search { Search }
 import ./transcript { Transcript }
@@ -26,6 +27,9 @@ pub type Stretch = Int where 32 <= it <= 1 << 56 and it % 2 == 0
 // The two sides' checks share one 64-bit hash.
 pub type CheckBits = Int where 4 <= it <= 32
 
+// A number of stretches.
+pub type Interval = Int where it >= 1
+
 // Both sides need the same settings.
 pub data Settings {
   // Picks the hashes. Use 16 fresh random bytes, which whoever causes the noise doesn't know.
@@ -36,7 +40,17 @@ pub data Settings {
   stretch: Stretch = 64,
   // The size of each side's short check.
   check_bits: CheckBits = 8,
+  // The stretches between confirmed points. With none, nothing is confirmed until the end.
+  interval: Interval? = none,
 }
+
+// Whether a point falls after this many stretches, if the conversation goes on from there.
+fn Settings.has_point_at(self, position: Size) -> Bool {
+  @interval is some(interval) and position > 0 and position % interval == 0
+}
+
+// How many bits of a side's long check fit in one round.
+fn Settings.long_check_part(self) -> Size { min(@stretch / 2, 64) }
 
 // What the caller has to do for the next bit on the link.
 pub type Action = send | receive | stop
@@ -72,10 +86,12 @@ Failure is Shown {
 type Part = body | first_check | second_check
 
 // What a side uses a round's body for. Each has its own check, so that a round only passes if both
-// sides were doing the same thing.
+// sides were doing the same thing. Pausing is the long check of a point, and confirming is that of
+// the whole conversation.
 table Activity | check: Purpose {
   talking      | :stretch_check
   searching    | :meeting_check
+  pausing      | :point_check
   confirming   | :ending_check
 }
 
@@ -99,6 +115,8 @@ pub type Side<C: Conversation> {
   is_round_failed: Bool = false,
   failed_rounds: ProofOnly<Count> = proof_only(Count {}),
 
+  // How far the long check of the latest saved state has got, if that's a point.
+  point: Point = Point.new(is_confirmed: true),
   ending: Ending = Ending.new(),
   evidence: ProofOnly<Evidence> = proof_only(Evidence {}),
   // The digest of the whole conversation, once that's agreed.
@@ -174,7 +192,7 @@ spec fn Side.fits_checks(self) -> Bool {
   match @activity {
     :talking => @history.has_whole_stretch(@settings.stretch)
       and @digest == digest_of(@settings.key, @settings.stretch, @history.transcript.turns())
-    :searching => @history.new_turns() == 0
+    :searching | :pausing => @history.new_turns() == 0
     :confirming =>
       @history.new_turns() == 0 and (@ending.is_agreed or @history.conversation.is_over())
   }
@@ -349,6 +367,7 @@ fn Side.start_round(edit self) {
   @outgoing = match @activity {
     :talking => 0
     :searching => @offer()
+    :pausing => @point_check(@role, @point.message(@settings.long_check_part()))
     :confirming => @long_check(@role, @ending.message())
   }
 }
@@ -357,7 +376,9 @@ fn Side.next_activity(self) -> Activity {
   // Once both have agreed there's nothing to look for, and every round is a chance to say so.
   if @ending.message() is :receipt { return :confirming }
   if @search.is_needed() { return :searching }
-  if @history.conversation.is_over() { :confirming } else { :talking }
+  if @history.conversation.is_over() { return :confirming }
+  is_held = @settings.has_point_at(@history.saved.position) and not @point.may_go_on
+  if is_held { :pausing } else { :talking }
 }
 
 fn Side.end_body(edit self) {
@@ -368,10 +389,11 @@ fn Side.end_body(edit self) {
   // A side that has agreed listens whatever it's doing, since the other may be about to leave.
   if @activity is :confirming or @ending.is_agreed { @read_long_check() }
   if @activity is :searching { @read_offer() }
+  if @activity is :pausing { @read_point_check() }
 
   @digest = match @activity {
     :talking => @history.digest(@settings.key)
-    :searching => @history.saved.latest().digest
+    :searching | :pausing => @history.saved.latest().digest
     :confirming => @final_digest()
   }
 
@@ -413,9 +435,17 @@ fn Side.end_round(edit self) {
   match @activity {
     :talking => {
       @history.save(@digest)
+      @point = Point.new(@history.is_confirmed())
       @search.note_progress()
     }
-    :searching => @search.note_meeting()
+    :searching => {
+      @point.note_meeting()
+      @search.note_meeting()
+    }
+    :pausing => {
+      @point.note_pass()
+      @search.note_progress()
+    }
     :confirming => @search.note_progress()
   }
 }
@@ -446,10 +476,34 @@ fn Side.read_offer(edit self) {
   if found is some(position) and position < @history.saved.position {
     @search.spend(@history.saved.position - position)
     @history.rewind_to(position)
+    @point = Point.new(@history.is_confirmed())
     @ending.note_rewind()
     @evidence =
       proof_only(if @ending.is_agreed { @evidence } else { Evidence { ..@evidence, matches: [] } })
   }
+}
+
+fn Side.read_point_check(edit self) {
+  reply = @point_reply()
+  if reply is :mismatch { @is_round_failed = true }
+  was_confirmed = @point.is_confirmed
+  @point.note_reply(reply, @heard.size)
+  if @point.is_confirmed and not was_confirmed { @history.confirm() }
+}
+
+fn Side.point_reply(self) -> Reply {
+  // Whatever the hashes say, nothing may contradict what's confirmed, or follow what's agreed.
+  is_possible = @point.is_confirmed or (@history.may_confirm() and not @ending.is_agreed)
+  if not is_possible { return :mismatch }
+
+  sender = @role.other()
+  if @heard.matches(@point_check(sender, :long_check)) { return :long_check }
+  if @heard.matches(@point_check(sender, :farewell)) { :farewell } else { :mismatch }
+}
+
+fn Side.point_check(self, sender: Role, message: Message) -> u64 {
+  digest = point_digest(@history.saved.latest().digest)
+  fingerprints.long_check(@settings.key, digest, @round, message, sender)
 }
 
 fn Side.read_long_check(edit self) {
@@ -479,6 +533,9 @@ fn Side.reply(self) -> Reply {
     digest = @history.saved.latest().digest
     is_long_check(@evidence.received, @new_match(), @settings.key, digest, @role.other())
   }
+
+  // Whatever the hashes say, nothing may contradict a point that's confirmed.
+  if not @ending.is_agreed and not @history.may_confirm() { return :mismatch }
 
   sender = @role.other()
   if @heard.matches(@long_check(sender, :long_check)) { return :long_check }

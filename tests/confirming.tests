@@ -1,9 +1,10 @@
 // Tests of what a caller is told along the way.
 
 import ../chatter { Chatter, chatter, unprotected }
-import ../rewind { Settings, Side }
+import ../rewind { Cost, Interval, Settings, Side }
 
 const without_points = Settings { key: [7; 16], budget: 100_000 }
+const with_points = Settings { ..without_points, interval: 4 }
 
 // One side, with a caller that asks what's confirmed after every bit.
 data Caller {
@@ -16,7 +17,7 @@ data Caller {
 fn Caller.count(self) -> Size { @side.confirmed().transcript.size }
 
 // Expects the confirmed turns to be a start of the true ones, with the state that they lead to.
-fn Caller.ask(edit self, expected: [Bool]) {
+fn Caller.ask(edit self, expected: [Bool], span: Int) {
   earlier = @counts.last() else 0
   expect @count() >= earlier
   if @count() > earlier { @counts.push(@count()) }
@@ -26,15 +27,18 @@ fn Caller.ask(edit self, expected: [Bool]) {
   for turn in 0..@count() { expect confirmed.transcript.bit(turn) == expected[turn] }
   if @count() == 0 { expect confirmed.conversation == @start }
   if @side.is_agreed() { expect @count() == expected.size }
+  expect @side.cost().conversation <= @count() + span
 }
 
-data Run { first: Caller, second: Caller, expected: List<Bool>, bits: Size = 0 }
+// `span` is the turns in an interval, or in the whole conversation if points are off.
+data Run { first: Caller, second: Caller, expected: List<Bool>, span: Int, bits: Size = 0 }
 
 fn run_of(first: Chatter, second: Chatter, settings: Settings) -> Run {
   Run {
     first: Caller { side: Side.new(:first, first, settings), start: first },
     second: Caller { side: Side.new(:second, second, settings), start: second },
     expected: unprotected(first, second),
+    span: settings.interval.map(interval => interval * settings.stretch) else first.turns,
   }
 }
 
@@ -59,8 +63,9 @@ fn Run.pass_until(edit self, end: Size, link: fn(Size, Bool) -> Bool) {
     if firsts is :receive { @first.side.receive(arrived) }
     if seconds is :receive { @second.side.receive(arrived) }
     @bits += 1
-    @first.ask(@expected)
-    @second.ask(@expected)
+    @first.ask(@expected, @span)
+    @second.ask(@expected, @span)
+    expect (@first.count() - @second.count()).abs() <= @span
   }
 }
 
@@ -75,6 +80,83 @@ fn Run.expect_after(edit self, bits: Size, count: Size, is_agreed: Bool = false)
   for side in @sides() { expect side.is_agreed() == is_agreed }
 }
 
+// Expects both sides to have been told of each point in turn, and then to agree on the whole.
+fn Run.expect_finished(self) {
+  var counts = List<Size>()
+  for point in @span..@expected.size by @span { counts.push(point) }
+  if @expected.size > 0 { counts.push(@expected.size) }
+  expect @first.counts == counts and @second.counts == counts
+  for side in @sides() { expect side.finish().transcript.bits() == @expected }
+}
+
+test "each point is confirmed after its long check" {
+  turns = each(1000, 1024)
+  var run = run_for(turns, with_points)
+  for (bits, count) in [(320, 0), (480, 256), (960, 512), (1440, 768), (1760, 768)] {
+    run.expect_after(bits, count)
+  }
+
+  run.expect_after(1920, turns, is_agreed: true)
+  run.pass_all(clean)
+  run.expect_finished()
+  for side in run.sides() {
+    expect side.finish().cost == Cost { conversation: turns, checking: 2160 - turns, repeating: 0 }
+  }
+}
+
+test "a side whose budget ends keeps its last point" {
+  var run = run_for(1000, Settings { ..with_points, budget: 1200 })
+  run.expect_after(1200, 512)
+  for side in run.sides() {
+    expect side.action() is :stop and side.confirmed().conversation.log == run.expected[..512]
+    expect side.finish() fails :out_of_budget(Cost {
+      conversation: 704,
+      checking: 496,
+      repeating: 0,
+    })
+  }
+}
+
+test "a caller that gives up keeps its last point" {
+  var run = run_for(1000, with_points)
+  run.expect_after(1000, 512)
+  for side in run.sides() { expect side.finish() fails :stopped_early(_) }
+}
+
+test "a point can follow every stretch" {
+  var run = run_for(200, Settings { ..with_points, stretch: 32, check_bits: 4, interval: 1 })
+  run.pass_all(clean)
+  run.expect_finished()
+  expect run.bits == 1600 and run.first.counts == [32, 64, 96, 128, 160, 192, 200]
+}
+
+test "on a clean link, a point takes just the rounds of one long check" {
+  (stretch, rounds) =
+    each((32, 4), (42, 4), (44, 3), (62, 3), (64, 2), (126, 2), (128, 1), (200, 1))
+  interval = each(1, 2, 3)
+  turns = each(0, 1, interval * stretch, interval * stretch + 1, 6 * stretch)
+  var off = run_for(turns, Settings { ..without_points, stretch })
+  var on = run_for(turns, Settings { ..without_points, stretch, interval })
+  off.pass_all(clean)
+  on.pass_all(clean)
+  on.expect_finished()
+
+  points = max(turns - 1, 0) / (interval * stretch)
+  checking = off.bits - turns + points * rounds * (stretch + 16)
+  for side in on.sides() {
+    expect side.cost() == Cost { conversation: turns, checking, repeating: 0 }
+  }
+}
+
+test "an interval is any number from 1" {
+  expect Interval.of(0) is none
+  settings = Settings { ..without_points, interval: Int.max_value() }
+  var first = Side.new(:first, chatter(1, 1000), settings)
+  var second = Side.new(:second, chatter(2, 1000), settings)
+  rewind.connect(edit first, edit second, clean)
+  expect first.finish().cost.total() == 1680
+}
+
 test "with points off, nothing is confirmed until the whole is agreed" {
   var run = run_for(1000, without_points)
   run.expect_after(1280, 0)
@@ -84,7 +166,7 @@ test "with points off, nothing is confirmed until the whole is agreed" {
 }
 
 test "a side says that the whole is agreed exactly when finishing would succeed" {
-  var run = run_for(each(0, 1, 200), without_points)
+  var run = run_for(each(0, 1, 256, 300), each(without_points, with_points))
   for bits in 0..1000 {
     run.pass_until(bits, clean)
     for side in run.sides() {

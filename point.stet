@@ -1,0 +1,43 @@
+// Decides when a point is confirmed, and when a side may go on from it.
+//
+// A point has the same long check as the end of the conversation. A side that has confirmed can't
+// go on at once, since the other may have missed some of that. To ask afterward would add a round,
+// so a side marks its check as a farewell if it won't need another once this one has matched. Both
+// go on after a round that passes with two farewells.
+//
+// Unlike at the end, nobody leaves. So if only one side goes on, their rounds fail, they search,
+// and they meet at the point again.
+
+import ./ending { Reply, long_check_bits }
+import ./fingerprints { Message }
+
+pub type Point {
+  // The bits of long check that have matched since the last mismatch.
+  pub readonly matched_bits: Size = 0,
+  // Whether this side has confirmed the point, now or before it was rewound.
+  pub readonly is_confirmed: Bool = false,
+  has_heard_farewell: Bool = false,
+  pub readonly may_go_on: Bool = false,
+}
+  claim if @may_go_on { @is_confirmed }
+
+pub fn Point.new(is_confirmed: Bool) -> Point { Point { is_confirmed } }
+
+// Returns what this side has to say in a round that holds `bits` bits of the other's long check.
+pub fn Point.message(self, bits: Size) -> Message {
+  if @is_confirmed or @matched_bits + bits >= long_check_bits { :farewell } else { :long_check }
+}
+
+// Takes in a reply of `bits` bits.
+pub fn Point.note_reply(edit self, reply: Reply, bits: Size) {
+  @has_heard_farewell = reply is :farewell
+  if @is_confirmed { return }
+  @matched_bits = if reply is :mismatch { 0 } else { @matched_bits + bits }
+  @is_confirmed = @matched_bits >= long_check_bits
+}
+
+// A round of the long check has passed.
+pub fn Point.note_pass(edit self) { @may_go_on = @is_confirmed and @has_heard_farewell }
+
+// The sides have had to search for each other, perhaps because the other was still here.
+pub fn Point.note_meeting(edit self) { @may_go_on = false }
