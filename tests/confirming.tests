@@ -1,7 +1,8 @@
 // Tests of what a caller is told along the way.
 
-import ../chatter { Chatter, chatter, unprotected }
-import ../rewind { Cost, Interval, Settings, Side }
+import random
+import ../chatter { Chatter, chatter, random_key, unprotected }
+import ../rewind { Cost, Interval, Settings, Side, Transcript }
 
 const without_points = Settings { key: [7; 16], budget: 100_000 }
 const with_points = Settings { ..without_points, interval: 4 }
@@ -9,7 +10,9 @@ const with_points = Settings { ..without_points, interval: 4 }
 // One side, with a caller that asks what's confirmed after every bit.
 data Caller {
   side: Side<Chatter>,
-  start: Chatter,
+  // What it was last told.
+  turns: Transcript = Transcript.new(),
+  state: Chatter,
   // Each count of confirmed turns that it has been told, after the first.
   counts: List<Size> = [],
 }
@@ -18,15 +21,17 @@ fn Caller.count(self) -> Size { @side.confirmed().transcript.size }
 
 // Expects the confirmed turns to be a start of the true ones, with the state that they lead to.
 fn Caller.ask(edit self, expected: [Bool], span: Int) {
-  earlier = @counts.last() else 0
-  expect @count() >= earlier
-  if @count() > earlier { @counts.push(@count()) }
-
   confirmed = @side.confirmed()
-  expect confirmed.conversation.log == expected[..@count()]
-  for turn in 0..@count() { expect confirmed.transcript.bit(turn) == expected[turn] }
-  if @count() == 0 { expect confirmed.conversation == @start }
-  if @side.is_agreed() { expect @count() == expected.size }
+  if @count() > @turns.size {
+    expect confirmed.transcript.bits() == expected[..@count()]
+    expect confirmed.conversation.log == expected[..@count()]
+    @counts.push(@count())
+    @turns = confirmed.transcript
+    @state = confirmed.conversation
+  }
+
+  expect confirmed.transcript == @turns and confirmed.conversation == @state
+  expect not @side.is_agreed() or @count() == expected.size
   expect @side.cost().conversation <= @count() + span
 }
 
@@ -35,8 +40,8 @@ data Run { first: Caller, second: Caller, expected: List<Bool>, span: Int, bits:
 
 fn run_of(first: Chatter, second: Chatter, settings: Settings) -> Run {
   Run {
-    first: Caller { side: Side.new(:first, first, settings), start: first },
-    second: Caller { side: Side.new(:second, second, settings), start: second },
+    first: Caller { side: Side.new(:first, first, settings), state: first },
+    second: Caller { side: Side.new(:second, second, settings), state: second },
     expected: unprotected(first, second),
     span: settings.interval.map(interval => interval * settings.stretch) else first.turns,
   }
@@ -178,5 +183,81 @@ test "a side says that the whole is agreed exactly when finishing would succeed"
       expect side.is_agreed() and agreement.transcript == side.confirmed().transcript
       expect agreement.conversation == side.confirmed().conversation
     }
+  }
+}
+
+// Whether a bit is one that the first side sends, in rounds of these settings.
+fn is_firsts(at: Size, settings: Settings) -> Bool {
+  slot = at % (settings.stretch + 2 * settings.check_bits)
+  if slot < settings.stretch {
+    slot % 2 == 0
+  } else {
+    slot < settings.stretch + settings.check_bits
+  }
+}
+
+test "a side that has missed a point catches up with one that confirmed it" {
+  var run = run_for(1000, with_points)
+  run.pass_until(2320, (at, bit) => bit != (at >= 320 and is_firsts(at, with_points)))
+  expect run.first.count() == 256 and run.second.count() == 0
+  run.pass_all(clean)
+  run.expect_finished()
+}
+
+test "a point is never taken for the end, by a side whose conversation is over there" {
+  settings = Settings { ..with_points, stretch: each(32, 64, 128) }
+  point = 4 * settings.stretch
+  (first_turns, second_turns) = each((point, 1000), (1000, point))
+  var first = Side.new(:first, chatter(1, first_turns), settings)
+  var second = Side.new(:second, chatter(2, second_turns), settings)
+  rewind.connect(edit first, edit second, clean)
+  for side in [first, second] {
+    expect not side.is_agreed() and side.confirmed().transcript.size == 0
+    expect side.finish() fails :out_of_budget(_)
+  }
+}
+
+test "wrong stretches that pass their short checks are never confirmed" (seed: u32) {
+  var rng = random.new(seed)
+  key = random_key(edit rng)
+  var run = run_for(1000, Settings { ..with_points, key, stretch: 32, check_bits: 4, interval: 2 })
+  run.pass_all((_, bit) => bit != rng.chance(0.02))
+  run.expect_finished()
+}
+
+test "any one flip in a point's long check keeps the side that hears it from confirming" {
+  stretch = each(32, 64, 128)
+  round = stretch + 16
+  start = run_for(2 * stretch, Settings { ..with_points, stretch, interval: 1 })
+  for flipped in 0..128 {
+    var run = copy start
+    at_flip = round + flipped / stretch * round + flipped % stretch
+    run.pass_until(round + 128 / stretch * round, (at, bit) => bit != (at == at_flip))
+    expect run.first.count() == if flipped % 2 == 0 { stretch } else { 0 }
+    expect run.second.count() == if flipped % 2 == 0 { 0 } else { stretch }
+  }
+}
+
+test "a round of a point's long check that's replayed never adds up to a whole one" {
+  var run = run_for(1000, Settings { ..with_points, budget: 10_000 }), sent = List<Bool>()
+  run.pass_all((at, bit) => {
+    sent.push(bit)
+    if at >= 5 * 80 and at % 80 < 64 { sent[4 * 80 + at % 80] } else { bit }
+  })
+
+  expect run.bits == 10_000 and run.first.count() == 0 and run.second.count() == 0
+}
+
+test "wherever a flip falls around a point, it costs a few rounds" {
+  stretch = each(32, 64, 128)
+  round = stretch + 16
+  start = run_for(2 * stretch, Settings { ..with_points, stretch, interval: 1 })
+  var unharmed = copy start
+  unharmed.pass_all(clean)
+  for flipped in 0..(2 + 128 / stretch) * round {
+    var run = copy start
+    run.pass_all((at, bit) => bit != (at == flipped))
+    run.expect_finished()
+    expect run.bits <= unharmed.bits + 5 * round
   }
 }
