@@ -27,7 +27,7 @@ None. The owner has settled the earlier ones, whose answers are in README.md and
 - Sides with different keys, or that disagree about when the conversation is over, fail when the budget ends.
 - A point counts as confirmed as soon as the last bit of its long check has come, before that round's short checks.
 - A side that has confirmed a point stays there until a round passes in which the other says that it has too.
-- Sides that come back to a point that both have confirmed, by a search or after a rewind, spend one round there.
+- A side that comes back to a point that it has confirmed, with the same turns, only stops there if it hears that the other is waiting.
 - If one side's conversation is over where the other has a point, neither confirms those turns.
 - A side never confirms or agrees on a transcript that contradicts what it has already confirmed, even if the long check matches.
 - In a failure's cost, `conversation` counts the turns that the side held at the time, which may be wrong ones. If it had been rewound behind a point, they may be fewer than it has confirmed.

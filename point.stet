@@ -5,8 +5,9 @@
 // so a side marks its check as a farewell if it won't need another once this one has matched. Both
 // go on after a round that passes with two farewells.
 //
-// Unlike at the end, nobody leaves. So if only one side goes on, their rounds fail, they search,
-// and they meet at the point again.
+// Noise may still let one side go on alone, and a side that's rewound doesn't stop again at a point
+// that it has confirmed. So in the stretch after a point, a side listens for the other's long
+// check. If it hears that, the round will fail, and it stays at the point for the next.
 
 import ./ending { Reply, long_check_bits }
 import ./fingerprints { Message }
@@ -21,7 +22,7 @@ pub type Point {
 }
   claim if @may_go_on { @is_confirmed }
 
-pub fn Point.new(is_confirmed: Bool) -> Point { Point { is_confirmed } }
+pub fn Point.new(is_confirmed: Bool) -> Point { Point { is_confirmed, may_go_on: is_confirmed } }
 
 // Returns what this side has to say in a round that holds `bits` bits of the other's long check.
 pub fn Point.message(self, bits: Size) -> Message {
@@ -39,5 +40,5 @@ pub fn Point.note_reply(edit self, reply: Reply, bits: Size) {
 // A round of the long check has passed.
 pub fn Point.note_pass(edit self) { @may_go_on = @is_confirmed and @has_heard_farewell }
 
-// The sides have had to search for each other, perhaps because the other was still here.
-pub fn Point.note_meeting(edit self) { @may_go_on = false }
+// This side went on, and heard that the other is still here.
+pub fn Point.note_other_waiting(edit self) { @may_go_on = false }

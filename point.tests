@@ -29,8 +29,9 @@ test "a side only goes on once it has confirmed, and the other says farewell" {
   expect after_replies([:farewell], is_confirmed: true).may_go_on
 }
 
-test "after a search, a side asks again whether the other is ready" {
-  var point = after_replies([:long_check, :farewell])
-  point.note_meeting()
+test "a side only stops again at a point that it has confirmed if the other is waiting there" {
+  var point = Point.new(is_confirmed: true)
+  expect point.may_go_on
+  point.note_other_waiting()
   expect point.is_confirmed and not point.may_go_on
 }

@@ -44,11 +44,6 @@ pub data Settings {
   interval: Interval? = none,
 }
 
-// Whether a point falls after this many stretches, if the conversation goes on from there.
-fn Settings.has_point_at(self, position: Size) -> Bool {
-  @interval is some(interval) and position > 0 and position % interval == 0
-}
-
 // How many bits of a side's long check fit in one round.
 fn Settings.long_check_part(self) -> Size { min(@stretch / 2, 64) }
 
@@ -377,8 +372,13 @@ fn Side.next_activity(self) -> Activity {
   if @ending.message() is :receipt { return :confirming }
   if @search.is_needed() { return :searching }
   if @history.conversation.is_over() { return :confirming }
-  is_held = @settings.has_point_at(@history.saved.position) and not @point.may_go_on
-  if is_held { :pausing } else { :talking }
+  if @is_at_point() and not @point.may_go_on { :pausing } else { :talking }
+}
+
+// Whether a point falls at the latest saved state, if the conversation goes on from there.
+fn Side.is_at_point(self) -> Bool {
+  position = @history.saved.position
+  @settings.interval is some(interval) and position > 0 and position % interval == 0
 }
 
 fn Side.end_body(edit self) {
@@ -390,6 +390,11 @@ fn Side.end_body(edit self) {
   if @activity is :confirming or @ending.is_agreed { @read_long_check() }
   if @activity is :searching { @read_offer() }
   if @activity is :pausing { @read_point_check() }
+
+  // Turns can look like a long check by chance, so it's left to the short checks to fail the round.
+  if @activity is :talking and @is_at_point() and @point_reply() is not :mismatch {
+    @point.note_other_waiting()
+  }
 
   @digest = match @activity {
     :talking => @history.digest(@settings.key)
@@ -438,10 +443,7 @@ fn Side.end_round(edit self) {
       @point = Point.new(@history.is_confirmed())
       @search.note_progress()
     }
-    :searching => {
-      @point.note_meeting()
-      @search.note_meeting()
-    }
+    :searching => @search.note_meeting()
     :pausing => {
       @point.note_pass()
       @search.note_progress()

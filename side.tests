@@ -327,3 +327,40 @@ test "the long check on the link is a fresh hash of the whole transcript in each
     }
   }
 }
+
+// Says the given turns, whichever side they fall to.
+data Script { turns: List<Bool>, taken: Size = 0 }
+
+Script is Conversation {
+  fn is_over(self) -> Bool { @taken == @turns.size }
+
+  fn say(edit self) -> Bool {
+    @taken += 1
+    @turns[@taken - 1]
+  }
+
+  fn hear(edit self, _bit: Bool) { @taken += 1 }
+}
+
+test "turns that look like the long check of the point before them cost nothing" {
+  settings = Settings { key: [7; 16], budget: 100_000, stretch: 32, interval: 1 }
+  digest = point_digest(fingerprints.next_digest(settings.key, 0, 32, [0, 0, 0, 0]))
+  lookalike = List.filled_by(32, turn => {
+    check = fingerprints.long_check(settings.key, digest, 6, :long_check, Role.all[turn % 2])
+    ((check >> (turn / 2)) & 1) == 1
+  })
+
+  script = Script { turns: List.filled(32, false) + lookalike + [true] }
+  var first = Side.new(:first, script, settings), second = Side.new(:second, script, settings)
+  while first.bits_used < 5 * 48 + 32 {
+    if first.action() is :send {
+      second.receive(first.send())
+    } else {
+      first.receive(second.send())
+    }
+  }
+
+  expect first.activity is :talking and not first.point.may_go_on
+  connect(edit first, edit second, (_, bit) => bit)
+  expect first.finish().cost == Cost { conversation: 65, checking: 20 * 48 - 65, repeating: 0 }
+}

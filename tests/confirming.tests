@@ -258,6 +258,24 @@ test "wherever a flip falls around a point, it costs a few rounds" {
     var run = copy start
     run.pass_all((at, bit) => bit != (at == flipped))
     run.expect_finished()
-    expect run.bits <= unharmed.bits + 5 * round
+    expect run.bits <= unharmed.bits + 4 * round
   }
+}
+
+test "a side that has gone on alone comes back for the other" {
+  var run = run_for(1000, with_points)
+
+  // Only the first side misses that the point's last round has passed.
+  run.pass_all((at, bit) => bit != (at == 479))
+  run.expect_finished()
+
+  // Two more rounds fail, and it takes one to meet and one to leave the point together.
+  expect run.bits == 2160 + 4 * 80
+}
+
+test "heavy noise doesn't keep the sides at points that they've both confirmed" {
+  var rng = random.new(each(0..5))
+  var run = run_for(1000, Settings { ..with_points, budget: 150_000, stretch: 32, interval: 1 })
+  run.pass_all((_, bit) => bit != rng.chance(0.02))
+  run.expect_finished()
 }
