@@ -1,6 +1,7 @@
 import random
 import siphash
 import ./chatter { Chatter, chatter, random_key, unprotected }
+import ./weather { Forecast, Weather, arrival, weather_by_bit }
 
 // A round of these settings has 32 bits of body, and then two checks of 8.
 const round_bits = 48
@@ -47,8 +48,9 @@ test "a clean link gives the unprotected conversation, and nothing is rewound" (
   turns: Turns,
   half_stretch: HalfStretch,
   check_bits: CheckBits,
+  interval: ShortInterval?,
 ) {
-  settings = Settings { key, budget: 100_000, stretch: 2 * half_stretch, check_bits }
+  settings = Settings { key, budget: 100_000, stretch: 2 * half_stretch, check_bits, interval }
   var both = pair(turns, settings, secret), bits_carried = 0
   both.run(_ => {
     bits_carried += 1
@@ -344,30 +346,12 @@ test "a side doesn't leave because one round looked like a farewell" {
   expect_steady_noise_survived(2_681_615_416, 141)
 }
 
-// What the link does for a while.
-type Weather = clean | some_flips | many_flips | garbage | inverted | stuck(Bool) | echo | replay
-data Spell { weather: Weather, length: u8 }
-type Forecast = List<Spell> where it.size <= 12
-
-fn weather_by_bit(forecast: Forecast) -> List<Weather> {
-  forecast.flat_map(spell => List.filled(4 * Int(spell.length), spell.weather))
-}
-
 // Runs both sides through the weather of each bit, and then over a clean link.
 fn Pair.run_through(edit self, weathers: [Weather], edit rng: random.Rng) {
   var sent = List<Bool>()
   connect(edit @first, edit @second, (at, bit) => {
     sent.push(bit)
-    match weathers.get(at) else :clean {
-      :clean => bit
-      :some_flips => bit != rng.chance(0.02)
-      :many_flips => bit != rng.chance(0.1)
-      :garbage => rng.chance(0.5)
-      :inverted => not bit
-      :stuck(value) => value
-      :echo => sent[max(sent.size - 2, 0)]
-      :replay => sent[max(sent.size - 41, 0)]
-    }
+    arrival(sent, weathers.get(at) else :clean, edit rng)
   })
 }
 
@@ -408,12 +392,27 @@ test "whatever the link did, both sides finish once it's clean" (
 }
 
 // Any settings, and a conversation whose length may depend on what's said.
-data Trial { seed: u32, half_stretch: HalfStretch, check_bits: CheckBits, ending: Length }
+data Trial {
+  seed: u32,
+  half_stretch: HalfStretch,
+  check_bits: CheckBits,
+  interval: ShortInterval?,
+  ending: Length,
+}
+
+type ShortInterval = Int where 1 <= it <= 5
 type Length = after_turns(Turns) | after_ones(Turns)
 
 fn Trial.pair(self, edit rng: random.Rng, budget: Size) -> Pair {
   key = random_key(edit rng)
-  settings = Settings { key, budget, stretch: 2 * @half_stretch, check_bits: @check_bits }
+  settings = Settings {
+    key,
+    budget,
+    stretch: 2 * @half_stretch,
+    check_bits: @check_bits,
+    interval: @interval,
+  }
+
   match @ending {
     :after_turns(turns) => pair(turns, settings, @seed)
     :after_ones(ones) => pair(2000, settings, @seed, max_ones: ones)

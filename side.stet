@@ -264,7 +264,7 @@ pub fn Side.receive(edit self, bit: Bool) {
 }
 
 // Returns the turns that are safe to act on, and this side's state after them. They only ever grow.
-// This copies nothing, unless the result is stored or is used after the next bit.
+// The result is only borrowed, so asking is cheap. To keep it past the next bit, copy it.
 pub fn Side.confirmed(self) -> read Confirmed<C> { @history.confirmed }
 
 // Whether the whole conversation is agreed, so that `finish` would succeed. The other side may

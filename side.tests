@@ -66,7 +66,8 @@ fn Watcher.check(edit self, end: Side<Chatter>) {
 }
 
 test "under noise, a side keeps few states, and only returns to those that it saved" (seed: u32) {
-  settings = Settings { key: [7; 16], budget: 100_000, stretch: 32, check_bits: 4 }
+  interval: Interval? = each(none, some(2))
+  settings = Settings { key: [7; 16], budget: 100_000, stretch: 32, check_bits: 4, interval }
   var rng = random.new(seed)
   var first = Side.new(:first, chatter(1, 1000), settings)
   var second = Side.new(:second, chatter(2, 1000), settings)
@@ -180,8 +181,20 @@ type HalfStretch = Int where 16 <= it <= 80
 // One side that has just agreed on 8 stretches, and whose link is now in the hands of a test.
 data Stray { side: Side<Chatter>, agreed_digest: u64 }
 
-fn stray(role: Role, half_stretch: HalfStretch, check_bits: CheckBits) -> Stray {
-  settings = Settings { key: [7; 16], budget: 1_000_000, stretch: 2 * half_stretch, check_bits }
+fn stray(
+  role: Role,
+  half_stretch: HalfStretch,
+  check_bits: CheckBits,
+  interval: Interval? = none,
+) -> Stray {
+  settings = Settings {
+    key: [7; 16],
+    budget: 1_000_000,
+    stretch: 2 * half_stretch,
+    check_bits,
+    interval,
+  }
+
   var first = Side.new(:first, chatter(1, 8 * settings.stretch), settings)
   var second = Side.new(:second, chatter(2, 8 * settings.stretch), settings)
   while not first.ending.is_agreed or first.part is not :body {
@@ -268,7 +281,8 @@ test "wherever noise has led a side that agreed, it leaves if it hears 64 bits o
   detours: Detours,
   seed: u32,
 ) {
-  var rng = random.new(seed), alone = stray(role, half_stretch, check_bits)
+  interval: Interval? = each(none, some(1), some(3))
+  var rng = random.new(seed), alone = stray(role, half_stretch, check_bits, interval)
   agreed = alone.side.finish().transcript
   for detour in detours { alone.take_detour(detour) }
 
@@ -363,4 +377,60 @@ test "turns that look like the long check of the point before them cost nothing"
   expect first.activity is :talking and not first.point.may_go_on
   connect(edit first, edit second, (_, bit) => bit)
   expect first.finish().cost == Cost { conversation: 65, checking: 20 * 48 - 65, repeating: 0 }
+}
+
+test "a wrong stretch that's saved at a point isn't confirmed" {
+  settings = Settings { key: [7; 16], budget: 100_000, stretch: 32, check_bits: 4, interval: 2 }
+  var first = Side.new(:first, chatter(1, 1000), settings)
+  var second = Side.new(:second, chatter(2, 1000), settings)
+  expected = unprotected(chatter(1, 1000), chatter(2, 1000))
+  var rng = random.new(1), wrong_points = 0
+  while not first.is_agreed() {
+    position = first.history.saved.position
+    pass_bit(edit first, edit second, is_flipped: rng.chance(0.02))
+    wrong_points += Int(first.has_saved_wrong(position, expected) and first.is_at_point())
+    confirmed = first.confirmed()
+    expect confirmed.conversation.log == expected[..confirmed.transcript.size]
+  }
+
+  expect wrong_points > 0
+}
+
+// Always says the same bit, until there have been enough ones.
+data Steady { bit: Bool, ones_left: Size }
+
+Steady is Conversation {
+  fn is_over(self) -> Bool { @ones_left == 0 }
+
+  fn say(edit self) -> Bool {
+    @ones_left -= Int(@bit)
+    @bit
+  }
+
+  fn hear(edit self, bit: Bool) { @ones_left -= Int(bit) }
+}
+
+// An impostor who has the key stands in for a coincidence in the long hash.
+test "a side never confirms or agrees on turns that contradict those that it has confirmed" {
+  // With the impostor, the conversation either ends before the first point, or reaches it.
+  ones_left = each(20, 100)
+  settings = Settings { key: [7; 16], budget: 20_000, stretch: 32, interval: 1 }
+  var first = Side.new(:first, Steady { bit: true, ones_left }, settings)
+  var second = Side.new(:second, Steady { bit: false, ones_left }, settings)
+  var impostor = Side.new(:second, Steady { bit: true, ones_left }, settings)
+  for _ in 0..5 * 48 {
+    if first.action() is :send {
+      second.receive(first.send())
+      impostor.receive(false)
+    } else {
+      first.receive(second.send())
+      _ = impostor.send()
+    }
+  }
+
+  confirmed = copy first.confirmed()
+  expect confirmed.transcript.size == 32
+  connect(edit first, edit impostor, (_, bit) => bit)
+  expect impostor.confirmed().transcript.size == min(ones_left, 32)
+  expect first.confirmed() == confirmed and not first.is_agreed()
 }

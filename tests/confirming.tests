@@ -2,7 +2,8 @@
 
 import random
 import ../chatter { Chatter, chatter, random_key, unprotected }
-import ../rewind { Cost, Interval, Settings, Side, Transcript }
+import ../weather { Forecast, arrival, weather_by_bit }
+import ../rewind { CheckBits, Cost, Interval, Settings, Side, Transcript }
 
 const without_points = Settings { key: [7; 16], budget: 100_000 }
 const with_points = Settings { ..without_points, interval: 4 }
@@ -278,4 +279,100 @@ test "heavy noise doesn't keep the sides at points that they've both confirmed" 
   var run = run_for(1000, Settings { ..with_points, budget: 150_000, stretch: 32, interval: 1 })
   run.pass_all((_, bit) => bit != rng.chance(0.02))
   run.expect_finished()
+}
+
+test "what's confirmed stays, when noise leads the sides back behind it" {
+  settings = Settings { ..with_points, interval: each(1, 4) }
+  var run = run_for(1000, settings), fewest_held = 1000
+  while run.first.count() < 512 { run.pass_until(run.bits + 80, clean) }
+
+  // Every offer arrives, but no round passes, so the search goes back as fast as it may.
+  for _ in 0..100 {
+    run.pass_until(run.bits + 80, (at, bit) => bit != (at % 80 == 64))
+    fewest_held = min(fewest_held, run.first.side.cost().conversation)
+  }
+
+  expect fewest_held == 0 and run.first.count() == 512 and run.second.count() == 512
+  run.pass_all(clean)
+  run.expect_finished()
+}
+
+// Any settings with points on, and a conversation whose length may depend on what's said.
+data Trial {
+  seed: u32,
+  half_stretch: HalfStretch,
+  check_bits: CheckBits,
+  interval: ShortInterval,
+  max_ones: Ones?,
+}
+
+type HalfStretch = Int where 16 <= it <= 80
+type ShortInterval = Int where 1 <= it <= 4
+type Ones = Int where 0 <= it <= 400
+
+fn Trial.run(self, edit rng: random.Rng) -> Run {
+  settings = Settings {
+    key: random_key(edit rng),
+    budget: 1_000_000,
+    stretch: 2 * @half_stretch,
+    check_bits: @check_bits,
+    interval: @interval,
+  }
+
+  first = Chatter { secret: @seed, turns: 800, max_ones: @max_ones }
+  run_of(first, Chatter { ..first, secret: ~u64(@seed) }, settings)
+}
+
+test "whatever the link does, every point is right, and the cost is in proportion to the noise" (
+  trial: Trial,
+  forecast: Forecast,
+  is_one_way: Bool,
+) {
+  var rng = random.new(trial.seed), sent = List<Bool>()
+  var run = trial.run(edit rng)
+  var unharmed = copy run
+  unharmed.pass_all(clean)
+
+  // Noise in one direction lets one side confirm what the other misses.
+  weathers = weather_by_bit(forecast)
+  start = rng.below(unharmed.bits)
+  spared = if is_one_way { some(rng.below(2)) } else { none }
+  run.pass_all((at, bit) => {
+    sent.push(bit)
+    if at % 2 == spared {
+      bit
+    } else {
+      arrival(sent, weathers.get(at - start) else :clean, edit rng)
+    }
+  })
+
+  run.expect_finished()
+
+  // Long noise at the very end may keep one side, as it may with points off.
+  [first, second] = run.sides()
+  round = 2 * (trial.half_stretch + trial.check_bits)
+  expect min(first.cost().total(), second.cost().total())
+    <= unharmed.bits + 3 * weathers.size + 100 * round
+}
+
+test "wherever a burst falls among the points, nobody is left waiting" {
+  settings = Settings { ..with_points, stretch: each(32, 64), interval: 1 }
+  round = settings.stretch + 16
+  rounds = each(1, 3, 12, 40)
+  only_side = each(none, some(true), some(false))
+  start = run_for(4 * settings.stretch, settings)
+  var unharmed = copy start
+  unharmed.pass_all(clean)
+
+  // These all begin before the last stretch.
+  for from in 0..3 * (1 + 128 / settings.stretch) * round by 13 {
+    var run = copy start
+    run.pass_all((at, bit) => {
+      is_exposed = only_side.map(is_first => is_firsts(at, settings) == is_first) else true
+      bit != (from <= at < from + rounds * round and is_exposed)
+    })
+
+    run.expect_finished()
+    expect run.bits <= unharmed.bits + (2 * rounds + 10) * round
+  }
 }
