@@ -30,8 +30,14 @@ fn clean_run(edit rng: random.Rng, period: Int) -> Int {
   run.to_int() else panic("a run is at most 37 periods long")
 }
 
-fn measure(turns: Size, period: Int?, stretch: rewind.Stretch, check_bits: rewind.CheckBits) {
-  settings = Settings { key: [7; 16], budget: 20 * turns, stretch, check_bits }
+fn measure(
+  turns: Size,
+  period: Int?,
+  stretch: rewind.Stretch,
+  check_bits: rewind.CheckBits,
+  interval: rewind.Interval? = none,
+) {
+  settings = Settings { key: [7; 16], budget: 100 * turns, stretch, check_bits, interval }
   var first = Side.new(:first, Walk { secret: 1 << 63, turns_left: turns }, settings)
   var second = Side.new(:second, Walk { secret: 0, turns_left: turns }, settings)
   var rng = random.new(1), next_flip = period.map(n => clean_run(edit rng, n)) else -1
@@ -49,10 +55,11 @@ fn measure(turns: Size, period: Int?, stretch: rewind.Stretch, check_bits: rewin
 
   total = F64(agreement.cost.total())
   noise = period.map(n => "1 in {n}") else "none"
+  points = interval.map(n => ", interval {n}") else ""
   share = (100.0 * F64(turns) / total).to_fixed(1)
   time = (1e9 * elapsed.float_seconds() / total / 2.0).to_fixed(1)
   Console.print(
-    "flips {noise}, stretch {stretch}, checks of {check_bits}: {share}% conversation, {time} ns a bit for each side"
+    "flips {noise}, stretch {stretch}, checks of {check_bits}{points}: {share}% conversation, {time} ns a bit for each side"
   )
 }
 
@@ -68,5 +75,11 @@ fn main() {
     (50, 32),
   ] {
     for check_bits in [4, 8] { measure(turns, period, stretch, check_bits) }
+  }
+
+  for interval in [64, 16, 4, 1] {
+    measure(turns, none, 64, 8, interval)
+    measure(turns, 1000, 64, 8, interval)
+    for period in [100, 50] { measure(turns, period, 32, 4, interval) }
   }
 }

@@ -1,0 +1,65 @@
+// Checks that confirming a point and asking about it take no longer as the transcript grows.
+
+import rewind { Conversation, Settings, Side }
+
+const turns = 10_000_000
+
+// Each bit depends on all those before it, and so does the state.
+data Walk { secret: u64, turns_left: Size = turns, state: u64 = 0 }
+
+fn Walk.step(edit self, bit: Bool) {
+  @state = (@state +% u64(Int(bit)) +% 1) *% 0x9e37_79b9_7f4a_7c15
+  @turns_left -= 1
+}
+
+Walk is Conversation {
+  fn is_over(self) -> Bool { @turns_left == 0 }
+
+  fn say(edit self) -> Bool {
+    bit = ((@state ^ @secret) >> 63) == 1
+    @step(bit)
+    bit
+  }
+
+  fn hear(edit self, bit: Bool) { @step(bit) }
+}
+
+// Follows a side from its confirmed turns alone.
+data Caller { walk: Walk, points: Size = 0 }
+
+fn Caller.ask(edit self, side: Side<Walk>) {
+  confirmed = side.confirmed()
+  seen = turns - @walk.turns_left
+  if confirmed.transcript.size == seen { return }
+  for turn in seen..confirmed.transcript.size { @walk.step(confirmed.transcript.bit(turn)) }
+  if confirmed.conversation != @walk { panic("a point's turns don't lead to its state") }
+  @points += 1
+}
+
+fn main() {
+  settings = Settings { key: [7; 16], budget: 40_000_000, interval: 1 }
+  var ann = Caller { walk: Walk { secret: 1 << 63 } }, bo = Caller { walk: Walk { secret: 0 } }
+  var first = Side.new(:first, ann.walk, settings), second = Side.new(:second, bo.walk, settings)
+
+  start = Clock.monotonic()
+  while first.action() is not :stop {
+    if first.action() is :send {
+      second.receive(first.send())
+    } else {
+      first.receive(second.send())
+    }
+
+    ann.ask(first)
+    bo.ask(second)
+  }
+
+  elapsed = Clock.monotonic() - start
+  Console.print("{turns} turns took {elapsed}")
+
+  // A script isn't optimized. This takes about a second, and a third of that once it's built.
+  if elapsed > 10s { panic("that's more than a few seconds") }
+  if ann.points != turns / 64 or bo.points != turns / 64 { panic("a point was missed") }
+  for side in [first, second] {
+    if side.finish().cost.total() != 37_500_240 { panic("the run took the wrong number of bits") }
+  }
+}
