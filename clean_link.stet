@@ -2,9 +2,41 @@ part of side
 
 // The proof that a clean link keeps two sides in step, one bit at a time. Nothing runs this.
 
-// Enough bits for a round for each stretch, and four for the long check.
+// Enough bits for a round for each stretch, and four for each long check.
 internal spec fn ample_budget(settings: Settings, turns: Size) -> Int {
-  (turns.ceil_div(settings.stretch) + 4) * round_bits(settings)
+  (rounds_to_reach(settings, turns.ceil_div(settings.stretch)) + 4) * round_bits(settings)
+}
+
+// The most rounds that it takes to save some stretches, with four for each point among them.
+spec fn rounds_to_reach(settings: Settings, stretches: Int) -> Int {
+  opaque
+
+  interval = settings.interval else return stretches
+  if stretches > 0 { stretches + 4 * ((stretches - 1) / interval) } else { stretches }
+}
+
+proof fn one_more_stretch(settings: Settings, stretches: Int) {
+  require stretches >= 0
+
+  claim rounds_to_reach(settings, 0) == 0
+  claim rounds_to_reach(settings, stretches + 1)
+    == rounds_to_reach(settings, stretches) + if settings.has_point_at(stretches) { 5 } else { 1 }
+
+  unfold rounds_to_reach(settings, 0)
+  unfold rounds_to_reach(settings, stretches)
+  unfold rounds_to_reach(settings, stretches + 1)
+}
+
+proof fn more_stretches_take_longer(settings: Settings, fewer: Int, more: Int) {
+  require 0 <= fewer <= more
+  decreases more
+
+  claim rounds_to_reach(settings, fewer) <= rounds_to_reach(settings, more)
+
+  if fewer < more {
+    more_stretches_take_longer(settings, fewer, more - 1)
+    one_more_stretch(settings, more - 1)
+  }
 }
 
 spec fn round_bits(settings: Settings) -> Int { settings.stretch + 2 * settings.check_bits }
@@ -23,6 +55,7 @@ internal fn run_on_clean_link<A: Conversation, B: Conversation>(
 
   var first = Side.new(:first, a, settings), second = Side.new(:second, b, settings)
   proof both_end_together(a, b, turns, first.history.transcript.turns())
+  proof one_more_stretch(settings, 0)
   while first.action() is not :stop {
     invariant first.settings == settings
     invariant identical(first.history.start(), a) and identical(second.history.start(), b)
@@ -89,10 +122,13 @@ proof fn hashes_agree<A: Conversation, B: Conversation>(a: Side<A>, b: Side<B>) 
 spec data Pace {
   bits_used: Int,
   turns: Int,
+  position: Int,
   round: Int,
   activity: Activity,
   part: Part,
   bits_left: Int,
+  // This only matters while the side is pausing.
+  point: Point?,
   ending: Ending,
 }
 
@@ -100,10 +136,12 @@ spec fn Side.pace(self) -> Pace {
   Pace {
     bits_used: @bits_used,
     turns: @history.transcript.size,
+    position: @history.saved.position,
     round: @round,
     activity: @activity,
     part: @part,
     bits_left: @bits_left_in_part,
+    point: if @activity is :pausing { some(@point) } else { none },
     ending: @ending,
   }
 }
@@ -129,21 +167,60 @@ spec fn Pace.after_part(self, settings: Settings, is_over: Bool) -> Pace? {
     :body => {
       bits = min(settings.stretch / 2, 64)
       ending = if @activity is :confirming { try after_clean_reply(@ending, bits) } else { @ending }
-      Pace { ..self, part: :first_check, bits_left: settings.check_bits, ending }
+      point: Point? = if @point is some(paused) {
+        some(try after_clean_point_reply(paused, bits))
+      } else {
+        none
+      }
+
+      Pace { ..self, part: :first_check, bits_left: settings.check_bits, point, ending }
     }
     :first_check => Pace { ..self, part: :second_check, bits_left: settings.check_bits }
     :second_check => {
       ending = try after_clean_round(@ending)
-      activity: Activity = if is_over { :confirming } else { :talking }
-      Pace { ..self, round: @round + 1, activity, part: :body, bits_left: settings.stretch, ending }
+      position = @position + Int(@activity is :talking)
+      point = if is_over { none } else { @next_point(settings) }
+      activity: Activity = if is_over {
+        :confirming
+      } else if point is none {
+        :talking
+      } else {
+        :pausing
+      }
+
+      Pace {
+        ..self,
+        position,
+        round: @round + 1,
+        activity,
+        part: :body,
+        bits_left: settings.stretch,
+        point,
+        ending,
+      }
     }
   }
 }
 
-// These two are optional because, to a proof, they're none if a count overflows.
+// The point at which a side spends the next round, if its conversation isn't over.
+spec fn Pace.next_point(self, settings: Settings) -> Point? {
+  if @point is some(paused) {
+    return if paused.is_confirmed and paused.has_heard_farewell { none } else { some(paused) }
+  }
+
+  if settings.has_point_at(@position + 1) { some(Point.new(is_confirmed: false)) } else { none }
+}
+
+// These three are optional because, to a proof, they're none if a count overflows.
 fn after_clean_reply(ending: Ending, bits: Size) -> Ending? {
   var next = copy ending
-  next.note_reply(reply_to(ending), bits)
+  next.note_reply(reply_to(ending.message()), bits)
+  next
+}
+
+fn after_clean_point_reply(point: Point, bits: Size) -> Point? {
+  var next = copy point
+  next.note_reply(reply_to(point.message(bits)), bits)
   next
 }
 
@@ -162,16 +239,30 @@ spec fn Pace.is_punctual(self, settings: Settings, total: Size) -> Bool {
     :second_check => 2 * settings.check_bits - @bits_left
   }
 
-  earlier_slots = (@round - 1) * settings.stretch
-  long_checks = @round - Int(@part is :body) - total.ceil_div(settings.stretch)
+  saved_slots = @position * settings.stretch
+  long_checks = @round - Int(@part is :body) - rounds_to_reach(settings, @position)
   @bits_left > 0
+    and @position >= 0
     and @bits_used == (@round - 1) * round_bits(settings) + body_bits + check_bits
-    and if @activity is :talking {
-      earlier_slots < total and @turns == min(earlier_slots + body_bits, total)
-    } else {
-      @turns == total and (@ending.is_agreed or 16 * long_checks <= @ending.matched_bits < 64)
+    and match @activity {
+      :talking => saved_slots < total
+        and @turns == min(saved_slots + body_bits, total)
+        and @round <= rounds_to_reach(settings, @position + 1)
+      :pausing => @turns == saved_slots < total
+        and settings.has_point_at(@position)
+        and @point is some(point)
+        and if point.is_confirmed {
+          @part is not :body and point.has_heard_farewell and long_checks <= 4
+        } else {
+          16 * long_checks <= point.matched_bits < 64
+        }
+      :searching => false
+      :confirming => @turns == total
+        and @position == total.ceil_div(settings.stretch)
+        and (@ending.is_agreed or 16 * long_checks <= @ending.matched_bits < 64)
     }
-    and (@activity is not :talking or @ending.matched_bits == 0)
+    and (@activity is :confirming or @ending.matched_bits == 0)
+    and (@activity is :pausing or @point is none)
 }
 
 proof fn stays_punctual(pace: Pace, next: Pace, settings: Settings, total: Size) {
@@ -179,17 +270,27 @@ proof fn stays_punctual(pace: Pace, next: Pace, settings: Settings, total: Size)
   require identical(some(next), pace.after_bit(settings, pace.turns == total))
 
   claim next.is_punctual(settings, total)
+
+  one_more_stretch(settings, pace.position)
 }
 
 proof fn agrees_in_time(pace: Pace, settings: Settings, total: Size) {
   require pace.is_punctual(settings, total)
 
   claim pace.ending.is_agreed or pace.bits_used < ample_budget(settings, total)
+
+  stretches = total.ceil_div(settings.stretch)
+  one_more_stretch(settings, pace.position)
+  if pace.activity is not :confirming {
+    more_stretches_take_longer(settings, pace.position + 1, stretches)
+  }
+
+  prove pace.ending.is_agreed or pace.round <= rounds_to_reach(settings, stretches) + 4
 }
 
 // On a clean link, a side hears the same message that it sends.
-fn reply_to(ending: Ending) -> Reply {
-  match ending.message() {
+fn reply_to(message: Message) -> Reply {
+  match message {
     :long_check => :long_check
     :farewell => :farewell
     :receipt => :receipt
@@ -228,6 +329,8 @@ spec fn Side.is_on_track(self) -> Bool {
     and not @search.is_needed()
     and @activity is not :searching
     and @history.turns_undone == 0
+    and @history.may_confirm()
+    and (@activity is not :pausing or not @point.may_go_on)
     and @bits_left_in_part
       <= (if @part is :body { @settings.stretch } else { @settings.check_bits })
     and (if @agreed_digest is some(digest) {
@@ -257,7 +360,12 @@ spec fn Side.has_swapped_hashes(self) -> Bool {
 
 // The hash that a side sends in this part of the round.
 spec fn Side.hash_from(self, sender: Role) -> u64 {
-  if @part is :body { @long_check(sender, @ending.message()) } else { @checks.sent_by(sender) }
+  if @part is not :body { return @checks.sent_by(sender) }
+  if @activity is :pausing {
+    return @point_check(sender, @point.message(@settings.long_check_part()))
+  }
+
+  @long_check(sender, @ending.message())
 }
 
 // How many bits a side has sent in this part of the round.
@@ -308,6 +416,8 @@ spec fn is_a_bit_later<C: Conversation>(before: Side<C>, after: Side<C>) -> Bool
     and after.part == before.part
     and after.checks == before.checks
     and identical(after.ending, before.ending)
+    and identical(after.point, before.point)
+    and after.history.saved.latest().digest == before.history.saved.latest().digest
     and after.final_digest() == before.final_digest()
 }
 

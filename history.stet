@@ -37,7 +37,7 @@ pub type History<C: Conversation> {
   // This is a copy, since a side still follows the other if that one rewinds behind it.
   pub readonly confirmed: Confirmed<C>,
   // How many of the saved turns are confirmed ones. That's all of those, except after a rewind.
-  confirmed_turns_held: Size = 0,
+  pub readonly confirmed_turns_held: Size = 0,
   // The turns that were taken and then rewound.
   pub readonly turns_undone: Size,
   pub readonly stretches_given_up: ProofOnly<Count> = proof_only(Count {}),
@@ -56,7 +56,11 @@ pub type History<C: Conversation> {
   claim if @saved.latest().turns == @transcript.size {
     identical(@conversation, @saved.latest().conversation)
   }
+  claim @confirmed_turns_held <= min(@saved.latest().turns, @confirmed.transcript.size)
+    and @transcript.turns()[..@confirmed_turns_held]
+      == @confirmed.transcript.turns()[..@confirmed_turns_held]
   claim every pub method { identical(@start(), (old self).start()) }
+  claim every pub method except [confirm] { identical(@confirmed, old @confirmed) }
   claim every pub method {
     @stretches_given_up.value
       == old @stretches_given_up.value + max(old @saved.position - @saved.position, 0)
@@ -78,12 +82,26 @@ pub spec fn History.has_true_digests(self, key: Key, stretch: Int) -> Bool {
   }
 }
 
+// A position counts whole stretches, except that the conversation's last may be short.
+pub spec fn History.has_true_positions(self, stretch: Int) -> Bool {
+  every position: Size {
+    if @saved.get(position) is some(kept) {
+      kept.turns == position * stretch
+        or (kept.turns < position * stretch and kept.conversation.is_over())
+    }
+  }
+}
+
 // The conversation before its first turn.
 pub spec fn History.start(self) -> C { (@saved.get(0) else never).conversation }
 
-// The conversation and each saved state are just what the transcript up to there leads to.
+// The conversation, the confirmed state and each saved one are just what their turns lead to.
 pub spec fn History.has_true_states(self, role: Role) -> Bool {
   identical(replayed(@start(), role, @transcript.turns()), some(@conversation))
+    and identical(
+      replayed(@start(), role, @confirmed.transcript.turns()),
+      some(@confirmed.conversation),
+    )
     and every position: Size {
       if @saved.get(position) is some(kept) {
         identical(
@@ -110,7 +128,7 @@ pub spec fn History.has_whole_stretch(self, stretch: Int) -> Bool {
 }
 
 pub fn History.new(take conversation: C) -> History<C> {
-  claim result.saved.position == 0
+  claim result.saved.position == 0 and result.confirmed.transcript.size == 0
   claim identical(result.saved.latest().conversation, old conversation)
 
   start = Checkpoint { conversation, turns: 0, digest: fingerprints.empty_digest }
@@ -166,6 +184,7 @@ pub fn History.save(edit self, digest: u64) {
   claim @saved.position == old @saved.position + 1
   claim identical(@saved.latest().conversation, old @conversation)
   claim @saved.latest().turns == old @transcript.size
+  claim @confirmed_turns_held >= old @confirmed_turns_held
   claim every position in 0..@saved.position {
     @saved.get(position) is none or identical(@saved.get(position), (old @saved).get(position))
   }
@@ -175,7 +194,13 @@ pub fn History.save(edit self, digest: u64) {
   // Turns that are taken again needn't come out as they did before.
   comparable = min(@transcript.size, @confirmed.transcript.size)
   var held = @confirmed_turns_held
-  while held < comparable and @transcript.bit(held) == @confirmed.transcript.bit(held) { held += 1 }
+  while held < comparable and @transcript.bit(held) == @confirmed.transcript.bit(held) {
+    invariant @confirmed_turns_held <= held <= comparable
+    invariant @transcript.turns()[..held] == @confirmed.transcript.turns()[..held]
+
+    held += 1
+  }
+
   @confirmed_turns_held = held
 }
 
@@ -188,6 +213,11 @@ pub fn History.may_confirm(self) -> Bool { @confirmed_turns_held == @confirmed.t
 // Confirms the whole transcript, which has to be saved.
 pub fn History.confirm(edit self) {
   proved require @may_confirm() and @new_turns() == 0
+
+  claim @is_confirmed() and @may_confirm()
+  claim @confirmed.transcript.turns() == @transcript.turns()
+  claim identical(@confirmed.conversation, @conversation)
+  claim is_prefix((old @confirmed).transcript.turns(), @confirmed.transcript.turns())
 
   @confirmed.transcript.extend_to(@transcript)
   @confirmed.conversation = @conversation
@@ -204,6 +234,7 @@ pub fn History.rewind_to(edit self, position: Size) {
     and identical(@conversation, earlier.conversation)
     and @transcript.size == earlier.turns
   claim @saved.position == position and @new_turns() == 0
+  claim @confirmed_turns_held == min(old @confirmed_turns_held, @transcript.size)
   claim @transcript.turns() == (old @transcript).turns()[..@transcript.size]
   claim @transcript.size + @turns_undone == old @transcript.size + old @turns_undone
 

@@ -17,7 +17,7 @@ pub type Point {
   pub readonly matched_bits: Size = 0,
   // Whether this side has confirmed the point, now or before it was rewound.
   pub readonly is_confirmed: Bool = false,
-  has_heard_farewell: Bool = false,
+  pub readonly has_heard_farewell: Bool = false,
   pub readonly may_go_on: Bool = false,
 }
   claim if @may_go_on { @is_confirmed }

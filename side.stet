@@ -18,7 +18,7 @@ import ./history { Confirmed, Conversation, Count, History }
 import ./point { Point }
 import ./replay { both_end_together, ends_after, replayed }
 import ./search { Search }
-import ./transcript { Transcript }
+import ./transcript { Transcript, is_prefix }
 
 // Each side has half of a body, and a fingerprint of under 16 bits would match too often by chance.
 pub type Stretch = Int where 32 <= it <= 1 << 56 and it % 2 == 0
@@ -42,6 +42,11 @@ pub data Settings {
   check_bits: CheckBits = 8,
   // The stretches between confirmed points. With none, nothing is confirmed until the end.
   interval: Interval? = none,
+}
+
+// Whether a point falls after this many stretches, if the conversation goes on from there.
+spec fn Settings.has_point_at(self, position: Int) -> Bool {
+  @interval is some(interval) and position > 0 and position % interval == 0
 }
 
 // How many bits of a side's long check fit in one round.
@@ -122,6 +127,12 @@ pub type Side<C: Conversation> {
       and @settings == old @settings
       and identical(@history.start(), (old @history).start())
   }
+  // What's confirmed is never taken back.
+  claim every method {
+    is_prefix((old @history).confirmed.transcript.turns(), @history.confirmed.transcript.turns())
+      and (not old @ending.is_agreed
+        or (@ending.is_agreed and identical(@history.confirmed, old @history.confirmed)))
+  }
   claim every method except [receive] { @evidence.received == old @evidence.received }
   claim @bits_used <= @settings.budget
   claim (@agreed_digest is not none) == @ending.is_agreed
@@ -143,6 +154,16 @@ pub type Side<C: Conversation> {
       and (@evidence.matches.is_empty() or @history.saved.latest().conversation.is_over())
   }
   claim every part in @evidence.matches { part.round <= @round }
+  claim @history.has_true_positions(@settings.stretch) and @history.new_turns() <= @settings.stretch
+  claim if @point.is_confirmed {
+    @history.confirmed_turns_held == @history.saved.latest().turns
+  }
+  // A side takes no turn past a point that it hasn't confirmed.
+  claim every position in 0..@stretches_begun() {
+    if @settings.has_point_at(position) {
+      position * @settings.stretch <= @history.confirmed.transcript.size
+    }
+  }
   // When no bits are left, the side is on its way to the next part.
   claim @bits_left_in_part == 0 or @fits_its_round()
 
@@ -150,6 +171,11 @@ pub type Side<C: Conversation> {
 // it and ends there in this state.
 spec fn Side.is_led_to(self, transcript: Transcript, end: C) -> Bool {
   identical(replayed(@history.start(), @role, transcript.turns()), some(end)) and end.is_over()
+}
+
+// The stretches of the transcript, counting one that isn't saved yet.
+spec fn Side.stretches_begun(self) -> Int {
+  @history.saved.position + Int(@history.new_turns() > 0)
 }
 
 // Whether this side has received 64 bits of the other's long check for all of a transcript.
@@ -178,6 +204,7 @@ spec fn Side.fits_its_round(self) -> Bool {
   if @part is not :body or @activity is not :talking { return @fits_checks() }
   slots = @settings.stretch - @bits_left_in_part
   not @history.saved.latest().conversation.is_over()
+    and (@point.is_confirmed or not @is_at_point())
     and @history.new_turns() <= slots
     and (@history.new_turns() == slots or @history.conversation.is_over())
 }
@@ -187,7 +214,8 @@ spec fn Side.fits_checks(self) -> Bool {
   match @activity {
     :talking => @history.has_whole_stretch(@settings.stretch)
       and @digest == digest_of(@settings.key, @settings.stretch, @history.transcript.turns())
-    :searching | :pausing => @history.new_turns() == 0
+    :searching => @history.new_turns() == 0
+    :pausing => @history.new_turns() == 0 and @is_at_point() and not @history.conversation.is_over()
     :confirming =>
       @history.new_turns() == 0 and (@ending.is_agreed or @history.conversation.is_over())
   }
@@ -265,7 +293,22 @@ pub fn Side.receive(edit self, bit: Bool) {
 
 // Returns the turns that are safe to act on, and this side's state after them. They only ever grow.
 // The result is only borrowed, so asking is cheap. To keep it past the next bit, copy it.
-pub fn Side.confirmed(self) -> read Confirmed<C> { @history.confirmed }
+pub fn Side.confirmed(self) -> read Confirmed<C> {
+  claim identical(result, @history.confirmed)
+  claim identical(
+    replayed(@history.start(), @role, result.transcript.turns()),
+    some(result.conversation),
+  )
+
+  // The side is never more than one interval ahead of this.
+  claim if @settings.interval is some(interval) {
+    @history.transcript.size <= result.transcript.size + interval * @settings.stretch
+  } by {
+    stays_within_interval(self)
+  }
+
+  @history.confirmed
+}
 
 // Whether the whole conversation is agreed, so that `finish` would succeed. The other side may
 // still need this one, and can fail if it leaves before `action` says to stop.
@@ -273,7 +316,7 @@ pub fn Side.is_agreed(self) -> Bool { @ending.is_agreed }
 
 // Returns the agreed transcript. It may be called at any time, such as when the link is lost.
 pub fn Side.finish(take self) -> Agreement<C> fails Failure {
-  claim fails == not old @ending.is_agreed
+  claim fails == not (old self).is_agreed()
   claim if not old @ending.is_agreed and old @bits_used == old @settings.budget {
     fails :out_of_budget(_)
   }
@@ -283,6 +326,11 @@ pub fn Side.finish(take self) -> Agreement<C> fails Failure {
   }
 
   claim if succeeds { (old self).is_led_to(result.transcript, result.conversation) }
+  claim if succeeds {
+    result.transcript.turns() == (old self).confirmed().transcript.turns()
+      and identical(result.conversation, (old self).confirmed().conversation)
+  }
+
   claim if succeeds { (old self).has_long_check_of(result.transcript) }
   claim if succeeds {
     result.cost.total() == old @bits_used and result.cost.conversation == result.transcript.size
@@ -377,6 +425,8 @@ fn Side.next_activity(self) -> Activity {
 
 // Whether a point falls at the latest saved state, if the conversation goes on from there.
 fn Side.is_at_point(self) -> Bool {
+  claim result == @settings.has_point_at(@history.saved.position)
+
   position = @history.saved.position
   @settings.interval is some(interval) and position > 0 and position % interval == 0
 }
@@ -486,6 +536,11 @@ fn Side.read_offer(edit self) {
 }
 
 fn Side.read_point_check(edit self) {
+  proved require @bits_left_in_part == 0
+    and @part is :body
+    and @activity is :pausing
+    and @fits_checks()
+
   reply = @point_reply()
   if reply is :mismatch { @is_round_failed = true }
   was_confirmed = @point.is_confirmed
@@ -494,6 +549,14 @@ fn Side.read_point_check(edit self) {
 }
 
 fn Side.point_reply(self) -> Reply {
+  spec message = @point.message(@settings.long_check_part())
+  claim if @history.may_confirm()
+      and not @ending.is_agreed
+      and @heard.size >= 2
+      and is_start_of(@heard, @point_check(@role.other(), message)) {
+    result == reply_to(message)
+  }
+
   // Whatever the hashes say, nothing may contradict what's confirmed, or follow what's agreed.
   is_possible = @point.is_confirmed or (@history.may_confirm() and not @ending.is_agreed)
   if not is_possible { return :mismatch }
@@ -527,13 +590,16 @@ fn Side.read_long_check(edit self) {
 fn Side.reply(self) -> Reply {
   proved require @is_listening()
 
-  claim if @heard.size >= 2 and is_start_of(@heard, @long_check(@role.other(), @ending.message())) {
-    result == reply_to(@ending)
+  claim if @history.may_confirm()
+      and @heard.size >= 2
+      and is_start_of(@heard, @long_check(@role.other(), @ending.message())) {
+    result == reply_to(@ending.message())
   }
 
   claim if not @ending.is_agreed and result is not :mismatch {
     digest = @history.saved.latest().digest
-    is_long_check(@evidence.received, @new_match(), @settings.key, digest, @role.other())
+    @history.may_confirm()
+      and is_long_check(@evidence.received, @new_match(), @settings.key, digest, @role.other())
   }
 
   // Whatever the hashes say, nothing may contradict a point that's confirmed.
@@ -554,3 +620,19 @@ fn Side.long_check(self, sender: Role, message: Message) -> u64 {
 
 // The digest that the long checks are about. Once it's agreed, no rewind changes it.
 fn Side.final_digest(self) -> u64 { @agreed_digest else @history.saved.latest().digest }
+
+proof fn stays_within_interval<C: Conversation>(side: Side<C>) {
+  spec stretch = side.settings.stretch
+  claim if side.settings.interval is some(interval) {
+    side.history.transcript.size <= side.history.confirmed.transcript.size + interval * stretch
+  }
+
+  begun = side.stretches_begun()
+  prove side.history.transcript.size <= begun * stretch
+  if side.settings.interval is some(interval) and begun > 0 {
+    last_point = begun - 1 - (begun - 1) % interval
+    prove last_point == 0 or side.settings.has_point_at(last_point)
+    prove last_point * stretch <= side.history.confirmed.transcript.size
+    prove begun * stretch <= (last_point + interval) * stretch
+  }
+}
