@@ -1,4 +1,5 @@
-// What a side has to have received before it may call a transcript agreed. Only proofs use this.
+// What a side has to have received before it may call a transcript confirmed or agreed. Only proofs
+// use this.
 
 import ./fingerprints { Key, Role, fingerprint_of }
 
@@ -10,18 +11,21 @@ pub spec data Evidence {
   received: List<Bool> = [],
   // How many of those had come when this round began.
   round_start: Int = 0,
-  // The parts that count toward the long check.
+  // The parts that count toward the final long check.
   matches: List<Match> = [],
+  // Those that count toward confirming a point, and those that confirmed the latest.
+  point_matches: List<Match> = [],
+  confirming_matches: List<Match> = [],
 }
 
-pub spec fn Evidence.matched_bits(self) -> Int { @matches.sum(part => part.size) }
+pub spec fn bits_in(matches: [Match]) -> Int { matches.sum(part => part.size) }
 
 // Whether each part is the sender's hash of this digest, and no two are from the same round. One
 // bit of a part isn't hash, so it takes parts of 16 or more for 64 bits to hold 60 that are.
-pub spec fn Evidence.is_about(self, key: Key, digest: u64, sender: Role) -> Bool {
-  (every part in @matches {
+pub spec fn Evidence.is_about(self, matches: [Match], key: Key, digest: u64, sender: Role) -> Bool {
+  (every part in matches {
     part.size >= 16 and is_long_check(@received, part, key, digest, sender)
-  }) and every i in 1..@matches.size { @matches[i - 1].round < @matches[i].round }
+  }) and every i in 1..matches.size { matches[i - 1].round < matches[i].round }
 }
 
 // The lowest bit says whether it's a farewell, and the others are the hash.

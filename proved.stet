@@ -41,6 +41,31 @@ pub fn same_transcripts_are_right<A: Conversation, B: Conversation>(
   proof_only(are_right(a, b, firsts, seconds))
 }
 
+// Whichever bits are flipped, and wherever the budget stops them, two sides that have confirmed the
+// same turns have the start of the unprotected conversation, and the states that it leads to.
+pub fn same_confirmed_turns_are_right<A: Conversation, B: Conversation>(
+  a: A,
+  b: B,
+  settings: Settings,
+  flips: [Bool],
+) -> ProofOnly<Bool> {
+  claim result
+
+  var first = Side.new(:first, a, settings), second = Side.new(:second, b, settings)
+  connect(edit first, edit second, (at, bit) => bit != (flips.get(at) else false))
+  firsts = first.confirmed()
+  seconds = second.confirmed()
+  if firsts.transcript != seconds.transcript { return proof_only(true) }
+
+  proof same_turns_are_unprotected(a, b, firsts.transcript.turns())
+  proof_only(
+    unprotected(a, b, firsts.transcript.size) is some(talk)
+      and firsts.transcript.turns() == talk.turns
+      and identical(firsts.conversation, talk.first)
+      and identical(seconds.conversation, talk.second)
+  )
+}
+
 // On a clean link, both sides stop together and nothing is rewound. With an ample budget they both
 // succeed, and whenever they do, it's with the unprotected conversation.
 pub fn clean_link_changes_nothing<A: Conversation, B: Conversation>(

@@ -12,7 +12,7 @@
 part clean_link
 
 import ./ending { Ending, Reply }
-import ./evidence { Evidence, Match, is_long_check, spells }
+import ./evidence { Evidence, Match, bits_in, is_long_check, spells }
 import ./fingerprints { Heard, Key, Message, Purpose, Role, ShortChecks, digest_of, point_digest }
 import ./history { Confirmed, Conversation, Count, History }
 import ./point { Point }
@@ -149,11 +149,19 @@ pub type Side<C: Conversation> {
   claim if @ending.is_agreed {
     @has_long_check_of(@history.confirmed.transcript)
   } else {
-    @ending.matched_bits <= @evidence.matched_bits()
-      and @evidence.is_about(@settings.key, @history.saved.latest().digest, @role.other())
+    @ending.matched_bits <= bits_in(@evidence.matches)
+      and @has_heard(@evidence.matches, @history.saved.latest().digest)
       and (@evidence.matches.is_empty() or @history.saved.latest().conversation.is_over())
   }
   claim every part in @evidence.matches { part.round <= @round }
+  // The same goes for a point.
+  claim @ending.is_agreed
+    or @history.confirmed.transcript.size == 0
+    or @has_point_check_of(@history.confirmed.transcript)
+  claim @point.is_confirmed
+    or (@point.matched_bits <= bits_in(@evidence.point_matches)
+      and @has_heard(@evidence.point_matches, point_digest(@history.saved.latest().digest)))
+  claim every part in @evidence.point_matches { part.round <= @round }
   claim @history.has_true_positions(@settings.stretch) and @history.new_turns() <= @settings.stretch
   claim if @point.is_confirmed {
     @history.confirmed_turns_held == @history.saved.latest().turns
@@ -181,7 +189,17 @@ spec fn Side.stretches_begun(self) -> Int {
 // Whether this side has received 64 bits of the other's long check for all of a transcript.
 spec fn Side.has_long_check_of(self, transcript: Transcript) -> Bool {
   digest = digest_of(@settings.key, @settings.stretch, transcript.turns())
-  @evidence.matched_bits() >= 64 and @evidence.is_about(@settings.key, digest, @role.other())
+  bits_in(@evidence.matches) >= 64 and @has_heard(@evidence.matches, digest)
+}
+
+// Whether it has received as many of the other's long check for a point after all of a transcript.
+spec fn Side.has_point_check_of(self, transcript: Transcript) -> Bool {
+  digest = point_digest(digest_of(@settings.key, @settings.stretch, transcript.turns()))
+  bits_in(@evidence.confirming_matches) >= 64 and @has_heard(@evidence.confirming_matches, digest)
+}
+
+spec fn Side.has_heard(self, matches: [Match], digest: u64) -> Bool {
+  @evidence.is_about(matches, @settings.key, digest, @role.other())
 }
 
 // The bits of long check that have come in this round.
@@ -195,7 +213,8 @@ spec fn Side.is_listening(self) -> Bool {
     and @bits_left_in_part <= @settings.stretch
     and @heard.size == min(@bits_from(@role.other()), 64)
     and spells(@evidence.received, @new_match(), @heard.bits)
-    and every part in @evidence.matches { part.round < @round }
+    and (every part in @evidence.matches { part.round < @round })
+    and every part in @evidence.point_matches { part.round < @round }
 }
 
 // How the history stands at this point in a round.
@@ -300,6 +319,13 @@ pub fn Side.confirmed(self) -> read Confirmed<C> {
     some(result.conversation),
   )
 
+  // It takes a whole long check to confirm any turns.
+  claim if @is_agreed() {
+    @has_long_check_of(result.transcript)
+  } else {
+    result.transcript.size == 0 or @has_point_check_of(result.transcript)
+  }
+
   // The side is never more than one interval ahead of this.
   claim if @settings.interval is some(interval) {
     @history.transcript.size <= result.transcript.size + interval * @settings.stretch
@@ -380,19 +406,29 @@ fn Side.end_part(edit self) {
 
   claim if (old self).is_on_track() { @has_ended_part(old self) }
 
+  spec before = self
   match @part {
     :body => {
       @end_body()
       @start_check(:first_check)
+
+      // The proof is far quicker if it takes each part and activity alone.
+      prove if before.is_on_track() { @has_ended_part(before) } by { cases before.activity }
     }
     :first_check => {
       @end_check()
       @start_check(:second_check)
+
+      // As above.
+      prove if before.is_on_track() { @has_ended_part(before) }
     }
     :second_check => {
       @end_check()
       @end_round()
       @start_round()
+
+      // As above.
+      prove if before.is_on_track() { @has_ended_part(before) } by { cases before.activity }
     }
   }
 }
@@ -491,6 +527,7 @@ fn Side.end_round(edit self) {
     :talking => {
       @history.save(@digest)
       @point = Point.new(@history.is_confirmed())
+      @evidence = proof_only(Evidence { ..@evidence, point_matches: [] })
       @search.note_progress()
     }
     :searching => @search.note_meeting()
@@ -530,12 +567,13 @@ fn Side.read_offer(edit self) {
     @history.rewind_to(position)
     @point = Point.new(@history.is_confirmed())
     @ending.note_rewind()
-    @evidence =
-      proof_only(if @ending.is_agreed { @evidence } else { Evidence { ..@evidence, matches: [] } })
+    spec matches = if @ending.is_agreed { @evidence.matches } else { [] }
+    @evidence = proof_only(Evidence { ..@evidence, matches, point_matches: [] })
   }
 }
 
 fn Side.read_point_check(edit self) {
+  proved require @is_listening()
   proved require @bits_left_in_part == 0
     and @part is :body
     and @activity is :pausing
@@ -543,9 +581,19 @@ fn Side.read_point_check(edit self) {
 
   reply = @point_reply()
   if reply is :mismatch { @is_round_failed = true }
+  spec point_matches = if reply is :mismatch {
+    []
+  } else {
+    @evidence.point_matches + [@new_match()]
+  }
+
+  @evidence = proof_only(Evidence { ..@evidence, point_matches })
   was_confirmed = @point.is_confirmed
   @point.note_reply(reply, @heard.size)
-  if @point.is_confirmed and not was_confirmed { @history.confirm() }
+  if @point.is_confirmed and not was_confirmed {
+    @history.confirm()
+    @evidence = proof_only(Evidence { ..@evidence, confirming_matches: point_matches })
+  }
 }
 
 fn Side.point_reply(self) -> Reply {
@@ -555,6 +603,11 @@ fn Side.point_reply(self) -> Reply {
       and @heard.size >= 2
       and is_start_of(@heard, @point_check(@role.other(), message)) {
     result == reply_to(message)
+  }
+
+  claim if @is_listening() and result is not :mismatch {
+    digest = point_digest(@history.saved.latest().digest)
+    is_long_check(@evidence.received, @new_match(), @settings.key, digest, @role.other())
   }
 
   // Whatever the hashes say, nothing may contradict what's confirmed, or follow what's agreed.
