@@ -11,32 +11,10 @@ internal spec fn ample_budget(settings: Settings, turns: Size) -> Int {
 spec fn rounds_to_reach(settings: Settings, stretches: Int) -> Int {
   opaque
 
+  claim if stretches == 0 { result == 0 }
+
   interval = settings.interval else return stretches
   if stretches > 0 { stretches + 4 * ((stretches - 1) / interval) } else { stretches }
-}
-
-proof fn one_more_stretch(settings: Settings, stretches: Int) {
-  require stretches >= 0
-
-  claim rounds_to_reach(settings, 0) == 0
-  claim rounds_to_reach(settings, stretches + 1)
-    == rounds_to_reach(settings, stretches) + if settings.has_point_at(stretches) { 5 } else { 1 }
-
-  unfold rounds_to_reach(settings, 0)
-  unfold rounds_to_reach(settings, stretches)
-  unfold rounds_to_reach(settings, stretches + 1)
-}
-
-proof fn more_stretches_take_longer(settings: Settings, fewer: Int, more: Int) {
-  require 0 <= fewer <= more
-  decreases more
-
-  claim rounds_to_reach(settings, fewer) <= rounds_to_reach(settings, more)
-
-  if fewer < more {
-    more_stretches_take_longer(settings, fewer, more - 1)
-    one_more_stretch(settings, more - 1)
-  }
 }
 
 spec fn round_bits(settings: Settings) -> Int { settings.stretch + 2 * settings.check_bits }
@@ -55,7 +33,6 @@ internal fn run_on_clean_link<A: Conversation, B: Conversation>(
 
   var first = Side.new(:first, a, settings), second = Side.new(:second, b, settings)
   proof both_end_together(a, b, turns, first.history.transcript.turns())
-  proof one_more_stretch(settings, 0)
   while first.action() is not :stop {
     invariant first.settings == settings
     invariant identical(first.history.start(), a) and identical(second.history.start(), b)
@@ -270,8 +247,6 @@ proof fn stays_punctual(pace: Pace, next: Pace, settings: Settings, total: Size)
   require identical(some(next), pace.after_bit(settings, pace.turns == total))
 
   claim next.is_punctual(settings, total)
-
-  one_more_stretch(settings, pace.position)
 }
 
 proof fn agrees_in_time(pace: Pace, settings: Settings, total: Size) {
@@ -280,11 +255,6 @@ proof fn agrees_in_time(pace: Pace, settings: Settings, total: Size) {
   claim pace.ending.is_agreed or pace.bits_used < ample_budget(settings, total)
 
   stretches = total.ceil_div(settings.stretch)
-  one_more_stretch(settings, pace.position)
-  if pace.activity is not :confirming {
-    more_stretches_take_longer(settings, pace.position + 1, stretches)
-  }
-
   prove pace.ending.is_agreed or pace.round <= rounds_to_reach(settings, stretches) + 4
 }
 

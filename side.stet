@@ -428,6 +428,15 @@ fn Side.end_part(edit self) {
       @start_round()
 
       // As above.
+      prove if before.is_on_track() {
+        identical(
+          some(@pace()),
+          before.pace().after_part(@settings, before.history.conversation.is_over()),
+        )
+      } by {
+        cases before.activity
+      }
+
       prove if before.is_on_track() { @has_ended_part(before) } by { cases before.activity }
     }
   }
@@ -435,6 +444,8 @@ fn Side.end_part(edit self) {
 
 fn Side.start_round(edit self) {
   proved require @bits_left_in_part == 0 and @history.new_turns() == 0
+
+  claim if @activity is :pausing | :confirming { @has_swapped_hashes() }
 
   @round += 1
   @activity = @next_activity()
@@ -685,7 +696,5 @@ proof fn stays_within_interval<C: Conversation>(side: Side<C>) {
   if side.settings.interval is some(interval) and begun > 0 {
     last_point = begun - 1 - (begun - 1) % interval
     prove last_point == 0 or side.settings.has_point_at(last_point)
-    prove last_point * stretch <= side.history.confirmed.transcript.size
-    prove begun * stretch <= (last_point + interval) * stretch
   }
 }
