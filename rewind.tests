@@ -513,6 +513,15 @@ test "sides with different keys never agree" {
   expect both.second.finish() fails :out_of_budget(_)
 }
 
+test "sides that disagree about where a point falls never agree" {
+  var both = pair(96, Settings { ..settings_with(100_000), interval: 1 })
+  both.second =
+    pair(96, Settings { ..settings_with(100_000), interval: each(none, some(2)) }).second
+  both.run(_ => false)
+  expect both.first.finish() fails :out_of_budget(_)
+  expect both.second.finish() fails :out_of_budget(_)
+}
+
 test "sides that disagree about when the conversation is over never agree" {
   var both = pair(96, settings_with(100_000))
   both.second = pair(each(64, 95, 97), settings_with(100_000)).second
