@@ -1,7 +1,8 @@
 # Notes
 
 ## Open questions
-None. The owner has settled the earlier ones, whose answers are in README.md and below.
+The owner has settled the earlier six, whose answers are in README.md and below.
+- **Does "build and run unchanged" cover a program that lists or prints every field of `Settings`?** Decided here that it doesn't, since no setting could then be added beside the others. A pattern that takes apart all four old fields now needs a `..`, and a printed `Settings` shows `interval`. To cover those too, `interval` would have to be an argument of `Side.new`.
 
 ## Rules that must always hold
 1. On a clean link, I get exactly the conversation that I'd have had with no protection, and nothing is rewound.
@@ -24,7 +25,7 @@ None. The owner has settled the earlier ones, whose answers are in README.md and
 - A side that has agreed listens for the other's farewell in every round, even if it's searching or has been rewound.
 - A side leaves on one round of receipt, since a longer wait would slow every clean run. A round of noise has a chance of 2^-20 of looking like one with the smallest settings, and 2^-40 with the defaults.
 - A side that has heard that both agreed stops searching, and leaves within 16 more rounds.
-- Sides with different keys, or that disagree about when the conversation is over, fail when the budget ends.
+- Sides with different keys, or that disagree about where a point falls or when the conversation is over, fail when the budget ends.
 - A point counts as confirmed as soon as the last bit of its long check has come, before that round's short checks.
 - A side that has confirmed a point stays there until a round passes in which the other says that it has too.
 - A side that comes back to a point that it has confirmed, with the same turns, only stops there if it hears that the other is waiting.

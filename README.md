@@ -1,5 +1,5 @@
 # rewind
-Protects a rapid exchange of single bits between two devices against a noisy link, without a repair code on every turn. The devices talk unprotected for a short stretch, and then swap short hashes of the conversation so far. If those disagree, they back up to a point that they share, and go on from there. At the end they compare long hashes, and each gets the agreed transcript and the bits that were spent, or a failure if the bit budget ended first.
+Protects a rapid exchange of single bits between two devices against a noisy link, without a repair code on every turn. The devices talk unprotected for a short stretch, and then swap short hashes of the conversation so far. If those disagree, they back up to a point that they share, and go on from there. At the end they compare long hashes, and each gets the agreed transcript and the bits that were spent, or a failure if the bit budget ended first. They can also confirm the conversation at points along the way, which are as safe to act on as the end, and outlast a failure.
 
 ## Using it
 Add the package with `stet add DIR you/rewind`. Write each device's half as a `Conversation`, and wrap it in a `Side`.
@@ -60,7 +60,7 @@ agreement = side.finish()
 ```
 
 - **The sides alternate,** one bit each, and `:first` starts. Given the same transcript, both have to agree on when it's over.
-- **A conversation is copied to save it, and may be resumed from a copy.** Keep all its state in it, and put large inputs in a `Frozen`. It may hear bits that were never said, so it mustn't panic on those. Act on it only after `finish`.
+- **A conversation is copied to save it, and may be resumed from a copy.** Keep all its state in it, and put large inputs in a `Frozen`. It may hear bits that were never said, so it mustn't panic on those. Act only on what `confirmed` or `finish` gives you.
 - **The link may change any bit, but not lose or add one.** If nothing arrives in a bit's time, receive either value. If the link is gone for good, call `finish`, which fails with `:stopped_early` unless the transcript was already agreed.
 - **One side can succeed while the other fails,** if the budget ends during the long checks. No protocol can rule that out.
 - **Long noise at the very end can use up the budget.** If it lasts more than ten rounds while the sides take leave, one may miss that the other has gone. That side stays until its budget ends, and then succeeds. It can't leave sooner without the risk of deserting a side that still needs it, so don't make the budget longer than you'd wait. Shorter noise only does this if it happens to look like the other side's last message, which is about one round in a million with the smallest settings.
@@ -71,16 +71,107 @@ agreement = side.finish()
 | `budget` | The most bits that may cross the link, in both directions together. | |
 | `stretch` | The turns between checks: an even number, 32 or more. | 64 |
 | `check_bits` | The size of each side's short check, from 4 to 32. | 8 |
+| `interval` | The stretches between confirmed points: 1 or more, or `none` for no points. | `none` |
 
 demo/main.stet has two devices book a meeting at four levels of noise, with and without protection. Run it with `stet build demo/main.stet -o tmp/demo && tmp/demo`.
+
+## Confirming along the way
+With an `interval`, a point falls after every so many stretches of the transcript, except where the conversation is over. There each side confirms all the turns so far, by a check as strong as the final one, and it takes no more turns until it has. So a failure loses at most one interval.
+
+```stet
+import you/rewind { Conversation, Settings, Side }
+
+// The sides take 1000 turns to say their patterns, and each counts the ones that it hears.
+data Tally { pattern: u8, turns: Int = 0, ones_heard: Int = 0 }
+
+Tally is Conversation {
+  fn is_over(self) -> Bool { @turns == 1000 }
+
+  fn say(edit self) -> Bool {
+    bit = ((@pattern >> (@turns / 2 % 8)) & 1) == 1
+    @turns += 1
+    bit
+  }
+
+  fn hear(edit self, bit: Bool) {
+    @ones_heard += Int(bit)
+    @turns += 1
+  }
+}
+
+fn main() {
+  var key: rewind.Key = [0; 16]
+  key.copy_from(Random.bytes(16))
+
+  // This budget is too small for the whole conversation.
+  settings = Settings { key, budget: 1200, interval: 4 }
+  var ann = Side.new(:first, Tally { pattern: 17 }, settings)
+  var bo = Side.new(:second, Tally { pattern: 200 }, settings)
+
+  var turns_seen = 0
+  loop {
+    // On a real device, Bo's calls would be the link's.
+    match ann.action() {
+      :send => bo.receive(ann.send())
+      :receive => ann.receive(bo.send())
+      :stop => break
+    }
+
+    confirmed = ann.confirmed()
+    if confirmed.transcript.size > turns_seen {
+      var ones = 0
+      for turn in turns_seen..confirmed.transcript.size {
+        ones += Int(confirmed.transcript.bit(turn))
+      }
+
+      Console.print(
+        "confirmed turns {turns_seen} to {confirmed.transcript.size - 1}, with {ones} ones"
+      )
+      turns_seen = confirmed.transcript.size
+    }
+  }
+
+  last = copy ann.confirmed()
+  agreement = ann.finish() catch failure {
+    Console.print("{failure}")
+    Console.print(
+      "kept {last.transcript.size} turns, with {last.conversation.ones_heard} ones from Bo"
+    )
+    return
+  }
+
+  Console.print("agreed on all {agreement.transcript.size} turns")
+}
+```
+```text
+confirmed turns 0 to 255, with 80 ones
+confirmed turns 256 to 511, with 80 ones
+the budget of 1200 bits ended before the long checks agreed
+kept 512 turns, with 96 ones from Bo
+```
+
+You can ask between any two bits, and once the side has stopped. Asking changes nothing.
+
+| Ask | To get |
+|-|-|
+| `side.confirmed().transcript` | The confirmed turns, and their count as its `size`. They never shrink or change, even if noise rewinds the side behind them. |
+| `side.confirmed().conversation` | Your conversation's state after exactly those turns. |
+| `side.is_agreed()` | Whether the whole conversation is agreed, which is exactly when `finish` would succeed. |
+
+Before the first point, that's no turns and the starting state. Once the whole is agreed, it's all the turns and the final state, even with no `interval`.
+
+- **The two sides may stop at different points,** up to one interval apart, since noise can let one confirm a point that the other misses. A caller who starts again needs the earlier one. So keep the state at the point before your latest too, find out where the other side stopped, and use a fresh key.
+- **Leaving as soon as `is_agreed` is true can make the other side fail.** It may have missed your long check, and still need you. To be safe, go on until `action` says `:stop`.
+- **Read new turns with `bit(turn)`,** which takes no longer as the transcript grows. `bits()` and `copy` go through all of it.
 
 ## How it works
 Time is cut into rounds of `stretch + 2 * check_bits` bits: a body, and then a short check from each side.
 1. **Talking.** The body is the next turns of the conversation. If the checks agree, each side saves its state. If not, it tries that stretch again.
 2. **Searching.** After two failures in a row, the body is a hash of a saved state that the side offers to meet at. The offers go back by doubling distances, and a side that has the offered state returns to it. States are thinned as they age, so after n stretches a side keeps at most log2(n) + 2.
-3. **Confirming.** Once the conversation is over, the body is a long check of the whole transcript. A side agrees when 64 bits in a row have matched. It keeps that result, and stays until the other side says that it has agreed too, and that it knows that both have.
+3. **Pausing.** At a point, the body is a long check of the transcript so far, whose hashes are unrelated to the final one's. A side confirms the point when 64 bits in a row have matched. The check also says whether its sender needs another round, so the sides go on together. If noise lets one go on alone, it hears that the other is waiting, and comes back.
+4. **Confirming.** Once the conversation is over, the body is a long check of the whole transcript. A side agrees when 64 bits in a row have matched. It keeps that result, and stays until the other side says that it has agreed too, and that it knows that both have.
 
-If the hashes (SipHash-1-3) behave as random ones, a wrong transcript has a chance of about 2^-60 each time that it reaches the long check. The design follows Haeupler's meeting points, from "Interactive Channel Capacity Revisited" (2014), but is a simpler variant, and doesn't claim that paper's rates.
+If the hashes (SipHash-1-3) behave as random ones, a wrong transcript has a chance of about 2^-60 each time that it reaches a long check. The design follows Haeupler's meeting points, from "Interactive Channel Capacity Revisited" (2014), but is a simpler variant, and doesn't claim that paper's rates.
 
 ## What it costs
 A clean run takes one round for each stretch, and then from three to nine more to end it (five by default). Noise adds to that, so leave room in the budget. bench/main.stet measured these on ten million turns, with random flips:
@@ -93,24 +184,41 @@ A clean run takes one round for each stretch, and then from three to nine more t
 | 1 in 100 | 32 | 37% | 29% |
 | 1 in 50 | 32 | 14% | 8% |
 
-Beyond that, use a repair code. A side takes 3 to 6 ns for each bit. Besides its saved states, it holds the transcript at one bit a turn, and a second copy of that and of the conversation once they're agreed.
+Beyond that, use a repair code. A side takes 3 to 6 ns for each bit. Besides its saved states, it holds the transcript at one bit a turn, a second copy of the turns that are confirmed, and the conversation's state after those.
+
+**On a clean link, a point takes the rounds of one long check:** four with a stretch of 32, two with 64, and one with 128 or more. Those bits count as checking, and come out of the budget. On a noisy link a point takes more, since a flip in the long check starts it again for the side that hears it. A single flip there usually costs four rounds or fewer. These are the shares that are conversation with points:
+
+| Flips | `stretch` | `check_bits` | No points | `interval` 64 | 16 | 4 | 1 |
+|-|-:|-:|-:|-:|-:|-:|-:|
+| None | 64 | 8 | 80% | 78% | 71% | 53% | 27% |
+| 1 in 1,000 | 64 | 8 | 72% | 69% | 64% | 48% | 24% |
+| 1 in 100 | 32 | 4 | 37% | 34% | 29% | 18% | 7% |
+| 1 in 50 | 32 | 4 | 14% | 13% | 11% | 6% | 2% |
 
 ## What's proved
-The proofs are for any conversation and any settings, and cover calls that return. Those about two sides together are in proved.stet.
+The proofs are for any conversation and any settings, with or without points, and cover calls that return. Those about two sides together are in proved.stet.
 
-- **On a clean link,** both sides stop together and nothing is rewound. If they succeed, it's with exactly the unprotected conversation and its final states, and they do succeed if the budget has a round for each stretch and four more. This supposes that the unprotected conversation ends, in the same turn for both. How soon the sides then leave is only tested.
+- **On a clean link,** both sides stop together and nothing is rewound. If they succeed, it's with exactly the unprotected conversation and its final states, and they do succeed if the budget has a round for each stretch, four for each point and four more. This supposes that the unprotected conversation ends, in the same turn for both. Exactly how many rounds a point takes, and how soon the sides leave, are only tested.
 - **Under any noise,** two sides that finish with the same transcript have the unprotected conversation and its final states. Even one side alone only gets a finished transcript in which its own turns are what it would say, and the state that this leads to. That sides with different transcripts don't succeed rests on the hashes, and is only tested.
 - **Success needs a whole long check of the transcript that `finish` returns.** The side has received 64 bits that match the other side's hash of every turn of it, with a fresh hash for each round. At least 60 of those are hash, since one in each round only marks a farewell. The chance of 2^-60 supposes that SipHash is sound, and isn't proved.
+- **What's confirmed is never taken back,** whatever a side receives. The confirmed turns only grow, and stop changing once the whole is agreed. They're then what `finish` returns.
+- **The confirmed state is the one that the confirmed turns lead to,** and a side's own turns among them are what it would say. Two sides that have confirmed the same turns have the start of the unprotected conversation. That a side doesn't confirm turns that the other never had rests on the hashes, and is only tested.
+- **Confirming a point needs a whole long check** of every turn up to it, with as many bits of hash as the final one. It's about a different digest from the final check of those turns.
+- **A side takes no turn past a point that it hasn't confirmed,** so it never holds more than one interval of turns beyond those that are confirmed.
 - **A rewind** gives a side exactly the conversation state that it saved at that point, and cuts its transcript to the turns that it had then. A saved state is never changed, only dropped.
 - **A side gives up at most one saved stretch for each round that has failed.**
-- **After n stretches,** a side keeps at most 1 + `n.bit_width()` saved states.
-- **A side never uses more bits than the budget,** and only stops short of it if it has agreed. `finish` succeeds exactly when the side has agreed, and otherwise fails with `:out_of_budget` if the budget has ended, or `:stopped_early` if it hasn't.
+- **After n stretches,** a side keeps at most 1 + `n.bit_width()` saved states, and the confirmed one.
+- **A side never uses more bits than the budget,** and only stops short of it if it has agreed. `finish` succeeds exactly when `is_agreed` is true, and otherwise fails with `:out_of_budget` if the budget has ended, or `:stopped_early` if it hasn't.
 - **The three parts of the cost add up** to the bits that were sent and received. How they're split between checking and repeating under noise is only tested.
 
 ## What's only tested
 - An agreed transcript is the right one, under random flips, bursts, and a link that sticks, inverts, echoes or replays. That's tried with stretches of up to 256, all sizes of check, and conversations whose length depends on what's said.
-- A mismatch starts the long check again.
-- Once the link is clean, the sides meet and finish, at a cost in proportion to the noise, or to how far they'd been led apart. The one exception is the noise at the very end that's described under "Using it".
+- Under the same noise, each side confirms every point in order with the right turns, and the two sides' latest points are at most one interval apart.
+- A point is never taken for the end of the conversation.
+- With points off, the bits on the link are the same as before the package had them, in four recorded runs.
+- Confirming a point and asking about it take no longer as the transcript grows. Ten million turns with a point after each stretch take about a third of a second.
+- A mismatch starts a long check again.
+- Once the link is clean, the sides meet and finish, at a cost in proportion to the noise, or to how far they'd been led apart. That includes noise that lets only one side confirm a point. The one exception is the noise at the very end that's described under "Using it".
 - A side only leaves once it has heard that the other has agreed, even in a long outage. It then leaves within 16 rounds, wherever noise has led it.
 
 The ranges of the settings are checked at run time, as is a call of `send` or `receive` out of turn, which panics.
