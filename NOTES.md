@@ -1,25 +1,27 @@
 # Notes
 
 ## Open questions
-The owner has settled the earlier six, whose answers are in README.md and below.
-- **Does "build and run unchanged" cover a program that lists or prints every field of `Settings`?** Decided here that it doesn't, since no setting could then be added beside the others. A pattern that takes apart all four old fields now needs a `..`, and a printed `Settings` shows `interval`. To cover those too, `interval` would have to be an argument of `Side.new`.
+The owner has settled the earlier seven, whose answers are in README.md and below.
+- **What if the sides start again with different amounts confirmed?** Noise or a lost link can leave one a point ahead, or agreed when the other isn't. The ticket says that confirmed turns aren't sent again, and that a side that has agreed only takes leave, but the other side has dropped those turns and could then never finish. Decided here that rule 7 comes first: the side that's ahead goes back to the other's point and takes those turns again, and they stay confirmed or agreed meanwhile. It gets there by the usual search, so that costs about two rounds for each stretch between them, which with points off is the whole conversation twice. A quicker way back would have to give up more than one stretch for each round that has failed.
 
 ## Rules that must always hold
 1. On a clean link, I get exactly the conversation that I'd have had with no protection, and nothing is rewound.
 2. If I'm told that a transcript is agreed, it's the right one, whatever the noise did (short of a coincidence in a long hash).
 3. My side only ever returns to a state that it really saved.
 4. My side keeps only a logarithmic number of saved states.
-5. My side never goes over the bit budget, and if that ends before the long checks agree, I'm told that it failed.
-6. Every bit on the link is accounted for, as conversation, checking or repeating.
+5. My side never goes over the bit budget of its run, and if that ends before the long checks agree, I'm told that it failed.
+6. Every bit on the link is accounted for, as conversation, checking or repeating, over all the runs together.
 7. Noise only costs me in proportion to how long it lasted. Once the link is clean again, the sides find each other and finish. The one exception is that noise while the sides take leave can keep one of them until its budget ends, if it lasts more than ten rounds or happens to look like a receipt.
 8. Whatever the noise does, what I'm told is confirmed is the start of the true conversation, with the state that it leads to (short of a coincidence in a long hash), and it's never taken back.
 9. With points on, my side is never more than one interval ahead of what it has confirmed.
 10. Rules 1 to 7 hold with points on, and points add no exception to rule 7.
 11. Confirming a point is never taken for agreeing that the conversation is over. I'm told that the whole is agreed exactly when finishing would succeed.
+12. Starting again never loses a confirmed turn.
+13. A side that's never started again sends the same bits as it did before the package could start again, and is no slower.
 
 ## Other rules
 - A flipped turn repeats its whole stretch, and the last stretch is padded to full length. The padding counts as checking.
-- A side gives up at most one saved stretch for each round that has failed.
+- A side gives up at most one saved stretch for each round that has failed, besides the unconfirmed ones that it drops on starting again.
 - A side that has agreed, but never hears that the other has, stays until the budget ends and then succeeds. It can't tell a peer that has left from one that still needs it behind a dead link. The bits that it spends count as checking, or as repeating if noise leads it to take turns again.
 - A side only believes that the other has agreed on 64 bits of farewell. It forgets those that it has heard after 16 rounds without more, so an outage can't add up to one by chance.
 - A side that has agreed listens for the other's farewell in every round, even if it's searching or has been rewound.
@@ -32,4 +34,7 @@ The owner has settled the earlier six, whose answers are in README.md and below.
 - If one side's conversation is over where the other has a point, neither confirms those turns.
 - A side never confirms or agrees on a transcript that contradicts what it has already confirmed, even if the long check matches.
 - In a failure's cost, `conversation` counts the turns that the side held at the time, which may be wrong ones. If it had been rewound behind a point, they may be fewer than it has confirmed.
+- A side that starts again while it's rewound behind what it has confirmed goes forward to that at once.
+- A side that has started again doesn't offer to meet behind where it started, until it has followed an offer there. So if both had confirmed the same turns, noise only has them sent again if it happens to look like such an offer.
+- Whether a failure is `:out_of_budget` depends on the latest run alone. The bits in its message are those of all the runs, like its cost.
 - `connect` panics if both sides want to send, or both to receive, as when they have the same role.
