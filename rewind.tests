@@ -530,12 +530,13 @@ test "sides that disagree about when the conversation is over never agree" {
   expect both.second.finish() fails :out_of_budget(_)
 }
 
-// These were recorded before the package had points.
-test "with points off, every bit on the link is as it always was" {
+// Returns the number of bits that are sent, and their hash, for each of four runs.
+fn record_runs(interval: Interval?) -> List<(Int, u64)> {
   var recorded = List<(Int, u64)>()
   for (stretch, flips_per_bit) in [(64, 0.0), (32, 0.02), (70, 0.01), (256, 0.002)] {
     var rng = random.new(1), sent = List<u8>()
-    var both = pair(1000, Settings { key: [7; 16], budget: 100_000, stretch, check_bits: 4 })
+    var both =
+      pair(1000, Settings { key: [7; 16], budget: 100_000, stretch, check_bits: 4, interval })
     connect(edit both.first, edit both.second, (_, bit) => {
       sent.push(u8(Int(bit)))
       bit != rng.chance(flips_per_bit)
@@ -544,10 +545,25 @@ test "with points off, every bit on the link is as it always was" {
     recorded.push((sent.size, siphash.siphash13([7; 16], 0, sent)))
   }
 
-  expect recorded == [
+  recorded
+}
+
+// These were recorded before the package had points.
+test "with points off, every bit on the link is as it always was" {
+  expect record_runs(none) == [
     (1512, 10_567_043_225_710_852_054),
     (9800, 4_837_755_081_780_517_517),
     (3276, 7_526_711_427_384_118_786),
     (5544, 16_298_507_459_409_514_128),
+  ]
+}
+
+// These were recorded before a side could start again.
+test "with points on, a side that's never started again sends the bits that it always did" {
+  expect record_runs(3) == [
+    (2232, 7_930_546_264_452_682_611),
+    (23_360, 4_691_856_931_525_647_205),
+    (12_480, 15_848_902_373_465_600_564),
+    (3960, 13_947_146_181_918_701_018),
   ]
 }
