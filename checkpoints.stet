@@ -63,10 +63,21 @@ pub fn Checkpoints.save(edit self, take value: T) {
     other == @position or @get(other) is none or identical(@get(other), (old self).get(other))
   }
 
-  @position += 1
-  level = @position.trailing_zeros()
-  if level == @slots.size { @slots.push(none) }
-  @slots[level] = Slot { position: @position, value }
+  @save_at(@position + 1, value)
+}
+
+// Saves a state at any later position. Those that it skips have no state.
+pub fn Checkpoints.save_at(edit self, position: Size, take value: T) {
+  require position > @position
+
+  claim @position == position and identical(@get(position), some(old value))
+  claim every other: Size {
+    other == position or @get(other) is none or identical(@get(other), (old self).get(other))
+  }
+
+  @position = position
+  while @slots.size < position.bit_width() { @slots.push(none) }
+  @slots[position.trailing_zeros()] = Slot { position, value }
 }
 
 // Makes a saved position the newest, and drops those after it.

@@ -64,3 +64,11 @@ test "a search finds only what's kept and near enough" {
   expect saved.find_within(13, n => n == 0) == 0
   expect saved.find_within(12, n => n == 0) is none
 }
+
+test "positions that are skipped have no state, and the rest are thinned as usual" {
+  var saved = counted_to(3)
+  saved.save_at(20, 20)
+  expect saved.positions() == [0, 2, 3, 20]
+  saved.save(21)
+  expect saved.positions() == [0, 2, 20, 21] and saved.latest() == 21
+}

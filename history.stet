@@ -219,7 +219,7 @@ pub fn History.confirm(edit self) {
   claim identical(@confirmed.conversation, @conversation)
   claim is_prefix((old @confirmed).transcript.turns(), @confirmed.transcript.turns())
 
-  @confirmed.transcript.extend_to(@transcript)
+  @confirmed.transcript.extend_to(@transcript, @transcript.size)
   @confirmed.conversation = @conversation
   @confirmed_turns_held = @transcript.size
 }
@@ -246,6 +246,40 @@ pub fn History.rewind_to(edit self, position: Size) {
   @conversation = checkpoint.conversation
   @transcript.truncate(checkpoint.turns)
   @confirmed_turns_held = min(@confirmed_turns_held, checkpoint.turns)
+}
+
+// Goes to the end of what's confirmed, from behind it or ahead of it, and forgets any later turns.
+// The confirmed turns are all hashed again, so that nothing rests on an earlier key.
+pub fn History.start_again(edit self, key: Key, stretch: Size) {
+  require stretch > 0
+
+  size = @confirmed.transcript.size
+  var transcript = Transcript.new(), digest = fingerprints.empty_digest
+  var saved = Checkpoints<Checkpoint<C>>.new(@saved.get(0) else panic("the start is always kept"))
+  while transcript.size < size {
+    start = transcript.size
+    position = start / stretch + 1
+    turns = min(start + stretch, size)
+    transcript.extend_to(@confirmed.transcript, turns)
+    digest = fingerprints.next_digest(key, digest, turns, transcript.bytes[start / 8..])
+    if @confirmed_state(position, turns) is some(conversation) {
+      saved.save_at(position, Checkpoint { conversation, turns, digest })
+    }
+  }
+
+  @turns_undone = @transcript.size + @turns_undone - size
+  @conversation = @confirmed.conversation
+  @transcript = transcript
+  @saved = saved
+  @confirmed_turns_held = size
+  @stretches_given_up = proof_only(Count {})
+}
+
+// Returns the state after the first `turns` confirmed turns, which end at a position, if it's kept.
+fn History.confirmed_state(self, position: Size, turns: Size) -> read C? {
+  if turns == @confirmed.transcript.size { return @confirmed.conversation }
+  kept = try @saved.get(position)
+  if kept.turns == turns <= @confirmed_turns_held { kept.conversation } else { none }
 }
 
 proof fn digest_follows<C: Conversation>(history: History<C>, key: Key, stretch: Int) {

@@ -102,3 +102,32 @@ test "confirming again adds the new turns, and takes the state after them" (
     expect history.confirmed.conversation.log == heard
   }
 }
+
+test "starting again gives what's confirmed, as if the new key had been used all along" {
+  stretch = each(8, 10, 34)
+  size = 7 * stretch - each(0, 3)
+  new_key: Key = [8; 16]
+  var history = History.new(chatter(1, 1000)), expected = History.new(chatter(1, 1000))
+  for part in List.filled_by(size, turn => turn % 3 != 0).chunks(stretch) {
+    history.hear_and_save(part)
+    for bit in part { expected.hear(bit) }
+    expected.save(expected.digest(new_key))
+  }
+
+  history.confirm()
+
+  // It may be ahead of that, or behind it with other turns.
+  shared = each(0, 4, 6, 7)
+  history.rewind_to(shared)
+  history.hear_and_save(List.filled(stretch, false))
+  history.hear(true)
+  history.start_again(new_key, stretch)
+
+  expect history.transcript == expected.transcript and history.is_confirmed()
+  expect history.conversation == expected.conversation
+  expect history.turns_undone == stretch + 1
+  for position in [0, 4, 5, 6, 7] {
+    is_kept = position <= shared or position == 7
+    expect history.saved.get(position) == if is_kept { expected.saved.get(position) } else { none }
+  }
+}

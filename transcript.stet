@@ -125,13 +125,15 @@ internal fn Transcript.truncate(edit self, size: Size) {
   @size = size
 }
 
-// Adds the turns that a longer transcript has after these, in a time that only depends on those.
-internal fn Transcript.extend_to(edit self, longer: Transcript) {
-  proved require is_prefix(@turns(), longer.turns())
+// Grows to the first `size` turns of a longer transcript, in a time that only depends on the new
+// ones.
+internal fn Transcript.extend_to(edit self, longer: Transcript, size: Size) {
+  proved require is_prefix(@turns(), longer.turns()) and @size <= size <= longer.size
 
-  claim @size == longer.size and @turns() == longer.turns()
+  claim @size == size and @turns() == longer.turns()[..size]
 
   @bytes.truncate(@size / 8)
-  @bytes.extend(longer.bytes[@size / 8..])
-  @size = longer.size
+  @bytes.extend(longer.bytes[@size / 8..size.ceil_div(8)])
+  if (size & 7) != 0 { @bytes[size >> 3] &= ~(u8(0xff) >> (size & 7)) }
+  @size = size
 }

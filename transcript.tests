@@ -31,11 +31,12 @@ test "it behaves like a list of bits, and keeps no trace of what was dropped" (s
   }
 }
 
-test "extending a transcript gives the longer one, wherever in a byte each ends" (
+test "extending a transcript gives the start of a longer one, wherever in a byte each ends" (
   start: List<Bool>,
   rest: List<Bool>,
+  left_out: List<Bool>,
 ) {
   var transcript = transcript_of(start)
-  transcript.extend_to(transcript_of(start + rest))
+  transcript.extend_to(transcript_of(start + rest + left_out), start.size + rest.size)
   expect transcript == transcript_of(start + rest)
 }
