@@ -41,10 +41,11 @@ pub type Ending {
     @is_agreed == old @is_agreed and @matched_bits <= old @matched_bits
   }
 
-pub fn Ending.new() -> Ending {
-  claim not result.is_agreed and result.matched_bits == 0
+// A side that agreed in an earlier run only has to take leave.
+pub fn Ending.new(is_agreed: Bool = false) -> Ending {
+  claim result.is_agreed == is_agreed and result.matched_bits == 0
 
-  Ending {}
+  Ending { is_agreed }
 }
 
 // Returns what this side has to say in a round of the long check.

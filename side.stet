@@ -34,7 +34,7 @@ pub type Interval = Int where it >= 1
 pub data Settings {
   // Picks the hashes. Use 16 fresh random bytes, which whoever causes the noise doesn't know.
   key: Key,
-  // The most bits that may cross the link, counting both directions.
+  // The most bits that may cross the link in one run, counting both directions.
   budget: Size,
   // The turns between checks.
   stretch: Stretch = 64,
@@ -55,13 +55,13 @@ fn Settings.long_check_part(self) -> Size { min(@stretch / 2, 64) }
 // What the caller has to do for the next bit on the link.
 pub type Action = send | receive | stop
 
-// Where the bits on the link went, counting both directions.
+// Where the bits on the link went, counting both directions and every run.
 pub data Cost {
   // The turns that are in the transcript.
   conversation: Size,
   // Short checks, long checks, searches for a meeting point, and the filler in the last stretch.
   checking: Size,
-  // The turns that were rewound.
+  // The turns that were rewound, or dropped on starting again.
   repeating: Size,
 }
 
@@ -100,7 +100,9 @@ pub type Side<C: Conversation> {
   settings: Settings,
   history: History<C>,
   search: Search = Search.new(),
+  // The bits of this run, and of all those before it.
   bits_used: Size = 0,
+  earlier_bits: Size = 0,
 
   round: Size = 0,
   activity: Activity = :talking,
@@ -250,7 +252,7 @@ pub fn Side.new(role: Role, take conversation: C, settings: Settings) -> Side<C>
   side
 }
 
-// Says what to do next. Once this is `:stop`, call `finish`.
+// Says what to do next. Once this is `:stop`, call `finish` or `start_again`.
 pub fn Side.action(self) -> Action {
   claim if @bits_used == @settings.budget { result is :stop }
 
@@ -340,6 +342,23 @@ pub fn Side.confirmed(self) -> read Confirmed<C> {
 // still need this one, and can fail if it leaves before `action` says to stop.
 pub fn Side.is_agreed(self) -> Bool { @ending.is_agreed }
 
+// Begins a new run from what's confirmed, and drops any later turns. It may be called at any time.
+// Both sides need the same fresh key and the same budget, and then begin on the link together.
+pub fn Side.start_again(edit self, key: Key, budget: Size) {
+  @settings.key = key
+  @settings.budget = budget
+  @history.start_again(key, @settings.stretch)
+  @search = Search.new()
+  @earlier_bits += @bits_used
+  @bits_used = 0
+  @round = 0
+  @bits_left_in_part = 0
+  @point = Point.new(is_confirmed: true)
+  @ending = Ending.new(is_agreed: @ending.is_agreed)
+  if @ending.is_agreed { @agreed_digest = @history.saved.latest().digest }
+  @start_round()
+}
+
 // Returns the agreed transcript. It may be called at any time, such as when the link is lost.
 pub fn Side.finish(take self) -> Agreement<C> fails Failure {
   claim fails == not (old self).is_agreed()
@@ -359,25 +378,27 @@ pub fn Side.finish(take self) -> Agreement<C> fails Failure {
 
   claim if succeeds { (old self).has_long_check_of(result.transcript) }
   claim if succeeds {
-    result.cost.total() == old @bits_used and result.cost.conversation == result.transcript.size
+    result.cost.total() == old @earlier_bits + old @bits_used
+      and result.cost.conversation == result.transcript.size
   }
 
   cost = @cost()
   if not @is_agreed() {
-    fail if cost.total() >= @settings.budget { :out_of_budget(cost) } else { :stopped_early(cost) }
+    fail if @bits_used >= @settings.budget { :out_of_budget(cost) } else { :stopped_early(cost) }
   }
 
   agreed = @history.into_confirmed()
   Agreement { transcript: agreed.transcript, conversation: agreed.conversation, cost }
 }
 
-// Returns what has been spent so far.
+// Returns what has been spent so far, in all the runs together.
 pub fn Side.cost(self) -> Cost {
-  claim result.total() == @bits_used
+  claim result.total() == @earlier_bits + @bits_used
 
   turns_taken = @history.transcript.size + @history.turns_undone
   kept = if @is_agreed() { @confirmed().transcript.size } else { @history.transcript.size }
-  Cost { conversation: kept, checking: @bits_used - turns_taken, repeating: turns_taken - kept }
+  checking = @earlier_bits + @bits_used - turns_taken
+  Cost { conversation: kept, checking, repeating: turns_taken - kept }
 }
 
 // Whether the next bit on the link is a turn of the conversation.

@@ -2,7 +2,7 @@
 
 import random
 import ../chatter { Chatter, chatter, random_key, unprotected }
-import ../rewind { CheckBits, Settings, Side, Transcript }
+import ../rewind { CheckBits, Key, Settings, Side, Transcript }
 
 pub const without_points = Settings { key: [7; 16], budget: 100_000 }
 pub const with_points = Settings { ..without_points, interval: 4 }
@@ -33,6 +33,14 @@ pub fn Caller.ask(edit self, expected: [Bool], span: Int) {
   expect confirmed.transcript == @turns and confirmed.conversation == @state
   expect not @side.is_agreed() or @count() == expected.size
   expect @side.cost().conversation <= @count() + span
+}
+
+fn Caller.start_again(edit self, key: Key, budget: Size) {
+  (was_agreed, bits) = (@side.is_agreed(), @side.cost().total())
+  @side.start_again(key, budget)
+  expect @side.confirmed().transcript == @turns and @side.confirmed().conversation == @state
+  expect @side.is_agreed() == was_agreed
+  expect @side.cost().total() == bits and @side.cost().conversation == @count()
 }
 
 // `span` is the turns in an interval, or in the whole conversation if points are off.
@@ -76,6 +84,13 @@ pub fn Run.pass_until(edit self, end: Size, link: fn(Size, Bool) -> Bool) {
 
 pub fn Run.pass_all(edit self, link: fn(Size, Bool) -> Bool) { @pass_until(1 << 40, link) }
 
+// Starts both sides again, and expects that to change nothing that their callers were told.
+pub fn Run.start_again(edit self, key: Key, budget: Size) {
+  @first.start_again(key, budget)
+  @second.start_again(key, budget)
+  @bits = 0
+}
+
 pub fn clean(_at: Size, bit: Bool) -> Bool { bit }
 
 // Expects both sides to have this many turns confirmed after some bits of a clean link.
@@ -88,7 +103,7 @@ pub fn Run.expect_after(edit self, bits: Size, count: Size, is_agreed: Bool = fa
 // Expects both sides to have been told of each point in turn, and then to agree on the whole.
 pub fn Run.expect_finished(self) {
   var counts = List<Size>()
-  for point in @span..@expected.size by @span { counts.push(point) }
+  for point in @span..@expected.size by max(@span, 1) { counts.push(point) }
   if @expected.size > 0 { counts.push(@expected.size) }
   expect @first.counts == counts and @second.counts == counts
   for side in @sides() { expect side.finish().transcript.bits() == @expected }

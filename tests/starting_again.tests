@@ -1,0 +1,198 @@
+// Tests of sides that start again from what they've confirmed.
+
+import random
+import ../rewind { Cost, Key, Settings }
+import ./runs { Run, clean, run_for, with_points, without_points }
+
+const new_key: Key = [8; 16]
+
+// Two sides whose budget has ended with 512 of their 1000 turns confirmed.
+fn stopped_halfway() -> Run {
+  var run = run_for(1000, Settings { ..with_points, budget: 1200 })
+  run.expect_after(1200, 512)
+  run
+}
+
+fn expect_cost(run: Run, conversation: Size, checking: Size, repeating: Size) {
+  for side in run.sides() {
+    expect side.cost() == Cost { conversation, checking, repeating }
+  }
+}
+
+test "sides whose budget has ended go on from their last point" {
+  var run = stopped_halfway()
+  run.start_again(new_key, 100_000)
+  run.expect_after(0, 512)
+  expect_cost(run, 512, 496, 192)
+
+  run.expect_after(480, 768)
+  run.pass_all(clean)
+  run.expect_finished()
+  expect run.bits == 1200
+  for side in run.sides() {
+    expect side.finish().conversation.log == run.expected
+    expect side.finish().cost == Cost { conversation: 1000, checking: 1208, repeating: 192 }
+  }
+}
+
+// Has the second side go on alone over a dead link.
+fn lose_link(edit run: Run, bits: Size) {
+  for _ in 0..bits {
+    match run.second.side.action() {
+      :send => _ = run.second.side.send()
+      :receive => run.second.side.receive(false)
+      :stop => {}
+    }
+
+    run.second.ask(run.expected, run.span)
+  }
+}
+
+test "the sides needn't have stopped after the same number of bits" {
+  var run = run_for(1000, with_points)
+  run.expect_after(1000, 512)
+  lose_link(edit run, 100)
+  run.start_again(new_key, 100_000)
+  run.expect_after(0, 512)
+  run.pass_all(clean)
+  run.expect_finished()
+  expect run.bits == 1200
+  expect run.first.side.finish().cost.total() == 2200
+  expect run.second.side.finish().cost.total() == 2300
+}
+
+test "with nothing confirmed, the conversation starts from its first turn" {
+  var run = run_for(1000, Settings { ..without_points, budget: 1000 })
+  run.expect_after(1000, 0)
+  run.start_again(new_key, 100_000)
+  run.pass_all(clean)
+  run.expect_finished()
+  expect run.bits == 1680
+  expect_cost(run, 1000, 872, 808)
+}
+
+test "short runs add up to a whole conversation" {
+  var run = run_for(1000, Settings { ..with_points, budget: 500 })
+  for count in [256, 512, 768] {
+    run.expect_after(500, count)
+    for side in run.sides() { expect side.action() is :stop }
+    run.start_again([u8.wrap(count / 256); 16], 500)
+  }
+
+  run.pass_all(clean)
+  run.expect_finished()
+  expect_cost(run, 1000, 940, 60)
+}
+
+test "a new budget can end too" {
+  var run = stopped_halfway()
+  run.start_again(new_key, 100)
+  run.pass_all(clean)
+  run.expect_after(100, 512)
+  for side in run.sides() {
+    expect side.finish() fails :out_of_budget(Cost {
+      conversation: 596,
+      checking: 512,
+      repeating: 192,
+    })
+  }
+}
+
+test "only the new run counts against the new budget, and the old one lapses" {
+  var run = run_for(1000, with_points)
+  run.expect_after(1000, 512)
+  run.start_again(new_key, 100)
+  run.expect_after(99, 512)
+  for side in run.sides() { expect side.finish() fails :stopped_early(_) }
+  run.pass_all(clean)
+  expect run.bits == 100
+  for side in run.sides() { expect side.finish() fails :out_of_budget(_) }
+}
+
+test "a new budget may be as large as any" {
+  var run = stopped_halfway()
+  run.start_again(new_key, 1 << 56)
+  run.pass_all(clean)
+  run.expect_finished()
+}
+
+test "sides that have agreed only take leave again" {
+  var run = run_for(1000, each(with_points, without_points))
+  run.pass_all(clean)
+  run.start_again(new_key, each(0, 100_000))
+  run.expect_after(0, 1000, is_agreed: true)
+  run.pass_all(clean)
+  run.expect_finished()
+  expect run.bits <= 400
+  for side in run.sides() { expect side.finish().cost.repeating == 0 }
+}
+
+test "noise in the new run never takes back what was confirmed" {
+  var rng = random.new(each(0..20)), run = stopped_halfway()
+  run.start_again(new_key, 100_000)
+  run.pass_all((_, bit) => bit != rng.chance(0.01))
+  run.expect_finished()
+}
+
+// The bits of a new conversation on a clean link.
+fn clean_bits(turns: Size, settings: Settings) -> Size {
+  var run = run_for(turns, settings)
+  run.pass_all(clean)
+  run.bits
+}
+
+test "after any bit, a new run takes the bits of a new conversation of the remaining turns" {
+  settings = Settings { ..with_points, stretch: each(34, 128), interval: each(none, some(2)) }
+  turns = each(0, 4 * settings.stretch, 4 * settings.stretch + 3)
+  var earlier = run_for(turns, settings)
+  for bits in 0..=clean_bits(turns, settings) {
+    earlier.pass_until(bits, clean)
+    var run = copy earlier
+    fresh_bits = clean_bits(turns - run.first.count(), settings)
+    dropped = run.first.side.cost().conversation - run.first.count()
+    run.start_again(new_key, 100_000)
+    run.pass_all(clean)
+    run.expect_finished()
+    expect if earlier.first.side.is_agreed() {
+      run.bits <= fresh_bits
+    } else {
+      run.bits == fresh_bits
+    }
+
+    expect_cost(run, turns, bits + run.bits - turns - dropped, dropped)
+  }
+}
+
+test "sides that noise has led behind their last point go on from that point" {
+  var run = stopped_halfway()
+  run.start_again(new_key, 100_000)
+  run.expect_after(480, 768)
+
+  // Every offer arrives, but no round passes.
+  while run.first.side.cost().conversation > 512 {
+    run.pass_until(run.bits + 80, (at, bit) => bit != (at % 80 == 64))
+  }
+
+  run.start_again([9; 16], 100_000)
+  run.pass_all(clean)
+  run.expect_finished()
+  expect run.bits == clean_bits(1000 - 768, with_points)
+}
+
+// Returns the bits of a new run on a clean link.
+fn new_bits(old_key: Key, key: Key) -> List<Bool> {
+  var run = run_for(1000, Settings { ..with_points, key: old_key }), sent = List<Bool>()
+  run.expect_after(1000, 512)
+  run.start_again(key, 100_000)
+  run.pass_all((_, bit) => {
+    sent.push(bit)
+    bit
+  })
+
+  sent
+}
+
+test "the new run's hashes depend on the new key, and not on the old one" {
+  expect new_bits([1; 16], new_key) == new_bits([2; 16], new_key)
+  expect new_bits([1; 16], new_key) != new_bits([1; 16], [9; 16])
+}
