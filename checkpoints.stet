@@ -4,6 +4,8 @@
 // divides it, and only the newest position of each level is kept. So the gaps between saved
 // positions double as they go back. At position 13, for example, they're 13, 12, 10, 8 and 0.
 // Both sides thin their states by the same rule, so they tend to keep the same ones.
+//
+// Up to two positions can also be pinned, which keeps them until a rewind goes back past them.
 
 type Slot<T: Owned> { position: Size, value: T }
 
@@ -12,17 +14,20 @@ pub type Checkpoints<T: Owned> {
   start: T,
   // There's one slot for each level. A rewind empties those that it goes back past.
   slots: List<Slot<T>?>,
+  pinned: List<Slot<T>> = [],
   // The newest position that's saved.
   pub readonly position: Size,
 }
   // This is what makes the number of states logarithmic.
-  claim @slots.size == @position.bit_width()
+  claim @slots.size == @position.bit_width() and @pinned.size <= 2
   claim every level, slot in @slots {
     if slot is some(kept) {
       0 < kept.position <= @position and kept.position.trailing_zeros() == level
     }
   }
+  claim every pin in @pinned { 0 < pin.position <= @position }
   claim @position == 0
+    or @pinned.any(pin => pin.position == @position)
     or @slots[@position.trailing_zeros()] is some(kept) and kept.position == @position
 
 pub fn Checkpoints.new(take start: T) -> Checkpoints<T> {
@@ -37,6 +42,10 @@ pub fn Checkpoints.get(self, position: Size) -> read T? {
   claim if position == @position or position == 0 { result is not none }
 
   if position == 0 { return @start }
+  for pin in @pinned {
+    if pin.position == position { return pin.value }
+  }
+
   slot = try try @slots.get(position.trailing_zeros())
   if slot.position == position { slot.value } else { none }
 }
@@ -49,9 +58,9 @@ pub fn Checkpoints.latest(self) -> read T {
 
 // Returns how many states are kept.
 pub fn Checkpoints.count(self) -> Int {
-  claim result <= 1 + @position.bit_width()
+  claim result <= 1 + @position.bit_width() + @pinned.size
 
-  1 + @slots.count(slot => slot is not none)
+  1 + @slots.count(slot => slot is not none) + @pinned.size
 }
 
 // Saves a state at the next position, in place of the previous one of its level.
@@ -80,6 +89,16 @@ pub fn Checkpoints.save_at(edit self, position: Size, take value: T) {
   @slots[position.trailing_zeros()] = Slot { position, value }
 }
 
+// Keeps a copy of the newest state, which no later save will drop.
+pub fn Checkpoints.pin<T: Owned + Copy>(edit self) {
+  require @position > 0 and @pinned.size < 2
+
+  claim @position == old @position
+  claim every position: Size { identical(@get(position), (old self).get(position)) }
+
+  @pinned.push(Slot { position: @position, value: @latest() })
+}
+
 // Makes a saved position the newest, and drops those after it.
 pub fn Checkpoints.rewind_to(edit self, position: Size) {
   require @get(position) is not none
@@ -98,6 +117,7 @@ pub fn Checkpoints.rewind_to(edit self, position: Size) {
     if slot is some(kept) and kept.position > position { slot = none }
   }
 
+  @pinned.retain(pin => pin.position <= position)
   @position = position
 }
 
@@ -122,6 +142,10 @@ pub fn Checkpoints.position_back(self, distance: Size) -> Size {
     }
   }
 
+  for pin in @pinned {
+    if newest < pin.position <= @position - distance { newest = pin.position }
+  }
+
   newest
 }
 
@@ -135,6 +159,10 @@ pub fn Checkpoints.find_within(self, distance: Size, matches: fn(T) -> Bool) -> 
     if slot is some(kept) and @position - kept.position <= distance and matches(kept.value) {
       return kept.position
     }
+  }
+
+  for pin in @pinned {
+    if @position - pin.position <= distance and matches(pin.value) { return pin.position }
   }
 
   if @position <= distance and matches(@start) { 0 } else { none }

@@ -72,3 +72,18 @@ test "positions that are skipped have no state, and the rest are thinned as usua
   saved.save(21)
   expect saved.positions() == [0, 2, 20, 21] and saved.latest() == 21
 }
+
+test "a pinned position outlasts the thinning, until a rewind goes back past it" {
+  var saved = counted_to(3)
+  saved.pin()
+  for n in 4..=13 { saved.save(n) }
+  expect saved.positions() == [0, 3, 8, 10, 12, 13] and saved.count() == 6
+  expect saved.position_back(6) == 3 and saved.position_back(11) == 0
+  expect saved.find_within(10, n => n == 3) == 3 and saved.find_within(9, n => n == 3) is none
+
+  saved.rewind_to(3)
+  expect saved.positions() == [0, 3] and saved.latest() == 3
+  saved.rewind_to(0)
+  for n in 1..=3 { saved.save(-n) }
+  expect saved.latest() == -3
+}

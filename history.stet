@@ -36,6 +36,9 @@ pub type History<C: Conversation> {
   pub readonly saved: Checkpoints<Checkpoint<C>>,
   // This is a copy, since a side still follows the other if that one rewinds behind it.
   pub readonly confirmed: Confirmed<C>,
+  // What was confirmed before that, which may be as far as the other side has got.
+  previous_state: C,
+  previous_turns: Size = 0,
   // How many of the saved turns are confirmed ones. That's all of those, except after a rewind.
   pub readonly confirmed_turns_held: Size = 0,
   // The turns that were taken and then rewound.
@@ -137,6 +140,7 @@ pub fn History.new(take conversation: C) -> History<C> {
     transcript: Transcript.new(),
     saved: Checkpoints.new(start),
     confirmed: Confirmed { transcript: Transcript.new(), conversation },
+    previous_state: conversation,
     turns_undone: 0,
   }
 }
@@ -219,6 +223,8 @@ pub fn History.confirm(edit self) {
   claim identical(@confirmed.conversation, @conversation)
   claim is_prefix((old @confirmed).transcript.turns(), @confirmed.transcript.turns())
 
+  @previous_turns = @confirmed.transcript.size
+  swap(edit @previous_state, edit @confirmed.conversation)
   @confirmed.transcript.extend_to(@transcript, @transcript.size)
   @confirmed.conversation = @conversation
   @confirmed_turns_held = @transcript.size
@@ -264,6 +270,9 @@ pub fn History.start_again(edit self, key: Key, stretch: Size) {
     digest = fingerprints.next_digest(key, digest, turns, transcript.bytes[start / 8..])
     if @confirmed_state(position, turns) is some(conversation) {
       saved.save_at(position, Checkpoint { conversation, turns, digest })
+
+      // The other side starts again at one of these, or an interval ahead with the later pinned.
+      if turns == @previous_turns or turns == size { saved.pin() }
     }
   }
 
@@ -278,6 +287,7 @@ pub fn History.start_again(edit self, key: Key, stretch: Size) {
 // Returns the state after the first `turns` confirmed turns, which end at a position, if it's kept.
 fn History.confirmed_state(self, position: Size, turns: Size) -> read C? {
   if turns == @confirmed.transcript.size { return @confirmed.conversation }
+  if turns == @previous_turns { return @previous_state }
   kept = try @saved.get(position)
   if kept.turns == turns <= @confirmed_turns_held { kept.conversation } else { none }
 }

@@ -1,8 +1,10 @@
 // Tests of sides that start again from what they've confirmed.
 
 import random
+import ../chatter { random_key }
+import ../weather { Forecast, arrival, weather_by_bit }
 import ../rewind { Cost, Key, Settings }
-import ./runs { Run, clean, run_for, with_points, without_points }
+import ./runs { Run, Trial, clean, is_firsts, run_for, with_points, without_points }
 
 const new_key: Key = [8; 16]
 
@@ -195,4 +197,104 @@ fn new_bits(old_key: Key, key: Key) -> List<Bool> {
 test "the new run's hashes depend on the new key, and not on the old one" {
   expect new_bits([1; 16], new_key) == new_bits([2; 16], new_key)
   expect new_bits([1; 16], new_key) != new_bits([1; 16], [9; 16])
+}
+
+// Two sides that stop when one has confirmed `count` turns, and the other has just missed that.
+fn stopped_apart(turns: Size, settings: Settings, count: Size, is_first_ahead: Bool) -> Run {
+  var run = run_for(turns, settings)
+  while run.first.count() < count and run.second.count() < count {
+    var next = copy run
+    next.pass_until(run.bits + settings.stretch, clean)
+    if next.first.count() < count {
+      run = next
+      run.pass_until(run.bits + 2 * settings.check_bits, clean)
+    } else {
+      run.pass_until(next.bits, (at, bit) => bit != (is_firsts(at, settings) == is_first_ahead))
+    }
+  }
+
+  expect (run.first.count() == count) == is_first_ahead and run.first.count() != run.second.count()
+  run
+}
+
+test "a side that's a point ahead, or has agreed alone, goes back just as far as the other needs" {
+  interval = each(1, 2, 3, 4, 5, 7, 12, 100)
+  settings = Settings { ..with_points, stretch: 32, check_bits: 32, interval }
+  turns = 25 * 32 - 5
+  for earlier in 0..turns by 32 * interval {
+    later = min(earlier + 32 * interval, turns)
+    for is_first_ahead in [true, false] {
+      var run = stopped_apart(turns, settings, later, is_first_ahead)
+      run.start_again(new_key, 100_000)
+      run.pass_all(clean)
+      run.expect_finished()
+
+      // One side drops the turns between the two, and the other is rewound over them. Each also
+      // loses the two stretches that it tried before the search, and one may pass the point alone.
+      for side in run.sides() { expect side.cost().repeating <= later - earlier + 3 * 32 }
+
+      // The search takes a round for each stretch between them.
+      rounds = (later - earlier).ceil_div(32) + 4
+      expect run.bits <= clean_bits(turns - earlier, settings) + rounds * 96
+    }
+  }
+}
+
+test "with points off, a side that has agreed alone takes all the turns again for the other" {
+  var run = stopped_apart(1000, without_points, 1000, is_first_ahead: each(true, false))
+  run.start_again(new_key, 100_000)
+  run.pass_all(clean)
+  run.expect_finished()
+  expect run.bits == 1680 + 17 * 80
+}
+
+test "wherever the link is lost, and whichever side last heard the other, the sides finish" {
+  settings = Settings { ..with_points, interval: each(none, some(1), some(3)) }
+  var earlier = run_for(450, settings)
+  for bits in 0..clean_bits(450, settings) by 7 {
+    earlier.pass_until(bits, clean)
+    for is_first_deaf in [true, false] {
+      var run = copy earlier
+      run.pass_until(bits + 100, (at, bit) => bit and is_firsts(at, settings) == is_first_deaf)
+      run.start_again(new_key, 5000)
+      run.pass_all(clean)
+      run.expect_finished()
+      expect run.bits < 5000
+    }
+  }
+}
+
+// A run that's cut short, with noise that may go in just one direction.
+data Attempt { forecast: Forecast, is_one_way: Bool }
+type Attempts = List<Attempt> where it.size <= 5
+
+test "whatever the link did in earlier runs, no confirmed turn is lost, and a clean run finishes" (
+  trial: Trial,
+  attempts: Attempts,
+) {
+  var rng = random.new(trial.seed)
+  var run = trial.run(edit rng)
+  var unharmed = copy run
+  unharmed.pass_all(clean)
+
+  for attempt in attempts {
+    var sent = List<Bool>()
+    weathers = weather_by_bit(attempt.forecast)
+    start = rng.below(unharmed.bits)
+    spared = if attempt.is_one_way { some(rng.below(2)) } else { none }
+    run.pass_until(start + rng.below(weathers.size + 1), (at, bit) => {
+      sent.push(bit)
+      weather = if at % 2 == spared { none } else { weathers.get(at - start) }
+      arrival(sent, weather else :clean, edit rng)
+    })
+
+    lose_link(edit run, rng.below(200))
+    run.start_again(random_key(edit rng), 1_000_000)
+  }
+
+  run.pass_all(clean)
+  run.expect_finished()
+
+  // This leaves room for a search, in which a few short checks may pass by chance.
+  expect run.bits <= unharmed.bits + 100 * 2 * (trial.half_stretch + trial.check_bits)
 }
