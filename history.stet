@@ -41,7 +41,9 @@ pub type History<C: Conversation> {
   previous_turns: Size = 0,
   // How many of the saved turns are confirmed ones. That's all of those, except after a rewind.
   pub readonly confirmed_turns_held: Size = 0,
-  // The turns that were taken and then rewound.
+  // The position at which the side started again, until it's rewound behind that, and otherwise 0.
+  pub readonly floor: Size = 0,
+  // The turns that were taken and then rewound or dropped.
   pub readonly turns_undone: Size,
   pub readonly stretches_given_up: ProofOnly<Count> = proof_only(Count {}),
 }
@@ -247,6 +249,7 @@ pub fn History.rewind_to(edit self, position: Size) {
   @stretches_given_up =
     proof_only(Count { value: @stretches_given_up.value + @saved.position - position })
   @saved.rewind_to(position)
+  if position < @floor { @floor = 0 }
   checkpoint = @saved.latest()
   @turns_undone += @transcript.size - checkpoint.turns
   @conversation = checkpoint.conversation
@@ -280,6 +283,7 @@ pub fn History.start_again(edit self, key: Key, stretch: Size) {
   @conversation = @confirmed.conversation
   @transcript = transcript
   @saved = saved
+  @floor = @saved.position
   @confirmed_turns_held = size
   @stretches_given_up = proof_only(Count {})
 }

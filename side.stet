@@ -574,7 +574,9 @@ fn Side.end_round(edit self) {
 // Returns the fingerprint of a saved state that this side is willing to go back to.
 fn Side.offer(self) -> u64 {
   saved = @history.saved
-  back = saved.position_back(@search.distance())
+
+  // The other side has the state at which this one started again, or will offer an earlier one.
+  back = max(saved.position_back(@search.distance()), @history.floor)
   position = if saved.position - back <= @search.allowance { back } else { saved.position }
   checkpoint = saved.get(position) else panic("only saved positions are offered")
   fingerprints.fingerprint(@settings.key, checkpoint.digest, @round, :offer, @role)

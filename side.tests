@@ -434,3 +434,45 @@ test "a side never confirms or agrees on turns that contradict those that it has
   expect impostor.confirmed().transcript.size == min(ones_left, 32)
   expect first.confirmed() == confirmed and not first.is_agreed()
 }
+
+test "if noise looks like an offer behind where a side started again, the other follows it there" {
+  settings = Settings { key: [7; 16], budget: 1_000_000, stretch: 32, interval: each(1, 3, 4) }
+  var first = Side.new(:first, chatter(1, 32 * 400), settings)
+  var second = Side.new(:second, chatter(2, 32 * 400), settings)
+
+  // They start again often, and at last with the first side either level or a point ahead.
+  while first.confirmed().transcript.size < 32 * 300 {
+    pass_round(edit first, edit second, are_checks_flipped: false)
+    if first.point.is_confirmed {
+      first.start_again([8; 16], 1_000_000)
+      second.start_again([8; 16], 1_000_000)
+    }
+  }
+
+  is_ahead = each(true, false)
+  var behind = copy second
+  while is_ahead and first.confirmed().transcript.size == 32 * 300 {
+    pass_round(edit first, edit second, are_checks_flipped: false)
+  }
+
+  first.start_again([9; 16], 1_000_000)
+  behind.start_again([9; 16], 1_000_000)
+  var misled = Stray { side: behind, agreed_digest: 0 }
+  var deaf = Stray { side: first, agreed_digest: 0 }
+  for round in 0..9 {
+    deaf.hear_round(0, is_check_right: false)
+    misled.take_detour(Detour {
+      offer_distance: if round == 8 { 1 } else { none },
+      is_check_right: false,
+    })
+  }
+
+  expect misled.side.history.saved.position < 300
+
+  // They meet nearby, and not at the conversation's start.
+  connect(edit deaf.side, edit misled.side, (_, bit) => bit)
+  for end in [deaf.side, misled.side] {
+    expect end.finish().transcript.bits() == unprotected(chatter(1, 32 * 400), chatter(2, 32 * 400))
+    expect end.cost().repeating <= 32 * 30
+  }
+}

@@ -165,17 +165,33 @@ test "after any bit, a new run takes the bits of a new conversation of the remai
   }
 }
 
-test "sides that noise has led behind their last point go on from that point" {
-  var run = stopped_halfway()
-  run.start_again(new_key, 100_000)
-  run.expect_after(480, 768)
+// Passes a round in which every offer arrives, but the checks don't.
+fn fail_round(edit run: Run) {
+  run.pass_until(run.bits + 80, (at, bit) => bit != (at % 80 == 64))
+}
 
-  // Every offer arrives, but no round passes.
-  while run.first.side.cost().conversation > 512 {
-    run.pass_until(run.bits + 80, (at, bit) => bit != (at % 80 == 64))
+test "noise doesn't have the turns that both sides started again with sent again" {
+  var run = run_for(1000, Settings { ..with_points, interval: each(1, 3, 4) })
+  run.pass_until(each(700, 1000, 100_000), clean)
+  count = run.first.count()
+  run.start_again(new_key, 100_000)
+  run.pass_until(each(0, 80, 640), clean)
+  for _ in 0..100 {
+    fail_round(edit run)
+    for side in run.sides() { expect side.cost().conversation >= count }
   }
 
-  run.start_again([9; 16], 100_000)
+  run.pass_all(clean)
+  run.expect_finished()
+  expect count < 1000 or run.first.side.cost().repeating == 0
+}
+
+test "sides that noise has led behind their last point go on from that point" {
+  var run = run_for(1000, with_points)
+  run.expect_after(1440, 768)
+  fewest = each(0, 512, 704)
+  while run.first.side.cost().conversation > fewest { fail_round(edit run) }
+  run.start_again(new_key, 100_000)
   run.pass_all(clean)
   run.expect_finished()
   expect run.bits == clean_bits(1000 - 768, with_points)
