@@ -1,4 +1,5 @@
-// Checks that confirming a point and asking about it take no longer as the transcript grows.
+// Checks that confirming a point and asking about it take no longer as the transcript grows, and
+// that a long conversation is quick to start again.
 
 import rewind { Conversation, Settings, Side }
 
@@ -36,7 +37,7 @@ fn Caller.ask(edit self, side: Side<Walk>) {
   @points += 1
 }
 
-fn main() {
+fn ask_after_every_bit() {
   settings = Settings { key: [7; 16], budget: 40_000_000, interval: 1 }
   var ann = Caller { walk: Walk { secret: 1 << 63 } }, bo = Caller { walk: Walk { secret: 0 } }
   var first = Side.new(:first, ann.walk, settings), second = Side.new(:second, bo.walk, settings)
@@ -62,4 +63,37 @@ fn main() {
   for side in [first, second] {
     if side.finish().cost.total() != 37_500_240 { panic("the run took the wrong number of bits") }
   }
+}
+
+fn start_again_late() {
+  settings = Settings { key: [7; 16], budget: 30_000_000, interval: 1 }
+  var ann = Caller { walk: Walk { secret: 1 << 63 } }, bo = Caller { walk: Walk { secret: 0 } }
+  var first = Side.new(:first, ann.walk, settings), second = Side.new(:second, bo.walk, settings)
+
+  start = Clock.monotonic()
+  rewind.connect(edit first, edit second, (_, bit) => bit)
+  first.start_again([8; 16], 10_000_000)
+  second.start_again([8; 16], 10_000_000)
+  for side in [first, second] {
+    if side.confirmed().transcript.size != 8_000_000 { panic("the wrong turns are confirmed") }
+  }
+
+  rewind.connect(edit first, edit second, (_, bit) => bit)
+  elapsed = Clock.monotonic() - start
+  Console.print("{turns} turns in two runs took {elapsed}")
+
+  if elapsed > 10s { panic("that's more than a few seconds") }
+  ann.ask(first)
+  bo.ask(second)
+  if not ann.walk.is_over() or ann.walk.state != bo.walk.state { panic("the turns are wrong") }
+  for side in [first, second] {
+    if side.finish().cost.total() != 30_000_000 + 7_500_240 {
+      panic("the new run took the wrong number of bits")
+    }
+  }
+}
+
+fn main() {
+  ask_after_every_bit()
+  start_again_late()
 }
