@@ -25,7 +25,10 @@ pub type Checkpoints<T: Owned> {
       0 < kept.position <= @position and kept.position.trailing_zeros() == level
     }
   }
-  claim every pin in @pinned { 0 < pin.position <= @position }
+  claim every pin in @pinned {
+    0 < pin.position <= @position
+      and @slots[pin.position.trailing_zeros()]?.position != pin.position
+  }
   claim @position == 0
     or @pinned.any(pin => pin.position == @position)
     or @slots[@position.trailing_zeros()] is some(kept) and kept.position == @position
@@ -42,12 +45,13 @@ pub fn Checkpoints.get(self, position: Size) -> read T? {
   claim if position == @position or position == 0 { result is not none }
 
   if position == 0 { return @start }
-  for pin in @pinned {
-    if pin.position == position { return pin.value }
-  }
+  slot = try @slots.get(position.trailing_zeros())
+  if slot is some(kept) and kept.position == position { kept.value } else { @get_pinned(position) }
+}
 
-  slot = try try @slots.get(position.trailing_zeros())
-  if slot.position == position { slot.value } else { none }
+fn Checkpoints.get_pinned(self, position: Size) -> read T? {
+  pin = try @pinned.first_where(pin => pin.position == position)
+  pin.value
 }
 
 pub fn Checkpoints.latest(self) -> read T {
@@ -89,19 +93,20 @@ pub fn Checkpoints.save_at(edit self, position: Size, take value: T) {
   @slots[position.trailing_zeros()] = Slot { position, value }
 }
 
-// Keeps a copy of the newest state, which no later save will drop.
-pub fn Checkpoints.pin<T: Owned + Copy>(edit self) {
-  require @position > 0 and @pinned.size < 2
+// Moves the newest state out of its slot, so that no later save will drop it.
+pub fn Checkpoints.pin(edit self) {
+  require @pinned.size < 2
 
   claim @position == old @position
   claim every position: Size { identical(@get(position), (old self).get(position)) }
 
-  @pinned.push(Slot { position: @position, value: @latest() })
+  if @position == 0 { return }
+  if @slots[@position.trailing_zeros()].take() is some(slot) { @pinned.push(slot) }
 }
 
 // Makes a saved position the newest, and drops those after it.
 pub fn Checkpoints.rewind_to(edit self, position: Size) {
-  require @get(position) is not none
+  proved require @get(position) is not none
 
   claim @position == position
   claim every other: Size {

@@ -236,7 +236,7 @@ pub fn History.into_confirmed(take self) -> Confirmed<C> { take @confirmed }
 
 // Returns to a saved state, and forgets all that came after it.
 pub fn History.rewind_to(edit self, position: Size) {
-  require @saved.get(position) is not none
+  proved require @saved.get(position) is not none
 
   claim (old @saved).get(position) is some(earlier)
     and identical(@conversation, earlier.conversation)
