@@ -32,9 +32,13 @@ pub type Checkpoints<T: Owned> {
   claim @position == 0
     or @pinned.any(pin => pin.position == @position)
     or @slots[@position.trailing_zeros()] is some(kept) and kept.position == @position
+  claim every pub method except [pin] { @pins() <= (old self).pins() }
+
+// How many states are pinned.
+pub spec fn Checkpoints.pins(self) -> Int { @pinned.size }
 
 pub fn Checkpoints.new(take start: T) -> Checkpoints<T> {
-  claim result.position == 0 and identical(result.get(0), some(old start))
+  claim result.position == 0 and identical(result.get(0), some(old start)) and result.pins() == 0
 
   Checkpoints { start, slots: [], position: 0 }
 }
@@ -62,7 +66,7 @@ pub fn Checkpoints.latest(self) -> read T {
 
 // Returns how many states are kept.
 pub fn Checkpoints.count(self) -> Int {
-  claim result <= 1 + @position.bit_width() + @pinned.size
+  claim result <= 1 + @position.bit_width() + @pins()
 
   1 + @slots.count(slot => slot is not none) + @pinned.size
 }
@@ -95,9 +99,9 @@ pub fn Checkpoints.save_at(edit self, position: Size, take value: T) {
 
 // Moves the newest state out of its slot, so that no later save will drop it.
 pub fn Checkpoints.pin(edit self) {
-  require @pinned.size < 2
+  proved require @pins() < 2
 
-  claim @position == old @position
+  claim @position == old @position and @pins() <= (old self).pins() + 1
   claim every position: Size { identical(@get(position), (old self).get(position)) }
 
   if @position == 0 { return }
@@ -147,7 +151,11 @@ pub fn Checkpoints.position_back(self, distance: Size) -> Size {
     }
   }
 
-  for pin in @pinned {
+  for at, pin in @pinned {
+    invariant every done in @pinned[..at] {
+      if done.position <= @position - distance { done.position <= newest }
+    }
+
     if newest < pin.position <= @position - distance { newest = pin.position }
   }
 

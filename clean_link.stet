@@ -293,6 +293,53 @@ spec fn Side.has_ended_part(self, before: Side<C>) -> Bool {
     and @history.transcript.turns() == before.history.transcript.turns()
 }
 
+spec fn Side.has_ended_body(self, before: Side<C>) -> Bool {
+  bits = @settings.long_check_part()
+  not @is_round_failed
+    and @checks == @due_checks()
+    and @history.may_confirm()
+    and @history.turns_undone == 0
+    and @history.transcript.turns() == before.history.transcript.turns()
+    and @history.saved.position == before.history.saved.position
+    and identical(@search, before.search)
+    and @holds_what_it_agreed()
+    and (if @activity is :confirming {
+      identical(some(@ending), after_clean_reply(before.ending, bits))
+    } else {
+      identical(@ending, before.ending)
+    })
+    and (@activity is not :pausing
+      or (identical(some(@point), after_clean_point_reply(before.point, bits))
+        and not @point.may_go_on))
+}
+
+spec fn Side.has_passed_round(self, before: Side<C>) -> Bool {
+  identical(some(@ending), after_clean_round(before.ending))
+    and not @search.is_needed()
+    and @history.may_confirm()
+    and @history.turns_undone == 0
+    and @history.transcript.turns() == before.history.transcript.turns()
+    and @history.saved.position == before.history.saved.position + Int(@activity is :talking)
+    and @history.conversation.is_over() == before.history.conversation.is_over()
+    and @holds_what_it_agreed()
+    and match @activity {
+      :talking => identical(@point, Point.new(is_confirmed: false))
+      :pausing => @point.may_go_on
+          == (before.point.is_confirmed and before.point.has_heard_farewell)
+        and (@point.may_go_on or identical(@point, before.point))
+      :searching | :confirming => true
+    }
+}
+
+// Whether a side that has agreed is still where it did so.
+spec fn Side.holds_what_it_agreed(self) -> Bool {
+  digest = @agreed_digest else return true
+  @activity is :confirming
+    and @history.conversation.is_over()
+    and @history.confirmed.transcript.turns() == @history.transcript.turns()
+    and digest == @history.saved.latest().digest
+}
+
 // Whether all that a side has heard is what a side that's in step with it would have sent.
 spec fn Side.is_on_track(self) -> Bool {
   not @is_round_failed
@@ -303,14 +350,7 @@ spec fn Side.is_on_track(self) -> Bool {
     and (@activity is not :pausing or not @point.may_go_on)
     and @bits_left_in_part
       <= (if @part is :body { @settings.stretch } else { @settings.check_bits })
-    and (if @agreed_digest is some(digest) {
-      @activity is :confirming
-        and @history.conversation.is_over()
-        and @history.confirmed.transcript.turns() == @history.transcript.turns()
-        and digest == @history.saved.latest().digest
-    } else {
-      true
-    })
+    and @holds_what_it_agreed()
     and (@part is :body or @checks == @due_checks())
     and (not @is_hashing() or @has_swapped_hashes())
 }

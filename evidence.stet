@@ -7,15 +7,17 @@ import ./fingerprints { Key, Role, fingerprint_of }
 pub spec data Match { round: Size, start: Int, size: Int }
 
 pub spec data Evidence {
-  // Every bit that has come over the link.
+  // Every bit that has come over the link, in all the runs.
   received: List<Bool> = [],
   // How many of those had come when this round began.
   round_start: Int = 0,
   // The parts that count toward the final long check.
   matches: List<Match> = [],
-  // Those that count toward confirming a point, and those that confirmed the latest.
+  // Those that count toward confirming a point.
   point_matches: List<Match> = [],
+  // Those that confirmed the latest point or the whole, and the key of the run that they came in.
   confirming_matches: List<Match> = [],
+  confirming_key: Key,
 }
 
 pub spec fn bits_in(matches: [Match]) -> Int { matches.sum(part => part.size) }

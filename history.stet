@@ -64,14 +64,16 @@ pub type History<C: Conversation> {
   claim @confirmed_turns_held <= min(@saved.latest().turns, @confirmed.transcript.size)
     and @transcript.turns()[..@confirmed_turns_held]
       == @confirmed.transcript.turns()[..@confirmed_turns_held]
+  claim @previous_turns <= @confirmed.transcript.size
   claim every pub method { identical(@start(), (old self).start()) }
   claim every pub method except [confirm] { identical(@confirmed, old @confirmed) }
-  claim every pub method {
+  claim every pub method except [start_again] { @saved.pins() <= (old @saved).pins() }
+  claim every pub method except [start_again] {
     @stretches_given_up.value
       == old @stretches_given_up.value + max(old @saved.position - @saved.position, 0)
   }
   // Nothing else puts a state among the saved ones.
-  claim every pub method except [save] {
+  claim every pub method except [save, start_again] {
     every position: Size {
       @saved.get(position) is none or identical(@saved.get(position), (old @saved).get(position))
     }
@@ -97,15 +99,24 @@ pub spec fn History.has_true_positions(self, stretch: Int) -> Bool {
   }
 }
 
+// What's confirmed ends a whole stretch or the conversation.
+pub spec fn History.has_confirmed_stretches(self, stretch: Int) -> Bool {
+  stretch > 0 and (@confirmed.transcript.size % stretch == 0 or @confirmed.conversation.is_over())
+}
+
 // The conversation before its first turn.
 pub spec fn History.start(self) -> C { (@saved.get(0) else never).conversation }
 
-// The conversation, the confirmed state and each saved one are just what their turns lead to.
+// The conversation, the two confirmed states and each saved one are just what their turns lead to.
 pub spec fn History.has_true_states(self, role: Role) -> Bool {
   identical(replayed(@start(), role, @transcript.turns()), some(@conversation))
     and identical(
       replayed(@start(), role, @confirmed.transcript.turns()),
       some(@confirmed.conversation),
+    )
+    and identical(
+      replayed(@start(), role, @confirmed.transcript.turns()[..@previous_turns]),
+      some(@previous_state),
     )
     and every position: Size {
       if @saved.get(position) is some(kept) {
@@ -134,6 +145,7 @@ pub spec fn History.has_whole_stretch(self, stretch: Int) -> Bool {
 
 pub fn History.new(take conversation: C) -> History<C> {
   claim result.saved.position == 0 and result.confirmed.transcript.size == 0
+  claim result.saved.pins() == 0
   claim identical(result.saved.latest().conversation, old conversation)
 
   start = Checkpoint { conversation, turns: 0, digest: fingerprints.empty_digest }
@@ -262,30 +274,84 @@ pub fn History.rewind_to(edit self, position: Size) {
 pub fn History.start_again(edit self, key: Key, stretch: Size) {
   require stretch > 0
 
+  claim @transcript.turns() == @confirmed.transcript.turns() and @new_turns() == 0
+  claim @is_confirmed() and @saved.position == @transcript.size.ceil_div(stretch)
+  claim @transcript.size + @turns_undone == old @transcript.size + old @turns_undone
+  claim @stretches_given_up.value == 0
+  claim (old self).are_confirmed_states(@saved, key, stretch)
+  claim if (old self).has_confirmed_stretches(stretch) {
+    @has_true_digests(key, stretch) and @has_true_positions(stretch)
+  }
+
+  claim every role: Role {
+    if (old self).has_true_states(role) and @has_confirmed_stretches(stretch) and stretch % 2 == 0 {
+      @has_true_states(role)
+    }
+  }
+
+  saved = @confirmed_states(key, stretch)
+  @turns_undone = @transcript.size + @turns_undone - @confirmed.transcript.size
+  @conversation = saved.latest().conversation
+  @transcript = @confirmed.transcript
+  @confirmed_turns_held = @transcript.size
+  @floor = saved.position
+  @saved = saved
+  @stretches_given_up = proof_only(Count {})
+}
+
+// Returns the states along the confirmed turns that are still kept, with their digests for a key.
+fn History.confirmed_states(self, key: Key, stretch: Size) -> Checkpoints<Checkpoint<C>> {
+  require stretch > 0
+
+  claim result.position == @confirmed.transcript.size.ceil_div(stretch)
+  claim @are_confirmed_states(result, key, stretch)
+
   size = @confirmed.transcript.size
-  var transcript = Transcript.new(), digest = fingerprints.empty_digest
-  var saved = Checkpoints<Checkpoint<C>>.new(@saved.get(0) else panic("the start is always kept"))
-  while transcript.size < size {
-    start = transcript.size
-    position = start / stretch + 1
-    turns = min(start + stretch, size)
-    transcript.extend_to(@confirmed.transcript, turns)
-    digest = fingerprints.next_digest(key, digest, turns, transcript.bytes[start / 8..])
-    if @confirmed_state(position, turns) is some(conversation) {
-      saved.save_at(position, Checkpoint { conversation, turns, digest })
+  var hashed = Transcript.new(), digest = fingerprints.empty_digest
+  start = @saved.get(0) else panic("the start is always kept")
+  var saved = Checkpoints.new(Checkpoint { conversation: start.conversation, turns: 0, digest })
+  for done in 0..size.ceil_div(stretch) {
+    invariant hashed.size == min(done * stretch, size)
+    invariant hashed.turns() == @confirmed.transcript.turns()[..hashed.size]
+    invariant digest == digest_of(key, stretch, hashed.turns())
+    invariant saved.position <= done and (hashed.size < size or saved.position == done)
+    invariant saved.pins() <= Int(hashed.size >= @previous_turns) + Int(hashed.size == size)
+    invariant @are_confirmed_states(saved, key, stretch)
+
+    from = hashed.size
+    turns = min(from + stretch, size)
+    hashed.extend_to(@confirmed.transcript, turns)
+    proof digest_is_chained(hashed, key, stretch, done)
+    digest = fingerprints.next_digest(key, digest, turns, hashed.bytes[from / 8..])
+    if @confirmed_state(done + 1, turns) is some(conversation) {
+      saved.save_at(done + 1, Checkpoint { conversation, turns, digest })
 
       // The other side starts again at one of these, or an interval ahead with the later pinned.
       if turns == @previous_turns or turns == size { saved.pin() }
     }
   }
 
-  @turns_undone = @transcript.size + @turns_undone - size
-  @conversation = @confirmed.conversation
-  @transcript = transcript
-  @saved = saved
-  @floor = @saved.position
-  @confirmed_turns_held = size
-  @stretches_given_up = proof_only(Count {})
+  saved
+}
+
+// Whether each state is one that this history holds for those confirmed turns, with their digest.
+spec fn History.are_confirmed_states(
+  self,
+  saved: Checkpoints<Checkpoint<C>>,
+  key: Key,
+  stretch: Int,
+) -> Bool {
+  stretch > 0 and every position: Size {
+    if saved.get(position) is some(kept) {
+      kept.turns == min(position * stretch, @confirmed.transcript.size)
+        and kept.digest == digest_of(key, stretch, @confirmed.transcript.turns()[..kept.turns])
+        and if position == 0 {
+          identical(kept.conversation, @start())
+        } else {
+          identical(some(kept.conversation), @confirmed_state(position, kept.turns))
+        }
+    }
+  }
 }
 
 // Returns the state after the first `turns` confirmed turns, which end at a position, if it's kept.
@@ -308,4 +374,17 @@ proof fn digest_follows<C: Conversation>(history: History<C>, key: Key, stretch:
   )
 
   bytes_are_packed_turns(history.transcript)
+}
+
+proof fn digest_is_chained(transcript: Transcript, key: Key, stretch: Int, done: Int) {
+  require stretch > 0, 0 <= done * stretch < transcript.size <= (done + 1) * stretch
+
+  spec from = done * stretch
+  claim digest_of(key, stretch, transcript.turns()) == fingerprints.hash(
+    key,
+    digest_of(key, stretch, transcript.turns()[..from]) +% u64(transcript.size),
+    transcript.bytes[from / 8..],
+  )
+
+  bytes_are_packed_turns(transcript)
 }

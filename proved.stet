@@ -1,6 +1,7 @@
 // Rules about two sides together. Each function here makes the calls that a user would, and its
 // claim is proved for every pair of conversations. Nothing runs them.
 
+import ./fingerprints { Key }
 import ./history { Conversation }
 import ./replay { ends_after, same_turns_are_unprotected, unprotected }
 import ./rewind { connect }
@@ -64,6 +65,38 @@ pub fn same_confirmed_turns_are_right<A: Conversation, B: Conversation>(
       and identical(firsts.conversation, talk.first)
       and identical(seconds.conversation, talk.second)
   )
+}
+
+// A run after the first, and the bits that are flipped in it.
+pub data NewRun { key: Key, budget: Size, flips: List<Bool> }
+
+// However often they start again, and whichever bits are flipped, two sides that finish with
+// the same transcript have the right one.
+pub fn same_transcripts_of_many_runs_are_right<A: Conversation, B: Conversation>(
+  a: A,
+  b: B,
+  settings: Settings,
+  flips: [Bool],
+  runs: [NewRun],
+) -> ProofOnly<Bool> {
+  claim result
+
+  var first = Side.new(:first, a, settings), second = Side.new(:second, b, settings)
+  connect(edit first, edit second, (at, bit) => bit != (flips.get(at) else false))
+  for run in runs {
+    invariant first.began_as(:first, a) and second.began_as(:second, b)
+
+    first.start_again(run.key, run.budget)
+    second.start_again(run.key, run.budget)
+    connect(edit first, edit second, (at, bit) => bit != (run.flips.get(at) else false))
+  }
+
+  firsts = first.finish() catch _ { return proof_only(true) }
+  seconds = second.finish() catch _ { return proof_only(true) }
+  if firsts.transcript != seconds.transcript { return proof_only(true) }
+
+  proof same_turns_are_unprotected(a, b, firsts.transcript.turns())
+  proof_only(are_right(a, b, firsts, seconds))
 }
 
 // On a clean link, both sides stop together and nothing is rewound. With an ample budget they both

@@ -120,14 +120,17 @@ pub type Side<C: Conversation> {
   // How far the long check of the latest saved state has got, if that's a point.
   point: Point = Point.new(is_confirmed: true),
   ending: Ending = Ending.new(),
-  evidence: ProofOnly<Evidence> = proof_only(Evidence {}),
+  evidence: ProofOnly<Evidence>,
   // The digest of the whole conversation, once that's agreed.
   agreed_digest: u64? = none,
 }
   claim every method {
-    @role == old @role
-      and @settings == old @settings
-      and identical(@history.start(), (old @history).start())
+    @role == old @role and identical(@history.start(), (old @history).start())
+  }
+  claim every method except [start_again] {
+    @settings == old @settings
+      and @earlier_bits == old @earlier_bits
+      and @history.saved.pins() <= (old @history).saved.pins()
   }
   // What's confirmed is never taken back.
   claim every method {
@@ -136,9 +139,16 @@ pub type Side<C: Conversation> {
         or (@ending.is_agreed and identical(@history.confirmed, old @history.confirmed)))
   }
   claim every method except [receive] { @evidence.received == old @evidence.received }
+  // Turns are only ever confirmed with the key of the present run.
+  claim every method {
+    @evidence.confirming_key == @settings.key
+      or (@evidence.confirming_key == old @evidence.confirming_key
+        and @history.confirmed.transcript.size == old @history.confirmed.transcript.size
+        and @ending.is_agreed == old @ending.is_agreed)
+  }
   claim @bits_used <= @settings.budget
   claim (@agreed_digest is not none) == @ending.is_agreed
-  // A side gives up at most one saved stretch for each round that has failed.
+  // In each run, a side gives up at most one saved stretch for each round that has failed.
   claim @history.stretches_given_up.value + @search.allowance <= @failed_rounds.value
   // A digest is always that of the whole transcript up to its point.
   claim @history.has_true_digests(@settings.key, @settings.stretch)
@@ -164,6 +174,7 @@ pub type Side<C: Conversation> {
     or (@point.matched_bits <= bits_in(@evidence.point_matches)
       and @has_heard(@evidence.point_matches, point_digest(@history.saved.latest().digest)))
   claim every part in @evidence.point_matches { part.round <= @round }
+  claim @history.has_confirmed_stretches(@settings.stretch)
   claim @history.has_true_positions(@settings.stretch) and @history.new_turns() <= @settings.stretch
   claim if @point.is_confirmed {
     @history.confirmed_turns_held == @history.saved.latest().turns
@@ -183,6 +194,11 @@ spec fn Side.is_led_to(self, transcript: Transcript, end: C) -> Bool {
   identical(replayed(@history.start(), @role, transcript.turns()), some(end)) and end.is_over()
 }
 
+// Whether this side was made with this role and conversation.
+internal spec fn Side.began_as(self, role: Role, start: C) -> Bool {
+  @role == role and identical(@history.start(), start)
+}
+
 // The stretches of the transcript, counting one that isn't saved yet.
 spec fn Side.stretches_begun(self) -> Int {
   @history.saved.position + Int(@history.new_turns() > 0)
@@ -190,14 +206,19 @@ spec fn Side.stretches_begun(self) -> Int {
 
 // Whether this side has received 64 bits of the other's long check for all of a transcript.
 spec fn Side.has_long_check_of(self, transcript: Transcript) -> Bool {
-  digest = digest_of(@settings.key, @settings.stretch, transcript.turns())
-  bits_in(@evidence.matches) >= 64 and @has_heard(@evidence.matches, digest)
+  @was_confirmed_by(digest_of(@evidence.confirming_key, @settings.stretch, transcript.turns()))
 }
 
 // Whether it has received as many of the other's long check for a point after all of a transcript.
 spec fn Side.has_point_check_of(self, transcript: Transcript) -> Bool {
-  digest = point_digest(digest_of(@settings.key, @settings.stretch, transcript.turns()))
-  bits_in(@evidence.confirming_matches) >= 64 and @has_heard(@evidence.confirming_matches, digest)
+  digest = digest_of(@evidence.confirming_key, @settings.stretch, transcript.turns())
+  @was_confirmed_by(point_digest(digest))
+}
+
+spec fn Side.was_confirmed_by(self, digest: u64) -> Bool {
+  matches = @evidence.confirming_matches
+  bits_in(matches) >= 64
+    and @evidence.is_about(matches, @evidence.confirming_key, digest, @role.other())
 }
 
 spec fn Side.has_heard(self, matches: [Match], digest: u64) -> Bool {
@@ -245,9 +266,17 @@ spec fn Side.fits_checks(self) -> Bool {
 pub fn Side.new(role: Role, take conversation: C, settings: Settings) -> Side<C> {
   claim result.bits_used == 0 and result.settings == settings and not result.ending.is_agreed
   claim result.role == role and result.evidence.received.is_empty()
+  claim result.evidence.confirming_key == settings.key
+  claim result.earlier_bits == 0 and result.history.saved.pins() == 0
   claim identical(result.history.start(), old conversation)
 
-  var side = Side<C> { role, settings, history: History.new(conversation) }
+  var side = Side<C> {
+    role,
+    settings,
+    history: History.new(conversation),
+    evidence: proof_only(Evidence { confirming_key: settings.key }),
+  }
+
   side.start_round()
   side
 }
@@ -345,6 +374,19 @@ pub fn Side.is_agreed(self) -> Bool { @ending.is_agreed }
 // Begins a new run from what's confirmed, and drops any later turns. It may be called at any time.
 // Both sides need the same fresh key and the same budget, and then begin on the link together.
 pub fn Side.start_again(edit self, key: Key, budget: Size) {
+  claim @settings == Settings { ..old @settings, key, budget } and @bits_used == 0
+
+  // Nothing that was confirmed or agreed is lost, and the new run goes on from exactly there.
+  claim identical(@history.confirmed, old @history.confirmed)
+    and @is_agreed() == (old self).is_agreed()
+  claim @history.transcript.turns() == @history.confirmed.transcript.turns()
+  claim identical(@history.conversation, @history.confirmed.conversation)
+
+  // No bit or turn goes missing from the cost.
+  claim @earlier_bits == old @earlier_bits + old @bits_used
+  claim @history.transcript.size + @history.turns_undone
+    == old @history.transcript.size + old @history.turns_undone
+
   @settings.key = key
   @settings.budget = budget
   @history.start_again(key, @settings.stretch)
@@ -352,6 +394,8 @@ pub fn Side.start_again(edit self, key: Key, budget: Size) {
   @earlier_bits += @bits_used
   @bits_used = 0
   @round = 0
+  @failed_rounds = proof_only(Count {})
+  @evidence = proof_only(Evidence { ..@evidence, matches: [], point_matches: [] })
   @bits_left_in_part = 0
   @point = Point.new(is_confirmed: true)
   @ending = Ending.new(is_agreed: @ending.is_agreed)
@@ -503,6 +547,7 @@ fn Side.end_body(edit self) {
   proved require @bits_left_in_part == 0 and @part is :body and @fits_its_round()
 
   claim @fits_checks()
+  claim if (old self).is_on_track() { @has_ended_body(old self) }
 
   // A side that has agreed listens whatever it's doing, since the other may be about to leave.
   if @activity is :confirming or @ending.is_agreed { @read_long_check() }
@@ -546,6 +591,7 @@ fn Side.end_round(edit self) {
 
   claim @history.new_turns() == 0
   claim @failed_rounds.value == old @failed_rounds.value + Int(old @is_round_failed)
+  claim if (old self).is_on_track() { @has_passed_round(old self) }
 
   @ending.note_round(has_passed: not @is_round_failed)
   if @is_round_failed {
@@ -601,8 +647,7 @@ fn Side.read_offer(edit self) {
     @history.rewind_to(position)
     @point = Point.new(@history.is_confirmed())
     @ending.note_rewind()
-    spec matches = if @ending.is_agreed { @evidence.matches } else { [] }
-    @evidence = proof_only(Evidence { ..@evidence, matches, point_matches: [] })
+    @evidence = proof_only(Evidence { ..@evidence, matches: [], point_matches: [] })
   }
 }
 
@@ -612,6 +657,13 @@ fn Side.read_point_check(edit self) {
     and @part is :body
     and @activity is :pausing
     and @fits_checks()
+
+  claim if (old self).is_on_track() {
+    not @is_round_failed
+      and @history.may_confirm()
+      and not @point.may_go_on
+      and identical(some(@point), after_clean_point_reply(old @point, @settings.long_check_part()))
+  }
 
   reply = @point_reply()
   if reply is :mismatch { @is_round_failed = true }
@@ -626,7 +678,9 @@ fn Side.read_point_check(edit self) {
   @point.note_reply(reply, @heard.size)
   if @point.is_confirmed and not was_confirmed {
     @history.confirm()
-    @evidence = proof_only(Evidence { ..@evidence, confirming_matches: point_matches })
+    @evidence = proof_only(
+      Evidence { ..@evidence, confirming_matches: point_matches, confirming_key: @settings.key }
+    )
   }
 }
 
@@ -662,6 +716,13 @@ fn Side.read_long_check(edit self) {
   proved require @bits_left_in_part == 0 and @part is :body and @is_listening()
   proved require @ending.is_agreed or (@activity is :confirming and @fits_checks())
 
+  claim if (old self).is_on_track() {
+    not @is_round_failed
+      and @history.may_confirm()
+      and @holds_what_it_agreed()
+      and identical(some(@ending), after_clean_reply(old @ending, @settings.long_check_part()))
+  }
+
   reply = @reply()
   if reply is :mismatch and @activity is :confirming { @is_round_failed = true }
   spec matches = if reply is :mismatch { [] } else { @evidence.matches + [@new_match()] }
@@ -670,6 +731,9 @@ fn Side.read_long_check(edit self) {
   @ending.note_reply(reply, @heard.size)
   if @ending.is_agreed and @agreed_digest is none {
     @history.confirm()
+    @evidence = proof_only(
+      Evidence { ..@evidence, confirming_matches: matches, confirming_key: @settings.key }
+    )
     @agreed_digest = @history.saved.latest().digest
   }
 }
