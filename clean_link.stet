@@ -253,9 +253,6 @@ proof fn agrees_in_time(pace: Pace, settings: Settings, total: Size) {
   require pace.is_punctual(settings, total)
 
   claim pace.ending.is_agreed or pace.bits_used < ample_budget(settings, total)
-
-  stretches = total.ceil_div(settings.stretch)
-  prove pace.ending.is_agreed or pace.round <= rounds_to_reach(settings, stretches) + 4
 }
 
 // On a clean link, a side hears the same message that it sends.
@@ -441,7 +438,6 @@ proof fn only_the_sender_moves<C: Conversation>(before: Side<C>, after: Side<C>)
   claim after.bits_from(sender.other()) == before.bits_from(sender.other())
 
   prove (before.bits_left_in_part & 1) == before.bits_left_in_part % 2
-  prove before.settings.stretch % 2 == 0
 }
 
 proof fn sending_keeps_track<C: Conversation>(before: Side<C>, after: Side<C>) {

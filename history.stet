@@ -214,6 +214,8 @@ pub fn History.save(edit self, digest: u64) {
   var held = @confirmed_turns_held
   while held < comparable and @transcript.bit(held) == @confirmed.transcript.bit(held) {
     invariant @confirmed_turns_held <= held <= comparable
+
+    // This is what makes `held` a count of confirmed turns.
     invariant @transcript.turns()[..held] == @confirmed.transcript.turns()[..held]
 
     held += 1
@@ -236,6 +238,11 @@ pub fn History.confirm(edit self) {
   claim @confirmed.transcript.turns() == @transcript.turns()
   claim identical(@confirmed.conversation, @conversation)
   claim is_prefix((old @confirmed).transcript.turns(), @confirmed.transcript.turns())
+  claim @previous_turns == old @confirmed.transcript.size
+    and identical(@previous_state, old @confirmed.conversation)
+  claim every role: Role {
+    if (old self).has_true_states(role) { @has_true_states(role) }
+  }
 
   @previous_turns = @confirmed.transcript.size
   swap(edit @previous_state, edit @confirmed.conversation)
