@@ -1,5 +1,5 @@
 # rewind
-Protects a rapid exchange of single bits between two devices against a noisy link, without a repair code on every turn. The devices talk unprotected for a short stretch, and then swap short hashes of the conversation so far. If those disagree, they back up to a point that they share, and go on from there. At the end they compare long hashes, and each gets the agreed transcript and the bits that were spent, or a failure if the bit budget ended first. They can also confirm the conversation at points along the way, which are as safe to act on as the end, and outlast a failure.
+Protects a rapid exchange of single bits between two devices against a noisy link, without a repair code on every turn. The devices talk unprotected for a short stretch, and then swap short hashes of the conversation so far. If those disagree, they back up to a point that they share, and go on from there. At the end they compare long hashes, and each gets the agreed transcript and the bits that were spent, or a failure if the bit budget ended first. They can also confirm the conversation at points along the way, which are as safe to act on as the end, and outlast a failure. One call starts a side again from there.
 
 ## Using it
 Add the package with `stet add DIR you/rewind`. Write each device's half as a `Conversation`, and wrap it in a `Side`.
@@ -61,14 +61,14 @@ agreement = side.finish()
 
 - **The sides alternate,** one bit each, and `:first` starts. Given the same transcript, both have to agree on when it's over.
 - **A conversation is copied to save it, and may be resumed from a copy.** Keep all its state in it, and put large inputs in a `Frozen`. It may hear bits that were never said, so it mustn't panic on those. Act only on what `confirmed` or `finish` gives you.
-- **The link may change any bit, but not lose or add one.** If nothing arrives in a bit's time, receive either value. If the link is gone for good, call `finish`, which fails with `:stopped_early` unless the transcript was already agreed.
+- **The link may change any bit, but not lose or add one.** If nothing arrives in a bit's time, receive either value. If the link is gone for good, call `finish`, which fails with `:stopped_early` unless the transcript was already agreed. If it may come back, see "Starting again".
 - **One side can succeed while the other fails,** if the budget ends during the long checks. No protocol can rule that out.
 - **Long noise at the very end can use up the budget.** If it lasts more than ten rounds while the sides take leave, one may miss that the other has gone. That side stays until its budget ends, and then succeeds. It can't leave sooner without the risk of deserting a side that still needs it, so don't make the budget longer than you'd wait. Shorter noise only does this if it happens to look like the other side's last message, which is about one round in a million with the smallest settings.
 
 | Setting (the same on both sides) | Meaning | Default |
 |-|-|-|
-| `key` | 16 random bytes that pick the hashes, fresh for each conversation. Whoever controls the link can forge a conversation if they know the key, or replay an old one if it's used again. | |
-| `budget` | The most bits that may cross the link, in both directions together. | |
+| `key` | 16 random bytes that pick the hashes, fresh for each conversation, and each time that it starts again. Whoever controls the link can forge a conversation if they know the key, or replay an old one if it's used again. | |
+| `budget` | The most bits that may cross the link in one run, in both directions together. | |
 | `stretch` | The turns between checks: an even number, 32 or more. | 64 |
 | `check_bits` | The size of each side's short check, from 4 to 32. | 8 |
 | `interval` | The stretches between confirmed points: 1 or more, or `none` for no points. | `none` |
@@ -160,9 +160,71 @@ You can ask between any two bits, and once the side has stopped. Asking changes 
 
 Before the first point, that's no turns and the starting state. Once the whole is agreed, it's all the turns and the final state, even with no `interval`.
 
-- **The two sides may stop at different points,** up to one interval apart, since noise can let one confirm a point that the other misses. A caller who starts again needs the earlier one. So keep the state at the point before your latest too, find out where the other side stopped, and use a fresh key.
+- **The two sides may stop at different points,** up to one interval apart, since noise can let one confirm a point that the other misses. `start_again` allows for that.
 - **Leaving as soon as `is_agreed` is true can make the other side fail.** It may have missed your long check, and still need you. To be safe, go on until `action` says `:stop`.
 - **Read new turns with `bit(turn)`,** which takes no longer as the transcript grows. `bits()` and `copy` go through all of it.
+
+## Starting again
+`side.start_again(key, budget)` begins a new run from what the side has confirmed. Call it between any two bits, or in place of `finish`, as often as you like. Both devices call it with the same fresh key and the same budget, and then begin on the link together, as new sides do. They needn't have stopped after the same number of bits.
+
+```stet
+import you/rewind { Conversation, Settings, Side }
+
+// The sides take 1000 turns, and each counts the ones that it hears.
+data Tally { bit: Bool, turns: Int = 0, ones_heard: Int = 0 }
+
+Tally is Conversation {
+  fn is_over(self) -> Bool { @turns == 1000 }
+
+  fn say(edit self) -> Bool {
+    @turns += 1
+    @bit
+  }
+
+  fn hear(edit self, bit: Bool) {
+    @ones_heard += Int(bit)
+    @turns += 1
+  }
+}
+
+fn fresh_key() -> rewind.Key {
+  var key: rewind.Key = [0; 16]
+  key.copy_from(Random.bytes(16))
+  key
+}
+
+fn main() {
+  // This budget is too small for the whole conversation.
+  settings = Settings { key: fresh_key(), budget: 1200, interval: 4 }
+  var ann = Side.new(:first, Tally { bit: false }, settings)
+  var bo = Side.new(:second, Tally { bit: true }, settings)
+  rewind.connect(edit ann, edit bo, (_, bit) => bit)
+
+  // If either side needs another run, both take part.
+  if not ann.is_agreed() or not bo.is_agreed() {
+    Console.print("starting again after {ann.confirmed().transcript.size} turns")
+    key = fresh_key()
+    ann.start_again(key, 100_000)
+    bo.start_again(key, 100_000)
+    rewind.connect(edit ann, edit bo, (_, bit) => bit)
+  }
+
+  agreement = ann.finish()
+  Console.print("agreed on all {agreement.transcript.size} turns")
+  Console.print("{agreement.cost.checking} bits of checking, {agreement.cost.repeating} repeated")
+}
+```
+```text
+starting again after 512 turns
+agreed on all 1000 turns
+1208 bits of checking, 192 repeated
+```
+
+- **The confirmed turns stay confirmed, and later ones are dropped** and count as repeating. With nothing confirmed, the conversation starts from its first turn. Either way, transcripts still begin at the first turn, and points fall where they would have.
+- **The budget is for the new run alone,** and what was left of the old one lapses. The cost covers all the runs together, in success or failure. The role and the other settings stay.
+- **If both sides had confirmed the same turns, those aren't sent again.** On a clean link, the new run takes exactly the bits of a new conversation of the remaining turns. Sides that had both agreed stay agreed, and only take leave.
+- **If one side had confirmed more, it takes the extra turns again for the other.** That happens when only one heard the last long check, and includes a side that has agreed when the other hasn't. It stays confirmed or agreed meanwhile. Finding the other's point takes about one more round for each stretch between them, and a run that ends before the other has caught up gains nothing. So make the budget long enough for two intervals and their long checks, with room to spare. With no `interval`, that's twice the whole conversation.
+- **The call hashes all the confirmed turns with the new key,** so nothing in the new run rests on an old one. That takes about 2 ms for ten million turns.
 
 ## How it works
 Time is cut into rounds of `stretch + 2 * check_bits` bits: a body, and then a short check from each side.
@@ -184,7 +246,7 @@ A clean run takes one round for each stretch, and then from three to nine more t
 | 1 in 100 | 32 | 37% | 29% |
 | 1 in 50 | 32 | 14% | 8% |
 
-Beyond that, use a repair code. A side takes 3 to 6 ns for each bit. Besides its saved states, it holds the transcript at one bit a turn, a second copy of the turns that are confirmed, and the conversation's state after those.
+Beyond that, use a repair code. A side takes 3 to 6 ns for each bit. Besides its saved states, it holds the transcript at one bit a turn, a second copy of the turns that are confirmed, and the conversation's state after those and at the point before.
 
 **On a clean link, a point takes the rounds of one long check:** four with a stretch of 32, two with 64, and one with 128 or more. Those bits count as checking, and come out of the budget. On a noisy link a point takes more, since a flip in the long check starts it again for the side that hears it. A single flip there usually costs four rounds or fewer. These are the shares that are conversation with points:
 
@@ -196,26 +258,29 @@ Beyond that, use a repair code. A side takes 3 to 6 ns for each bit. Besides its
 | 1 in 50 | 32 | 4 | 14% | 13% | 11% | 6% | 2% |
 
 ## What's proved
-The proofs are for any conversation and any settings, with or without points, and cover calls that return. Those about two sides together are in proved.stet.
+The proofs are for any conversation and any settings, with or without points, and cover calls that return. All but the first hold however often a side starts again. Those about two sides together are in proved.stet.
 
-- **On a clean link,** both sides stop together and nothing is rewound. If they succeed, it's with exactly the unprotected conversation and its final states, and they do succeed if the budget has a round for each stretch, four for each point and four more. This supposes that the unprotected conversation ends, in the same turn for both. Exactly how many rounds a point takes, and how soon the sides leave, are only tested.
+- **On a clean link,** two new sides stop together and nothing is rewound. If they succeed, it's with exactly the unprotected conversation and its final states, and they do succeed if the budget has a round for each stretch, four for each point and four more. This supposes that the unprotected conversation ends, in the same turn for both. Exactly how many rounds a point takes, and how soon the sides leave, are only tested.
 - **Under any noise,** two sides that finish with the same transcript have the unprotected conversation and its final states. Even one side alone only gets a finished transcript in which its own turns are what it would say, and the state that this leads to. That sides with different transcripts don't succeed rests on the hashes, and is only tested.
-- **Success needs a whole long check of the transcript that `finish` returns.** The side has received 64 bits that match the other side's hash of every turn of it, with a fresh hash for each round. At least 60 of those are hash, since one in each round only marks a farewell. The chance of 2^-60 supposes that SipHash is sound, and isn't proved.
+- **Success needs a whole long check of the transcript that `finish` returns.** The side has received 64 bits that match the other side's hash of every turn of it, with a fresh hash for each round, and the key of the run that they came in. At least 60 of those are hash, since one in each round only marks a farewell. The chance of 2^-60 supposes that SipHash is sound, and isn't proved.
 - **What's confirmed is never taken back,** whatever a side receives. The confirmed turns only grow, and stop changing once the whole is agreed. They're then what `finish` returns.
 - **The confirmed state is the one that the confirmed turns lead to,** and a side's own turns among them are what it would say. Two sides that have confirmed the same turns have the start of the unprotected conversation. That a side doesn't confirm turns that the other never had rests on the hashes, and is only tested.
 - **Confirming a point needs a whole long check** of every turn up to it, with as many bits of hash as the final one. It's about a different digest from the final check of those turns.
 - **A side takes no turn past a point that it hasn't confirmed,** so it never holds more than one interval of turns beyond those that are confirmed.
-- **A rewind** gives a side exactly the conversation state that it saved at that point, and cuts its transcript to the turns that it had then. A saved state is never changed, only dropped.
-- **A side gives up at most one saved stretch for each round that has failed.**
-- **After n stretches,** a side keeps at most 1 + `n.bit_width()` saved states, and the confirmed one.
-- **A side never uses more bits than the budget,** and only stops short of it if it has agreed. `finish` succeeds exactly when `is_agreed` is true, and otherwise fails with `:out_of_budget` if the budget has ended, or `:stopped_early` if it hasn't.
-- **The three parts of the cost add up** to the bits that were sent and received. How they're split between checking and repeating under noise is only tested.
+- **A rewind** gives a side exactly the conversation state that it saved at that point, and cuts its transcript to the turns that it had then. A saved conversation is never changed, only dropped.
+- **In each run, a side gives up at most one saved stretch for each round that has failed.**
+- **After n stretches,** a side keeps at most 1 + `n.bit_width()` saved states, and two more if it has started again. Those at its last two confirmed points are extra.
+- **Starting again changes nothing that's confirmed or agreed.** The side is then at exactly the confirmed turns and their state, with the new key, all of the new budget and its other settings as they were. The states that it can return to are ones that it held before.
+- **A run never uses more bits than its budget,** and a side only stops short of it if it has agreed. `finish` succeeds exactly when `is_agreed` is true, and otherwise fails with `:out_of_budget` if the budget has ended, or `:stopped_early` if it hasn't.
+- **The three parts of the cost add up** to the bits that were sent and received in all the runs. How they're split between checking and repeating under noise is only tested.
 
 ## What's only tested
 - An agreed transcript is the right one, under random flips, bursts, and a link that sticks, inverts, echoes or replays. That's tried with stretches of up to 256, all sizes of check, and conversations whose length depends on what's said.
 - Under the same noise, each side confirms every point in order with the right turns, and the two sides' latest points are at most one interval apart.
 - A point is never taken for the end of the conversation.
-- With points off, the bits on the link are the same as before the package had them, in four recorded runs.
+- With points off, the bits on the link are the same as before the package had them, in four recorded runs. With points on, they're the same as before a side could start again, in four more.
+- A new run on a clean link takes the bits and has the cost that "Starting again" gives, and its hashes don't depend on an old key.
+- Sides that start again find each other and finish, even if one is a point ahead, has agreed alone or had been rewound. If they're level, failed rounds don't lead them behind where they started.
 - Confirming a point and asking about it take no longer as the transcript grows. Ten million turns with a point after each stretch take about a third of a second.
 - A mismatch starts a long check again.
 - Once the link is clean, the sides meet and finish, at a cost in proportion to the noise, or to how far they'd been led apart. That includes noise that lets only one side confirm a point. The one exception is the noise at the very end that's described under "Using it".

@@ -333,7 +333,7 @@ fn History.confirmed_states(self, key: Key, stretch: Size) -> Checkpoints<Checkp
     if @confirmed_state(done + 1, turns) is some(conversation) {
       saved.save_at(done + 1, Checkpoint { conversation, turns, digest })
 
-      // The other side starts again at one of these, or an interval ahead with the later pinned.
+      // The two sides are at most a point apart, so they always have one of these in common.
       if turns == @previous_turns or turns == size { saved.pin() }
     }
   }

@@ -16,6 +16,8 @@
 //       }
 //     }
 //     agreement = side.finish()
+//
+// If a run fails or the link is lost, `start_again` goes on from what the side has confirmed.
 
 pub module
 
