@@ -258,21 +258,27 @@ Beyond that, use a repair code. A side takes 3 to 6 ns for each bit. Besides its
 | 1 in 50 | 32 | 4 | 14% | 13% | 11% | 6% | 2% |
 
 ## What's proved
-The proofs are for any conversation and any settings, with or without points, and cover calls that return. All but the first hold however often a side starts again. Those about two sides together are in proved.stet.
+The proofs are for any conversation and any settings, with or without points. All but the first hold however often a side starts again. Those about two sides together are in proved.stet.
 
-- **On a clean link,** two new sides stop together and nothing is rewound. If they succeed, it's with exactly the unprotected conversation and its final states, and they do succeed if the budget has a round for each stretch, four for each point and four more. This supposes that the unprotected conversation ends, in the same turn for both. Exactly how many rounds a point takes, and how soon the sides leave, are only tested.
-- **Under any noise,** two sides that finish with the same transcript have the unprotected conversation and its final states. Even one side alone only gets a finished transcript in which its own turns are what it would say, and the state that this leads to. That sides with different transcripts don't succeed rests on the hashes, and is only tested.
-- **Success needs a whole long check of the transcript that `finish` returns.** The side has received 64 bits that match the other side's hash of every turn of it, with a fresh hash for each round, and the key of the run that they came in. At least 60 of those are hash, since one in each round only marks a farewell. The chance of 2^-60 supposes that SipHash is sound, and isn't proved.
+They leave out three things:
+- **That the hashes catch a wrong transcript.** So it's only tested that what a side confirms or agrees on is what the other side really said. The chance of 2^-60 supposes that SipHash is sound.
+- **That the sides get any further after noise, or after starting again.** That's only tested too.
+- **That a call never panics.** The rules are about calls that return.
+
+These are proved:
+- **On a clean link, two new sides have exactly the unprotected conversation.** Nothing is rewound, and they stop together. They succeed, with its turns and its final states, if the budget has a round for each stretch, four for each point and four more. The conversation has to end, in the same turn for both. Exactly how many rounds a point takes, and how soon the sides leave, are only tested.
+- **Under any noise, two sides that have the same turns have the right ones.** If they finish with the same transcript, it's the unprotected conversation, and they have its final states. If they've confirmed the same turns, those are its start.
+- **A side's own half is always right.** In what it confirms or finishes with, its own turns are what it would say, and its state is the one that all those turns lead to. It only finishes with a conversation that's over.
+- **Confirming a point or agreeing on the whole takes a whole long check.** The side has received 64 bits that match what the other side would send for exactly those turns, with the key of the run that they came in. At least 60 of the bits are hash, and each round's share comes from a different hash. A point's check hashes a different value from the final check of the same turns.
 - **What's confirmed is never taken back,** whatever a side receives. The confirmed turns only grow, and stop changing once the whole is agreed. They're then what `finish` returns.
-- **The confirmed state is the one that the confirmed turns lead to,** and a side's own turns among them are what it would say. Two sides that have confirmed the same turns have the start of the unprotected conversation. That a side doesn't confirm turns that the other never had rests on the hashes, and is only tested.
-- **Confirming a point needs a whole long check** of every turn up to it, with as many bits of hash as the final one. It's about a different digest from the final check of those turns.
-- **A side takes no turn past a point that it hasn't confirmed,** so it never holds more than one interval of turns beyond those that are confirmed.
-- **A rewind** gives a side exactly the conversation state that it saved at that point, and cuts its transcript to the turns that it had then. A saved conversation is never changed, only dropped.
-- **In each run, a side gives up at most one saved stretch for each round that has failed.**
-- **After n stretches,** a side keeps at most 1 + `n.bit_width()` saved states, and two more if it has started again. Those at its last two confirmed points are extra.
-- **Starting again changes nothing that's confirmed or agreed.** The side is then at exactly the confirmed turns and their state, with the new key, all of the new budget and its other settings as they were. The states that it can return to are ones that it held before.
-- **A run never uses more bits than its budget,** and a side only stops short of it if it has agreed. `finish` succeeds exactly when `is_agreed` is true, and otherwise fails with `:out_of_budget` if the budget has ended, or `:stopped_early` if it hasn't.
-- **The three parts of the cost add up** to the bits that were sent and received in all the runs. How they're split between checking and repeating under noise is only tested.
+- **A side takes no turn past a point that it hasn't confirmed,** so it's never more than one interval ahead of what's confirmed.
+- **A rewind returns to a state that the side really saved,** and to the turns that it had then. A saved state is never changed, only dropped.
+- **Within a run, a side gives up at most one saved stretch for each round that has failed.**
+- **A side keeps a logarithmic number of saved states.** After n stretches that's at most log2(n) + 2, or two more if it has started again. It also keeps the states at its last two confirmed points.
+- **Starting again changes nothing that's confirmed or agreed.** The side is then at exactly the confirmed turns and their state, with the new key, all of the new budget and its other settings as they were. It can only return to states that it held before.
+- **A run never uses more bits than its budget,** and a side only stops sooner if it has agreed.
+- **`finish` succeeds exactly when `is_agreed` is true.** Otherwise it fails with `:out_of_budget` if the budget has ended, or `:stopped_early` if it hasn't.
+- **The three parts of the cost add up** to the bits that were sent and received in all the runs. That's proved for `side.cost()` and for an agreement's cost. The cost that a failure carries is only tested, as is the split between checking and repeating after noise or starting again.
 
 ## What's only tested
 - An agreed transcript is the right one, under random flips, bursts, and a link that sticks, inverts, echoes or replays. That's tried with stretches of up to 256, all sizes of check, and conversations whose length depends on what's said.
