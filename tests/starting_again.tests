@@ -100,6 +100,26 @@ test "a new budget can end too" {
   }
 }
 
+fn expect_failure(run: Run, message: Str) {
+  for side in run.sides() {
+    _ = side.finish() catch failure {
+      expect failure is :out_of_budget(_) and "{failure}" == message
+      continue
+    }
+
+    expect false
+  }
+}
+
+test "a failure doesn't call the bits of all the runs a budget" {
+  var run = stopped_halfway()
+  expect_failure(run, "the budget ended after 1200 bits in all, before the long checks agreed")
+  run.start_again(new_key, 100)
+  run.pass_all(clean)
+  expect_failure(run, "the budget ended after 1300 bits in all, before the long checks agreed")
+  expect_cost(run, 596, 512, 192)
+}
+
 test "only the new run counts against the new budget, and the old one lapses" {
   var run = run_for(1000, with_points)
   run.expect_after(1000, 512)
