@@ -120,6 +120,25 @@ test "a failure doesn't call the bits of all the runs a budget" {
   expect_cost(run, 596, 512, 192)
 }
 
+// Five of these are too few for the conversation.
+type SmallBudget = Int where 0 <= it <= 300
+type SmallBudgets = List<SmallBudget> where it.size <= 4
+
+test "however many budgets have ended, a failure gives the bits that they came to" (
+  first_budget: SmallBudget,
+  later_budgets: SmallBudgets,
+) {
+  var run = run_for(1000, Settings { ..with_points, budget: first_budget, interval: 1 })
+  run.pass_all(clean)
+  for count, budget in later_budgets {
+    run.start_again([u8(count); 16], budget)
+    run.pass_all(clean)
+  }
+
+  bits = first_budget + later_budgets.sum()
+  expect_failure(run, "the budget ended after {bits} bits in all, before the long checks agreed")
+}
+
 test "only the new run counts against the new budget, and the old one lapses" {
   var run = run_for(1000, with_points)
   run.expect_after(1000, 512)
