@@ -146,7 +146,7 @@ fn main() {
 ```text
 confirmed turns 0 to 255, with 80 ones
 confirmed turns 256 to 511, with 80 ones
-the budget of 1200 bits ended before the long checks agreed
+the budget ended after 1200 bits in all, before the long checks agreed
 kept 512 turns, with 96 ones from Bo
 ```
 

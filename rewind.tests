@@ -168,7 +168,7 @@ test "finishing early is a different failure" {
 test "a failure says how many bits were spent" {
   cost = Cost { conversation: 60, checking: 30, repeating: 10 }
   expect "{Failure.out_of_budget(cost)}"
-    == "the budget of 100 bits ended before the long checks agreed"
+    == "the budget ended after 100 bits in all, before the long checks agreed"
   expect "{Failure.stopped_early(cost)}" == "stopped after 100 bits, before the long checks agreed"
 }
 

@@ -77,7 +77,7 @@ Failure is Shown {
   fn text(self) -> Text {
     match self {
       :out_of_budget(cost) =>
-        "the budget of {cost.total()} bits ended before the long checks agreed"
+        "the budget ended after {cost.total()} bits in all, before the long checks agreed"
       :stopped_early(cost) => "stopped after {cost.total()} bits, before the long checks agreed"
     }
   }

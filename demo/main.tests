@@ -15,6 +15,6 @@ test "a protected pair books the right slot, or says that it gave up" {
       protected:   Ann books slot 800, Bo books slot 800 (1602 bits of talk, 3592 of checking, 1142 repeated)
     With 100 flips in 1000 bits
       unprotected: Ann books slot 12, Bo books slot 3
-      protected:   Ann gives up: the budget of 10000 bits ended before the long checks agreed
+      protected:   Ann gives up: the budget ended after 10000 bits in all, before the long checks agreed
     """
 }
