@@ -254,6 +254,30 @@ test "the new run's hashes depend on the new key, and not on the old one" {
   expect new_bits([1; 16], new_key) != new_bits([1; 16], [9; 16])
 }
 
+test "a recording doesn't fool a side that's asked to start again with the key that it has" {
+  var recorded = run_for(1000, with_points), recording = List<Bool>()
+  recorded.pass_all((_, bit) => {
+    recording.push(bit)
+    bit
+  })
+
+  var side = run_for(1000, Settings { ..with_points, budget: 100 }).first.side
+  while side.action() is not :stop {
+    if side.action() is :send { _ = side.send() } else { side.receive(false) }
+  }
+
+  side.start_again(with_points.key, 100_000) catch _ {}
+  for bit in recording {
+    match side.action() {
+      :send => _ = side.send()
+      :receive => side.receive(bit)
+      :stop => break
+    }
+  }
+
+  expect side.confirmed().transcript.size == 0
+}
+
 // Two sides that stop when one has confirmed `count` turns, and the other has just missed that.
 fn stopped_apart(turns: Size, settings: Settings, count: Size, is_first_ahead: Bool) -> Run {
   var run = run_for(turns, settings)
