@@ -138,6 +138,10 @@ pub type Side<C: Conversation> {
       and (not old @ending.is_agreed
         or (@ending.is_agreed and identical(@history.confirmed, old @history.confirmed)))
   }
+  // While a side has one key, its rounds never count back, so it can't be played an earlier one.
+  claim every method {
+    if @settings.key == old @settings.key { @round >= old @round }
+  }
   claim every method except [receive] { @evidence.received == old @evidence.received }
   // Turns are only ever confirmed with the key of the present run.
   claim every method {
