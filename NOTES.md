@@ -16,7 +16,7 @@ The owner has settled the earlier seven, whose answers are in README.md and belo
 9. With points on, my side is never more than one interval ahead of what it has confirmed.
 10. Rules 1 to 7 hold with points on, and points add no exception to rule 7.
 11. Confirming a point is never taken for agreeing that the conversation is over. I'm told that the whole is agreed exactly when finishing would succeed.
-12. Starting again never loses a confirmed turn.
+12. Starting again, or being refused, never loses a confirmed turn.
 13. A side that's never started again sends the same bits as it did before the package could start again, and is no slower.
 
 ## Other rules

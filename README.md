@@ -220,6 +220,7 @@ agreed on all 1000 turns
 1208 bits of checking, 192 repeated
 ```
 
+- **The key of the side's latest run is refused.** The call fails with `rewind.SameKey`, which you can catch, and leaves the side exactly as it was. Older keys aren't noticed, and a recording made under one could pass for the other side, so draw a new key every time.
 - **The confirmed turns stay confirmed, and later ones are dropped** and count as repeating. With nothing confirmed, the conversation starts from its first turn. Either way, transcripts still begin at the first turn, and points fall where they would have.
 - **The budget is for the new run alone,** and what was left of the old one lapses. The cost covers all the runs together, in success or failure. The role and the other settings stay.
 - **If both sides had confirmed the same turns, those aren't sent again.** On a clean link, the new run takes exactly the bits of a new conversation of the remaining turns. Sides that had both agreed stay agreed, and only take leave.
@@ -276,6 +277,7 @@ These are proved:
 - **Within a run, a side gives up at most one saved stretch for each round that has failed.**
 - **A side keeps a logarithmic number of saved states.** After n stretches that's at most log2(n) + 2, or two more if it has started again. It also keeps the states at its last two confirmed points.
 - **Starting again changes nothing that's confirmed or agreed.** The side is then at exactly the confirmed turns and their state, with the new key, all of the new budget and its other settings as they were. It can only return to states that it held before.
+- **Starting again fails exactly when the key is the latest run's,** and then changes nothing.
 - **A run never uses more bits than its budget,** and a side only stops sooner if it has agreed.
 - **`finish` succeeds exactly when `is_agreed` is true.** Otherwise it fails with `:out_of_budget` if the budget has ended, or `:stopped_early` if it hasn't.
 - **The three parts of the cost add up** to the bits that were sent and received in all the runs. That's proved for `side.cost()` and for an agreement's cost. The cost that a failure carries is only tested, as is the split between checking and repeating after noise or starting again.

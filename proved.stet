@@ -86,8 +86,9 @@ pub fn same_transcripts_of_many_runs_are_right<A: Conversation, B: Conversation>
   for run in runs {
     invariant first.began_as(:first, a) and second.began_as(:second, b)
 
-    first.start_again(run.key, run.budget)
-    second.start_again(run.key, run.budget)
+    // A side that refuses the key goes on as it was.
+    first.start_again(run.key, run.budget) catch _ {}
+    second.start_again(run.key, run.budget) catch _ {}
     connect(edit first, edit second, (at, bit) => bit != (run.flips.get(at) else false))
   }
 

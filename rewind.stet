@@ -40,6 +40,7 @@ pub type Confirmed<C: Conversation> = history.Confirmed<C>
 pub type Transcript = transcript.Transcript
 pub type Cost = side.Cost
 pub type Failure = side.Failure
+pub type SameKey = side.SameKey
 
 // Runs two sides against each other in memory until both stop, to try out a conversation or its
 // settings. `link` is given each bit and its number, from 0, and returns the bit that arrives.

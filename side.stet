@@ -83,6 +83,15 @@ Failure is Shown {
   }
 }
 
+// A side was asked to start again with the key of its latest run.
+pub data SameKey {}
+
+SameKey is Shown {
+  fn text(self) -> Text {
+    "starting again needs a fresh key, and this is the latest run's"
+  }
+}
+
 type Part = body | first_check | second_check
 
 // What a side uses a round's body for. Each has its own check, so that a round only passes if both
@@ -377,19 +386,31 @@ pub fn Side.is_agreed(self) -> Bool { @ending.is_agreed }
 
 // Begins a new run from what's confirmed, and drops any later turns. It may be called at any time.
 // Both sides need the same fresh key and the same budget, and then begin on the link together.
-pub fn Side.start_again(edit self, key: Key, budget: Size) {
-  claim @settings == Settings { ..old @settings, key, budget } and @bits_used == 0
+// It refuses the key of the latest run, but doesn't remember older ones.
+pub fn Side.start_again(edit self, key: Key, budget: Size) fails SameKey {
+  claim fails == (key == old @settings.key)
+  claim if fails { identical(self, old self) }
+  claim if succeeds {
+    @settings == Settings { ..old @settings, key, budget } and @bits_used == 0
+  }
 
   // Nothing that was confirmed or agreed is lost, and the new run goes on from exactly there.
   claim identical(@history.confirmed, old @history.confirmed)
     and @is_agreed() == (old self).is_agreed()
-  claim @history.transcript.turns() == @history.confirmed.transcript.turns()
-  claim identical(@history.conversation, @history.confirmed.conversation)
+  claim if succeeds {
+    @history.transcript.turns() == @history.confirmed.transcript.turns()
+  }
+
+  claim if succeeds {
+    identical(@history.conversation, @history.confirmed.conversation)
+  }
 
   // No bit or turn goes missing from the cost.
-  claim @earlier_bits == old @earlier_bits + old @bits_used
+  claim @earlier_bits + @bits_used == old @earlier_bits + old @bits_used
   claim @history.transcript.size + @history.turns_undone
     == old @history.transcript.size + old @history.turns_undone
+
+  if key == @settings.key { fail SameKey {} }
 
   @settings.key = key
   @settings.budget = budget

@@ -441,11 +441,13 @@ test "if noise looks like an offer behind where a side started again, the other 
   var second = Side.new(:second, chatter(2, 32 * 400), settings)
 
   // They start again often, and at last with the first side either level or a point ahead.
+  var rng = random.new(1)
   while first.confirmed().transcript.size < 32 * 300 {
     pass_round(edit first, edit second, are_checks_flipped: false)
     if first.point.is_confirmed {
-      first.start_again([8; 16], 1_000_000)
-      second.start_again([8; 16], 1_000_000)
+      key = random_key(edit rng)
+      first.start_again(key, 1_000_000)
+      second.start_again(key, 1_000_000)
     }
   }
 

@@ -3,7 +3,7 @@
 import random
 import ../chatter { random_key }
 import ../weather { Forecast, arrival, weather_by_bit }
-import ../rewind { Cost, Key, Settings }
+import ../rewind { Cost, Key, SameKey, Settings }
 import ./runs { Run, Trial, clean, is_firsts, run_for, with_points, without_points }
 
 const new_key: Key = [8; 16]
@@ -238,15 +238,10 @@ test "sides that noise has led behind their last point go on from that point" {
 
 // Returns the bits of a new run on a clean link.
 fn new_bits(old_key: Key, key: Key) -> List<Bool> {
-  var run = run_for(1000, Settings { ..with_points, key: old_key }), sent = List<Bool>()
+  var run = run_for(1000, Settings { ..with_points, key: old_key })
   run.expect_after(1000, 512)
   run.start_again(key, 100_000)
-  run.pass_all((_, bit) => {
-    sent.push(bit)
-    bit
-  })
-
-  sent
+  bits_to_come(run)
 }
 
 test "the new run's hashes depend on the new key, and not on the old one" {
@@ -255,12 +250,7 @@ test "the new run's hashes depend on the new key, and not on the old one" {
 }
 
 test "a recording doesn't fool a side that's asked to start again with the key that it has" {
-  var recorded = run_for(1000, with_points), recording = List<Bool>()
-  recorded.pass_all((_, bit) => {
-    recording.push(bit)
-    bit
-  })
-
+  recording = bits_to_come(run_for(1000, with_points))
   var side = run_for(1000, Settings { ..with_points, budget: 100 }).first.side
   while side.action() is not :stop {
     if side.action() is :send { _ = side.send() } else { side.receive(false) }
@@ -276,6 +266,44 @@ test "a recording doesn't fool a side that's asked to start again with the key t
   }
 
   expect side.confirmed().transcript.size == 0
+}
+
+test "the latest key is refused, and a fresh one still works" {
+  var run = stopped_halfway()
+  expect run.first.side.start_again(with_points.key, 100_000) fails SameKey {}
+  expect run.second.side.start_again(with_points.key, 100_000) fails SameKey {}
+  for side in run.sides() { expect side.action() is :stop }
+  run.expect_after(1200, 512)
+  expect_cost(run, 704, 496, 0)
+
+  run.start_again(new_key, 100_000)
+  expect run.first.side.start_again(new_key, 0) fails SameKey {}
+  run.pass_all(clean)
+  run.expect_finished()
+  expect run.bits == 1200
+
+  // Older keys aren't remembered.
+  expect run.start_again(with_points.key, 100_000) succeeds
+}
+
+// Returns the rest of a run's bits on a clean link.
+fn bits_to_come(take run: Run) -> List<Bool> {
+  var rest = run, sent = List<Bool>()
+  rest.pass_all((_, bit) => {
+    sent.push(bit)
+    bit
+  })
+
+  sent
+}
+
+test "a side that's refused in the middle of a run sends the same bits as if it hadn't been asked" {
+  var run = run_for(1000, with_points)
+  run.pass_until(each(0, 1, 70, 400, 463, 1001, 1950), clean)
+  var refused = copy run
+  expect refused.first.side.start_again(with_points.key, 10) fails SameKey {}
+  expect refused.second.side.start_again(with_points.key, 10) fails SameKey {}
+  expect bits_to_come(refused) == bits_to_come(run)
 }
 
 // Two sides that stop when one has confirmed `count` turns, and the other has just missed that.
