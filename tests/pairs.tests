@@ -1,0 +1,130 @@
+// Two sides for tests that need long conversations or many of them. They're checked after each run,
+// which is far quicker than after every bit.
+
+import random
+import ../chatter { random_key, unprotected }
+import ../rewind { Conversation, Settings, Side }
+
+// Each bit depends on all those before it, and the state stays small.
+pub data Walk { secret: u64, turns_left: Size, state: u64 = 0 }
+
+fn Walk.step(edit self, bit: Bool) {
+  product = (@state +% u64(Int(bit)) +% 1) *% 0x9e37_79b9_7f4a_7c15
+  @state = product ^ (product >> 29)
+  @turns_left -= 1
+}
+
+pub Walk is Conversation {
+  fn is_over(self) -> Bool { @turns_left == 0 }
+
+  fn say(edit self) -> Bool {
+    bit = (@state & @secret).count_ones() % 2 == 1
+    @step(bit)
+    bit
+  }
+
+  fn hear(edit self, bit: Bool) { @step(bit) }
+}
+
+pub data Pair {
+  first: Side<Walk>,
+  second: Side<Walk>,
+  // The unprotected conversation, and the state that it ends in.
+  expected: List<Bool>,
+  final_state: u64,
+}
+
+pub fn pair(turns: Size, settings: Settings) -> Pair {
+  first = Walk { secret: 0x5555_5555, turns_left: turns }
+  second = Walk { secret: 0xffff_0000, turns_left: turns }
+  expected = unprotected(first, second)
+  var end = copy first
+  for bit in expected { end.step(bit) }
+  Pair {
+    first: Side.new(:first, first, settings),
+    second: Side.new(:second, second, settings),
+    expected,
+    final_state: end.state,
+  }
+}
+
+pub fn round_bits(settings: Settings) -> Size { settings.stretch + 2 * settings.check_bits }
+
+// The turns that each side has confirmed.
+pub fn Pair.counts(self) -> (Size, Size) {
+  (@first.confirmed().transcript.size, @second.confirmed().transcript.size)
+}
+
+pub fn Pair.is_agreed(self) -> Bool { @first.is_agreed() and @second.is_agreed() }
+
+fn Pair.totals(self) -> (Int, Int) { (@first.cost().total(), @second.cost().total()) }
+
+// Goes on until both sides stop, and returns the bits that that took.
+pub fn Pair.run(edit self, is_flipped: fn(Size) -> Bool) -> Size {
+  (counts, totals) = (@counts(), @totals())
+  var bits: Size = 0
+  rewind.connect(edit @first, edit @second, (at, bit) => {
+    bits += 1
+    bit != is_flipped(at)
+  })
+
+  expect @counts().0 >= counts.0 and @counts().1 >= counts.1
+  expect max(@totals().0 - totals.0, @totals().1 - totals.1) == bits
+  bits
+}
+
+pub fn Pair.run_clean(edit self) -> Size { @run(_ => false) }
+
+pub fn Pair.pass_bit(edit self, is_flipped: Bool = false) {
+  if @first.action() is :send {
+    @second.receive(@first.send() != is_flipped)
+  } else {
+    @first.receive(@second.send() != is_flipped)
+  }
+}
+
+// The second side sends the nth bit from now, and the first never receives it.
+pub fn Pair.lose_bit(edit self, nth: Size) {
+  for _ in 1..nth { @pass_bit() }
+  _ = @second.send()
+}
+
+// Stops when one side has confirmed `count` turns, and the other has just missed that.
+pub fn Pair.stop_apart(edit self, count: Size, is_first_ahead: Bool) {
+  var unharmed = copy self, bits = 0
+  while unharmed.counts().0 < count {
+    unharmed.pass_bit()
+    bits += 1
+  }
+
+  // Each side hears one of the last two bits of the long check, if the stretch is 128 or less.
+  for at in 0..bits {
+    is_heard_by_the_other = (@first.action() is :send) == is_first_ahead
+    @pass_bit(is_flipped: at >= bits - 2 and is_heard_by_the_other)
+  }
+
+  (firsts, seconds) = @counts()
+  expect max(firsts, seconds) == count and (firsts > seconds) == is_first_ahead and firsts != seconds
+}
+
+pub fn Pair.start_again(edit self, edit rng: random.Rng, budget: Size) {
+  (counts, totals) = (@counts(), @totals())
+  key = random_key(edit rng)
+  @first.start_again(key, budget)
+  @second.start_again(key, budget)
+  expect @counts() == counts and @totals() == totals
+}
+
+pub fn Pair.expect_finished(self) {
+  for side in [@first, @second] {
+    agreement = side.finish()
+    expect agreement.transcript.bits() == @expected
+    expect agreement.conversation.state == @final_state
+  }
+}
+
+// The bits of a new conversation on a clean link.
+pub fn clean_bits(turns: Size, settings: Settings) -> Size {
+  var both = pair(turns, Settings { ..settings, budget: 1 << 40 })
+  both.run_clean()
+}
