@@ -2,7 +2,7 @@
 
 import random
 import ../rewind { Settings }
-import ./pairs { Pair, pair }
+import ./pairs { Gap, Pair, clean_bits, pair, round_bits }
 import ./runs { with_points, without_points }
 
 // Returns how many of some fresh keys have a clean run finish within a number of bits.
@@ -30,4 +30,23 @@ test "sides that are a long interval apart cost 20 rounds more than if both were
   both.lose_bit(96_368)
   expect both.counts() == (32_000, 64_000)
   expect keys_within(both, 100, 103_776) >= 95
+}
+
+test "however far apart the points are, catching up costs six rounds unless a hash is lucky" (
+  gap: Gap,
+) {
+  settings = gap.settings(check_bits: 32)
+  level_bits = clean_bits(gap.turns_left(), settings)
+  expect keys_within(gap.stopped(32), 5, level_bits + 6 * round_bits(settings)) >= 4
+}
+
+test "the README's budget for catching up is enough for 99 keys in 100" {
+  (check_bits, extra_rounds) = each((4, 30), (8, 15))
+  half_stretch = each(16, 32, 64)
+  (interval, rest) = each((1, 300), (2, 100), (40, 101))
+  is_first_ahead = each(true, false)
+  gap = Gap { half_stretch, interval, shared_points: 1, rest, is_first_ahead }
+  settings = gap.settings(check_bits)
+  budget = clean_bits(gap.turns_left(), settings) + extra_rounds * round_bits(settings)
+  expect keys_within(gap.stopped(check_bits), 300, budget) >= 297
 }

@@ -3,7 +3,7 @@
 
 import random
 import ../chatter { random_key, unprotected }
-import ../rewind { Conversation, Settings, Side }
+import ../rewind { CheckBits, Conversation, Settings, Side }
 
 // Each bit depends on all those before it, and the state stays small.
 pub data Walk { secret: u64, turns_left: Size, state: u64 = 0 }
@@ -127,4 +127,40 @@ pub fn Pair.expect_finished(self) {
 pub fn clean_bits(turns: Size, settings: Settings) -> Size {
   var both = pair(turns, Settings { ..settings, budget: 1 << 40 })
   both.run_clean()
+}
+
+// Any way for two sides to stop a point apart. The later point may be the conversation's end.
+pub data Gap {
+  half_stretch: HalfStretch,
+  interval: GapInterval,
+  shared_points: SharedPoints,
+  // The turns that follow the earlier point, in hundredths of an interval.
+  rest: Rest,
+  is_first_ahead: Bool,
+}
+
+pub type HalfStretch = Int where 16 <= it <= 64
+pub type GapInterval = Int where 1 <= it <= 60
+pub type SharedPoints = Int where 0 <= it <= 3
+pub type Rest = Int where 1 <= it <= 300
+
+pub fn Gap.settings(self, check_bits: CheckBits) -> Settings {
+  Settings {
+    key: [7; 16],
+    budget: 1 << 40,
+    stretch: 2 * @half_stretch,
+    check_bits,
+    interval: @interval,
+  }
+}
+
+fn Gap.span(self) -> Size { 2 * @half_stretch * @interval }
+
+pub fn Gap.turns_left(self) -> Size { (@span() * @rest).ceil_div(100) }
+
+pub fn Gap.stopped(self, check_bits: CheckBits) -> Pair {
+  shared = @shared_points * @span()
+  var both = pair(shared + @turns_left(), @settings(check_bits))
+  both.stop_apart(shared + min(@span(), @turns_left()), @is_first_ahead)
+  both
 }
