@@ -1,8 +1,7 @@
 # Notes
 
 ## Open questions
-The owner has settled the earlier seven, whose answers are in README.md and below.
-- **What if the sides start again with different amounts confirmed?** Noise or a lost link can leave one a point ahead, or agreed when the other isn't. The ticket says that confirmed turns aren't sent again, and that a side that has agreed only takes leave, but the other side has dropped those turns and could then never finish. Decided here that rule 7 comes first: the side that's ahead goes back to the other's point and takes those turns again, and they stay confirmed or agreed meanwhile. It gets there by the usual search, so that costs about two rounds for each stretch between them, which with points off is the whole conversation twice. A quicker way back would have to give up more than one stretch for each round that has failed.
+None. The owner has settled the earlier eight, whose answers are in README.md and below.
 
 ## Rules that must always hold
 1. On a clean link, I get exactly the conversation that I'd have had with no protection, and nothing is rewound.
@@ -21,7 +20,7 @@ The owner has settled the earlier seven, whose answers are in README.md and belo
 
 ## Other rules
 - A flipped turn repeats its whole stretch, and the last stretch is padded to full length. The padding counts as checking.
-- A side gives up at most one saved stretch for each round that has failed, besides the unconfirmed ones that it drops on starting again.
+- A side gives up at most one saved stretch for each round that has failed, besides the unconfirmed ones that it drops on starting again, and those that it gives up to catch up.
 - A side that has agreed, but never hears that the other has, stays until the budget ends and then succeeds. It can't tell a peer that has left from one that still needs it behind a dead link. The bits that it spends count as checking, or as repeating if noise leads it to take turns again.
 - A side only believes that the other has agreed on 64 bits of farewell. It forgets those that it has heard after 16 rounds without more, so an outage can't add up to one by chance.
 - A side that has agreed listens for the other's farewell in every round, even if it's searching or has been rewound.
@@ -30,11 +29,13 @@ The owner has settled the earlier seven, whose answers are in README.md and belo
 - Sides with different keys, or that disagree about where a point falls or when the conversation is over, fail when the budget ends.
 - A point counts as confirmed as soon as the last bit of its long check has come, before that round's short checks.
 - A side that has confirmed a point stays there until a round passes in which the other says that it has too.
-- A side that comes back to a point that it has confirmed, with the same turns, only stops there if it hears that the other is waiting.
+- A side that comes back to a point that it has confirmed, with the same turns, only stops there if it hears that the other is waiting, or knows that the other is a point behind.
 - If one side's conversation is over where the other has a point, neither confirms those turns.
 - A side never confirms or agrees on a transcript that contradicts what it has already confirmed, even if the long check matches.
 - In a failure's cost, `conversation` counts the turns that the side held at the time, which may be wrong ones. If it had been rewound behind a point, they may be fewer than it has confirmed.
 - A side that starts again while it's rewound behind what it has confirmed goes forward to that at once.
 - A side that has started again doesn't offer to meet behind where it started, until it has followed an offer there. So if both had confirmed the same turns, noise only has them sent again if it happens to look like such an offer.
+- A side only believes that the other is a point behind on 64 bits of offers in a row, so noise alone never sends it back a whole interval.
+- Until a side that has started again hears an offer that it can take, it can't tell noise from being a point behind. So once four rounds have failed for each stretch that it has saved in that run, it only offers to meet where it started, and level sides then take those stretches again.
 - Whether a failure is `:out_of_budget` depends on the latest run alone. The bits in its message are those of all the runs, like its cost.
 - `connect` panics if both sides want to send, or both to receive, as when they have the same role.

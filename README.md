@@ -224,7 +224,7 @@ agreed on all 1000 turns
 - **The confirmed turns stay confirmed, and later ones are dropped** and count as repeating. With nothing confirmed, the conversation starts from its first turn. Either way, transcripts still begin at the first turn, and points fall where they would have.
 - **The budget is for the new run alone,** and what was left of the old one lapses. The cost covers all the runs together, in success or failure. The role and the other settings stay.
 - **If both sides had confirmed the same turns, those aren't sent again.** On a clean link, the new run takes exactly the bits of a new conversation of the remaining turns. Sides that had both agreed stay agreed, and only take leave.
-- **If one side had confirmed more, it takes the extra turns again for the other.** That happens when only one heard the last long check, and includes a side that has agreed when the other hasn't. It stays confirmed or agreed meanwhile. Finding the other's point takes about one more round for each stretch between them, and a run that ends before the other has caught up gains nothing. So make the budget long enough for two intervals and their long checks, with room to spare. With no `interval`, that's twice the whole conversation.
+- **If one side had confirmed more, it takes the extra turns again for the other.** That happens when only one heard the last long check, and includes a side that has agreed when the other hasn't. It stays confirmed or agreed meanwhile. The sides find this out by themselves, which on a clean link takes four rounds (five with a stretch under 64, and six under 44), however long the interval is. A short check that passes by chance adds a few. So budget for a run from the earlier point and 15 rounds more, or 30 with checks of under 8 bits. That's enough for 99 keys in 100.
 - **The call hashes all the confirmed turns with the new key,** so nothing in the new run rests on an old one. That takes about 2 ms for ten million turns.
 
 ## How it works
@@ -274,7 +274,7 @@ These are proved:
 - **What's confirmed is never taken back,** whatever a side receives. The confirmed turns only grow, and stop changing once the whole is agreed. They're then what `finish` returns.
 - **A side takes no turn past a point that it hasn't confirmed,** so it's never more than one interval ahead of what's confirmed.
 - **A rewind returns to a state that the side really saved,** and to the turns that it had then. A saved state is never changed, only dropped.
-- **Within a run, a side gives up at most one saved stretch for each round that has failed.**
+- **Within a run, a side gives up at most one saved stretch for each round that has failed,** apart from going back to exactly its previous point to catch up. When it does that is only tested.
 - **A side keeps a logarithmic number of saved states.** After n stretches that's at most log2(n) + 2, or two more if it has started again. It also keeps the states at its last two confirmed points.
 - **Starting again changes nothing that's confirmed or agreed.** The side is then at exactly the confirmed turns and their state, with the new key, all of the new budget and its other settings as they were. It can only return to states that it held before.
 - **Starting again fails exactly when the key is the latest run's,** and then changes nothing.

@@ -38,10 +38,11 @@ pub type History<C: Conversation> {
   pub readonly confirmed: Confirmed<C>,
   // What was confirmed before that, which may be as far as the other side has got.
   previous_state: C,
-  previous_turns: Size = 0,
+  pub readonly previous_turns: Size = 0,
   // How many of the saved turns are confirmed ones. That's all of those, except after a rewind.
   pub readonly confirmed_turns_held: Size = 0,
-  // The position at which the side started again, until it's rewound behind that, and otherwise 0.
+  // The position at which the side started again, or the previous point's if it has returned there.
+  // It's 0 in a first run, and after a rewind behind it.
   pub readonly floor: Size = 0,
   // The turns that were taken and then rewound or dropped.
   pub readonly turns_undone: Size,
@@ -68,7 +69,7 @@ pub type History<C: Conversation> {
   claim every pub method { identical(@start(), (old self).start()) }
   claim every pub method except [confirm] { identical(@confirmed, old @confirmed) }
   claim every pub method except [start_again] { @saved.pins() <= (old @saved).pins() }
-  claim every pub method except [start_again] {
+  claim every pub method except [start_again, return_to_previous_point] {
     @stretches_given_up.value
       == old @stretches_given_up.value + max(old @saved.position - @saved.position, 0)
   }
@@ -274,6 +275,28 @@ pub fn History.rewind_to(edit self, position: Size) {
   @conversation = checkpoint.conversation
   @transcript.truncate(checkpoint.turns)
   @confirmed_turns_held = min(@confirmed_turns_held, checkpoint.turns)
+}
+
+// Returns the state that's saved where the point before the confirmed one fell, if there is one.
+pub fn History.previous_point(self, stretch: Size) -> read Checkpoint<C>? {
+  require stretch > 0
+
+  kept = try @saved.get(@previous_turns / stretch)
+  if kept.turns == @previous_turns < @confirmed.transcript.size { kept } else { none }
+}
+
+// Rewinds to that point, for a side that has got no further. Noise didn't cause this, so it doesn't
+// count as stretches given up.
+pub fn History.return_to_previous_point(edit self, stretch: Size) {
+  require stretch > 0, @previous_point(stretch) is not none
+
+  claim @transcript.size == @previous_turns and @new_turns() == 0
+  claim @stretches_given_up.value == old @stretches_given_up.value
+
+  spec given_up = @stretches_given_up.value
+  @rewind_to(@previous_turns / stretch)
+  @floor = @saved.position
+  @stretches_given_up = proof_only(Count { value: given_up })
 }
 
 // Goes to the end of what's confirmed, from behind it or ahead of it, and forgets any later turns.

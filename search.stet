@@ -26,6 +26,9 @@ pub fn Search.distance(self) -> Size {
   if @allowance == 0 { 0 } else { (1 << @allowance.trailing_zeros()) / 4 }
 }
 
+// Whether the search has gone on for long enough to look this many stretches back.
+pub fn Search.has_reached(self, distance: Int) -> Bool { distance <= @allowance / 4 }
+
 pub fn Search.note_failure(edit self) {
   @failures_in_a_row += 1
   @allowance += 1

@@ -15,6 +15,7 @@ import ./ending { Ending, Reply }
 import ./evidence { Evidence, Match, bits_in, is_long_check, spells }
 import ./fingerprints { Heard, Key, Message, Purpose, Role, ShortChecks, digest_of, point_digest }
 import ./history { Confirmed, Conversation, Count, History }
+import ./lead { Lead }
 import ./point { Point }
 import ./replay { both_end_together, ends_after, replayed }
 import ./search { Search }
@@ -109,6 +110,7 @@ pub type Side<C: Conversation> {
   settings: Settings,
   history: History<C>,
   search: Search = Search.new(),
+  lead: Lead = Lead.new(),
   // The bits of this run, and of all those before it.
   bits_used: Size = 0,
   earlier_bits: Size = 0,
@@ -161,7 +163,8 @@ pub type Side<C: Conversation> {
   }
   claim @bits_used <= @settings.budget
   claim (@agreed_digest is not none) == @ending.is_agreed
-  // In each run, a side gives up at most one saved stretch for each round that has failed.
+  // In each run, a side gives up at most one saved stretch for each round that has failed, apart
+  // from returning to its previous point.
   claim @history.stretches_given_up.value + @search.allowance <= @failed_rounds.value
   // A digest is always that of the whole transcript up to its point.
   claim @history.has_true_digests(@settings.key, @settings.stretch)
@@ -416,6 +419,7 @@ pub fn Side.start_again(edit self, key: Key, budget: Size) fails SameKey {
   @settings.budget = budget
   @history.start_again(key, @settings.stretch)
   @search = Search.new()
+  @lead.start_again(@history.transcript.size)
   @earlier_bits += @bits_used
   @bits_used = 0
   @round = 0
@@ -630,12 +634,14 @@ fn Side.end_round(edit self) {
     :talking => {
       @history.save(@digest)
       @point = Point.new(@history.is_confirmed())
+      if @lead.is_ahead and @history.may_confirm() { @point.note_other_waiting() }
       @evidence = proof_only(Evidence { ..@evidence, point_matches: [] })
       @search.note_progress()
     }
     :searching => @search.note_meeting()
     :pausing => {
       @point.note_pass()
+      if @point.may_go_on { @lead.note_caught_up() }
       @search.note_progress()
     }
     :confirming => @search.note_progress()
@@ -644,13 +650,29 @@ fn Side.end_round(edit self) {
 
 // Returns the fingerprint of a saved state that this side is willing to go back to.
 fn Side.offer(self) -> u64 {
+  checkpoint = @history.saved.get(@position_to_offer()) else panic("only saved ones are offered")
+  fingerprints.fingerprint(@settings.key, checkpoint.digest, @round, :offer, @role)
+}
+
+fn Side.position_to_offer(self) -> Size {
   saved = @history.saved
+
+  // To lead the other side further back would cut short the offers that this one is counting.
+  if @lead.is_counting(@round) { return saved.position }
+
+  // The other side may be a point ahead, and what this one has saved may have passed by chance.
+  if @lead.is_lost and @search.has_reached(saved.position - @history.floor) {
+    return @history.floor
+  }
 
   // The other side has the state at which this one started again, or will offer an earlier one.
   back = max(saved.position_back(@search.distance()), @history.floor)
-  position = if saved.position - back <= @search.allowance { back } else { saved.position }
-  checkpoint = saved.get(position) else panic("only saved positions are offered")
-  fingerprints.fingerprint(@settings.key, checkpoint.digest, @round, :offer, @role)
+  if saved.position - back <= @search.allowance { back } else { saved.position }
+}
+
+// Whether the other side has just offered the state with this digest.
+fn Side.is_offered(self, digest: u64) -> Bool {
+  @heard.matches(fingerprints.fingerprint(@settings.key, digest, @round, :offer, @role.other()))
 }
 
 // If this side has the state that the other offered, it goes back there. It compares the offer with
@@ -660,20 +682,33 @@ fn Side.read_offer(edit self) {
 
   claim @history.new_turns() == 0
 
-  found = @history.saved.find_within(@search.allowance, checkpoint => {
-    sender = @role.other()
-    @heard.matches(
-      fingerprints.fingerprint(@settings.key, checkpoint.digest, @round, :offer, sender)
-    )
-  })
-
-  if found is some(position) and position < @history.saved.position {
+  found =
+    @history.saved.find_within(@search.allowance, checkpoint => @is_offered(checkpoint.digest))
+  if found is not none { @lead.note_shared_state() }
+  if @read_lead() {
+    @history.return_to_previous_point(@settings.stretch)
+  } else if found is some(position) and position < @history.saved.position {
     @search.spend(@history.saved.position - position)
     @history.rewind_to(position)
-    @point = Point.new(@history.is_confirmed())
-    @ending.note_rewind()
-    @evidence = proof_only(Evidence { ..@evidence, matches: [], point_matches: [] })
+  } else {
+    return
   }
+
+  @point = Point.new(@history.is_confirmed())
+  @ending.note_rewind()
+  @evidence = proof_only(Evidence { ..@evidence, matches: [], point_matches: [] })
+}
+
+// Returns true once the offers have shown that the other side is waiting at the previous point.
+fn Side.read_lead(edit self) -> Bool {
+  if not @lead.is_in_doubt(@history.confirmed.transcript.size) { return false }
+  previous = @history.previous_point(@settings.stretch) else return false
+  if not @is_offered(previous.digest) { return false }
+  if @lead.note_previous_point(@round, @heard.size) { return true }
+
+  // If the point is near, the sides could meet there first, and this one would never find out.
+  @is_round_failed = true
+  false
 }
 
 fn Side.read_point_check(edit self) {

@@ -104,7 +104,9 @@ pub fn Pair.stop_apart(edit self, count: Size, is_first_ahead: Bool) {
   }
 
   (firsts, seconds) = @counts()
-  expect max(firsts, seconds) == count and (firsts > seconds) == is_first_ahead and firsts != seconds
+  expect max(firsts, seconds) == count
+    and (firsts > seconds) == is_first_ahead
+    and firsts != seconds
 }
 
 pub fn Pair.start_again(edit self, edit rng: random.Rng, budget: Size) {

@@ -337,12 +337,9 @@ test "a side that's a point ahead, or has agreed alone, goes back just as far as
       run.expect_finished()
 
       // One side drops the turns between the two, and the other is rewound over them. Each also
-      // loses the two stretches that it tried before the search, and one may pass the point alone.
-      for side in run.sides() { expect side.cost().repeating <= later - earlier + 3 * 32 }
-
-      // The search takes a round for each stretch between them.
-      rounds = (later - earlier).ceil_div(32) + 4
-      expect run.bits <= clean_bits(turns - earlier, settings) + rounds * 96
+      // loses the two stretches that it tried before the search.
+      for side in run.sides() { expect side.cost().repeating <= later - earlier + 2 * 32 }
+      expect run.bits == clean_bits(turns - earlier, settings) + 6 * 96
     }
   }
 }
@@ -352,7 +349,7 @@ test "with points off, a side that has agreed alone takes all the turns again fo
   run.start_again(new_key, 100_000)
   run.pass_all(clean)
   run.expect_finished()
-  expect run.bits == 1680 + 17 * 80
+  expect run.bits == 1680 + 4 * 80
 }
 
 test "wherever the link is lost, and whichever side last heard the other, the sides finish" {

@@ -1,0 +1,54 @@
+// Decides when a side that has started again goes back to its previous point for the other.
+//
+// The sides may begin a run one point apart, and neither is told. Level sides mustn't spend a bit
+// on finding out, so it's left to the search. The side that's behind keeps offering to meet where
+// it began. The one that's ahead goes there, however far that is, once 64 bits of those offers have
+// matched. On fewer, noise could cost a whole interval.
+
+import ./ending { long_check_bits }
+
+pub type Lead {
+  // The turns that this side had confirmed when the run began.
+  confirmed_turns: Size = 0,
+  // Whether it has heard no offer that it could take since it started again.
+  pub readonly is_lost: Bool = false,
+  is_listening: Bool = false,
+  // The bits of offers of the previous point that have come in a row, and the last one's round.
+  matched_bits: Size = 0,
+  matched_round: Size = 0,
+  // Whether the other side is known to be a point behind.
+  pub readonly is_ahead: Bool = false,
+}
+
+// In their first run, the sides begin level.
+pub fn Lead.new() -> Lead { Lead {} }
+
+pub fn Lead.start_again(edit self, confirmed_turns: Size) {
+  self = Lead { confirmed_turns, is_lost: true, is_listening: true }
+}
+
+// Whether the other side may have been behind since the run began, given what's confirmed now.
+pub fn Lead.is_in_doubt(self, confirmed_turns: Size) -> Bool {
+  @is_listening and confirmed_turns == @confirmed_turns
+}
+
+// Whether an offer of the previous point in this round would add to earlier ones.
+pub fn Lead.is_counting(self, round: Size) -> Bool {
+  @is_listening and @matched_bits > 0 and round == @matched_round + 1
+}
+
+// Takes in an offer of the previous point, of `bits` bits. Returns whether to go there now.
+pub fn Lead.note_previous_point(edit self, round: Size, bits: Size) -> Bool {
+  if not @is_counting(round) { @matched_bits = 0 }
+  @matched_bits += bits
+  @matched_round = round
+  if @matched_bits < long_check_bits { return false }
+
+  @is_listening = false
+  @is_ahead = true
+  true
+}
+
+pub fn Lead.note_shared_state(edit self) { @is_lost = false }
+
+pub fn Lead.note_caught_up(edit self) { @is_ahead = false }
