@@ -1,9 +1,10 @@
 // Tests of sides that start again a point apart.
 
 import random
+import ../chatter { random_key }
 import ../rewind { Settings }
 import ./pairs { Gap, Pair, clean_bits, pair, round_bits }
-import ./runs { with_points, without_points }
+import ./runs { Run, clean, run_for, with_points, without_points }
 
 // Returns how many of some fresh keys have a clean run finish within a number of bits.
 fn keys_within(stopped: Pair, keys: Size, bits: Size) -> Size {
@@ -49,4 +50,58 @@ test "the README's budget for catching up is enough for 99 keys in 100" {
   settings = gap.settings(check_bits)
   budget = clean_bits(gap.turns_left(), settings) + extra_rounds * round_bits(settings)
   expect keys_within(gap.stopped(check_bits), 300, budget) >= 297
+}
+
+// Asks after every bit, so this also expects that nothing confirmed or agreed is taken back.
+fn expect_short_runs_to_finish(take stopped: Run, seed: Int) {
+  var rng = random.new(seed), run = stopped
+  for _ in 0..10 {
+    if run.sides().all(side => side.is_agreed()) { break }
+    run.start_again(random_key(edit rng), 500)
+    run.pass_all(clean)
+  }
+
+  run.expect_finished()
+}
+
+// The second side sends the nth bit, and the first never receives it.
+fn after_losing(nth: Size) -> Run {
+  var run = run_for(1000, with_points)
+  run.pass_until(nth - 1, clean)
+  _ = run.second.side.send()
+  run.second.ask(run.expected, run.span)
+  run
+}
+
+test "short runs finish after one lost bit has left the sides a point apart" {
+  run = after_losing(464)
+  expect run.first.count() == 0 and run.second.count() == 256
+  expect_short_runs_to_finish(run, each(0..20))
+}
+
+test "short runs finish after one flipped bit has left the sides a point apart" {
+  var run = run_for(1000, Settings { ..with_points, budget: 500 })
+  run.pass_all((at, bit) => bit != (at == 462))
+  expect run.first.count() == 256 and run.second.count() == 0
+  expect_short_runs_to_finish(run, each(0..20))
+}
+
+test "short runs finish after one side has agreed alone" {
+  run = after_losing(1904)
+  expect run.first.count() == 768 and run.second.side.is_agreed()
+  expect_short_runs_to_finish(run, each(0..20))
+}
+
+test "short runs with 1 flip in 1000 finish 5000 turns" {
+  var rng = random.new(1)
+  for _ in 0..200 {
+    var both = pair(5000, Settings { ..with_points, key: random_key(edit rng), budget: 500 })
+    for runs in 0..200 {
+      if both.is_agreed() { break }
+      if runs > 0 { both.start_again(edit rng, 500) }
+      _ = both.run(_ => rng.chance(0.001))
+    }
+
+    both.expect_finished()
+  }
 }

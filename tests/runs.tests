@@ -13,6 +13,7 @@ pub data Caller {
   // What it was last told.
   turns: Transcript = Transcript.new(),
   state: Chatter,
+  was_agreed: Bool = false,
   // Each count of confirmed turns that it has been told, after the first.
   counts: List<Size> = [],
 }
@@ -32,6 +33,8 @@ pub fn Caller.ask(edit self, expected: [Bool], span: Int) {
 
   expect confirmed.transcript == @turns and confirmed.conversation == @state
   expect not @side.is_agreed() or @count() == expected.size
+  expect @side.is_agreed() or not @was_agreed
+  @was_agreed = @side.is_agreed()
   expect @side.cost().conversation <= @count() + span
 }
 
