@@ -2,9 +2,9 @@
 
 import random
 import ../chatter { random_key }
-import ../rewind { Settings }
+import ../rewind { CheckBits, Settings }
 import ./pairs { Gap, Pair, clean_bits, pair, round_bits }
-import ./runs { Run, clean, run_for, with_points, without_points }
+import ./runs { Run, clean, is_firsts, run_for, with_points, without_points }
 
 // Returns how many of some fresh keys have a clean run finish within a number of bits.
 fn keys_within(stopped: Pair, keys: Size, bits: Size) -> Size {
@@ -104,4 +104,86 @@ test "short runs with 1 flip in 1000 finish 5000 turns" {
 
     both.expect_finished()
   }
+}
+
+// Returns how many clean runs it takes to finish, which mustn't be more than `most`.
+fn runs_to_finish(take stopped: Pair, edit rng: random.Rng, budget: Size, most: Size) -> Size {
+  var both = stopped, runs: Size = 0
+  while not both.is_agreed() and runs < most {
+    both.start_again(edit rng, budget)
+    _ = both.run_clean()
+    runs += 1
+  }
+
+  expect both.is_agreed()
+  both.expect_finished()
+  runs
+}
+
+// The least budget of six rounds or more with which level sides finish.
+fn least_budget(gap: Gap, settings: Settings) -> Size {
+  stretches = min(gap.interval, gap.turns_left().ceil_div(settings.stretch))
+  rounds = stretches + 64.ceil_div(gap.half_stretch)
+  max(rounds * round_bits(settings) - 2 * settings.check_bits, 6 * round_bits(settings))
+}
+
+test "with any budget that lets level sides finish, sides that are apart take two more runs at most" {
+  gap = Gap {
+    half_stretch: each(16, 22, 32, 64),
+    interval: each(1, 2, 5, 9),
+    shared_points: each(0, 1),
+    rest: each(100, 300),
+    is_first_ahead: each(true, false),
+  }
+
+  var rng = random.new(1)
+  settings = gap.settings(check_bits: 32)
+  (level, apart) = (pair(gap.turns_left(), settings), gap.stopped(32))
+
+  // These end at every stage of a run that has to find the other side first.
+  for spare_bits in 0..8 * round_bits(settings) by 32 {
+    budget = least_budget(gap, settings) + spare_bits
+    _ = runs_to_finish(apart, edit rng, budget, runs_to_finish(level, edit rng, budget, 3) + 2)
+  }
+}
+
+// A run whose budget is in tenths of the least one, and in which each side may hear noise.
+data Window { tenths: Tenths, noise_for_first: Noise, noise_for_second: Noise }
+type Tenths = Int where 0 <= it <= 30
+type Windows = List<Window> where it.size <= 6
+
+table Noise | flips_per_bit: F64 {
+  quiet     | 0.0
+  light     | 0.002
+  heavy     | 0.03
+  garbage   | 0.5
+}
+
+fn pass_window(
+  edit both: Pair,
+  window: Window,
+  budget: Size,
+  settings: Settings,
+  edit rng: random.Rng,
+) {
+  both.start_again(edit rng, budget * window.tenths / 10)
+  _ = both.run(at => {
+    noise = if is_firsts(at, settings) { window.noise_for_second } else { window.noise_for_first }
+    rng.chance(noise.flips_per_bit)
+  })
+}
+
+test "whatever happened in earlier runs, clean runs with the least budget finish" (
+  gap: Gap,
+  check_bits: CheckBits,
+  windows: Windows,
+  seed: u32,
+) {
+  settings = gap.settings(check_bits)
+  budget = least_budget(gap, settings)
+  var rng = random.new(seed), both = gap.stopped(check_bits)
+  for window in windows { pass_window(edit both, window, budget, settings, edit rng) }
+
+  // Level sides take three. The rest are for short checks that pass by chance.
+  _ = runs_to_finish(both, edit rng, budget, 3 + 80 / check_bits)
 }
