@@ -3,7 +3,7 @@ fn round_of_return(rounds: [Size], bits: Size) -> Size? {
   var lead = Lead.new()
   lead.start_again(100)
   for round in rounds {
-    if lead.note_previous_point(round, bits) { return round }
+    if lead.note_previous_point(:plain, round, bits) { return round }
   }
 
   none
@@ -20,6 +20,19 @@ test "a side is only in doubt from starting again until it goes back or confirms
   expect not lead.is_in_doubt(0)
   lead.start_again(100)
   expect lead.is_in_doubt(100) and not lead.is_in_doubt(200)
-  for round in 3..=4 { _ = lead.note_previous_point(round, 32) }
+  for round in 3..=4 { _ = lead.note_previous_point(:plain, round, 32) }
   expect lead.is_ahead and not lead.is_in_doubt(100)
+}
+
+test "a side that has confirmed more than it offers is never taken to be behind" {
+  bits = each(16..=64)
+  var sender = Lead.new(), hearer = Lead.new(), round = each(3, 4)
+  sender.start_again(100)
+  hearer.start_again(100)
+  has_confirmed_more = each(true, false)
+  while not hearer.note_previous_point(sender.offer(round, has_confirmed_more), round, bits) {
+    round += 1
+  }
+
+  expect hearer.is_ahead != has_confirmed_more
 }

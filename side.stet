@@ -15,7 +15,7 @@ import ./ending { Ending, Reply }
 import ./evidence { Evidence, Match, bits_in, is_long_check, spells }
 import ./fingerprints { Heard, Key, Message, Purpose, Role, ShortChecks, digest_of, point_digest }
 import ./history { Confirmed, Conversation, Count, History }
-import ./lead { Lead }
+import ./lead { Lead, Offer }
 import ./point { Point }
 import ./replay { both_end_together, ends_after, replayed }
 import ./search { Search }
@@ -651,7 +651,8 @@ fn Side.end_round(edit self) {
 // Returns the fingerprint of a saved state that this side is willing to go back to.
 fn Side.offer(self) -> u64 {
   checkpoint = @history.saved.get(@position_to_offer()) else panic("only saved ones are offered")
-  fingerprints.fingerprint(@settings.key, checkpoint.digest, @round, :offer, @role)
+  has_confirmed_more = checkpoint.turns < @history.confirmed.transcript.size
+  @offer_from(@role, checkpoint.digest, @lead.offer(@round, has_confirmed_more))
 }
 
 fn Side.position_to_offer(self) -> Size {
@@ -670,9 +671,18 @@ fn Side.position_to_offer(self) -> Size {
   if saved.position - back <= @search.allowance { back } else { saved.position }
 }
 
-// Whether the other side has just offered the state with this digest.
-fn Side.is_offered(self, digest: u64) -> Bool {
-  @heard.matches(fingerprints.fingerprint(@settings.key, digest, @round, :offer, @role.other()))
+fn Side.offer_from(self, sender: Role, digest: u64, offer: Offer) -> u64 {
+  // A fingerprint's label has no room for the mark.
+  subject = if offer is :marked { ~digest } else { digest }
+  fingerprints.fingerprint(@settings.key, subject, @round, :offer, sender)
+}
+
+// Returns how the other side has just offered the state with this digest, if it has.
+fn Side.heard_offer(self, digest: u64) -> Offer? {
+  sender = @role.other()
+  if @heard.matches(@offer_from(sender, digest, :plain)) { return :plain }
+  if not @lead.has_started_again { return none }
+  if @heard.matches(@offer_from(sender, digest, :marked)) { :marked } else { none }
 }
 
 // If this side has the state that the other offered, it goes back there. It compares the offer with
@@ -682,8 +692,10 @@ fn Side.read_offer(edit self) {
 
   claim @history.new_turns() == 0
 
-  found =
-    @history.saved.find_within(@search.allowance, checkpoint => @is_offered(checkpoint.digest))
+  found = @history.saved.find_within(
+    @search.allowance,
+    checkpoint => @heard_offer(checkpoint.digest) is not none,
+  )
   if found is not none { @lead.note_shared_state() }
   if @read_lead() {
     @history.return_to_previous_point(@settings.stretch)
@@ -703,8 +715,8 @@ fn Side.read_offer(edit self) {
 fn Side.read_lead(edit self) -> Bool {
   if not @lead.is_in_doubt(@history.confirmed.transcript.size) { return false }
   previous = @history.previous_point(@settings.stretch) else return false
-  if not @is_offered(previous.digest) { return false }
-  if @lead.note_previous_point(@round, @heard.size) { return true }
+  offer = @heard_offer(previous.digest) else return false
+  if @lead.note_previous_point(offer, @round, @heard.size) { return true }
 
   // If the point is near, the sides could meet there first, and this one would never find out.
   @is_round_failed = true

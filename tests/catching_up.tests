@@ -187,3 +187,16 @@ test "whatever happened in earlier runs, clean runs with the least budget finish
   // Level sides take three. The rest are for short checks that pass by chance.
   _ = runs_to_finish(both, edit rng, budget, 3 + 80 / check_bits)
 }
+
+test "a side that starts again can still take all its turns again for a new side" (
+  gap: Gap,
+  seed: u32,
+) {
+  settings = gap.settings(check_bits: 8)
+  var rng = random.new(seed), both = gap.stopped(8)
+  key = random_key(edit rng)
+  both.first.start_again(key, 1_000_000)
+  both.second = pair(both.expected.size, Settings { ..settings, key, budget: 1_000_000 }).second
+  _ = both.run(_ => rng.chance(0.003))
+  both.expect_finished()
+}
