@@ -15,8 +15,10 @@ None. The owner has settled the earlier eight, whose answers are in README.md an
 9. With points on, my side is never more than one interval ahead of what it has confirmed.
 10. Rules 1 to 7 hold with points on, and points add no exception to rule 7.
 11. Confirming a point is never taken for agreeing that the conversation is over. I'm told that the whole is agreed exactly when finishing would succeed.
-12. Starting again, or being refused, never loses a confirmed turn.
+12. Starting again, catching up or being refused never loses a confirmed turn.
 13. A side that's never started again sends the same bits as it did before the package could start again, and is no slower.
+14. However the sides came to be apart, clean runs finish with any budget of six rounds or more that would let level sides finish.
+15. On a clean link, catching up takes what a run from the earlier point would, and a few more rounds that don't grow with the interval. Level sides take exactly the bits of a new conversation of the remaining turns, unless they were apart and haven't both confirmed more since.
 
 ## Other rules
 - A flipped turn repeats its whole stretch, and the last stretch is padded to full length. The padding counts as checking.
@@ -32,10 +34,11 @@ None. The owner has settled the earlier eight, whose answers are in README.md an
 - A side that comes back to a point that it has confirmed, with the same turns, only stops there if it hears that the other is waiting, or knows that the other is a point behind.
 - If one side's conversation is over where the other has a point, neither confirms those turns.
 - A side never confirms or agrees on a transcript that contradicts what it has already confirmed, even if the long check matches.
-- In a failure's cost, `conversation` counts the turns that the side held at the time, which may be wrong ones. If it had been rewound behind a point, they may be fewer than it has confirmed.
-- A side that starts again while it's rewound behind what it has confirmed goes forward to that at once.
-- A side that has started again doesn't offer to meet behind where it started, until it has followed an offer there. So if both had confirmed the same turns, noise only has them sent again if it happens to look like such an offer.
+- In a failure's cost, `conversation` counts the turns that the side held at the time, which may be wrong ones. If it had been rewound behind a point, or had gone back to catch up, they may be fewer than it has confirmed.
+- A side that starts again while it's rewound behind what it has confirmed goes forward to that at once, unless it knows that it's ahead.
+- A side that has started again doesn't offer to meet behind where it started, until it has followed an offer there. So if both began with the same turns, noise only has them sent again if it happens to look like such an offer.
 - A side only believes that the other is a point behind on 64 bits of offers in a row, so noise alone never sends it back a whole interval.
+- A side that's ahead begins each run at its previous point until it hears that the other has caught up: by going on from the later point together, by an offer of that point, or by a whole farewell. Runs in which it hears nothing don't make it forget.
 - Until a side that has started again hears an offer that it can take, it can't tell noise from being a point behind. So once four rounds have failed for each stretch that it has saved in that run, it only offers to meet where it started, and level sides then take those stretches again.
-- Whether a failure is `:out_of_budget` depends on the latest run alone. The bits in its message are those of all the runs, like its cost.
+- Whether a failure is `:out_of_budget` depends on the latest run alone.
 - `connect` panics if both sides want to send, or both to receive, as when they have the same role.

@@ -223,8 +223,9 @@ agreed on all 1000 turns
 - **The key of the side's latest run is refused.** The call fails with `rewind.SameKey`, which you can catch, and leaves the side exactly as it was. Older keys aren't noticed, and a recording made under one could pass for the other side, so draw a new key every time.
 - **The confirmed turns stay confirmed, and later ones are dropped** and count as repeating. With nothing confirmed, the conversation starts from its first turn. Either way, transcripts still begin at the first turn, and points fall where they would have.
 - **The budget is for the new run alone,** and what was left of the old one lapses. The cost covers all the runs together, in success or failure. The role and the other settings stay.
-- **If both sides had confirmed the same turns, those aren't sent again.** On a clean link, the new run takes exactly the bits of a new conversation of the remaining turns. Sides that had both agreed stay agreed, and only take leave.
+- **If both sides had confirmed the same turns, those aren't sent again.** On a clean link, the new run takes exactly the bits of a new conversation of the remaining turns. Sides that had both agreed stay agreed, and only take leave. The one exception is sides that were apart, and haven't both confirmed more since. If one hasn't heard that the other caught up, they may take as long as if they still were.
 - **If one side had confirmed more, it takes the extra turns again for the other.** That happens when only one heard the last long check, and includes a side that has agreed when the other hasn't. It stays confirmed or agreed meanwhile. The sides find this out by themselves, which on a clean link takes four rounds (five with a stretch under 64, and six under 44), however long the interval is. A short check that passes by chance adds a few. So budget for a run from the earlier point and 15 rounds more, or 30 with checks of under 8 bits. That's enough for 99 keys in 100.
+- **Short runs catch up too, if the budget is six rounds or more.** Any such budget that would let level sides finish will do, and a round is `stretch + 2 * check_bits` bits. The side that's ahead remembers it, and begins later runs at the other's point until it hears that the other has caught up. On a clean link that costs one or two more runs, and now and then another if a short check passes by chance. With under six rounds, sides that are apart may never finish.
 - **The call hashes all the confirmed turns with the new key,** so nothing in the new run rests on an old one. That takes about 2 ms for ten million turns.
 
 ## How it works
@@ -233,6 +234,8 @@ Time is cut into rounds of `stretch + 2 * check_bits` bits: a body, and then a s
 2. **Searching.** After two failures in a row, the body is a hash of a saved state that the side offers to meet at. The offers go back by doubling distances, and a side that has the offered state returns to it. States are thinned as they age, so after n stretches a side keeps at most log2(n) + 2.
 3. **Pausing.** At a point, the body is a long check of the transcript so far, whose hashes are unrelated to the final one's. A side confirms the point when 64 bits in a row have matched. The check also says whether its sender needs another round, so the sides go on together. If noise lets one go on alone, it hears that the other is waiting, and comes back.
 4. **Confirming.** Once the conversation is over, the body is a long check of the whole transcript. A side agrees when 64 bits in a row have matched. It keeps that result, and stays until the other side says that it has agreed too, and that it knows that both have.
+
+Sides that start again a point apart fail two rounds, and then search. The one that's behind keeps offering the point where it began, and once 64 bits of that have matched, the other goes straight there.
 
 If the hashes (SipHash-1-3) behave as random ones, a wrong transcript has a chance of about 2^-60 each time that it reaches a long check. The design follows Haeupler's meeting points, from "Interactive Channel Capacity Revisited" (2014), but is a simpler variant, and doesn't claim that paper's rates.
 
@@ -276,7 +279,7 @@ These are proved:
 - **A rewind returns to a state that the side really saved,** and to the turns that it had then. A saved state is never changed, only dropped.
 - **Within a run, a side gives up at most one saved stretch for each round that has failed,** apart from going back to exactly its previous point to catch up. When it does that is only tested.
 - **A side keeps a logarithmic number of saved states.** After n stretches that's at most log2(n) + 2, or two more if it has started again. It also keeps the states at its last two confirmed points.
-- **Starting again changes nothing that's confirmed or agreed.** The side is then at exactly the confirmed turns and their state, with the new key, all of the new budget and its other settings as they were. It can only return to states that it held before.
+- **Starting again changes nothing that's confirmed or agreed.** The side is then at exactly the confirmed turns and their state, or at its previous point if it had taken the other to be behind. It has the new key, all of the new budget and its other settings as they were, and can only return to states that it held before.
 - **Starting again fails exactly when the key is the latest run's,** and then changes nothing.
 - **A run never uses more bits than its budget,** and a side only stops sooner if it has agreed.
 - **`finish` succeeds exactly when `is_agreed` is true.** Otherwise it fails with `:out_of_budget` if the budget has ended, or `:stopped_early` if it hasn't.
@@ -288,7 +291,8 @@ These are proved:
 - A point is never taken for the end of the conversation.
 - With points off, the bits on the link are the same as before the package had them, in four recorded runs. With points on, they're the same as before a side could start again, in four more.
 - A new run on a clean link takes the bits and has the cost that "Starting again" gives, and its hashes don't depend on an old key.
-- Sides that start again find each other and finish, even if one is a point ahead, has agreed alone or had been rewound. If they're level, failed rounds don't lead them behind where they started.
+- Sides that start again find each other and finish, even if one is a point ahead, has agreed alone or had been rewound. If they're level, failed rounds don't lead them behind where they started, and neither takes the other to be behind.
+- Catching up takes the rounds and the runs that "Starting again" gives, with any budget from the least one up, and after noisy runs.
 - Confirming a point and asking about it take no longer as the transcript grows. Ten million turns with a point after each stretch take about a third of a second.
 - A mismatch starts a long check again.
 - Once the link is clean, the sides meet and finish, at a cost in proportion to the noise, or to how far they'd been led apart. That includes noise that lets only one side confirm a point. The one exception is the noise at the very end that's described under "Using it".

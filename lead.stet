@@ -5,6 +5,9 @@
 // it began. The one that's ahead goes there, however far that is, once 64 bits of those offers have
 // matched. On fewer, noise could cost a whole interval.
 //
+// What's left of the run may then be too short to reach a point. So that side begins its later runs
+// there too, until it hears that the other has caught up.
+//
 // A side may also offer that point when it has confirmed more, as after a rewind. It then marks
 // every second offer, so that it isn't taken to be behind. It doesn't mark them all, since a side
 // that has never started again doesn't know the mark.
@@ -15,8 +18,9 @@ pub type Offer = plain | marked
 
 pub type Lead {
   pub readonly has_started_again: Bool = false,
-  // The turns that this side had confirmed when the run began.
+  // What this side had confirmed when the run began.
   confirmed_turns: Size = 0,
+  pub readonly confirmed_digest: u64 = 0,
   // Whether it has heard no offer that it could take since it started again.
   pub readonly is_lost: Bool = false,
   is_listening: Bool = false,
@@ -24,15 +28,23 @@ pub type Lead {
   matched_bits: Size = 0,
   matched_round: Size = 0,
   has_heard_mark: Bool = false,
-  // Whether the other side is known to be a point behind.
+  // Whether the other side was a point behind, and hasn't been heard to catch up. This outlasts a
+  // run.
   pub readonly is_ahead: Bool = false,
 }
 
 // In their first run, the sides begin level.
 pub fn Lead.new() -> Lead { Lead {} }
 
-pub fn Lead.start_again(edit self, confirmed_turns: Size) {
-  self = Lead { has_started_again: true, confirmed_turns, is_lost: true, is_listening: true }
+pub fn Lead.start_again(edit self, confirmed_turns: Size, confirmed_digest: u64) {
+  self = Lead {
+    has_started_again: true,
+    confirmed_turns,
+    confirmed_digest,
+    is_lost: true,
+    is_listening: not @is_ahead,
+    is_ahead: @is_ahead,
+  }
 }
 
 // Returns how to offer a state in this round.

@@ -388,6 +388,7 @@ pub fn Side.confirmed(self) -> read Confirmed<C> {
 pub fn Side.is_agreed(self) -> Bool { @ending.is_agreed }
 
 // Begins a new run from what's confirmed, and drops any later turns. It may be called at any time.
+// A side that has found the other to be a point behind begins at that point instead.
 // Both sides need the same fresh key and the same budget, and then begin on the link together.
 // It refuses the key of the latest run, but doesn't remember older ones.
 pub fn Side.start_again(edit self, key: Key, budget: Size) fails SameKey {
@@ -397,14 +398,23 @@ pub fn Side.start_again(edit self, key: Key, budget: Size) fails SameKey {
     @settings == Settings { ..old @settings, key, budget } and @bits_used == 0
   }
 
-  // Nothing that was confirmed or agreed is lost, and the new run goes on from exactly there.
+  // Nothing that was confirmed or agreed is lost.
   claim identical(@history.confirmed, old @history.confirmed)
     and @is_agreed() == (old self).is_agreed()
+
+  // The new run goes on from exactly there, or from the point before if the other was behind.
   claim if succeeds {
-    @history.transcript.turns() == @history.confirmed.transcript.turns()
+    turns = if @lead.is_ahead {
+      @history.previous_turns
+    } else {
+      @history.confirmed.transcript.size
+    }
+
+    @history.transcript.turns() == @history.confirmed.transcript.turns()[..turns]
   }
 
-  claim if succeeds {
+  claim if @lead.is_ahead { old @lead.is_ahead }
+  claim if succeeds and not @lead.is_ahead {
     identical(@history.conversation, @history.confirmed.conversation)
   }
 
@@ -419,7 +429,6 @@ pub fn Side.start_again(edit self, key: Key, budget: Size) fails SameKey {
   @settings.budget = budget
   @history.start_again(key, @settings.stretch)
   @search = Search.new()
-  @lead.start_again(@history.transcript.size)
   @earlier_bits += @bits_used
   @bits_used = 0
   @round = 0
@@ -427,8 +436,14 @@ pub fn Side.start_again(edit self, key: Key, budget: Size) fails SameKey {
   @evidence = proof_only(Evidence { ..@evidence, matches: [], point_matches: [] })
   @bits_left_in_part = 0
   @point = Point.new(is_confirmed: true)
+
+  // A side that sends receipts has heard that the other has agreed too.
+  if @ending.message() is :receipt { @lead.note_caught_up() }
   @ending = Ending.new(is_agreed: @ending.is_agreed)
-  if @ending.is_agreed { @agreed_digest = @history.saved.latest().digest }
+  digest = @history.saved.latest().digest
+  if @ending.is_agreed { @agreed_digest = digest }
+  @lead.start_again(@history.transcript.size, digest)
+  if @lead.is_ahead { @history.return_to_previous_point(@settings.stretch) }
   @start_round()
 }
 
@@ -713,6 +728,9 @@ fn Side.read_offer(edit self) {
 
 // Returns true once the offers have shown that the other side is waiting at the previous point.
 fn Side.read_lead(edit self) -> Bool {
+  // If noise only looks like this offer, the next run finds out again.
+  if @lead.is_ahead and @heard_offer(@lead.confirmed_digest) is not none { @lead.note_caught_up() }
+
   if not @lead.is_in_doubt(@history.confirmed.transcript.size) { return false }
   previous = @history.previous_point(@settings.stretch) else return false
   offer = @heard_offer(previous.digest) else return false

@@ -478,3 +478,31 @@ test "if noise looks like an offer behind where a side started again, the other 
     expect end.cost().repeating <= 32 * 30
   }
 }
+
+test "level sides that noise has led to their previous point don't take each other to be behind" {
+  settings = Settings { key: [7; 16], budget: 100_000, stretch: 32, interval: each(1, 4) }
+  var first = Side.new(:first, chatter(1, 1000), settings)
+  var second = Side.new(:second, chatter(2, 1000), settings)
+  while first.confirmed().transcript.size < 256 {
+    pass_round(edit first, edit second, are_checks_flipped: false)
+  }
+
+  first.start_again([8; 16], 100_000)
+  second.start_again([8; 16], 100_000)
+  var misled = Stray { side: first, agreed_digest: 0 }
+  var deaf = Stray { side: second, agreed_digest: 0 }
+  for round in 0..9 {
+    deaf.hear_round(0, is_check_right: false)
+    offer_distance: OfferDistance? = if round == 8 { settings.interval } else { none }
+    misled.take_detour(Detour { offer_distance, is_check_right: false })
+  }
+
+  expect misled.side.history.transcript.size == misled.side.history.previous_turns
+  for _ in 0..each(0..10) {
+    pass_round(edit misled.side, edit deaf.side, are_checks_flipped: true)
+  }
+
+  misled.side.start_again([9; 16], 100_000)
+  deaf.side.start_again([9; 16], 100_000)
+  for end in [misled.side, deaf.side] { expect end.history.transcript.size == 256 }
+}

@@ -200,3 +200,58 @@ test "a side that starts again can still take all its turns again for a new side
   _ = both.run(_ => rng.chance(0.003))
   both.expect_finished()
 }
+
+test "runs that are empty or all noise don't make a side forget that it's ahead" {
+  var rng = random.new(each(0..10)), both = pair(1000, with_points)
+  both.lose_bit(464)
+  for _ in 0..6 {
+    both.start_again(edit rng, 0)
+    both.start_again(edit rng, 500)
+    _ = both.run(_ => rng.chance(0.5))
+    both.start_again(edit rng, 500)
+    _ = both.run_clean()
+  }
+
+  both.expect_finished()
+}
+
+test "wherever a run that catches up is cut short, the next costs no more than it has to" {
+  gap = Gap {
+    half_stretch: each(16, 64),
+    interval: each(1, 7),
+    shared_points: each(0, 1),
+    rest: each(100, 300),
+    is_first_ahead: each(true, false),
+  }
+
+  settings = gap.settings(check_bits: 32)
+  var rng = random.new(1), catching_up = gap.stopped(32)
+  later = max(catching_up.counts().0, catching_up.counts().1)
+  apart_bits = clean_bits(gap.turns_left(), settings) + 6 * round_bits(settings)
+  catching_up.start_again(edit rng, 1_000_000)
+  while catching_up.first.action() is not :stop {
+    for _ in 0..32 { catching_up.pass_bit() }
+    var both = copy catching_up
+    (firsts, seconds) = both.counts()
+    both.start_again(edit rng, 1_000_000)
+    var in_short_runs = copy both
+    bits = both.run_clean()
+    both.expect_finished()
+    expect bits <= apart_bits
+    if firsts == seconds and later < firsts < both.expected.size {
+      expect bits == clean_bits(both.expected.size - firsts, settings)
+    }
+
+    // Level sides take three runs. One more finds the gap, and one finds that it has closed.
+    _ = runs_to_finish(in_short_runs, edit rng, least_budget(gap, settings), 3 + 2)
+  }
+}
+
+test "sides that have caught up and taken leave only take leave again" {
+  var rng = random.new(1), both = pair(1000, without_points)
+  both.stop_apart(1000, is_first_ahead: each(true, false))
+  both.start_again(edit rng, 100_000)
+  _ = both.run_clean()
+  both.start_again(edit rng, 100_000)
+  expect both.run_clean() <= 400
+}

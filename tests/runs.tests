@@ -14,6 +14,8 @@ pub data Caller {
   turns: Transcript = Transcript.new(),
   state: Chatter,
   was_agreed: Bool = false,
+  // Whether it has begun a run with more confirmed than the other, and confirmed no more since.
+  has_been_ahead: Bool = false,
   // Each count of confirmed turns that it has been told, after the first.
   counts: List<Size> = [],
 }
@@ -27,6 +29,7 @@ pub fn Caller.ask(edit self, expected: [Bool], span: Int) {
     expect confirmed.transcript.bits() == expected[..@count()]
     expect confirmed.conversation.log == expected[..@count()]
     @counts.push(@count())
+    @has_been_ahead = false
     @turns = confirmed.transcript
     @state = confirmed.conversation
   }
@@ -43,7 +46,12 @@ fn Caller.start_again(edit self, key: Key, budget: Size) {
   @side.start_again(key, budget)
   expect @side.confirmed().transcript == @turns and @side.confirmed().conversation == @state
   expect @side.is_agreed() == was_agreed
-  expect @side.cost().total() == bits and @side.cost().conversation == @count()
+  expect @side.cost().total() == bits
+
+  // A side that has been ahead may begin at the point before.
+  previous = @counts.get(@counts.size - 2) else 0
+  held = @side.cost().conversation
+  expect held == @count() or (@has_been_ahead and held == previous)
 }
 
 // `span` is the turns in an interval, or in the whole conversation if points are off.
@@ -91,6 +99,8 @@ pub fn Run.pass_all(edit self, link: fn(Size, Bool) -> Bool) { @pass_until(1 << 
 pub fn Run.start_again(edit self, key: Key, budget: Size) {
   @first.start_again(key, budget)
   @second.start_again(key, budget)
+  if @first.count() > @second.count() { @first.has_been_ahead = true }
+  if @second.count() > @first.count() { @second.has_been_ahead = true }
   @bits = 0
 }
 
