@@ -288,11 +288,24 @@ pub fn History.previous_point(self, stretch: Size) -> read Checkpoint<C>? {
 // Rewinds to that point, for a side that has got no further. Noise didn't cause this, so it doesn't
 // count as stretches given up.
 pub fn History.return_to_previous_point(edit self, stretch: Size) {
-  require stretch > 0, @previous_point(stretch) is not none
+  require stretch > 0
 
   claim @transcript.size == @previous_turns and @new_turns() == 0
+  claim @transcript.turns() == (old @transcript).turns()[..@transcript.size]
+  claim @transcript.size + @turns_undone == old @transcript.size + old @turns_undone
+  claim @saved.position <= old @saved.position
+  claim @confirmed_turns_held == min(old @confirmed_turns_held, @transcript.size)
   claim @stretches_given_up.value == old @stretches_given_up.value
+  claim every key: Key {
+    if (old self).has_true_digests(key, stretch) { @has_true_digests(key, stretch) }
+  }
 
+  claim if (old self).has_true_positions(stretch) { @has_true_positions(stretch) }
+  claim every role: Role {
+    if (old self).has_true_states(role) { @has_true_states(role) }
+  }
+
+  if @previous_point(stretch) is none { panic("a side that's ahead keeps its previous point") }
   spec given_up = @stretches_given_up.value
   @rewind_to(@previous_turns / stretch)
   @floor = @saved.position
