@@ -131,3 +131,38 @@ test "starting again gives what's confirmed, as if the new key had been used all
     expect history.saved.get(position) == if is_kept { expected.saved.get(position) } else { none }
   }
 }
+
+type Move = go_on | back(Distance) | to_previous_point
+type Distance = Int where 1 <= it <= 4
+
+// A side offers to meet at its floor, and would panic if that had been thinned away.
+fn expect_floor_kept(moves: [Move]) {
+  var history = History.new(chatter(1, 1_000_000))
+  for _ in 0..2 {
+    history.hear_and_save(List.filled(8, false))
+    history.confirm()
+  }
+
+  history.start_again([8; 16], 8)
+  for move in moves {
+    match move {
+      :go_on => history.hear_and_save(List.filled(8, false))
+      :back(distance) => history.rewind_to(history.saved.position_back(distance))
+      :to_previous_point => if history.previous_point(8) is not none {
+        history.return_to_previous_point(8)
+      }
+    }
+
+    expect history.saved.get(history.floor) is not none
+  }
+}
+
+test "a previous point that was rewound over and saved again doesn't become the floor" {
+  expect_floor_kept([:back(2), :go_on, :to_previous_point, :go_on, :go_on])
+}
+
+test "wherever a history goes after starting again, it keeps the state at its floor" (
+  moves: List<Move>,
+) {
+  expect_floor_kept(moves)
+}
