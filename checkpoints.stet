@@ -53,6 +53,11 @@ pub fn Checkpoints.get(self, position: Size) -> read T? {
   if slot is some(kept) and kept.position == position { kept.value } else { @get_pinned(position) }
 }
 
+// Whether a position is safe from being thinned.
+pub fn Checkpoints.is_pinned(self, position: Size) -> Bool {
+  position == 0 or @get_pinned(position) is not none
+}
+
 fn Checkpoints.get_pinned(self, position: Size) -> read T? {
   pin = try @pinned.first_where(pin => pin.position == position)
   pin.value

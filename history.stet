@@ -277,11 +277,15 @@ pub fn History.rewind_to(edit self, position: Size) {
   @confirmed_turns_held = min(@confirmed_turns_held, checkpoint.turns)
 }
 
-// Returns the state that's saved where the point before the confirmed one fell, if there is one.
+// Returns the state at the point before the confirmed one, if it has been kept since starting
+// again. One that was saved there after a rewind could be wrong, or be dropped, so it couldn't be a
+// floor.
 pub fn History.previous_point(self, stretch: Size) -> read Checkpoint<C>? {
   require stretch > 0
 
-  kept = try @saved.get(@previous_turns / stretch)
+  position = @previous_turns / stretch
+  if not @saved.is_pinned(position) { return none }
+  kept = try @saved.get(position)
   if kept.turns == @previous_turns < @confirmed.transcript.size { kept } else { none }
 }
 
