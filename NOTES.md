@@ -1,7 +1,8 @@
 # Notes
 
 ## Open questions
-None. The owner has settled the earlier eight, whose answers are in README.md and below.
+The owner has settled the earlier eight, whose answers are in README.md and below.
+- **Should rule 16 also hold after other noise in the same run?** It doesn't. With a stretch of 32 and checks of 32, flip bit 204, counting from 0, and every 480th from 366: nothing is ever agreed. Only spacings of exactly five or seven rounds, in the second side's check, have been seen to do this. Mending it would change the bits of a side that's never started again. Decided here that rule 13 comes first, and the README gives the exception.
 
 ## Rules that must always hold
 1. On a clean link, I get exactly the conversation that I'd have had with no protection, and nothing is rewound.
@@ -19,6 +20,7 @@ None. The owner has settled the earlier eight, whose answers are in README.md an
 13. A side that's never started again sends the same bits as it did before the package could start again, and is no slower.
 14. However the sides came to be apart, clean runs finish with any budget of six rounds or more that would let level sides finish.
 15. On a clean link, catching up takes what a run from the earlier point would, and a few more rounds that don't grow with the interval. Level sides take exactly the bits of a new conversation of the remaining turns, unless they were apart and haven't both confirmed more since.
+16. If single flips at a steady spacing of five rounds or more are a run's only noise, they never stop the conversation, at any settings.
 
 ## Other rules
 - A flipped turn repeats its whole stretch, and the last stretch is padded to full length. The padding counts as checking.

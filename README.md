@@ -261,6 +261,13 @@ Beyond that, use a repair code. A side takes 3 to 6 ns for each bit. Besides its
 | 1 in 100 | 32 | 4 | 37% | 34% | 29% | 18% | 7% |
 | 1 in 50 | 32 | 4 | 14% | 13% | 11% | 6% | 2% |
 
+### Regular noise
+Those shares are for random flips. **Flips that keep time with the rounds can stop a conversation altogether,** at a rate that would otherwise cost little. With the defaults, one flip every 320 bits, in the last bit of a round, leaves both sides with nothing however long the budget is.
+
+**Single flips at a steady spacing of five rounds or more never stop a conversation,** at any settings, though they can make it several times longer. So if a flip comes every `spacing` bits, choose a `stretch` of at most `spacing / 5 - 2 * check_bits`. For 320 bits and checks of 8, that's 48. No settings are safe for a spacing of under 200 bits, which needs a repair code.
+
+That limit is for a run with no other noise. After other noise, flips that are exactly five or seven rounds apart, in the second side's check, can hold up the rest of the run, until you start again. If the link has both kinds, choose a stretch at which the spacing is neither.
+
 ## What's proved
 The proofs are for any conversation and any settings, with or without points. All but the first hold however often a side starts again. Those about two sides together are in proved.stet.
 
@@ -294,6 +301,7 @@ These are proved:
 - Sides that start again find each other and finish, even if one is a point ahead, has agreed alone or had been rewound. If they're level, failed rounds don't lead them behind where they started, and neither takes the other to be behind.
 - Catching up takes the rounds and the runs that "Starting again" gives, with any budget from the least one up, and after noisy runs.
 - Confirming a point and asking about it take no longer as the transcript grows. Ten million turns with a point after each stretch take about a third of a second.
+- Single flips at a steady spacing of five rounds or more don't stop the sides, even if they have to catch up.
 - A mismatch starts a long check again.
 - Once the link is clean, the sides meet and finish, at a cost in proportion to the noise, or to how far they'd been led apart. That includes noise that lets only one side confirm a point. The one exception is the noise at the very end that's described under "Using it".
 - A side only leaves once it has heard that the other has agreed, even in a long outage. It then leaves within 16 rounds, wherever noise has led it.

@@ -1,0 +1,70 @@
+// Tests of noise that keeps time with the rounds.
+
+import random
+import ../rewind { CheckBits, Interval, Settings }
+import ./pairs { Gap, Pair, pair, round_bits }
+import ./runs { without_points }
+
+fn flip_steadily(edit both: Pair, spacing: Size, place: Size) {
+  _ = both.run(at => at % spacing == place)
+}
+
+test "one flip in every five rounds doesn't stop a conversation, wherever it falls" {
+  stretch = each(32, 64, 128)
+  interval: Interval? = each(none, some(1), some(4))
+  round = stretch + 16
+  start = pair(1000, Settings { ..without_points, budget: 3000 * round, stretch, interval })
+  for place in 0..5 * round {
+    var both = copy start
+    flip_steadily(edit both, 5 * round, place)
+    both.expect_finished()
+  }
+}
+
+type Rounds = Int where 5 <= it <= 12
+
+// A flip in the second check does most harm, since only the first side can tell.
+test "flips five rounds or more apart stop neither new sides nor ones that have to catch up" (
+  gap: Gap,
+  check_bits: CheckBits,
+  rounds: Rounds,
+  seed: u32,
+) {
+  settings = Settings { ..gap.settings(check_bits), budget: 10_000_000 }
+  round = round_bits(settings)
+  var rng = random.new(seed), apart = gap.stopped(check_bits)
+  apart.start_again(edit rng, settings.budget)
+  spacing = rounds * round + each(0, rng.below(round))
+  place = rng.below(rounds) * round + each(round - 1, rng.below(round))
+  for start in [pair(gap.turns_left(), settings), apart] {
+    var both = copy start
+    flip_steadily(edit both, spacing, place)
+    both.expect_finished()
+  }
+}
+
+test "flips four rounds apart can stop a conversation, and a shorter stretch gets through them" {
+  var stopped = pair(1000, Settings { ..without_points, budget: 1_000_000 })
+  flip_steadily(edit stopped, 320, 79)
+  expect stopped.counts() == (0, 0)
+
+  // This is the longest stretch that the README's rule allows.
+  start = pair(1000, Settings { ..without_points, stretch: 48 })
+  for place in 0..320 {
+    var both = copy start
+    flip_steadily(edit both, 320, place)
+    both.expect_finished()
+  }
+}
+
+// NOTES.md has this as an open question.
+test "after other noise, flips that are exactly five rounds apart can hold up the rest of a run" {
+  settings = Settings { ..without_points, budget: 300_000, stretch: 32, check_bits: 32 }
+  var rng = random.new(1), both = pair(1000, settings)
+  _ = both.run(at => at == 204 or at % 480 == 366)
+  expect both.counts() == (0, 0)
+
+  both.start_again(edit rng, 300_000)
+  flip_steadily(edit both, 480, 366)
+  both.expect_finished()
+}
