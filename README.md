@@ -225,7 +225,7 @@ agreed on all 1000 turns
 - **The budget is for the new run alone,** and what was left of the old one lapses. The cost covers all the runs together, in success or failure. The role and the other settings stay.
 - **If both sides had confirmed the same turns, those aren't sent again.** On a clean link, the new run takes exactly the bits of a new conversation of the remaining turns. Sides that had both agreed stay agreed, and only take leave. The one exception is sides that were apart, and haven't both confirmed more since. If one hasn't heard that the other caught up, they may take as long as if they still were.
 - **If one side had confirmed more, it takes the extra turns again for the other.** That happens when only one heard the last long check, and includes a side that has agreed when the other hasn't. It stays confirmed or agreed meanwhile. The sides find this out by themselves, which on a clean link takes four rounds (five with a stretch under 64, and six under 44), however long the interval is. A short check that passes by chance adds a few. So budget for a run from the earlier point and 15 rounds more, or 30 with checks of under 8 bits. That's enough for 99 keys in 100.
-- **Short runs catch up too, if the budget is six rounds or more.** Any such budget that would let level sides finish will do, and a round is `stretch + 2 * check_bits` bits. The side that's ahead remembers it, and begins later runs at the other's point until it hears that the other has caught up. On a clean link that costs one or two more runs, and now and then another if a short check passes by chance. With under six rounds, sides that are apart may never finish.
+- **Short runs catch up too, if the budget is six rounds or more.** Any such budget that would let level sides finish will do, and a round is `stretch + 2 * check_bits` bits. The side that's ahead remembers it, and begins later runs at the other's point until it hears that the other has caught up. On a clean link that costs one or two more runs, and now and then a few more if short checks pass by chance. With under six rounds, sides that are apart may never finish.
 - **The call hashes all the confirmed turns with the new key,** so nothing in the new run rests on an old one. That takes about 2 ms for ten million turns.
 
 ## How it works

@@ -1,5 +1,5 @@
 // Checks that confirming a point and asking about it take no longer as the transcript grows, and
-// that a long conversation is quick to start again.
+// that a long conversation is quick to start again and to catch up.
 
 import rewind { Conversation, Settings, Side }
 
@@ -93,7 +93,39 @@ fn start_again_late() {
   }
 }
 
+fn catch_up_on_all() {
+  settings = Settings { key: [7; 16], budget: 20_000_000 }
+  var first = Side.new(:first, Walk { secret: 1 << 63 }, settings)
+  var second = Side.new(:second, Walk { secret: 0 }, settings)
+
+  // The second side agrees as it sends the last bit of its long check, and that bit is lost.
+  while not second.is_agreed() {
+    if first.action() is :send {
+      second.receive(first.send())
+    } else {
+      bit = second.send()
+      if not second.is_agreed() { first.receive(bit) }
+    }
+  }
+
+  // One run finds the gap, and the next has just the bits that a new conversation needs to agree.
+  start = Clock.monotonic()
+  for (key, budget) in [(u8(8), 6 * 80), (9, (turns / 64 + 2) * 80 - 16)] {
+    if first.is_agreed() { panic("the sides weren't apart") }
+    first.start_again([key; 16], budget)
+    second.start_again([key; 16], budget)
+    rewind.connect(edit first, edit second, (_, bit) => bit)
+  }
+
+  elapsed = Clock.monotonic() - start
+  Console.print("catching up on {turns} turns took {elapsed}")
+
+  if elapsed > 10s { panic("that's more than a few seconds") }
+  if first.finish().transcript != second.finish().transcript { panic("the turns are wrong") }
+}
+
 fn main() {
   ask_after_every_bit()
   start_again_late()
+  catch_up_on_all()
 }
