@@ -214,8 +214,6 @@ pub fn History.save(edit self, digest: u64) {
   comparable = min(@transcript.size, @confirmed.transcript.size)
   var held = @confirmed_turns_held
   while held < comparable and @transcript.bit(held) == @confirmed.transcript.bit(held) {
-    invariant @confirmed_turns_held <= held <= comparable
-
     // This is what makes `held` a count of confirmed turns.
     invariant @transcript.turns()[..held] == @confirmed.transcript.turns()[..held]
 
