@@ -39,7 +39,7 @@ The owner has settled the earlier eight, whose answers are in README.md and belo
 - In a failure's cost, `conversation` counts the turns that the side held at the time, which may be wrong ones. If it had been rewound behind a point, or had gone back to catch up, they may be fewer than it has confirmed.
 - A side that starts again while it's rewound behind what it has confirmed goes forward to that at once, unless it knows that it's ahead.
 - A side that has started again doesn't offer to meet behind where it started, until it has followed an offer there. So if both began with the same turns, noise only has them sent again if it happens to look like such an offer.
-- A side only believes that the other is a point behind on 64 bits of offers in a row, so noise alone never sends it back a whole interval.
+- A side only believes that the other is a point behind on 64 bits of offers in a row, so that a moment of noise doesn't cost a whole interval.
 - A side that's ahead begins each run at its previous point until it hears that the other has caught up: by going on from the later point together, by an offer of that point, or by a whole farewell. Runs in which it hears nothing don't make it forget.
 - Until a side that has started again hears an offer that it can take, it can't tell noise from being a point behind. So once four rounds have failed for each stretch that it has saved in that run, it only offers to meet where it started, and level sides then take those stretches again.
 - Whether a failure is `:out_of_budget` depends on the latest run alone.
