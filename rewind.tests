@@ -286,7 +286,7 @@ test "wherever a burst of up to ten rounds falls, both sides leave at a cost in 
   }
 }
 
-// No protocol can rule this out, as NOTES.md explains.
+// No protocol can rule this out, as the README explains.
 test "a side that misses every farewell and receipt stays until its budget ends, and succeeds" {
   var both = pair(96, Settings { key: [7; 16], budget: 100_000 })
   both.run(at => 4 * 80 <= at < 22 * 80 and is_hidden_flip(at, 1))

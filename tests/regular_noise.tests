@@ -57,7 +57,7 @@ test "flips four rounds apart can stop a conversation, and a shorter stretch get
   }
 }
 
-// NOTES.md has this as an open question.
+// The README warns of this.
 test "after other noise, flips that are exactly five rounds apart can hold up the rest of a run" {
   settings = Settings { ..without_points, budget: 300_000, stretch: 32, check_bits: 32 }
   var rng = random.new(1), both = pair(1000, settings)
