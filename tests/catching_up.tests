@@ -2,7 +2,7 @@
 
 import random
 import ../chatter { random_key }
-import ../rewind { CheckBits, Settings }
+import ../rewind { CheckBits, Cost, Settings }
 import ./pairs { Gap, Pair, clean_bits, pair, round_bits }
 import ./runs { Run, clean, is_firsts, run_for, with_points, without_points }
 
@@ -254,4 +254,49 @@ test "sides that have caught up and taken leave only take leave again" {
   _ = both.run_clean()
   both.start_again(edit rng, 100_000)
   expect both.run_clean() <= 400
+}
+
+// Starts both sides again, and returns the bits of a clean run.
+fn next_run(edit both: Pair, edit rng: random.Rng, budget: Size = 100_000) -> Size {
+  both.start_again(edit rng, budget)
+  both.run_clean()
+}
+
+test "a side that has heard a whole farewell knows that the other has caught up" {
+  var rng = random.new(each(0..10))
+  var both = pair(1000, Settings { ..without_points, check_bits: 32 })
+  both.lose_bit(2240)
+  expect not both.first.is_agreed() and both.second.is_agreed()
+  expect next_run(edit both, edit rng) == 3200 and both.is_agreed()
+
+  expect next_run(edit both, edit rng) == 384
+  both.expect_finished()
+  expect both.first.cost() == Cost { conversation: 1000, checking: 3695, repeating: 1128 }
+  expect both.second.cost() == Cost { conversation: 1000, checking: 3824, repeating: 1000 }
+}
+
+test "a side that has found that it's ahead begins its next run at its previous point" {
+  var rng = random.new(each(0..10)), both = pair(1000, Settings { ..with_points, check_bits: 32 })
+  both.lose_bit(704)
+  expect both.counts() == (0, 256)
+  expect next_run(edit both, edit rng, budget: 768) == 768 and both.counts() == (0, 256)
+
+  both.start_again(edit rng, 0)
+  expect both.counts() == (0, 256)
+  expect both.second.cost() == Cost { conversation: 0, checking: 960, repeating: 512 }
+
+  repeated = (both.first.cost().repeating, both.second.cost().repeating)
+  expect next_run(edit both, edit rng) == 3456
+  both.expect_finished()
+  expect (both.first.cost().repeating, both.second.cost().repeating) == repeated
+}
+
+test "a side that has agreed alone on no turns lets the other agree too" {
+  var rng = random.new(each(0..10)), both = pair(0, Settings { ..with_points, check_bits: 32 })
+  both.lose_bit(192)
+  expect not both.first.is_agreed() and both.second.is_agreed()
+  expect next_run(edit both, edit rng) == 640
+  both.expect_finished()
+  expect both.first.cost() == Cost { conversation: 0, checking: 831, repeating: 0 }
+  expect both.second.cost() == Cost { conversation: 0, checking: 832, repeating: 0 }
 }

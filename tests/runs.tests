@@ -132,6 +132,24 @@ pub fn is_firsts(at: Size, settings: Settings) -> Bool {
   }
 }
 
+// Two sides that stop when one has confirmed `count` turns, and the other has just missed that.
+pub fn stopped_apart(turns: Size, settings: Settings, count: Size, is_first_ahead: Bool) -> Run {
+  var run = run_for(turns, settings)
+  while run.first.count() < count and run.second.count() < count {
+    var next = copy run
+    next.pass_until(run.bits + settings.stretch, clean)
+    if next.first.count() < count {
+      run = next
+      run.pass_until(run.bits + 2 * settings.check_bits, clean)
+    } else {
+      run.pass_until(next.bits, (at, bit) => bit != (is_firsts(at, settings) == is_first_ahead))
+    }
+  }
+
+  expect (run.first.count() == count) == is_first_ahead and run.first.count() != run.second.count()
+  run
+}
+
 // Any settings with points on, and a conversation whose length may depend on what's said.
 pub data Trial {
   seed: u32,

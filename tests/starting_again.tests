@@ -4,7 +4,7 @@ import random
 import ../chatter { random_key }
 import ../weather { Forecast, arrival, weather_by_bit }
 import ../rewind { Cost, Key, SameKey, Settings }
-import ./runs { Run, Trial, clean, is_firsts, run_for, with_points, without_points }
+import ./runs { Run, Trial, clean, is_firsts, run_for, stopped_apart, with_points, without_points }
 
 const new_key: Key = [8; 16]
 
@@ -286,6 +286,16 @@ test "the latest key is refused, and a fresh one still works" {
   expect run.start_again(with_points.key, 100_000) succeeds
 }
 
+test "a refusal says that the key has to be fresh" {
+  var run = stopped_halfway()
+  run.first.side.start_again(with_points.key, 100_000) catch refusal {
+    expect "{refusal}" == "starting again needs a fresh key, and this is the latest run's"
+    return
+  }
+
+  expect false
+}
+
 // Returns the rest of a run's bits on a clean link.
 fn bits_to_come(take run: Run) -> List<Bool> {
   var rest = run, sent = List<Bool>()
@@ -304,24 +314,6 @@ test "a side that's refused in the middle of a run sends the same bits as if it 
   expect refused.first.side.start_again(with_points.key, 10) fails SameKey {}
   expect refused.second.side.start_again(with_points.key, 10) fails SameKey {}
   expect bits_to_come(refused) == bits_to_come(run)
-}
-
-// Two sides that stop when one has confirmed `count` turns, and the other has just missed that.
-fn stopped_apart(turns: Size, settings: Settings, count: Size, is_first_ahead: Bool) -> Run {
-  var run = run_for(turns, settings)
-  while run.first.count() < count and run.second.count() < count {
-    var next = copy run
-    next.pass_until(run.bits + settings.stretch, clean)
-    if next.first.count() < count {
-      run = next
-      run.pass_until(run.bits + 2 * settings.check_bits, clean)
-    } else {
-      run.pass_until(next.bits, (at, bit) => bit != (is_firsts(at, settings) == is_first_ahead))
-    }
-  }
-
-  expect (run.first.count() == count) == is_first_ahead and run.first.count() != run.second.count()
-  run
 }
 
 test "a side that's a point ahead, or has agreed alone, goes back just as far as the other needs" {
@@ -401,4 +393,25 @@ test "whatever the link did in earlier runs, no confirmed turn is lost, and a cl
 
   // This leaves room for a search, in which a few short checks may pass by chance.
   expect run.bits <= unharmed.bits + 100 * 2 * (trial.half_stretch + trial.check_bits)
+}
+
+// Inverts rounds 21 to 120, and the bits in `flips`.
+fn after_long_burst(has_started_again: Bool, flips: [Size]) -> Run {
+  var run = run_for(4096, Settings { ..without_points, stretch: 128, check_bits: 32 })
+  if has_started_again { run.start_again(new_key, 100_000) }
+  run.pass_all((at, bit) => bit != (3840 <= at < 23_040 or flips.has(at)))
+  run.expect_finished()
+  run
+}
+
+test "sides that have heard no offer since starting again go back to where they started" {
+  expect after_long_burst(has_started_again: false, flips: []).bits == 26_688
+  expect after_long_burst(has_started_again: true, flips: []).bits == 30_336
+}
+
+test "once they've heard an offer that they can take, a burst costs them what it costs new sides" {
+  run = after_long_burst(has_started_again: each(false, true), flips: [0, 192])
+  expect run.bits == 27_264
+  expect run.first.side.cost() == Cost { conversation: 4096, checking: 14_080, repeating: 9088 }
+  expect run.second.side.cost() == Cost { conversation: 4096, checking: 22_528, repeating: 640 }
 }
