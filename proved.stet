@@ -3,9 +3,11 @@
 
 import ./fingerprints { Key }
 import ./history { Conversation }
+import ./outcome { Agreement }
 import ./replay { ends_after, same_turns_are_unprotected, unprotected }
 import ./rewind { connect }
-import ./side { Agreement, Settings, Side, ample_budget, run_on_clean_link }
+import ./settings { Settings }
+import ./side { Side, ample_budget, run_on_clean_link }
 
 // Whether two sides were given the whole of the unprotected conversation, and its final states.
 spec fn are_right<A: Conversation, B: Conversation>(

@@ -23,6 +23,8 @@ pub module
 
 import ./fingerprints
 import ./history
+import ./outcome
+import ./settings
 import ./side
 import ./transcript
 
@@ -30,17 +32,17 @@ pub trait Conversation = history.Conversation
 pub type Side<C: Conversation> = side.Side<C>
 pub type Role = fingerprints.Role
 pub type Action = side.Action
-pub type Settings = side.Settings
+pub type Settings = settings.Settings
 pub type Key = fingerprints.Key
-pub type Stretch = side.Stretch
-pub type CheckBits = side.CheckBits
-pub type Interval = side.Interval
-pub type Agreement<C: Conversation> = side.Agreement<C>
+pub type Stretch = settings.Stretch
+pub type CheckBits = settings.CheckBits
+pub type Interval = settings.Interval
+pub type Agreement<C: Conversation> = outcome.Agreement<C>
 pub type Confirmed<C: Conversation> = history.Confirmed<C>
 pub type Transcript = transcript.Transcript
-pub type Cost = side.Cost
-pub type Failure = side.Failure
-pub type SameKey = side.SameKey
+pub type Cost = outcome.Cost
+pub type Failure = outcome.Failure
+pub type SameKey = outcome.SameKey
 
 // Runs two sides against each other in memory until both stop, to try out a conversation or its
 // settings. `link` is given each bit and its number, from 0, and returns the bit that arrives.

@@ -16,82 +16,15 @@ import ./evidence { Evidence, Match, bits_in, is_long_check, spells }
 import ./fingerprints { Heard, Key, Message, Purpose, Role, ShortChecks, digest_of, point_digest }
 import ./history { Confirmed, Conversation, Count, History }
 import ./lead { Lead, Offer }
+import ./outcome { Agreement, Cost, Failure, SameKey }
 import ./point { Point }
 import ./replay { both_end_together, ends_after, replayed }
 import ./search { Search }
+import ./settings { Settings }
 import ./transcript { Transcript, is_prefix }
-
-// Each side has half of a body, and a fingerprint of under 16 bits would match too often by chance.
-pub type Stretch = Int where 32 <= it <= 1 << 56 and it % 2 == 0
-
-// With fewer than 4 bits, wrong stretches would pass about as often as they could be taken back.
-// The two sides' checks share one 64-bit hash.
-pub type CheckBits = Int where 4 <= it <= 32
-
-// A number of stretches.
-pub type Interval = Int where it >= 1
-
-// Both sides need the same settings.
-pub data Settings {
-  // Picks the hashes. Use 16 fresh random bytes, which whoever causes the noise doesn't know.
-  key: Key,
-  // The most bits that may cross the link in one run, counting both directions.
-  budget: Size,
-  // The turns between checks.
-  stretch: Stretch = 64,
-  // The size of each side's short check.
-  check_bits: CheckBits = 8,
-  // The stretches between confirmed points. With none, nothing is confirmed until the end.
-  interval: Interval? = none,
-}
-
-// Whether a point falls after this many stretches, if the conversation goes on from there.
-spec fn Settings.has_point_at(self, position: Int) -> Bool {
-  @interval is some(interval) and position > 0 and position % interval == 0
-}
-
-// How many bits of a side's long check fit in one round.
-fn Settings.long_check_part(self) -> Size { min(@stretch / 2, 64) }
 
 // What the caller has to do for the next bit on the link.
 pub type Action = send | receive | stop
-
-// Where the bits on the link went, counting both directions and every run.
-pub data Cost {
-  // The turns that are in the transcript.
-  conversation: Size,
-  // Short checks, long checks, searches for a meeting point, and the filler in the last stretch.
-  checking: Size,
-  // The turns that were rewound, or dropped on starting again.
-  repeating: Size,
-}
-
-pub fn Cost.total(self) -> Int { @conversation + @checking + @repeating }
-
-// `conversation` is this side's state after the last turn of the transcript.
-pub data Agreement<C: Conversation> { transcript: Transcript, conversation: C, cost: Cost }
-
-// Why there's no agreed transcript, and what had been spent by then.
-pub type Failure = out_of_budget(Cost) | stopped_early(Cost)
-
-Failure is Shown {
-  fn text(self) -> Text {
-    match self {
-      :out_of_budget(cost) =>
-        "the budget ended after {cost.total()} bits in all, before the long checks agreed"
-      :stopped_early(cost) => "stopped after {cost.total()} bits, before the long checks agreed"
-    }
-  }
-}
-
-// A side was asked to start again with the key of its latest run.
-pub data SameKey {}
-
-SameKey is Shown {
-  fn text(self) -> Text {
-    "starting again needs a fresh key, and this is the latest run's"
-  }
-}
 
 type Part = body | first_check | second_check
 

@@ -3,7 +3,7 @@
 import random
 import siphash
 import ./chatter { Chatter, chatter, random_key, unprotected }
-import ./rewind { connect }
+import ./rewind { CheckBits, Interval, connect }
 
 test "a side keeps what it agreed on, even if it's then rewound" {
   settings = Settings { key: [7; 16], budget: 3_000_000, stretch: 32 }
