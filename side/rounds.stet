@@ -1,0 +1,195 @@
+part of side
+
+// The link's time is cut into rounds that all have the same shape, so two sides that disagree about
+// everything else still agree on who sends each bit:
+//
+//     | body: `stretch` bits, alternating | the first side's check | the second side's check |
+//
+// What a side puts in the body depends on its `Activity`. The round passes if the other side's
+// short check is what this side expected.
+
+type Part = body | first_check | second_check
+
+// What a side uses a round's body for. Each has its own check, so that a round only passes if both
+// sides were doing the same thing. Pausing is the long check of a point, and confirming is that of
+// the whole conversation.
+table Activity | check: Purpose {
+  talking      | :stretch_check
+  searching    | :meeting_check
+  pausing      | :point_check
+  confirming   | :ending_check
+}
+
+// Whether the next bit on the link is a turn of the conversation.
+fn Side.is_turn(self) -> Bool {
+  @part is :body and @activity is :talking and not @history.conversation.is_over()
+}
+
+fn Side.next_outgoing_bit(edit self) -> Bool {
+  bit = (@outgoing & 1) == 1
+  @outgoing >>= 1
+  bit
+}
+
+fn Side.count_bit(edit self) {
+  proved require @bits_used < @settings.budget and @fits_its_round()
+
+  claim @bits_used == old @bits_used + 1
+  claim if (old self).is_on_track() { @has_counted_bit(old self) }
+
+  @bits_used += 1
+  if @bits_left_in_part == 0 { @end_part() }
+}
+
+fn Side.end_part(edit self) {
+  proved require @bits_left_in_part == 0 and @fits_its_round()
+
+  claim if (old self).is_on_track() { @has_ended_part(old self) }
+
+  spec before = self
+  match @part {
+    :body => {
+      @end_body()
+      @start_check(:first_check)
+
+      // The proof is far quicker if it takes each part and activity alone.
+      prove if before.is_on_track() { @has_ended_part(before) } by { cases before.activity }
+    }
+    :first_check => {
+      @end_check()
+      @start_check(:second_check)
+
+      // As above.
+      prove if before.is_on_track() { @has_ended_part(before) }
+    }
+    :second_check => {
+      @end_check()
+      @end_round()
+      @start_round()
+
+      // As above.
+      prove if before.is_on_track() {
+        identical(
+          some(@pace()),
+          before.pace().after_part(@settings, before.history.conversation.is_over()),
+        )
+      } by {
+        cases before.activity
+      }
+
+      prove if before.is_on_track() { @has_ended_part(before) } by { cases before.activity }
+    }
+  }
+}
+
+fn Side.start_round(edit self) {
+  proved require @bits_left_in_part == 0 and @history.new_turns() == 0
+
+  claim if @activity is :pausing | :confirming { @has_swapped_hashes() }
+
+  @round += 1
+  @activity = @next_activity()
+  @is_round_failed = false
+  @part = :body
+  @bits_left_in_part = @settings.stretch
+  @heard = Heard.new()
+  @evidence = proof_only(Evidence { ..@evidence, round_start: @evidence.received.size })
+  @outgoing = match @activity {
+    :talking => 0
+    :searching => @offer()
+    :pausing => @point_check(@role, @point.message(@settings.long_check_part()))
+    :confirming => @long_check(@role, @ending.message())
+  }
+}
+
+fn Side.next_activity(self) -> Activity {
+  // Once both have agreed there's nothing to look for, and every round is a chance to say so.
+  if @ending.message() is :receipt { return :confirming }
+  if @search.is_needed() { return :searching }
+  if @history.conversation.is_over() { return :confirming }
+  if @is_at_point() and not @point.may_go_on { :pausing } else { :talking }
+}
+
+// Whether a point falls at the latest saved state, if the conversation goes on from there.
+fn Side.is_at_point(self) -> Bool {
+  claim result == @settings.has_point_at(@history.saved.position)
+
+  position = @history.saved.position
+  @settings.interval is some(interval) and position > 0 and position % interval == 0
+}
+
+fn Side.end_body(edit self) {
+  proved require @bits_left_in_part == 0 and @part is :body and @fits_its_round()
+
+  claim @fits_checks()
+  claim if (old self).is_on_track() { @has_ended_body(old self) }
+
+  // A side that has agreed listens whatever it's doing, since the other may be about to leave.
+  if @activity is :confirming or @ending.is_agreed { @read_long_check() }
+  if @activity is :searching { @read_offer() }
+  if @activity is :pausing { @read_point_check() }
+
+  // Turns can look like a long check by chance, so it's left to the short checks to fail the round.
+  if @activity is :talking and @is_at_point() and @point_reply() is not :mismatch {
+    @point.note_other_waiting()
+  }
+
+  @digest = match @activity {
+    :talking => @history.digest(@settings.key)
+    :searching | :pausing => @history.saved.latest().digest
+    :confirming => @final_digest()
+  }
+
+  @checks = fingerprints.short_checks(@settings.key, @digest, @round, @activity.check)
+}
+
+// A side that already knows that the round has failed spoils its check, so the other fails it too.
+fn Side.start_check(edit self, part: Part) {
+  proved require part is not :body and @fits_checks()
+
+  claim @fits_checks() and @part == part and @bits_left_in_part == @settings.check_bits
+
+  check = @checks.sent_by(@role)
+  @part = part
+  @bits_left_in_part = @settings.check_bits
+  @heard = Heard.new()
+  @outgoing = if @is_round_failed { ~check } else { check }
+}
+
+// The side that sent this check has heard nothing, and that matches anything.
+fn Side.end_check(edit self) {
+  if not @heard.matches(@checks.sent_by(@role.other())) { @is_round_failed = true }
+}
+
+fn Side.end_round(edit self) {
+  proved require @bits_left_in_part == 0 and @fits_checks()
+
+  claim @history.new_turns() == 0
+  claim @failed_rounds.value == old @failed_rounds.value + Int(old @is_round_failed)
+  claim if (old self).is_on_track() { @has_passed_round(old self) }
+
+  @ending.note_round(has_passed: not @is_round_failed)
+  if @is_round_failed {
+    @failed_rounds = proof_only(Count { value: @failed_rounds.value + 1 })
+    @search.note_failure()
+    if @activity is :talking { @history.rewind_to(@history.saved.position) }
+    return
+  }
+
+  match @activity {
+    :talking => {
+      @history.save(@digest)
+      @point = Point.new(@history.is_confirmed())
+      if @lead.is_ahead and @history.may_confirm() { @point.note_other_waiting() }
+      @evidence = proof_only(Evidence { ..@evidence, point_matches: [] })
+      @search.note_progress()
+    }
+    :searching => @search.note_meeting()
+    :pausing => {
+      @point.note_pass()
+      if @point.may_go_on { @lead.note_caught_up() }
+      @search.note_progress()
+    }
+    :confirming => @search.note_progress()
+  }
+}
