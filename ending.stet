@@ -51,8 +51,11 @@ pub fn Ending.new(is_agreed: Bool = false) -> Ending {
 // Returns what this side has to say in a round of the long check.
 pub fn Ending.message(self) -> Message {
   if not @is_agreed { return :long_check }
-  if @farewell_bits >= long_check_bits { :receipt } else { :farewell }
+  if @has_heard_farewell() { :receipt } else { :farewell }
 }
+
+// Whether this side has agreed, and then heard a whole farewell, so it knows that both have.
+pub fn Ending.has_heard_farewell(self) -> Bool { @is_agreed and @farewell_bits >= long_check_bits }
 
 // Takes in a reply of `bits` bits.
 pub fn Ending.note_reply(edit self, reply: Reply, bits: Size) {
@@ -75,7 +78,7 @@ pub fn Ending.note_rewind(edit self) { @matched_bits = 0 }
 
 pub fn Ending.note_round(edit self, has_passed: Bool) {
   if not @is_agreed { return }
-  if @message() is :receipt {
+  if @has_heard_farewell() {
     @rounds_waited += 1
     @may_leave = (@has_receipt_this_round and has_passed) or @rounds_waited >= max_rounds_waited
   } else if @farewell_bits_this_round > 0 {

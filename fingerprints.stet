@@ -30,6 +30,9 @@ pub type Purpose =
 // farewell comes from a side that needs no more rounds there.
 pub type Message = long_check | farewell | receipt
 
+// A marked offer comes from a side that has confirmed more than it offers. See catching_up.stet.
+pub type Mark = plain | marked
+
 pub const empty_digest: u64 = 0
 
 pub fn Role.other(self) -> Role {
@@ -114,6 +117,13 @@ pub fn long_check(key: Key, digest: u64, round: Size, message: Message, sender: 
   }
 }
 
+// Returns an offer to meet at the state with this digest.
+pub fn offer(key: Key, digest: u64, round: Size, mark: Mark, sender: Role) -> u64 {
+  // A fingerprint's label has no room for the mark.
+  subject = if mark is :marked { ~digest } else { digest }
+  fingerprint(key, subject, round, :offer, sender)
+}
+
 // The two checks that end a round. Only as many of their low bits are sent as the settings say.
 pub data ShortChecks { first: u32, second: u32 }
 
@@ -154,4 +164,11 @@ pub fn Heard.matches(self, fingerprint: u64) -> Bool {
   claim result == every at in 0..@size { has_bit(@bits, at) == has_bit(fingerprint, at) }
 
   (@bits ^ fingerprint).trailing_zeros() >= @size
+}
+
+// What a side has heard of the other's offer in a round.
+pub data HeardOffer { key: Key, round: Size, sender: Role, heard: Heard }
+
+pub fn HeardOffer.is_of(self, digest: u64, mark: Mark) -> Bool {
+  @heard.matches(offer(@key, digest, @round, mark, @sender))
 }

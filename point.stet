@@ -22,7 +22,10 @@ pub type Point {
 }
   claim if @may_go_on { @is_confirmed }
 
-pub fn Point.new(is_confirmed: Bool) -> Point { Point { is_confirmed, may_go_on: is_confirmed } }
+// A side goes straight on from a point that it confirmed earlier, unless it's told to wait there.
+pub fn Point.new(is_confirmed: Bool, must_wait: Bool = false) -> Point {
+  Point { is_confirmed, may_go_on: is_confirmed and not must_wait }
+}
 
 // Returns what this side has to say in a round that holds `bits` bits of the other's long check.
 pub fn Point.message(self, bits: Size) -> Message {

@@ -1,5 +1,7 @@
 // Decides when a side looks for a meeting point, and how far back.
 
+import ./checkpoints { Checkpoints }
+
 // Most failures are one flipped bit, which a plain retry mends sooner than a search would.
 const failures_before_search = 2
 
@@ -22,8 +24,15 @@ pub fn Search.is_needed(self) -> Bool { @failures_in_a_row >= failures_before_se
 // back, by 1, 2, 1, 4, 1, 2, 1, 8 and so on. The rest are of where the side is now, which is all
 // that's needed if the other side is merely ahead, or has just made a rewind that this one should
 // follow. Since near offers keep coming up, a long burst of noise needn't end in a long rewind.
-pub fn Search.distance(self) -> Size {
+fn Search.distance(self) -> Size {
   if @allowance == 0 { 0 } else { (1 << @allowance.trailing_zeros()) / 4 }
+}
+
+// Returns which saved position to offer. It doesn't go behind the floor, since the other side has
+// that state, or will offer an earlier one.
+pub fn Search.position_to_offer<T: Owned>(self, saved: Checkpoints<T>, floor: Size) -> Size {
+  back = max(saved.position_back(@distance()), floor)
+  if saved.position - back <= @allowance { back } else { saved.position }
 }
 
 // Whether the search has gone on for long enough to look this many stretches back.

@@ -11,11 +11,13 @@
 
 part side/clean_link, side/long_checks, side/rounds, side/searching, side/terms
 
+import ./catching_up { CatchUp }
 import ./ending { Ending, Reply }
 import ./evidence { Evidence, Match, bits_in, is_long_check, spells }
-import ./fingerprints { Heard, Key, Message, Purpose, Role, ShortChecks, digest_of, point_digest }
+import ./fingerprints {
+  Heard, HeardOffer, Key, Message, Purpose, Role, ShortChecks, digest_of, point_digest,
+}
 import ./history { Confirmed, Conversation, Count, History }
-import ./lead { Lead, Offer }
 import ./outcome { Agreement, Cost, Failure, SameKey }
 import ./point { Point }
 import ./replay { both_end_together, ends_after, replayed }
@@ -31,7 +33,7 @@ pub type Side<C: Conversation> {
   settings: Settings,
   history: History<C>,
   search: Search = Search.new(),
-  lead: Lead = Lead.new(),
+  catch_up: CatchUp = CatchUp.new(),
   // The bits of this run, and of all those before it.
   bits_used: Size = 0,
   earlier_bits: Size = 0,
@@ -250,7 +252,7 @@ pub fn Side.start_again(edit self, key: Key, budget: Size) fails SameKey {
 
   // The new run goes on from exactly there, or from the point before if the other was behind.
   claim if succeeds {
-    turns = if @lead.is_ahead {
+    turns = if @catch_up.is_ahead {
       @history.previous_turns
     } else {
       @history.confirmed.transcript.size
@@ -259,8 +261,8 @@ pub fn Side.start_again(edit self, key: Key, budget: Size) fails SameKey {
     @history.transcript.turns() == @history.confirmed.transcript.turns()[..turns]
   }
 
-  claim if @lead.is_ahead { old @lead.is_ahead }
-  claim if succeeds and not @lead.is_ahead {
+  claim if @catch_up.is_ahead { old @catch_up.is_ahead }
+  claim if succeeds and not @catch_up.is_ahead {
     identical(@history.conversation, @history.confirmed.conversation)
   }
 
@@ -282,14 +284,11 @@ pub fn Side.start_again(edit self, key: Key, budget: Size) fails SameKey {
   @evidence = proof_only(Evidence { ..@evidence, matches: [], point_matches: [] })
   @bits_left_in_part = 0
   @point = Point.new(is_confirmed: true)
-
-  // A side that sends receipts has heard that the other has agreed too.
-  if @ending.message() is :receipt { @lead.note_caught_up() }
-  @ending = Ending.new(is_agreed: @ending.is_agreed)
   digest = @history.saved.latest().digest
+  @catch_up = @catch_up.next_run(@history.transcript.size, digest, @ending)
+  @ending = Ending.new(is_agreed: @ending.is_agreed)
   if @ending.is_agreed { @agreed_digest = digest }
-  @lead.start_again(@history.transcript.size, digest)
-  if @lead.is_ahead { @history.return_to_previous_point(@settings.stretch) }
+  if @catch_up.is_ahead { @history.return_to_previous_point(@settings.stretch) }
   @start_round()
 }
 

@@ -104,7 +104,7 @@ fn Side.start_round(edit self) {
 
 fn Side.next_activity(self) -> Activity {
   // Once both have agreed there's nothing to look for, and every round is a chance to say so.
-  if @ending.message() is :receipt { return :confirming }
+  if @ending.has_heard_farewell() { return :confirming }
   if @search.is_needed() { return :searching }
   if @history.conversation.is_over() { return :confirming }
   if @is_at_point() and not @point.may_go_on { :pausing } else { :talking }
@@ -126,7 +126,7 @@ fn Side.end_body(edit self) {
 
   // A side that has agreed listens whatever it's doing, since the other may be about to leave.
   if @activity is :confirming or @ending.is_agreed { @read_long_check() }
-  if @activity is :searching { @read_offer() }
+  if @activity is :searching { @follow_offer() }
   if @activity is :pausing { @read_point_check() }
 
   // Turns can look like a long check by chance, so it's left to the short checks to fail the round.
@@ -179,15 +179,14 @@ fn Side.end_round(edit self) {
   match @activity {
     :talking => {
       @history.save(@digest)
-      @point = Point.new(@history.is_confirmed())
-      if @lead.is_ahead and @history.may_confirm() { @point.note_other_waiting() }
+      @point = Point.new(@history.is_confirmed(), @catch_up.must_wait(@history))
       @evidence = proof_only(Evidence { ..@evidence, point_matches: [] })
       @search.note_progress()
     }
     :searching => @search.note_meeting()
     :pausing => {
       @point.note_pass()
-      if @point.may_go_on { @lead.note_caught_up() }
+      if @point.may_go_on { @catch_up.note_going_on() }
       @search.note_progress()
     }
     :confirming => @search.note_progress()

@@ -1,9 +1,10 @@
+fn started_again() -> CatchUp { CatchUp.new().next_run(100, 0, Ending.new()) }
+
 // Returns the first of these rounds in which an offer sends a side to its previous point.
 fn round_of_return(rounds: [Size], bits: Size) -> Size? {
-  var lead = Lead.new()
-  lead.start_again(100, 0)
+  var catch_up = started_again()
   for round in rounds {
-    if lead.note_previous_point(:plain, round, bits) { return round }
+    if catch_up.count_offer(:plain, round, bits) is :go_to_previous_point { return round }
   }
 
   none
@@ -16,21 +17,19 @@ test "it takes 64 bits of offers in a row to send a side back" {
 }
 
 test "a side is only in doubt from starting again until it goes back or confirms more" {
-  var lead = Lead.new()
-  expect not lead.is_in_doubt(0)
-  lead.start_again(100, 0)
-  expect lead.is_in_doubt(100) and not lead.is_in_doubt(200)
-  for round in 3..=4 { _ = lead.note_previous_point(:plain, round, 32) }
-  expect lead.is_ahead and not lead.is_in_doubt(100)
+  expect not CatchUp.new().is_in_doubt(0)
+  var catch_up = started_again()
+  expect catch_up.is_in_doubt(100) and not catch_up.is_in_doubt(200)
+  for round in 3..=4 { _ = catch_up.count_offer(:plain, round, 32) }
+  expect catch_up.is_ahead and not catch_up.is_in_doubt(100)
 }
 
 test "a side that has confirmed more than it offers is never taken to be behind" {
   bits = each(16..=64)
-  var sender = Lead.new(), hearer = Lead.new(), round = each(3, 4)
-  sender.start_again(100, 0)
-  hearer.start_again(100, 0)
   has_confirmed_more = each(true, false)
-  while not hearer.note_previous_point(sender.offer(round, has_confirmed_more), round, bits) {
+  sender = started_again()
+  var hearer = started_again(), round = each(3, 4)
+  while hearer.count_offer(sender.mark_for(round, has_confirmed_more), round, bits) is :fail_round {
     round += 1
   }
 
