@@ -28,15 +28,13 @@ import ./transcript { Transcript, is_prefix }
 // What the caller has to do for the next bit on the link.
 pub type Action = send | receive | stop
 
-pub type Side<C: Conversation> {
-  role: Role,
-  settings: Settings,
-  history: History<C>,
-  search: Search = Search.new(),
-  catch_up: CatchUp = CatchUp.new(),
-  // The bits of this run, and of all those before it.
+// All that a side forgets when it starts again. Every run begins with these defaults.
+type Run {
   bits_used: Size = 0,
-  earlier_bits: Size = 0,
+  search: Search = Search.new(),
+  failed_rounds: ProofOnly<Count> = proof_only(Count {}),
+  // How far the long check of the latest saved state has got, if that's a point.
+  point: Point = Point.new(is_confirmed: true),
 
   round: Size = 0,
   activity: Activity = :talking,
@@ -49,14 +47,24 @@ pub type Side<C: Conversation> {
   digest: u64 = 0,
   checks: ShortChecks = ShortChecks { first: 0, second: 0 },
   is_round_failed: Bool = false,
-  failed_rounds: ProofOnly<Count> = proof_only(Count {}),
+}
 
-  // How far the long check of the latest saved state has got, if that's a point.
-  point: Point = Point.new(is_confirmed: true),
+pub type Side<C: Conversation> {
+  run: Run = Run {},
+
+  // A new run keeps these, apart from the key and the budget.
+  role: Role,
+  settings: Settings,
+  // The bits of all the runs before this one.
+  earlier_bits: Size = 0,
+
+  // Of these, it keeps what's confirmed, whether the side is ahead, and whether it has agreed.
+  history: History<C>,
+  catch_up: CatchUp = CatchUp.new(),
   ending: Ending = Ending.new(),
-  evidence: ProofOnly<Evidence>,
   // The digest of the whole conversation, once that's agreed.
   agreed_digest: u64? = none,
+  evidence: ProofOnly<Evidence>,
 }
   claim every method {
     @role == old @role and identical(@history.start(), (old @history).start())
@@ -74,7 +82,7 @@ pub type Side<C: Conversation> {
   }
   // While a side has one key, its rounds never count back, so it can't be played an earlier one.
   claim every method {
-    if @settings.key == old @settings.key { @round >= old @round }
+    if @settings.key == old @settings.key { @run.round >= old @run.round }
   }
   claim every method except [receive] { @evidence.received == old @evidence.received }
   // Turns are only ever confirmed with the key of the present run.
@@ -84,11 +92,11 @@ pub type Side<C: Conversation> {
         and @history.confirmed.transcript.size == old @history.confirmed.transcript.size
         and @ending.is_agreed == old @ending.is_agreed)
   }
-  claim @bits_used <= @settings.budget
+  claim @run.bits_used <= @settings.budget
   claim (@agreed_digest is not none) == @ending.is_agreed
   // In each run, a side gives up at most one saved stretch for each round that has failed, apart
   // from returning to its previous point.
-  claim @history.stretches_given_up.value + @search.allowance <= @failed_rounds.value
+  claim @history.stretches_given_up.value + @run.search.allowance <= @run.failed_rounds.value
   // A digest is always that of the whole transcript up to its point.
   claim @history.has_true_digests(@settings.key, @settings.stretch)
   // Whatever was rewound, the conversation is in the state that the transcript leads to.
@@ -104,18 +112,18 @@ pub type Side<C: Conversation> {
       and @has_heard(@evidence.matches, @history.saved.latest().digest)
       and (@evidence.matches.is_empty() or @history.saved.latest().conversation.is_over())
   }
-  claim every part in @evidence.matches { part.round <= @round }
+  claim every part in @evidence.matches { part.round <= @run.round }
   // The same goes for a point.
   claim @ending.is_agreed
     or @history.confirmed.transcript.size == 0
     or @has_point_check_of(@history.confirmed.transcript)
-  claim @point.is_confirmed
-    or (@point.matched_bits <= bits_in(@evidence.point_matches)
+  claim @run.point.is_confirmed
+    or (@run.point.matched_bits <= bits_in(@evidence.point_matches)
       and @has_heard(@evidence.point_matches, point_digest(@history.saved.latest().digest)))
-  claim every part in @evidence.point_matches { part.round <= @round }
+  claim every part in @evidence.point_matches { part.round <= @run.round }
   claim @history.has_confirmed_stretches(@settings.stretch)
   claim @history.has_true_positions(@settings.stretch) and @history.new_turns() <= @settings.stretch
-  claim if @point.is_confirmed {
+  claim if @run.point.is_confirmed {
     @history.confirmed_turns_held == @history.saved.latest().turns
   }
   // A side takes no turn past a point that it hasn't confirmed.
@@ -125,10 +133,10 @@ pub type Side<C: Conversation> {
     }
   }
   // When no bits are left, the side is on its way to the next part.
-  claim @bits_left_in_part == 0 or @fits_its_round()
+  claim @run.bits_left_in_part == 0 or @fits_its_round()
 
 pub fn Side.new(role: Role, take conversation: C, settings: Settings) -> Side<C> {
-  claim result.bits_used == 0 and result.settings == settings and not result.ending.is_agreed
+  claim result.run.bits_used == 0 and result.settings == settings and not result.ending.is_agreed
   claim result.role == role and result.evidence.received.is_empty()
   claim result.evidence.confirming_key == settings.key
   claim result.earlier_bits == 0 and result.history.saved.pins() == 0
@@ -147,14 +155,14 @@ pub fn Side.new(role: Role, take conversation: C, settings: Settings) -> Side<C>
 
 // Says what to do next. Once this is `:stop`, call `finish` or `start_again`.
 pub fn Side.action(self) -> Action {
-  claim if @bits_used == @settings.budget { result is :stop }
+  claim if @run.bits_used == @settings.budget { result is :stop }
 
   // A side never gives up while it has bits left.
-  claim if result is :stop { @ending.is_agreed or @bits_used == @settings.budget }
+  claim if result is :stop { @ending.is_agreed or @run.bits_used == @settings.budget }
 
-  if @ending.may_leave or @bits_used >= @settings.budget { return :stop }
-  is_firsts_bit = match @part {
-    :body => (@bits_left_in_part & 1) == 0
+  if @ending.may_leave or @run.bits_used >= @settings.budget { return :stop }
+  is_firsts_bit = match @run.part {
+    :body => (@run.bits_left_in_part & 1) == 0
     :first_check => true
     :second_check => false
   }
@@ -166,16 +174,16 @@ pub fn Side.action(self) -> Action {
 pub fn Side.send(edit self) -> Bool {
   require @action() is :send
 
-  claim @bits_used == old @bits_used + 1
+  claim @run.bits_used == old @run.bits_used + 1
   claim if (old self).is_on_track() {
     @has_followed(old self, result) and (old self).is_due_from(@role, result)
   }
 
-  prove if @is_turn() and @bits_left_in_part > 0 { @history.is_turn_of(@role) }
-  prove (@bits_left_in_part & 1) == @bits_left_in_part % 2 and @settings.stretch % 2 == 0
+  prove if @is_turn() and @run.bits_left_in_part > 0 { @history.is_turn_of(@role) }
+  prove (@run.bits_left_in_part & 1) == @run.bits_left_in_part % 2 and @settings.stretch % 2 == 0
   spec before = self
   bit = if @is_turn() { @history.say() } else { @next_outgoing_bit() }
-  @bits_left_in_part -= 1
+  @run.bits_left_in_part -= 1
   proof if before.is_on_track() and before.is_hashing() { sending_keeps_track(before, self) }
   @count_bit()
   bit
@@ -185,19 +193,19 @@ pub fn Side.send(edit self) -> Bool {
 pub fn Side.receive(edit self, bit: Bool) {
   require @action() is :receive
 
-  claim @bits_used == old @bits_used + 1
+  claim @run.bits_used == old @run.bits_used + 1
   claim @evidence.received == old @evidence.received + [bit]
   claim if (old self).is_on_track() and (old self).is_due_from(@role.other(), bit) {
     @has_followed(old self, bit)
   }
 
-  prove if @is_turn() and @bits_left_in_part > 0 { @history.is_turn_of(@role.other()) }
-  prove (@bits_left_in_part & 1) == @bits_left_in_part % 2 and @settings.stretch % 2 == 0
+  prove if @is_turn() and @run.bits_left_in_part > 0 { @history.is_turn_of(@role.other()) }
+  prove (@run.bits_left_in_part & 1) == @run.bits_left_in_part % 2 and @settings.stretch % 2 == 0
   spec before = self
   if @is_turn() { @history.hear(bit) }
-  @heard.push(bit)
+  @run.heard.push(bit)
   @evidence = proof_only(Evidence { ..@evidence, received: @evidence.received + [bit] })
-  @bits_left_in_part -= 1
+  @run.bits_left_in_part -= 1
   proof if before.is_on_track() and before.is_hashing() and before.is_due_from(@role.other(), bit) {
     hearing_keeps_track(before, self, bit)
   }
@@ -243,7 +251,7 @@ pub fn Side.start_again(edit self, key: Key, budget: Size) fails SameKey {
   claim fails == (key == old @settings.key)
   claim if fails { identical(self, old self) }
   claim if succeeds {
-    @settings == Settings { ..old @settings, key, budget } and @bits_used == 0
+    @settings == Settings { ..old @settings, key, budget } and @run.bits_used == 0
   }
 
   // Nothing that was confirmed or agreed is lost.
@@ -267,7 +275,7 @@ pub fn Side.start_again(edit self, key: Key, budget: Size) fails SameKey {
   }
 
   // No bit or turn goes missing from the cost.
-  claim @earlier_bits + @bits_used == old @earlier_bits + old @bits_used
+  claim @earlier_bits + @run.bits_used == old @earlier_bits + old @run.bits_used
   claim @history.transcript.size + @history.turns_undone
     == old @history.transcript.size + old @history.turns_undone
 
@@ -275,19 +283,16 @@ pub fn Side.start_again(edit self, key: Key, budget: Size) fails SameKey {
 
   @settings.key = key
   @settings.budget = budget
+  @earlier_bits += @run.bits_used
+  @run = Run {}
+
   @history.start_again(key, @settings.stretch)
-  @search = Search.new()
-  @earlier_bits += @bits_used
-  @bits_used = 0
-  @round = 0
-  @failed_rounds = proof_only(Count {})
-  @evidence = proof_only(Evidence { ..@evidence, matches: [], point_matches: [] })
-  @bits_left_in_part = 0
-  @point = Point.new(is_confirmed: true)
   digest = @history.saved.latest().digest
   @catch_up = @catch_up.next_run(@history.transcript.size, digest, @ending)
   @ending = Ending.new(is_agreed: @ending.is_agreed)
   if @ending.is_agreed { @agreed_digest = digest }
+  @evidence = proof_only(Evidence { ..@evidence, matches: [], point_matches: [] })
+
   if @catch_up.is_ahead { @history.return_to_previous_point(@settings.stretch) }
   @start_round()
 }
@@ -295,11 +300,11 @@ pub fn Side.start_again(edit self, key: Key, budget: Size) fails SameKey {
 // Returns the agreed transcript. It may be called at any time, such as when the link is lost.
 pub fn Side.finish(take self) -> Agreement<C> fails Failure {
   claim fails == not (old self).is_agreed()
-  claim if not old @ending.is_agreed and old @bits_used == old @settings.budget {
+  claim if not old @ending.is_agreed and old @run.bits_used == old @settings.budget {
     fails :out_of_budget(_)
   }
 
-  claim if not old @ending.is_agreed and old @bits_used < old @settings.budget {
+  claim if not old @ending.is_agreed and old @run.bits_used < old @settings.budget {
     fails :stopped_early(_)
   }
 
@@ -311,13 +316,17 @@ pub fn Side.finish(take self) -> Agreement<C> fails Failure {
 
   claim if succeeds { (old self).has_long_check_of(result.transcript) }
   claim if succeeds {
-    result.cost.total() == old @earlier_bits + old @bits_used
+    result.cost.total() == old @earlier_bits + old @run.bits_used
       and result.cost.conversation == result.transcript.size
   }
 
   cost = @cost()
   if not @is_agreed() {
-    fail if @bits_used >= @settings.budget { :out_of_budget(cost) } else { :stopped_early(cost) }
+    fail if @run.bits_used >= @settings.budget {
+      :out_of_budget(cost)
+    } else {
+      :stopped_early(cost)
+    }
   }
 
   agreed = @history.into_confirmed()
@@ -326,10 +335,10 @@ pub fn Side.finish(take self) -> Agreement<C> fails Failure {
 
 // Returns what has been spent so far, in all the runs together.
 pub fn Side.cost(self) -> Cost {
-  claim result.total() == @earlier_bits + @bits_used
+  claim result.total() == @earlier_bits + @run.bits_used
 
   turns_taken = @history.transcript.size + @history.turns_undone
   kept = if @is_agreed() { @confirmed().transcript.size } else { @history.transcript.size }
-  checking = @earlier_bits + @bits_used - turns_taken
+  checking = @earlier_bits + @run.bits_used - turns_taken
   Cost { conversation: kept, checking, repeating: turns_taken - kept }
 }

@@ -32,7 +32,7 @@ test "a side that noise has rewound after it agreed still hears that the other i
 
   for end in [first, second] {
     // After the noise, one receipt makes up the farewell, and it takes a round to answer that.
-    expect end.bits_used == (25 + 1 + 1) * 48
+    expect end.run.bits_used == (25 + 1 + 1) * 48
     agreement = end.finish()
     expect agreement.transcript.bits() == unprotected(a, b)
     expect agreement.conversation.log == unprotected(a, b)
@@ -95,7 +95,7 @@ fn expect_cheap_burst(seed: u32) -> Int {
   var wrong_saves = 0
   while first.action() is not :stop and second.action() is not :stop {
     positions = [first.history.saved.position, second.history.saved.position]
-    is_flipped = start <= first.bits_used < start + length and rng.chance(0.5)
+    is_flipped = start <= first.run.bits_used < start + length and rng.chance(0.5)
     pass_bit(edit first, edit second, is_flipped)
     wrong_saves += Int(first.has_saved_wrong(positions[0], expected))
     wrong_saves += Int(second.has_saved_wrong(positions[1], expected))
@@ -103,7 +103,7 @@ fn expect_cheap_burst(seed: u32) -> Int {
 
   // One side has left, and the other's bits count too.
   connect(edit first, edit second, (_, bit) => bit)
-  bits_used = max(first.bits_used, second.bits_used)
+  bits_used = max(first.run.bits_used, second.run.bits_used)
 
   // A stretch that passes by chance leads the sides apart, which can cost 20 rounds to mend.
   expect bits_used <= (60 + 9 + 9 + 20 * wrong_saves) * 48 + 2 * length
@@ -148,7 +148,7 @@ test "bits of long check that matched before a rewind don't count after it" {
     pass_round(edit first, edit second, are_checks_flipped: true)
   }
 
-  while first.activity is not :confirming {
+  while first.run.activity is not :confirming {
     pass_round(edit first, edit second, are_checks_flipped: false)
   }
 
@@ -197,7 +197,7 @@ fn stray(
 
   var first = Side.new(:first, chatter(1, 8 * settings.stretch), settings)
   var second = Side.new(:second, chatter(2, 8 * settings.stretch), settings)
-  while not first.ending.is_agreed or first.part is not :body {
+  while not first.ending.is_agreed or first.run.part is not :body {
     pass_bit(edit first, edit second, is_flipped: false)
   }
 
@@ -208,23 +208,23 @@ fn stray(
 // What the other side would send for this message, in the round that's about to start.
 fn Stray.body_for(self, message: Message) -> u64 {
   key = @side.settings.key
-  fingerprints.long_check(key, @agreed_digest, @side.round, message, @side.role.other())
+  fingerprints.long_check(key, @agreed_digest, @side.run.round, message, @side.role.other())
 }
 
 // Gives the side a round with this body, and with a short check that matches or doesn't.
 fn Stray.hear_round(edit self, body: u64, is_check_right: Bool) {
-  round = @side.round
-  while @side.round == round and @side.action() is not :stop {
+  round = @side.run.round
+  while @side.run.round == round and @side.action() is not :stop {
     if @side.action() is :send {
       _ = @side.send()
       continue
     }
 
-    if @side.part is :body {
-      at = (@side.settings.stretch - @side.bits_left_in_part) / 2
+    if @side.run.part is :body {
+      at = (@side.settings.stretch - @side.run.bits_left_in_part) / 2
       @side.receive(at < 64 and ((body >> at) & 1) == 1)
     } else {
-      bit = ((@side.checks.sent_by(@side.role.other()) >> @side.heard.size) & 1) == 1
+      bit = ((@side.run.checks.sent_by(@side.role.other()) >> @side.run.heard.size) & 1) == 1
       @side.receive(bit == is_check_right)
     }
   }
@@ -268,7 +268,7 @@ fn Stray.take_detour(edit self, detour: Detour) {
     saved = @side.history.saved
     offered = saved.get(saved.position_back(distance)) else panic("that position is saved")
     key = @side.settings.key
-    fingerprints.fingerprint(key, offered.digest, @side.round, :offer, @side.role.other())
+    fingerprints.fingerprint(key, offered.digest, @side.run.round, :offer, @side.role.other())
   })
 
   @hear_round(body else 0, detour.is_check_right)
@@ -366,7 +366,7 @@ test "turns that look like the long check of the point before them cost nothing"
 
   script = Script { turns: List.filled(32, false) + lookalike + [true] }
   var first = Side.new(:first, script, settings), second = Side.new(:second, script, settings)
-  while first.bits_used < 5 * 48 + 32 {
+  while first.run.bits_used < 5 * 48 + 32 {
     if first.action() is :send {
       second.receive(first.send())
     } else {
@@ -374,7 +374,7 @@ test "turns that look like the long check of the point before them cost nothing"
     }
   }
 
-  expect first.activity is :talking and not first.point.may_go_on
+  expect first.run.activity is :talking and not first.run.point.may_go_on
   connect(edit first, edit second, (_, bit) => bit)
   expect first.finish().cost == Cost { conversation: 65, checking: 20 * 48 - 65, repeating: 0 }
 }
@@ -444,7 +444,7 @@ test "if noise looks like an offer behind where a side started again, the other 
   var rng = random.new(1)
   while first.confirmed().transcript.size < 32 * 300 {
     pass_round(edit first, edit second, are_checks_flipped: false)
-    if first.point.is_confirmed {
+    if first.run.point.is_confirmed {
       key = random_key(edit rng)
       first.start_again(key, 1_000_000)
       second.start_again(key, 1_000_000)

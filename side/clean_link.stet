@@ -37,7 +37,7 @@ internal fn run_on_clean_link<A: Conversation, B: Conversation>(
     invariant first.settings == settings
     invariant identical(first.history.start(), a) and identical(second.history.start(), b)
     invariant are_in_step(first, second) and first.pace().is_punctual(settings, turns)
-    decreases settings.budget - first.bits_used
+    decreases settings.budget - first.run.bits_used
 
     proof both_end_together(a, b, turns, first.history.transcript.turns())
     spec before = first.pace()
@@ -90,7 +90,7 @@ spec fn are_in_step<A: Conversation, B: Conversation>(a: Side<A>, b: Side<B>) ->
 proof fn hashes_agree<A: Conversation, B: Conversation>(a: Side<A>, b: Side<B>) {
   require are_in_step(a, b)
 
-  claim if a.is_hashing() and a.bits_left_in_part > 0 {
+  claim if a.is_hashing() and a.run.bits_left_in_part > 0 {
     every sender: Role { a.hash_from(sender) == b.hash_from(sender) }
   }
 }
@@ -111,14 +111,14 @@ spec data Pace {
 
 spec fn Side.pace(self) -> Pace {
   Pace {
-    bits_used: @bits_used,
+    bits_used: @run.bits_used,
     turns: @history.transcript.size,
     position: @history.saved.position,
-    round: @round,
-    activity: @activity,
-    part: @part,
-    bits_left: @bits_left_in_part,
-    point: if @activity is :pausing { some(@point) } else { none },
+    round: @run.round,
+    activity: @run.activity,
+    part: @run.part,
+    bits_left: @run.bits_left_in_part,
+    point: if @run.activity is :pausing { some(@run.point) } else { none },
     ending: @ending,
   }
 }
@@ -273,7 +273,7 @@ spec fn Side.has_followed(self, before: Side<C>, bit: Bool) -> Bool {
 }
 
 spec fn Side.has_counted_bit(self, before: Side<C>) -> Bool {
-  counted = Pace { ..before.pace(), bits_used: before.bits_used + 1 }
+  counted = Pace { ..before.pace(), bits_used: before.run.bits_used + 1 }
   is_over = before.history.conversation.is_over()
   @is_on_track()
     and identical(
@@ -292,38 +292,38 @@ spec fn Side.has_ended_part(self, before: Side<C>) -> Bool {
 
 spec fn Side.has_ended_body(self, before: Side<C>) -> Bool {
   bits = @settings.long_check_part()
-  not @is_round_failed
-    and @checks == @due_checks()
+  not @run.is_round_failed
+    and @run.checks == @due_checks()
     and @history.may_confirm()
     and @history.turns_undone == 0
     and @history.transcript.turns() == before.history.transcript.turns()
     and @history.saved.position == before.history.saved.position
-    and identical(@search, before.search)
+    and identical(@run.search, before.run.search)
     and @holds_what_it_agreed()
-    and (if @activity is :confirming {
+    and (if @run.activity is :confirming {
       identical(some(@ending), after_clean_reply(before.ending, bits))
     } else {
       identical(@ending, before.ending)
     })
-    and (@activity is not :pausing
-      or (identical(some(@point), after_clean_point_reply(before.point, bits))
-        and not @point.may_go_on))
+    and (@run.activity is not :pausing
+      or (identical(some(@run.point), after_clean_point_reply(before.run.point, bits))
+        and not @run.point.may_go_on))
 }
 
 spec fn Side.has_passed_round(self, before: Side<C>) -> Bool {
   identical(some(@ending), after_clean_round(before.ending))
-    and not @search.is_needed()
+    and not @run.search.is_needed()
     and @history.may_confirm()
     and @history.turns_undone == 0
     and @history.transcript.turns() == before.history.transcript.turns()
-    and @history.saved.position == before.history.saved.position + Int(@activity is :talking)
+    and @history.saved.position == before.history.saved.position + Int(@run.activity is :talking)
     and @history.conversation.is_over() == before.history.conversation.is_over()
     and @holds_what_it_agreed()
-    and match @activity {
-      :talking => identical(@point, Point.new(is_confirmed: false))
-      :pausing => @point.may_go_on
-          == (before.point.is_confirmed and before.point.has_heard_farewell)
-        and (@point.may_go_on or identical(@point, before.point))
+    and match @run.activity {
+      :talking => identical(@run.point, Point.new(is_confirmed: false))
+      :pausing => @run.point.may_go_on
+          == (before.run.point.is_confirmed and before.run.point.has_heard_farewell)
+        and (@run.point.may_go_on or identical(@run.point, before.run.point))
       :searching | :confirming => true
     }
 }
@@ -331,7 +331,7 @@ spec fn Side.has_passed_round(self, before: Side<C>) -> Bool {
 // Whether a side that has agreed is still where it did so.
 spec fn Side.holds_what_it_agreed(self) -> Bool {
   digest = @agreed_digest else return true
-  @activity is :confirming
+  @run.activity is :confirming
     and @history.conversation.is_over()
     and @history.confirmed.transcript.turns() == @history.transcript.turns()
     and digest == @history.saved.latest().digest
@@ -339,37 +339,37 @@ spec fn Side.holds_what_it_agreed(self) -> Bool {
 
 // Whether all that a side has heard is what a side that's in step with it would have sent.
 spec fn Side.is_on_track(self) -> Bool {
-  not @is_round_failed
-    and not @search.is_needed()
-    and @activity is not :searching
+  not @run.is_round_failed
+    and not @run.search.is_needed()
+    and @run.activity is not :searching
     and @history.turns_undone == 0
     and @history.may_confirm()
-    and (@activity is not :pausing or not @point.may_go_on)
-    and @bits_left_in_part
-      <= (if @part is :body { @settings.stretch } else { @settings.check_bits })
+    and (@run.activity is not :pausing or not @run.point.may_go_on)
+    and @run.bits_left_in_part
+      <= (if @run.part is :body { @settings.stretch } else { @settings.check_bits })
     and @holds_what_it_agreed()
-    and (@part is :body or @checks == @due_checks())
+    and (@run.part is :body or @run.checks == @due_checks())
     and (not @is_hashing() or @has_swapped_hashes())
 }
 
 spec fn Side.due_checks(self) -> ShortChecks {
   digest = digest_of(@settings.key, @settings.stretch, @history.transcript.turns())
-  fingerprints.short_checks(@settings.key, digest, @round, @activity.check)
+  fingerprints.short_checks(@settings.key, digest, @run.round, @run.activity.check)
 }
 
-spec fn Side.is_hashing(self) -> Bool { @part is not :body or @activity is not :talking }
+spec fn Side.is_hashing(self) -> Bool { @run.part is not :body or @run.activity is not :talking }
 
 spec fn Side.has_swapped_hashes(self) -> Bool {
-  @heard.size == min(@bits_from(@role.other()), 64)
-    and is_start_of(@heard, @hash_from(@role.other()))
-    and @outgoing == rest_of(@hash_from(@role), @bits_from(@role))
+  @run.heard.size == min(@bits_from(@role.other()), 64)
+    and is_start_of(@run.heard, @hash_from(@role.other()))
+    and @run.outgoing == rest_of(@hash_from(@role), @bits_from(@role))
 }
 
 // The hash that a side sends in this part of the round.
 spec fn Side.hash_from(self, sender: Role) -> u64 {
-  if @part is not :body { return @checks.sent_by(sender) }
-  if @activity is :pausing {
-    return @point_check(sender, @point.message(@settings.long_check_part()))
+  if @run.part is not :body { return @run.checks.sent_by(sender) }
+  if @run.activity is :pausing {
+    return @point_check(sender, @run.point.message(@settings.long_check_part()))
   }
 
   @long_check(sender, @ending.message())
@@ -377,12 +377,12 @@ spec fn Side.hash_from(self, sender: Role) -> u64 {
 
 // How many bits a side has sent in this part of the round.
 spec fn Side.bits_from(self, sender: Role) -> Int {
-  if @part is :body {
-    return (@settings.stretch - @bits_left_in_part + Int(sender is :first)) / 2
+  if @run.part is :body {
+    return (@settings.stretch - @run.bits_left_in_part + Int(sender is :first)) / 2
   }
 
-  if (@part is :first_check) == (sender is :first) {
-    @settings.check_bits - @bits_left_in_part
+  if (@run.part is :first_check) == (sender is :first) {
+    @settings.check_bits - @run.bits_left_in_part
   } else {
     0
   }
@@ -415,37 +415,39 @@ proof fn lowest_bit_is_next(hash: u64, sent: Int) {
 
 // Whether a side has gone one bit further in a part, and its hashes are the same.
 spec fn is_a_bit_later<C: Conversation>(before: Side<C>, after: Side<C>) -> Bool {
-  after.bits_left_in_part == before.bits_left_in_part - 1
+  after.run.bits_left_in_part == before.run.bits_left_in_part - 1
     and after.role == before.role
     and after.settings == before.settings
-    and after.round == before.round
-    and after.activity == before.activity
-    and after.part == before.part
-    and after.checks == before.checks
+    and after.run.round == before.run.round
+    and after.run.activity == before.run.activity
+    and after.run.part == before.run.part
+    and after.run.checks == before.run.checks
     and identical(after.ending, before.ending)
-    and identical(after.point, before.point)
+    and identical(after.run.point, before.run.point)
     and after.history.saved.latest().digest == before.history.saved.latest().digest
     and after.final_digest() == before.final_digest()
 }
 
 proof fn only_the_sender_moves<C: Conversation>(before: Side<C>, after: Side<C>) {
   require before.action() is not :stop, is_a_bit_later(before, after)
-  require before.part is not :body or before.bits_left_in_part <= before.settings.stretch
+  require before.run.part is not :body or before.run.bits_left_in_part <= before.settings.stretch
 
   spec sender = if before.action() is :send { before.role } else { before.role.other() }
   claim after.bits_from(sender) == before.bits_from(sender) + 1
 
   claim after.bits_from(sender.other()) == before.bits_from(sender.other())
 
-  prove (before.bits_left_in_part & 1) == before.bits_left_in_part % 2
+  prove (before.run.bits_left_in_part & 1) == before.run.bits_left_in_part % 2
 }
 
 proof fn sending_keeps_track<C: Conversation>(before: Side<C>, after: Side<C>) {
   require before.is_on_track(), before.is_hashing(), before.action() is :send
   require is_a_bit_later(before, after)
-  require after.outgoing == before.outgoing >> 1, identical(after.heard, before.heard)
+  require after.run.outgoing == before.run.outgoing >> 1,
+    identical(after.run.heard, before.run.heard)
 
-  claim after.has_swapped_hashes() and before.is_due_from(before.role, (before.outgoing & 1) == 1)
+  claim after.has_swapped_hashes()
+    and before.is_due_from(before.role, (before.run.outgoing & 1) == 1)
 
   role = before.role
   only_the_sender_moves(before, after)
@@ -456,11 +458,11 @@ proof fn sending_keeps_track<C: Conversation>(before: Side<C>, after: Side<C>) {
 proof fn hearing_keeps_track<C: Conversation>(before: Side<C>, after: Side<C>, bit: Bool) {
   require before.is_on_track(), before.is_hashing(), before.action() is :receive
   require before.is_due_from(before.role.other(), bit)
-  require is_a_bit_later(before, after), after.outgoing == before.outgoing
-  require after.heard.size == min(before.heard.size + 1, 64)
-  require every at in 0..after.heard.size {
-    has_bit(after.heard.bits, at)
-      == if at < before.heard.size { has_bit(before.heard.bits, at) } else { bit }
+  require is_a_bit_later(before, after), after.run.outgoing == before.run.outgoing
+  require after.run.heard.size == min(before.run.heard.size + 1, 64)
+  require every at in 0..after.run.heard.size {
+    has_bit(after.run.heard.bits, at)
+      == if at < before.run.heard.size { has_bit(before.run.heard.bits, at) } else { bit }
   }
 
   claim after.has_swapped_hashes()

@@ -4,20 +4,23 @@ part of side
 
 fn Side.read_point_check(edit self) {
   proved require @is_listening()
-  proved require @bits_left_in_part == 0
-    and @part is :body
-    and @activity is :pausing
+  proved require @run.bits_left_in_part == 0
+    and @run.part is :body
+    and @run.activity is :pausing
     and @fits_checks()
 
   claim if (old self).is_on_track() {
-    not @is_round_failed
+    not @run.is_round_failed
       and @history.may_confirm()
-      and not @point.may_go_on
-      and identical(some(@point), after_clean_point_reply(old @point, @settings.long_check_part()))
+      and not @run.point.may_go_on
+      and identical(
+        some(@run.point),
+        after_clean_point_reply(old @run.point, @settings.long_check_part()),
+      )
   }
 
   reply = @point_reply()
-  if reply is :mismatch { @is_round_failed = true }
+  if reply is :mismatch { @run.is_round_failed = true }
   spec point_matches = if reply is :mismatch {
     []
   } else {
@@ -25,9 +28,9 @@ fn Side.read_point_check(edit self) {
   }
 
   @evidence = proof_only(Evidence { ..@evidence, point_matches })
-  was_confirmed = @point.is_confirmed
-  @point.note_reply(reply, @heard.size)
-  if @point.is_confirmed and not was_confirmed {
+  was_confirmed = @run.point.is_confirmed
+  @run.point.note_reply(reply, @run.heard.size)
+  if @run.point.is_confirmed and not was_confirmed {
     @history.confirm()
     @evidence = proof_only(
       Evidence { ..@evidence, confirming_matches: point_matches, confirming_key: @settings.key }
@@ -36,11 +39,11 @@ fn Side.read_point_check(edit self) {
 }
 
 fn Side.point_reply(self) -> Reply {
-  spec message = @point.message(@settings.long_check_part())
+  spec message = @run.point.message(@settings.long_check_part())
   claim if @history.may_confirm()
       and not @ending.is_agreed
-      and @heard.size >= 2
-      and is_start_of(@heard, @point_check(@role.other(), message)) {
+      and @run.heard.size >= 2
+      and is_start_of(@run.heard, @point_check(@role.other(), message)) {
     result == reply_to(message)
   }
 
@@ -50,36 +53,36 @@ fn Side.point_reply(self) -> Reply {
   }
 
   // Whatever the hashes say, nothing may contradict what's confirmed, or follow what's agreed.
-  is_possible = @point.is_confirmed or (@history.may_confirm() and not @ending.is_agreed)
+  is_possible = @run.point.is_confirmed or (@history.may_confirm() and not @ending.is_agreed)
   if not is_possible { return :mismatch }
 
   sender = @role.other()
-  if @heard.matches(@point_check(sender, :long_check)) { return :long_check }
-  if @heard.matches(@point_check(sender, :farewell)) { :farewell } else { :mismatch }
+  if @run.heard.matches(@point_check(sender, :long_check)) { return :long_check }
+  if @run.heard.matches(@point_check(sender, :farewell)) { :farewell } else { :mismatch }
 }
 
 fn Side.point_check(self, sender: Role, message: Message) -> u64 {
   digest = point_digest(@history.saved.latest().digest)
-  fingerprints.long_check(@settings.key, digest, @round, message, sender)
+  fingerprints.long_check(@settings.key, digest, @run.round, message, sender)
 }
 
 fn Side.read_long_check(edit self) {
-  proved require @bits_left_in_part == 0 and @part is :body and @is_listening()
-  proved require @ending.is_agreed or (@activity is :confirming and @fits_checks())
+  proved require @run.bits_left_in_part == 0 and @run.part is :body and @is_listening()
+  proved require @ending.is_agreed or (@run.activity is :confirming and @fits_checks())
 
   claim if (old self).is_on_track() {
-    not @is_round_failed
+    not @run.is_round_failed
       and @history.may_confirm()
       and @holds_what_it_agreed()
       and identical(some(@ending), after_clean_reply(old @ending, @settings.long_check_part()))
   }
 
   reply = @reply()
-  if reply is :mismatch and @activity is :confirming { @is_round_failed = true }
+  if reply is :mismatch and @run.activity is :confirming { @run.is_round_failed = true }
   spec matches = if reply is :mismatch { [] } else { @evidence.matches + [@new_match()] }
   @evidence =
     proof_only(if @ending.is_agreed { @evidence } else { Evidence { ..@evidence, matches } })
-  @ending.note_reply(reply, @heard.size)
+  @ending.note_reply(reply, @run.heard.size)
   if @ending.is_agreed and @agreed_digest is none {
     @history.confirm()
     @evidence = proof_only(
@@ -93,8 +96,8 @@ fn Side.reply(self) -> Reply {
   proved require @is_listening()
 
   claim if @history.may_confirm()
-      and @heard.size >= 2
-      and is_start_of(@heard, @long_check(@role.other(), @ending.message())) {
+      and @run.heard.size >= 2
+      and is_start_of(@run.heard, @long_check(@role.other(), @ending.message())) {
     result == reply_to(@ending.message())
   }
 
@@ -108,16 +111,16 @@ fn Side.reply(self) -> Reply {
   if not @ending.is_agreed and not @history.may_confirm() { return :mismatch }
 
   sender = @role.other()
-  if @heard.matches(@long_check(sender, :long_check)) { return :long_check }
-  if @heard.matches(@long_check(sender, :farewell)) { return :farewell }
+  if @run.heard.matches(@long_check(sender, :long_check)) { return :long_check }
+  if @run.heard.matches(@long_check(sender, :farewell)) { return :farewell }
 
   // A receipt answers a farewell. To accept one any sooner would weaken the long check.
-  if @ending.is_agreed and @heard.matches(@long_check(sender, :receipt)) { return :receipt }
+  if @ending.is_agreed and @run.heard.matches(@long_check(sender, :receipt)) { return :receipt }
   :mismatch
 }
 
 fn Side.long_check(self, sender: Role, message: Message) -> u64 {
-  fingerprints.long_check(@settings.key, @final_digest(), @round, message, sender)
+  fingerprints.long_check(@settings.key, @final_digest(), @run.round, message, sender)
 }
 
 // The digest that the long checks are about. Once it's agreed, no rewind changes it.

@@ -22,38 +22,38 @@ table Activity | check: Purpose {
 
 // Whether the next bit on the link is a turn of the conversation.
 fn Side.is_turn(self) -> Bool {
-  @part is :body and @activity is :talking and not @history.conversation.is_over()
+  @run.part is :body and @run.activity is :talking and not @history.conversation.is_over()
 }
 
 fn Side.next_outgoing_bit(edit self) -> Bool {
-  bit = (@outgoing & 1) == 1
-  @outgoing >>= 1
+  bit = (@run.outgoing & 1) == 1
+  @run.outgoing >>= 1
   bit
 }
 
 fn Side.count_bit(edit self) {
-  proved require @bits_used < @settings.budget and @fits_its_round()
+  proved require @run.bits_used < @settings.budget and @fits_its_round()
 
-  claim @bits_used == old @bits_used + 1
+  claim @run.bits_used == old @run.bits_used + 1
   claim if (old self).is_on_track() { @has_counted_bit(old self) }
 
-  @bits_used += 1
-  if @bits_left_in_part == 0 { @end_part() }
+  @run.bits_used += 1
+  if @run.bits_left_in_part == 0 { @end_part() }
 }
 
 fn Side.end_part(edit self) {
-  proved require @bits_left_in_part == 0 and @fits_its_round()
+  proved require @run.bits_left_in_part == 0 and @fits_its_round()
 
   claim if (old self).is_on_track() { @has_ended_part(old self) }
 
   spec before = self
-  match @part {
+  match @run.part {
     :body => {
       @end_body()
       @start_check(:first_check)
 
       // The proof is far quicker if it takes each part and activity alone.
-      prove if before.is_on_track() { @has_ended_part(before) } by { cases before.activity }
+      prove if before.is_on_track() { @has_ended_part(before) } by { cases before.run.activity }
     }
     :first_check => {
       @end_check()
@@ -74,30 +74,30 @@ fn Side.end_part(edit self) {
           before.pace().after_part(@settings, before.history.conversation.is_over()),
         )
       } by {
-        cases before.activity
+        cases before.run.activity
       }
 
-      prove if before.is_on_track() { @has_ended_part(before) } by { cases before.activity }
+      prove if before.is_on_track() { @has_ended_part(before) } by { cases before.run.activity }
     }
   }
 }
 
 fn Side.start_round(edit self) {
-  proved require @bits_left_in_part == 0 and @history.new_turns() == 0
+  proved require @run.bits_left_in_part == 0 and @history.new_turns() == 0
 
-  claim if @activity is :pausing | :confirming { @has_swapped_hashes() }
+  claim if @run.activity is :pausing | :confirming { @has_swapped_hashes() }
 
-  @round += 1
-  @activity = @next_activity()
-  @is_round_failed = false
-  @part = :body
-  @bits_left_in_part = @settings.stretch
-  @heard = Heard.new()
+  @run.round += 1
+  @run.activity = @next_activity()
+  @run.is_round_failed = false
+  @run.part = :body
+  @run.bits_left_in_part = @settings.stretch
+  @run.heard = Heard.new()
   @evidence = proof_only(Evidence { ..@evidence, round_start: @evidence.received.size })
-  @outgoing = match @activity {
+  @run.outgoing = match @run.activity {
     :talking => 0
     :searching => @offer()
-    :pausing => @point_check(@role, @point.message(@settings.long_check_part()))
+    :pausing => @point_check(@role, @run.point.message(@settings.long_check_part()))
     :confirming => @long_check(@role, @ending.message())
   }
 }
@@ -105,9 +105,9 @@ fn Side.start_round(edit self) {
 fn Side.next_activity(self) -> Activity {
   // Once both have agreed there's nothing to look for, and every round is a chance to say so.
   if @ending.has_heard_farewell() { return :confirming }
-  if @search.is_needed() { return :searching }
+  if @run.search.is_needed() { return :searching }
   if @history.conversation.is_over() { return :confirming }
-  if @is_at_point() and not @point.may_go_on { :pausing } else { :talking }
+  if @is_at_point() and not @run.point.may_go_on { :pausing } else { :talking }
 }
 
 // Whether a point falls at the latest saved state, if the conversation goes on from there.
@@ -119,76 +119,77 @@ fn Side.is_at_point(self) -> Bool {
 }
 
 fn Side.end_body(edit self) {
-  proved require @bits_left_in_part == 0 and @part is :body and @fits_its_round()
+  proved require @run.bits_left_in_part == 0 and @run.part is :body and @fits_its_round()
 
   claim @fits_checks()
   claim if (old self).is_on_track() { @has_ended_body(old self) }
 
   // A side that has agreed listens whatever it's doing, since the other may be about to leave.
-  if @activity is :confirming or @ending.is_agreed { @read_long_check() }
-  if @activity is :searching { @follow_offer() }
-  if @activity is :pausing { @read_point_check() }
+  if @run.activity is :confirming or @ending.is_agreed { @read_long_check() }
+  if @run.activity is :searching { @follow_offer() }
+  if @run.activity is :pausing { @read_point_check() }
 
   // Turns can look like a long check by chance, so it's left to the short checks to fail the round.
-  if @activity is :talking and @is_at_point() and @point_reply() is not :mismatch {
-    @point.note_other_waiting()
+  if @run.activity is :talking and @is_at_point() and @point_reply() is not :mismatch {
+    @run.point.note_other_waiting()
   }
 
-  @digest = match @activity {
+  @run.digest = match @run.activity {
     :talking => @history.digest(@settings.key)
     :searching | :pausing => @history.saved.latest().digest
     :confirming => @final_digest()
   }
 
-  @checks = fingerprints.short_checks(@settings.key, @digest, @round, @activity.check)
+  @run.checks =
+    fingerprints.short_checks(@settings.key, @run.digest, @run.round, @run.activity.check)
 }
 
 // A side that already knows that the round has failed spoils its check, so the other fails it too.
 fn Side.start_check(edit self, part: Part) {
   proved require part is not :body and @fits_checks()
 
-  claim @fits_checks() and @part == part and @bits_left_in_part == @settings.check_bits
+  claim @fits_checks() and @run.part == part and @run.bits_left_in_part == @settings.check_bits
 
-  check = @checks.sent_by(@role)
-  @part = part
-  @bits_left_in_part = @settings.check_bits
-  @heard = Heard.new()
-  @outgoing = if @is_round_failed { ~check } else { check }
+  check = @run.checks.sent_by(@role)
+  @run.part = part
+  @run.bits_left_in_part = @settings.check_bits
+  @run.heard = Heard.new()
+  @run.outgoing = if @run.is_round_failed { ~check } else { check }
 }
 
 // The side that sent this check has heard nothing, and that matches anything.
 fn Side.end_check(edit self) {
-  if not @heard.matches(@checks.sent_by(@role.other())) { @is_round_failed = true }
+  if not @run.heard.matches(@run.checks.sent_by(@role.other())) { @run.is_round_failed = true }
 }
 
 fn Side.end_round(edit self) {
-  proved require @bits_left_in_part == 0 and @fits_checks()
+  proved require @run.bits_left_in_part == 0 and @fits_checks()
 
   claim @history.new_turns() == 0
-  claim @failed_rounds.value == old @failed_rounds.value + Int(old @is_round_failed)
+  claim @run.failed_rounds.value == old @run.failed_rounds.value + Int(old @run.is_round_failed)
   claim if (old self).is_on_track() { @has_passed_round(old self) }
 
-  @ending.note_round(has_passed: not @is_round_failed)
-  if @is_round_failed {
-    @failed_rounds = proof_only(Count { value: @failed_rounds.value + 1 })
-    @search.note_failure()
-    if @activity is :talking { @history.rewind_to(@history.saved.position) }
+  @ending.note_round(has_passed: not @run.is_round_failed)
+  if @run.is_round_failed {
+    @run.failed_rounds = proof_only(Count { value: @run.failed_rounds.value + 1 })
+    @run.search.note_failure()
+    if @run.activity is :talking { @history.rewind_to(@history.saved.position) }
     return
   }
 
-  match @activity {
+  match @run.activity {
     :talking => {
-      @history.save(@digest)
-      @point = Point.new(@history.is_confirmed(), @catch_up.must_wait(@history))
+      @history.save(@run.digest)
+      @run.point = Point.new(@history.is_confirmed(), @catch_up.must_wait(@history))
       @evidence = proof_only(Evidence { ..@evidence, point_matches: [] })
-      @search.note_progress()
+      @run.search.note_progress()
     }
-    :searching => @search.note_meeting()
+    :searching => @run.search.note_meeting()
     :pausing => {
-      @point.note_pass()
-      if @point.may_go_on { @catch_up.note_going_on() }
-      @search.note_progress()
+      @run.point.note_pass()
+      if @run.point.may_go_on { @catch_up.note_going_on() }
+      @run.search.note_progress()
     }
-    :confirming => @search.note_progress()
+    :confirming => @run.search.note_progress()
   }
 }

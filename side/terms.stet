@@ -41,35 +41,35 @@ spec fn Side.has_heard(self, matches: [Match], digest: u64) -> Bool {
 
 // The bits of long check that have come in this round.
 spec fn Side.new_match(self) -> Match {
-  Match { round: @round, start: @evidence.round_start, size: @heard.size }
+  Match { round: @run.round, start: @evidence.round_start, size: @run.heard.size }
 }
 
 // Whether `heard` holds what has come in this round, none of which has been counted yet.
 spec fn Side.is_listening(self) -> Bool {
-  @heard.size == min(@evidence.received.size - @evidence.round_start, 64)
-    and @bits_left_in_part <= @settings.stretch
-    and @heard.size == min(@bits_from(@role.other()), 64)
-    and spells(@evidence.received, @new_match(), @heard.bits)
-    and (every part in @evidence.matches { part.round < @round })
-    and every part in @evidence.point_matches { part.round < @round }
+  @run.heard.size == min(@evidence.received.size - @evidence.round_start, 64)
+    and @run.bits_left_in_part <= @settings.stretch
+    and @run.heard.size == min(@bits_from(@role.other()), 64)
+    and spells(@evidence.received, @new_match(), @run.heard.bits)
+    and (every part in @evidence.matches { part.round < @run.round })
+    and every part in @evidence.point_matches { part.round < @run.round }
 }
 
 // How the history stands at this point in a round.
 spec fn Side.fits_its_round(self) -> Bool {
-  if @part is :body and not @is_listening() { return false }
-  if @part is not :body or @activity is not :talking { return @fits_checks() }
-  slots = @settings.stretch - @bits_left_in_part
+  if @run.part is :body and not @is_listening() { return false }
+  if @run.part is not :body or @run.activity is not :talking { return @fits_checks() }
+  slots = @settings.stretch - @run.bits_left_in_part
   not @history.saved.latest().conversation.is_over()
-    and (@point.is_confirmed or not @is_at_point())
+    and (@run.point.is_confirmed or not @is_at_point())
     and @history.new_turns() <= slots
     and (@history.new_turns() == slots or @history.conversation.is_over())
 }
 
 // How it stands once the round has no more turns to take.
 spec fn Side.fits_checks(self) -> Bool {
-  match @activity {
+  match @run.activity {
     :talking => @history.has_whole_stretch(@settings.stretch)
-      and @digest == digest_of(@settings.key, @settings.stretch, @history.transcript.turns())
+      and @run.digest == digest_of(@settings.key, @settings.stretch, @history.transcript.turns())
     :searching => @history.new_turns() == 0
     :pausing => @history.new_turns() == 0 and @is_at_point() and not @history.conversation.is_over()
     :confirming =>
