@@ -76,13 +76,13 @@ pub fn CatchUp.position_to_offer<C: Conversation>(
   round: Size,
 ) -> Size? {
   run = try @run
+  saved = history.saved
 
   // To lead the other side further back would cut short the offers that this one is counting.
-  if run.is_counting(round) { return history.saved.position }
+  if run.is_counting(round) { return saved.position }
 
   // The other side may be a point ahead, and what this one has saved may have passed by chance.
-  stretches_saved = history.saved.position - history.floor
-  if run.is_lost and search.has_reached(stretches_saved) { history.floor } else { none }
+  if run.is_lost and search.has_reached(saved.position - saved.floor) { saved.floor } else { none }
 }
 
 // Returns how to offer a state in this round.
@@ -113,7 +113,7 @@ pub fn CatchUp.note_offer<C: Conversation>(
   if @is_ahead and @mark_on(offer, run.confirmed_digest) is not none { @is_ahead = false }
 
   if not @is_in_doubt(history.confirmed.transcript.size) { return :search_on }
-  previous = history.previous_point(stretch) else return :search_on
+  previous = history.pinned_previous_point(stretch) else return :search_on
   mark = @mark_on(offer, previous.digest) else return :search_on
   @count_offer(mark, offer.round, offer.heard.size)
 }

@@ -5,7 +5,8 @@
 // positions double as they go back. At position 13, for example, they're 13, 12, 10, 8 and 0.
 // Both sides thin their states by the same rule, so they tend to keep the same ones.
 //
-// Up to two positions can also be pinned, which keeps them until a rewind goes back past them.
+// Up to two positions can also be pinned, which keeps them until a rewind goes back past them. One
+// of those can be made the floor, which a search doesn't offer to go behind.
 
 type Slot<T: Owned> { position: Size, value: T }
 
@@ -15,6 +16,8 @@ pub type Checkpoints<T: Owned> {
   // There's one slot for each level. A rewind empties those that it goes back past.
   slots: List<Slot<T>?>,
   pinned: List<Slot<T>> = [],
+  // This is 0 until it's set, and again once a rewind has gone back past it.
+  pub readonly floor: Size = 0,
   // The newest position that's saved.
   pub readonly position: Size,
 }
@@ -32,6 +35,8 @@ pub type Checkpoints<T: Owned> {
   claim @position == 0
     or @pinned.any(pin => pin.position == @position)
     or @slots[@position.trailing_zeros()] is some(kept) and kept.position == @position
+  // The floor is never thinned away.
+  claim @floor == 0 or @pinned.any(pin => pin.position == @floor)
   claim every pub method except [pin] { @pins() <= (old self).pins() }
 
 // How many states are pinned.
@@ -107,10 +112,19 @@ pub fn Checkpoints.pin(edit self) {
   proved require @pins() < 2
 
   claim @position == old @position and @pins() <= (old self).pins() + 1
+  claim @is_pinned(@position)
   claim every position: Size { identical(@get(position), (old self).get(position)) }
 
   if @position == 0 { return }
   if @slots[@position.trailing_zeros()].take() is some(slot) { @pinned.push(slot) }
+}
+
+pub fn Checkpoints.set_floor(edit self, position: Size) {
+  proved require @is_pinned(position)
+
+  claim every other: Size { identical(@get(other), (old self).get(other)) }
+
+  @floor = position
 }
 
 // Makes a saved position the newest, and drops those after it.
@@ -132,6 +146,7 @@ pub fn Checkpoints.rewind_to(edit self, position: Size) {
   }
 
   @pinned.retain(pin => pin.position <= position)
+  if position < @floor { @floor = 0 }
   @position = position
 }
 

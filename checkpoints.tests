@@ -73,6 +73,17 @@ test "positions that are skipped have no state, and the rest are thinned as usua
   expect saved.positions() == [0, 2, 20, 21] and saved.latest() == 21
 }
 
+test "the floor stays where it's set, until a rewind goes back past it" {
+  var saved = counted_to(3)
+  saved.pin()
+  saved.set_floor(3)
+  for n in 4..=13 { saved.save(n) }
+  saved.rewind_to(3)
+  expect saved.floor == 3
+  saved.rewind_to(0)
+  expect saved.floor == 0
+}
+
 test "a pinned position outlasts the thinning, until a rewind goes back past it" {
   var saved = counted_to(3)
   saved.pin()

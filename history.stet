@@ -1,4 +1,12 @@
 // One side's copy of the conversation: where it is now, and the states that it can return to.
+//
+// Two sides can stop a point apart, so the one that's ahead has to be able to return to the point
+// before its confirmed one:
+// - `previous` is that point. Only `confirm` changes it, so it outlasts rewinds and runs.
+// - Starting again copies it and the confirmed point into the saved states, with their digests for
+//   the new key, and pins them there. A rewind can drop those copies until the next run.
+// - The saved states' floor is the pinned copy that the side is going on from. That's the confirmed
+//   point's, until the side returns to the previous one.
 
 import ./checkpoints { Checkpoints }
 import ./fingerprints { Key, Role, digest_of }
@@ -27,6 +35,9 @@ pub data Checkpoint<C: Conversation> { conversation: C, turns: Size, digest: u64
 // The turns that are safe to act on, and this side's state after exactly those.
 pub data Confirmed<C: Conversation> { transcript: Transcript, conversation: C }
 
+// This side's state after the first `turns` confirmed turns, when those were all that it had.
+pub data PreviousPoint<C: Conversation> { turns: Size, conversation: C }
+
 // A count that only proofs keep, and that has no limit.
 pub spec data Count { value: Int = 0 }
 
@@ -36,14 +47,9 @@ pub type History<C: Conversation> {
   pub readonly saved: Checkpoints<Checkpoint<C>>,
   // This is a copy, since a side still follows the other if that one rewinds behind it.
   pub readonly confirmed: Confirmed<C>,
-  // What was confirmed before that, which may be as far as the other side has got.
-  previous_state: C,
-  pub readonly previous_turns: Size = 0,
+  pub readonly previous: PreviousPoint<C>,
   // How many of the saved turns are confirmed ones. That's all of those, except after a rewind.
   pub readonly confirmed_turns_held: Size = 0,
-  // The position at which the side started again, or the previous point's if it has returned there.
-  // It's 0 in a first run, and after a rewind behind it.
-  pub readonly floor: Size = 0,
   // The turns that were taken and then rewound or dropped.
   pub readonly turns_undone: Size,
   pub readonly stretches_given_up: ProofOnly<Count> = proof_only(Count {}),
@@ -65,7 +71,7 @@ pub type History<C: Conversation> {
   claim @confirmed_turns_held <= min(@saved.latest().turns, @confirmed.transcript.size)
     and @transcript.turns()[..@confirmed_turns_held]
       == @confirmed.transcript.turns()[..@confirmed_turns_held]
-  claim @previous_turns <= @confirmed.transcript.size
+  claim @previous.turns <= @confirmed.transcript.size
   claim every pub method { identical(@start(), (old self).start()) }
   claim every pub method except [confirm] { identical(@confirmed, old @confirmed) }
   claim every pub method except [start_again] { @saved.pins() <= (old @saved).pins() }
@@ -116,8 +122,8 @@ pub spec fn History.has_true_states(self, role: Role) -> Bool {
       some(@confirmed.conversation),
     )
     and identical(
-      replayed(@start(), role, @confirmed.transcript.turns()[..@previous_turns]),
-      some(@previous_state),
+      replayed(@start(), role, @confirmed.transcript.turns()[..@previous.turns]),
+      some(@previous.conversation),
     )
     and every position: Size {
       if @saved.get(position) is some(kept) {
@@ -155,7 +161,7 @@ pub fn History.new(take conversation: C) -> History<C> {
     transcript: Transcript.new(),
     saved: Checkpoints.new(start),
     confirmed: Confirmed { transcript: Transcript.new(), conversation },
-    previous_state: conversation,
+    previous: PreviousPoint { turns: 0, conversation },
     turns_undone: 0,
   }
 }
@@ -237,14 +243,14 @@ pub fn History.confirm(edit self) {
   claim @confirmed.transcript.turns() == @transcript.turns()
   claim identical(@confirmed.conversation, @conversation)
   claim is_prefix((old @confirmed).transcript.turns(), @confirmed.transcript.turns())
-  claim @previous_turns == old @confirmed.transcript.size
-    and identical(@previous_state, old @confirmed.conversation)
+  claim @previous.turns == old @confirmed.transcript.size
+    and identical(@previous.conversation, old @confirmed.conversation)
   claim every role: Role {
     if (old self).has_true_states(role) { @has_true_states(role) }
   }
 
-  @previous_turns = @confirmed.transcript.size
-  swap(edit @previous_state, edit @confirmed.conversation)
+  @previous.turns = @confirmed.transcript.size
+  swap(edit @previous.conversation, edit @confirmed.conversation)
   @confirmed.transcript.extend_to(@transcript, @transcript.size)
   @confirmed.conversation = @conversation
   @confirmed_turns_held = @transcript.size
@@ -266,8 +272,13 @@ pub fn History.rewind_to(edit self, position: Size) {
 
   @stretches_given_up =
     proof_only(Count { value: @stretches_given_up.value + @saved.position - position })
+  @restore(position)
+}
+
+fn History.restore(edit self, position: Size) {
+  proved require @saved.get(position) is not none
+
   @saved.rewind_to(position)
-  if position < @floor { @floor = 0 }
   checkpoint = @saved.latest()
   @turns_undone += @transcript.size - checkpoint.turns
   @conversation = checkpoint.conversation
@@ -275,16 +286,15 @@ pub fn History.rewind_to(edit self, position: Size) {
   @confirmed_turns_held = min(@confirmed_turns_held, checkpoint.turns)
 }
 
-// Returns the state at the point before the confirmed one, if it has been kept since starting
-// again. One that was saved there after a rewind could be wrong, or be dropped, so it couldn't be a
-// floor.
-pub fn History.previous_point(self, stretch: Size) -> read Checkpoint<C>? {
+// Returns the copy of the previous point that starting again pinned, unless a rewind has dropped
+// it. A state that was saved there afterward won't do, since it could be wrong, or be thinned away.
+pub fn History.pinned_previous_point(self, stretch: Size) -> read Checkpoint<C>? {
   require stretch > 0
 
-  position = @previous_turns / stretch
+  position = @previous.turns / stretch
   if not @saved.is_pinned(position) { return none }
   kept = try @saved.get(position)
-  if kept.turns == @previous_turns < @confirmed.transcript.size { kept } else { none }
+  if kept.turns == @previous.turns < @confirmed.transcript.size { kept } else { none }
 }
 
 // Rewinds to that point, for a side that has got no further. Noise didn't cause this, so it doesn't
@@ -292,7 +302,7 @@ pub fn History.previous_point(self, stretch: Size) -> read Checkpoint<C>? {
 pub fn History.return_to_previous_point(edit self, stretch: Size) {
   require stretch > 0
 
-  claim @transcript.size == @previous_turns and @new_turns() == 0
+  claim @transcript.size == @previous.turns and @new_turns() == 0
   claim @transcript.turns() == (old @transcript).turns()[..@transcript.size]
   claim @transcript.size + @turns_undone == old @transcript.size + old @turns_undone
   claim @saved.position <= old @saved.position
@@ -307,11 +317,13 @@ pub fn History.return_to_previous_point(edit self, stretch: Size) {
     if (old self).has_true_states(role) { @has_true_states(role) }
   }
 
-  if @previous_point(stretch) is none { panic("a side that's ahead keeps its previous point") }
-  spec given_up = @stretches_given_up.value
-  @rewind_to(@previous_turns / stretch)
-  @floor = @saved.position
-  @stretches_given_up = proof_only(Count { value: given_up })
+  if @pinned_previous_point(stretch) is none {
+    panic("a side that's ahead keeps its previous point")
+  }
+
+  position = @previous.turns / stretch
+  @saved.set_floor(position)
+  @restore(position)
 }
 
 // Goes to the end of what's confirmed, from behind it or ahead of it, and forgets any later turns.
@@ -339,7 +351,6 @@ pub fn History.start_again(edit self, key: Key, stretch: Size) {
   @conversation = saved.latest().conversation
   @transcript = @confirmed.transcript
   @confirmed_turns_held = @transcript.size
-  @floor = saved.position
   @saved = saved
   @stretches_given_up = proof_only(Count {})
 }
@@ -360,7 +371,7 @@ fn History.confirmed_states(self, key: Key, stretch: Size) -> Checkpoints<Checkp
     invariant hashed.turns() == @confirmed.transcript.turns()[..hashed.size]
     invariant digest == digest_of(key, stretch, hashed.turns())
     invariant saved.position <= done and (hashed.size < size or saved.position == done)
-    invariant saved.pins() <= Int(hashed.size >= @previous_turns) + Int(hashed.size == size)
+    invariant saved.pins() <= Int(hashed.size >= @previous.turns) + Int(hashed.size == size)
     invariant @are_confirmed_states(saved, key, stretch)
 
     from = hashed.size
@@ -372,7 +383,8 @@ fn History.confirmed_states(self, key: Key, stretch: Size) -> Checkpoints<Checkp
       saved.save_at(done + 1, Checkpoint { conversation, turns, digest })
 
       // The two sides are at most a point apart, so they always have one of these in common.
-      if turns == @previous_turns or turns == size { saved.pin() }
+      if turns == @previous.turns or turns == size { saved.pin() }
+      if turns == size { saved.set_floor(saved.position) }
     }
   }
 
@@ -402,7 +414,7 @@ spec fn History.are_confirmed_states(
 // Returns the state after the first `turns` confirmed turns, which end at a position, if it's kept.
 fn History.confirmed_state(self, position: Size, turns: Size) -> read C? {
   if turns == @confirmed.transcript.size { return @confirmed.conversation }
-  if turns == @previous_turns { return @previous_state }
+  if turns == @previous.turns { return @previous.conversation }
   kept = try @saved.get(position)
   if kept.turns == turns <= @confirmed_turns_held { kept.conversation } else { none }
 }

@@ -148,12 +148,12 @@ fn expect_floor_kept(moves: [Move]) {
     match move {
       :go_on => history.hear_and_save(List.filled(8, false))
       :back(distance) => history.rewind_to(history.saved.position_back(distance))
-      :to_previous_point => if history.previous_point(8) is not none {
+      :to_previous_point => if history.pinned_previous_point(8) is not none {
         history.return_to_previous_point(8)
       }
     }
 
-    expect history.saved.get(history.floor) is not none
+    expect history.saved.get(history.saved.floor) is not none
   }
 }
 

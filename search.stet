@@ -30,8 +30,8 @@ fn Search.distance(self) -> Size {
 
 // Returns which saved position to offer. It doesn't go behind the floor, since the other side has
 // that state, or will offer an earlier one.
-pub fn Search.position_to_offer<T: Owned>(self, saved: Checkpoints<T>, floor: Size) -> Size {
-  back = max(saved.position_back(@distance()), floor)
+pub fn Search.position_to_offer<T: Owned>(self, saved: Checkpoints<T>) -> Size {
+  back = max(saved.position_back(@distance()), saved.floor)
   if saved.position - back <= @allowance { back } else { saved.position }
 }
 

@@ -261,7 +261,7 @@ pub fn Side.start_again(edit self, key: Key, budget: Size) fails SameKey {
   // The new run goes on from exactly there, or from the point before if the other was behind.
   claim if succeeds {
     turns = if @catch_up.is_ahead {
-      @history.previous_turns
+      @history.previous.turns
     } else {
       @history.confirmed.transcript.size
     }

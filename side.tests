@@ -497,7 +497,7 @@ test "level sides that noise has led to their previous point don't take each oth
     misled.take_detour(Detour { offer_distance, is_check_right: false })
   }
 
-  expect misled.side.history.transcript.size == misled.side.history.previous_turns
+  expect misled.side.history.transcript.size == misled.side.history.previous.turns
   for _ in 0..each(0..10) {
     pass_round(edit misled.side, edit deaf.side, are_checks_flipped: true)
   }

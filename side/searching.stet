@@ -5,7 +5,7 @@ part of side
 // Returns the fingerprint of a saved state that this side is willing to go back to.
 fn Side.offer(self) -> u64 {
   position = @catch_up.position_to_offer(@history, @run.search, @run.round)
-    else @run.search.position_to_offer(@history.saved, @history.floor)
+    else @run.search.position_to_offer(@history.saved)
   checkpoint = @history.saved.get(position) else panic("only saved ones are offered")
   has_confirmed_more = checkpoint.turns < @history.confirmed.transcript.size
   mark = @catch_up.mark_for(@run.round, has_confirmed_more)
