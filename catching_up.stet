@@ -146,7 +146,7 @@ fn LaterRun.is_counting(self, round: Size) -> Bool {
 
 // Whether a side that has just saved a stretch has to stop for the other, if it's at a point.
 pub fn CatchUp.must_wait<C: Conversation>(self, history: History<C>) -> Bool {
-  @is_ahead and history.may_confirm()
+  @is_ahead and history.holds_all_confirmed()
 }
 
 // Both sides have confirmed a point, and are going on from it.

@@ -230,16 +230,18 @@ pub fn History.save(edit self, digest: u64) {
 }
 
 // Whether every turn of the transcript is saved, and is one that was confirmed.
-pub fn History.is_confirmed(self) -> Bool { @confirmed_turns_held == @transcript.size }
+pub fn History.is_settled(self) -> Bool { @confirmed_turns_held == @transcript.size }
 
 // Whether the saved turns begin with all that was confirmed, so that none would be taken back.
-pub fn History.may_confirm(self) -> Bool { @confirmed_turns_held == @confirmed.transcript.size }
+pub fn History.holds_all_confirmed(self) -> Bool {
+  @confirmed_turns_held == @confirmed.transcript.size
+}
 
 // Confirms the whole transcript, which has to be saved.
 pub fn History.confirm(edit self) {
-  proved require @may_confirm() and @new_turns() == 0
+  proved require @holds_all_confirmed() and @new_turns() == 0
 
-  claim @is_confirmed() and @may_confirm()
+  claim @is_settled() and @holds_all_confirmed()
   claim @confirmed.transcript.turns() == @transcript.turns()
   claim identical(@confirmed.conversation, @conversation)
   claim is_prefix((old @confirmed).transcript.turns(), @confirmed.transcript.turns())
@@ -332,10 +334,10 @@ pub fn History.start_again(edit self, key: Key, stretch: Size) {
   require stretch > 0
 
   claim @transcript.turns() == @confirmed.transcript.turns() and @new_turns() == 0
-  claim @is_confirmed() and @saved.position == @transcript.size.ceil_div(stretch)
+  claim @is_settled() and @saved.position == @transcript.size.ceil_div(stretch)
   claim @transcript.size + @turns_undone == old @transcript.size + old @turns_undone
   claim @stretches_given_up.value == 0
-  claim (old self).are_confirmed_states(@saved, key, stretch)
+  claim (old self).is_rehashed_as(@saved, key, stretch)
   claim if (old self).has_confirmed_stretches(stretch) {
     @has_true_digests(key, stretch) and @has_true_positions(stretch)
   }
@@ -346,7 +348,7 @@ pub fn History.start_again(edit self, key: Key, stretch: Size) {
     }
   }
 
-  saved = @confirmed_states(key, stretch)
+  saved = @rehashed(key, stretch)
   @turns_undone = @transcript.size + @turns_undone - @confirmed.transcript.size
   @conversation = saved.latest().conversation
   @transcript = @confirmed.transcript
@@ -356,11 +358,11 @@ pub fn History.start_again(edit self, key: Key, stretch: Size) {
 }
 
 // Returns the states along the confirmed turns that are still kept, with their digests for a key.
-fn History.confirmed_states(self, key: Key, stretch: Size) -> Checkpoints<Checkpoint<C>> {
+fn History.rehashed(self, key: Key, stretch: Size) -> Checkpoints<Checkpoint<C>> {
   require stretch > 0
 
   claim result.position == @confirmed.transcript.size.ceil_div(stretch)
-  claim @are_confirmed_states(result, key, stretch)
+  claim @is_rehashed_as(result, key, stretch)
 
   size = @confirmed.transcript.size
   var hashed = Transcript.new(), digest = fingerprints.empty_digest
@@ -372,14 +374,14 @@ fn History.confirmed_states(self, key: Key, stretch: Size) -> Checkpoints<Checkp
     invariant digest == digest_of(key, stretch, hashed.turns())
     invariant saved.position <= done and (hashed.size < size or saved.position == done)
     invariant saved.pins() <= Int(hashed.size >= @previous.turns) + Int(hashed.size == size)
-    invariant @are_confirmed_states(saved, key, stretch)
+    invariant @is_rehashed_as(saved, key, stretch)
 
     from = hashed.size
     turns = min(from + stretch, size)
     hashed.extend_to(@confirmed.transcript, turns)
     proof digest_is_chained(hashed, key, stretch, done)
     digest = fingerprints.next_digest(key, digest, turns, hashed.bytes[from / 8..])
-    if @confirmed_state(done + 1, turns) is some(conversation) {
+    if @kept_state_after(done + 1, turns) is some(conversation) {
       saved.save_at(done + 1, Checkpoint { conversation, turns, digest })
 
       // The two sides are at most a point apart, so they always have one of these in common.
@@ -392,7 +394,7 @@ fn History.confirmed_states(self, key: Key, stretch: Size) -> Checkpoints<Checkp
 }
 
 // Whether each state is one that this history holds for those confirmed turns, with their digest.
-spec fn History.are_confirmed_states(
+spec fn History.is_rehashed_as(
   self,
   saved: Checkpoints<Checkpoint<C>>,
   key: Key,
@@ -405,14 +407,14 @@ spec fn History.are_confirmed_states(
         and if position == 0 {
           identical(kept.conversation, @start())
         } else {
-          identical(some(kept.conversation), @confirmed_state(position, kept.turns))
+          identical(some(kept.conversation), @kept_state_after(position, kept.turns))
         }
     }
   }
 }
 
 // Returns the state after the first `turns` confirmed turns, which end at a position, if it's kept.
-fn History.confirmed_state(self, position: Size, turns: Size) -> read C? {
+fn History.kept_state_after(self, position: Size, turns: Size) -> read C? {
   if turns == @confirmed.transcript.size { return @confirmed.conversation }
   if turns == @previous.turns { return @previous.conversation }
   kept = try @saved.get(position)

@@ -74,20 +74,20 @@ test "what's confirmed outlasts a rewind, and can only be added to after the sam
   wrong_turn = each(10..=30)
   var history = History.new(chatter(1, 40))
   for _ in 0..3 { history.hear_and_save(List.filled(10, false)) }
-  expect history.confirmed.conversation == chatter(1, 40) and not history.is_confirmed()
+  expect history.confirmed.conversation == chatter(1, 40) and not history.is_settled()
   history.confirm()
   confirmed = history.confirmed
   expect confirmed.transcript.size == 30 and confirmed.conversation == history.conversation
 
   history.rewind_to(0)
   for start in [0, 10, 20, 30] {
-    expect history.may_confirm() == (start == 30 and wrong_turn == 30)
+    expect history.holds_all_confirmed() == (start == 30 and wrong_turn == 30)
     history.hear_and_save(List.filled_by(10, i => start + i == wrong_turn))
-    expect history.is_confirmed() == (start + 10 <= wrong_turn)
+    expect history.is_settled() == (start + 10 <= wrong_turn)
     expect history.confirmed == confirmed
   }
 
-  expect history.may_confirm() == (wrong_turn == 30)
+  expect history.holds_all_confirmed() == (wrong_turn == 30)
 }
 
 test "confirming again adds the new turns, and takes the state after them" (
@@ -123,7 +123,7 @@ test "starting again gives what's confirmed, as if the new key had been used all
   history.hear(true)
   history.start_again(new_key, stretch)
 
-  expect history.transcript == expected.transcript and history.is_confirmed()
+  expect history.transcript == expected.transcript and history.is_settled()
   expect history.conversation == expected.conversation
   expect history.turns_undone == stretch + 1
   for position in [0, 4, 5, 6, 7] {

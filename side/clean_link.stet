@@ -294,7 +294,7 @@ spec fn Side.has_ended_body(self, before: Side<C>) -> Bool {
   bits = @settings.long_check_part()
   not @run.is_round_failed
     and @run.checks == @due_checks()
-    and @history.may_confirm()
+    and @history.holds_all_confirmed()
     and @history.turns_undone == 0
     and @history.transcript.turns() == before.history.transcript.turns()
     and @history.saved.position == before.history.saved.position
@@ -313,7 +313,7 @@ spec fn Side.has_ended_body(self, before: Side<C>) -> Bool {
 spec fn Side.has_passed_round(self, before: Side<C>) -> Bool {
   identical(some(@ending), after_clean_round(before.ending))
     and not @run.search.is_needed()
-    and @history.may_confirm()
+    and @history.holds_all_confirmed()
     and @history.turns_undone == 0
     and @history.transcript.turns() == before.history.transcript.turns()
     and @history.saved.position == before.history.saved.position + Int(@run.activity is :talking)
@@ -343,7 +343,7 @@ spec fn Side.is_on_track(self) -> Bool {
     and not @run.search.is_needed()
     and @run.activity is not :searching
     and @history.turns_undone == 0
-    and @history.may_confirm()
+    and @history.holds_all_confirmed()
     and (@run.activity is not :pausing or not @run.point.may_go_on)
     and @run.bits_left_in_part
       <= (if @run.part is :body { @settings.stretch } else { @settings.check_bits })

@@ -11,7 +11,7 @@ fn Side.read_point_check(edit self) {
 
   claim if (old self).is_on_track() {
     not @run.is_round_failed
-      and @history.may_confirm()
+      and @history.holds_all_confirmed()
       and not @run.point.may_go_on
       and identical(
         some(@run.point),
@@ -40,7 +40,7 @@ fn Side.read_point_check(edit self) {
 
 fn Side.point_reply(self) -> Reply {
   spec message = @run.point.message(@settings.long_check_part())
-  claim if @history.may_confirm()
+  claim if @history.holds_all_confirmed()
       and not @ending.is_agreed
       and @run.heard.size >= 2
       and is_start_of(@run.heard, @point_check(@role.other(), message)) {
@@ -53,7 +53,8 @@ fn Side.point_reply(self) -> Reply {
   }
 
   // Whatever the hashes say, nothing may contradict what's confirmed, or follow what's agreed.
-  is_possible = @run.point.is_confirmed or (@history.may_confirm() and not @ending.is_agreed)
+  is_possible =
+    @run.point.is_confirmed or (@history.holds_all_confirmed() and not @ending.is_agreed)
   if not is_possible { return :mismatch }
 
   sender = @role.other()
@@ -72,7 +73,7 @@ fn Side.read_long_check(edit self) {
 
   claim if (old self).is_on_track() {
     not @run.is_round_failed
-      and @history.may_confirm()
+      and @history.holds_all_confirmed()
       and @holds_what_it_agreed()
       and identical(some(@ending), after_clean_reply(old @ending, @settings.long_check_part()))
   }
@@ -95,7 +96,7 @@ fn Side.read_long_check(edit self) {
 fn Side.reply(self) -> Reply {
   proved require @is_listening()
 
-  claim if @history.may_confirm()
+  claim if @history.holds_all_confirmed()
       and @run.heard.size >= 2
       and is_start_of(@run.heard, @long_check(@role.other(), @ending.message())) {
     result == reply_to(@ending.message())
@@ -103,12 +104,12 @@ fn Side.reply(self) -> Reply {
 
   claim if not @ending.is_agreed and result is not :mismatch {
     digest = @history.saved.latest().digest
-    @history.may_confirm()
+    @history.holds_all_confirmed()
       and is_long_check(@evidence.received, @new_match(), @settings.key, digest, @role.other())
   }
 
   // Whatever the hashes say, nothing may contradict a point that's confirmed.
-  if not @ending.is_agreed and not @history.may_confirm() { return :mismatch }
+  if not @ending.is_agreed and not @history.holds_all_confirmed() { return :mismatch }
 
   sender = @role.other()
   if @run.heard.matches(@long_check(sender, :long_check)) { return :long_check }

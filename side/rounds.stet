@@ -180,7 +180,7 @@ fn Side.end_round(edit self) {
   match @run.activity {
     :talking => {
       @history.save(@run.digest)
-      @run.point = Point.new(@history.is_confirmed(), @catch_up.must_wait(@history))
+      @run.point = Point.new(@history.is_settled(), @catch_up.must_wait(@history))
       @evidence = proof_only(Evidence { ..@evidence, point_matches: [] })
       @run.search.note_progress()
     }

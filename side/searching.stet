@@ -42,7 +42,7 @@ fn Side.follow_offer(edit self) {
     return
   }
 
-  @run.point = Point.new(@history.is_confirmed())
+  @run.point = Point.new(@history.is_settled())
   @ending.note_rewind()
   @evidence = proof_only(Evidence { ..@evidence, matches: [], point_matches: [] })
 }
