@@ -1,9 +1,10 @@
 // Decides when a finished conversation is agreed, and when a side may leave.
 //
 // A side that has agreed can't leave at once, since the other may have missed its long check. It
-// goes on sending one, marked as a farewell, until it has heard a whole farewell back. The other
-// may have missed that too, so it then sends receipts, and leaves when it hears one. A round that
-// passes wouldn't do for a receipt, since noise can turn a spoiled short check into a good one.
+// goes on sending one that says it's done, which here is its farewell, until it has heard a whole
+// farewell back. The other may have missed that too, so it then sends receipts, and leaves when it
+// hears one. A round that passes wouldn't do for a receipt, since noise can turn a spoiled short
+// check into a good one.
 
 import ./fingerprints { Message }
 
@@ -21,7 +22,7 @@ const max_rounds_waited = 16
 const rounds_to_forget_farewell = 16
 
 // What a side heard from the other in a round of the long check.
-pub type Reply = mismatch | long_check | farewell | receipt
+pub type Reply = mismatch | needs_more | done | receipt
 
 pub type Ending {
   // The bits of long check that have matched since the last mismatch.
@@ -50,8 +51,8 @@ pub fn Ending.new(is_agreed: Bool = false) -> Ending {
 
 // Returns what this side has to say in a round of the long check.
 pub fn Ending.message(self) -> Message {
-  if not @is_agreed { return :long_check }
-  if @has_heard_farewell() { :receipt } else { :farewell }
+  if not @is_agreed { return :needs_more }
+  if @has_heard_farewell() { :receipt } else { :done }
 }
 
 // Whether this side has agreed, and then heard a whole farewell, so it knows that both have.
@@ -65,7 +66,7 @@ pub fn Ending.note_reply(edit self, reply: Reply, bits: Size) {
   }
 
   if @is_agreed {
-    if reply is :farewell | :receipt { @farewell_bits_this_round = bits }
+    if reply is :done | :receipt { @farewell_bits_this_round = bits }
     @has_receipt_this_round = reply is :receipt
   } else {
     @matched_bits = if reply is :mismatch { 0 } else { @matched_bits + bits }

@@ -30,7 +30,7 @@ pub spec fn Evidence.is_about(self, matches: [Match], key: Key, digest: u64, sen
   }) and every i in 1..matches.size { matches[i - 1].round < matches[i].round }
 }
 
-// The lowest bit says whether it's a farewell, and the others are the hash.
+// The lowest bit says whether its sender is done, and the others are the hash.
 pub spec fn is_long_check(
   received: [Bool],
   part: Match,
@@ -38,9 +38,9 @@ pub spec fn is_long_check(
   digest: u64,
   sender: Role,
 ) -> Bool {
-  plain = fingerprint_of(key, digest, part.round, :long_check, sender) <<% 1
-  farewell = (fingerprint_of(key, digest, part.round, :farewell, sender) <<% 1) | 1
-  spells(received, part, plain) or spells(received, part, farewell)
+  needs_more = fingerprint_of(key, digest, part.round, :needs_more, sender) <<% 1
+  done = (fingerprint_of(key, digest, part.round, :done, sender) <<% 1) | 1
+  spells(received, part, needs_more) or spells(received, part, done)
 }
 
 pub spec fn spells(received: [Bool], part: Match, word: u64) -> Bool {

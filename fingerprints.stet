@@ -20,15 +20,14 @@ pub type Purpose =
   | meeting_check
   | ending_check
   | offer
-  | long_check
-  | farewell
+  | needs_more
+  | done
   | receipt
   | point_check
 
-// What a side's long check says of it. A farewell comes from a side that has already agreed, and a
-// receipt from one that has also heard a whole farewell. At a point there are no receipts, and a
-// farewell comes from a side that needs no more rounds there.
-pub type Message = long_check | farewell | receipt
+// What a side's long check says of it: that it needs more rounds of the other's, or that it's done.
+// Receipts are only sent at the end of the conversation, by a side that has heard that both are.
+pub type Message = needs_more | done | receipt
 
 // A marked offer comes from a side that has confirmed more than it offers. See catching_up.stet.
 pub type Mark = plain | marked
@@ -67,9 +66,10 @@ pub fn next_digest(key: Key, earlier: u64, turns: Size, bytes: [u8]) -> u64 {
   siphash.siphash13(key, earlier +% u64(turns), bytes)
 }
 
-// What a point's long check is about, given its transcript's digest. Fingerprints of the two are
-// unrelated, so confirming some turns is never taken for agreeing that they're all there are.
-pub fn point_digest(digest: u64) -> u64 {
+// A fingerprint's label has no room for more purposes, so two things are told apart by hashing this
+// in place of the digest: a point's long check from the final one, and a marked offer from a plain
+// one. Those can't be confused with each other, since an offer's purpose is never a long check's.
+pub fn twin_of(digest: u64) -> u64 {
   claim result != digest
 
   ~digest
@@ -101,27 +101,25 @@ pub fn fingerprint(key: Key, digest: u64, round: Size, purpose: Purpose, sender:
 // Returns a round's part of the long check. The two lowest bits tell the messages apart, since the
 // parts that are sent could otherwise match by chance, and a missed message keeps a side waiting.
 pub fn long_check(key: Key, digest: u64, round: Size, message: Message, sender: Role) -> u64 {
-  claim has_bit(result, 0) == (message is not :long_check)
-  claim if message is not :long_check {
-    (has_bit(result, 1) == has_bit(fingerprint_of(key, digest, round, :farewell, sender), 0))
-      == (message is :farewell)
+  claim has_bit(result, 0) == (message is not :needs_more)
+  claim if message is not :needs_more {
+    (has_bit(result, 1) == has_bit(fingerprint_of(key, digest, round, :done, sender), 0))
+      == (message is :done)
   }
 
   match message {
-    :long_check => fingerprint(key, digest, round, :long_check, sender) <<% 1
-    :farewell => (fingerprint(key, digest, round, :farewell, sender) <<% 1) | 1
+    :needs_more => fingerprint(key, digest, round, :needs_more, sender) <<% 1
+    :done => (fingerprint(key, digest, round, :done, sender) <<% 1) | 1
     :receipt => {
-      farewell_bit = fingerprint(key, digest, round, :farewell, sender) & 1
-      (fingerprint(key, digest, round, :receipt, sender) <<% 2) | ((farewell_bit ^ 1) << 1) | 1
+      done_bit = fingerprint(key, digest, round, :done, sender) & 1
+      (fingerprint(key, digest, round, :receipt, sender) <<% 2) | ((done_bit ^ 1) << 1) | 1
     }
   }
 }
 
 // Returns an offer to meet at the state with this digest.
 pub fn offer(key: Key, digest: u64, round: Size, mark: Mark, sender: Role) -> u64 {
-  // A fingerprint's label has no room for the mark.
-  subject = if mark is :marked { ~digest } else { digest }
-  fingerprint(key, subject, round, :offer, sender)
+  fingerprint(key, if mark is :marked { twin_of(digest) } else { digest }, round, :offer, sender)
 }
 
 // The two checks that end a round. Only as many of their low bits are sent as the settings say.

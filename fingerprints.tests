@@ -23,6 +23,20 @@ test "each round, purpose and sender has its own fingerprint" {
   expect seen.size == 40 * Purpose.all.size * 2
 }
 
+test "a marked offer is unlike a plain one, and unlike the long check of a point" (
+  digest: u64,
+  round: Size,
+) {
+  hashes = [
+    offer(key, digest, round, :plain, :first),
+    offer(key, digest, round, :marked, :first),
+    fingerprint(key, twin_of(digest), round, :needs_more, :first),
+    fingerprint(key, twin_of(digest), round, :done, :first),
+  ]
+
+  expect Set.of(hashes).size == hashes.size
+}
+
 test "the two lowest bits tell a round's three messages apart" (digest: u64, round: Size) {
   low_bits = Message.all.map(message => long_check(key, digest, round, message, :first) & 3)
   expect Set.of(low_bits).size == 3

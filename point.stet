@@ -2,8 +2,8 @@
 //
 // A point has the same long check as the end of the conversation. A side that has confirmed can't
 // go on at once, since the other may have missed some of that. To ask afterward would add a round,
-// so a side marks its check as a farewell if it won't need another once this one has matched. Both
-// go on after a round that passes with two farewells.
+// so a side's check says that it's done if it won't need another once this one has matched. Both
+// go on after a round that passes in which both say so.
 //
 // Noise may still let one side go on alone, and a side that's rewound doesn't stop again at a point
 // that it has confirmed. So in the stretch after a point, a side listens for the other's long
@@ -17,7 +17,7 @@ pub type Point {
   pub readonly matched_bits: Size = 0,
   // Whether this side has confirmed the point, now or before it was rewound.
   pub readonly is_confirmed: Bool = false,
-  pub readonly has_heard_farewell: Bool = false,
+  pub readonly is_other_done: Bool = false,
   pub readonly may_go_on: Bool = false,
 }
   claim if @may_go_on { @is_confirmed }
@@ -29,19 +29,19 @@ pub fn Point.new(is_confirmed: Bool, must_wait: Bool = false) -> Point {
 
 // Returns what this side has to say in a round that holds `bits` bits of the other's long check.
 pub fn Point.message(self, bits: Size) -> Message {
-  if @is_confirmed or @matched_bits + bits >= long_check_bits { :farewell } else { :long_check }
+  if @is_confirmed or @matched_bits + bits >= long_check_bits { :done } else { :needs_more }
 }
 
 // Takes in a reply of `bits` bits.
 pub fn Point.note_reply(edit self, reply: Reply, bits: Size) {
-  @has_heard_farewell = reply is :farewell
+  @is_other_done = reply is :done
   if @is_confirmed { return }
   @matched_bits = if reply is :mismatch { 0 } else { @matched_bits + bits }
   @is_confirmed = @matched_bits >= long_check_bits
 }
 
 // A round of the long check has passed.
-pub fn Point.note_pass(edit self) { @may_go_on = @is_confirmed and @has_heard_farewell }
+pub fn Point.note_pass(edit self) { @may_go_on = @is_confirmed and @is_other_done }
 
 // This side went on, and heard that the other is still here.
 pub fn Point.note_other_waiting(edit self) { @may_go_on = false }

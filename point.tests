@@ -9,24 +9,24 @@ fn after_replies(replies: [Reply], is_confirmed: Bool = false) -> Point {
 }
 
 test "it takes 64 matching bits in a row to confirm a point" {
-  expect not after_replies([:long_check, :mismatch, :farewell]).is_confirmed
-  expect after_replies([:mismatch, :long_check, :long_check]).is_confirmed
-  expect after_replies([:long_check, :farewell, :mismatch]).is_confirmed
+  expect not after_replies([:needs_more, :mismatch, :done]).is_confirmed
+  expect after_replies([:mismatch, :needs_more, :needs_more]).is_confirmed
+  expect after_replies([:needs_more, :done, :mismatch]).is_confirmed
 }
 
-test "a side says farewell from the round that can complete its check" {
-  expect after_replies([]).message(32) is :long_check
-  expect after_replies([]).message(64) is :farewell
-  expect after_replies([:long_check]).message(32) is :farewell
-  expect after_replies([:long_check, :mismatch]).message(32) is :long_check
-  expect after_replies([:long_check, :long_check, :mismatch]).message(32) is :farewell
+test "a side says that it's done from the round that can complete its check" {
+  expect after_replies([]).message(32) is :needs_more
+  expect after_replies([]).message(64) is :done
+  expect after_replies([:needs_more]).message(32) is :done
+  expect after_replies([:needs_more, :mismatch]).message(32) is :needs_more
+  expect after_replies([:needs_more, :needs_more, :mismatch]).message(32) is :done
 }
 
-test "a side only goes on once it has confirmed, and the other says farewell" {
-  expect not after_replies([:farewell]).may_go_on
-  expect not after_replies(List.filled(100, Reply.long_check)).may_go_on
-  expect after_replies([:long_check, :farewell]).may_go_on
-  expect after_replies([:farewell], is_confirmed: true).may_go_on
+test "a side only goes on once it has confirmed, and the other is done" {
+  expect not after_replies([:done]).may_go_on
+  expect not after_replies(List.filled(100, Reply.needs_more)).may_go_on
+  expect after_replies([:needs_more, :done]).may_go_on
+  expect after_replies([:done], is_confirmed: true).may_go_on
 }
 
 test "a side only stops again at a point that it has confirmed if the other is waiting there" {

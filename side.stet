@@ -15,7 +15,7 @@ import ./catching_up { CatchUp }
 import ./ending { Ending, Reply }
 import ./evidence { Evidence, Match, bits_in, is_long_check, spells }
 import ./fingerprints {
-  Heard, HeardOffer, Key, Message, Purpose, Role, ShortChecks, digest_of, point_digest,
+  Heard, HeardOffer, Key, Message, Purpose, Role, ShortChecks, digest_of, twin_of,
 }
 import ./history { Confirmed, Conversation, Count, History }
 import ./outcome { Agreement, Cost, Failure, SameKey }
@@ -119,7 +119,7 @@ pub type Side<C: Conversation> {
     or @has_point_check_of(@history.confirmed.transcript)
   claim @run.point.is_confirmed
     or (@run.point.matched_bits <= bits_in(@evidence.point_matches)
-      and @has_heard(@evidence.point_matches, point_digest(@history.saved.latest().digest)))
+      and @has_heard(@evidence.point_matches, twin_of(@history.saved.latest().digest)))
   claim every part in @evidence.point_matches { part.round <= @run.round }
   claim @history.has_confirmed_stretches(@settings.stretch)
   claim @history.has_true_positions(@settings.stretch) and @history.new_turns() <= @settings.stretch

@@ -148,7 +148,7 @@ test "bits of long check that matched before a rewind don't count after it" {
     pass_round(edit first, edit second, are_checks_flipped: true)
   }
 
-  while first.run.activity is not :confirming {
+  while first.run.activity is not :checking_whole {
     pass_round(edit first, edit second, are_checks_flipped: false)
   }
 
@@ -358,9 +358,9 @@ Script is Conversation {
 
 test "turns that look like the long check of the point before them cost nothing" {
   settings = Settings { key: [7; 16], budget: 100_000, stretch: 32, interval: 1 }
-  digest = point_digest(fingerprints.next_digest(settings.key, 0, 32, [0, 0, 0, 0]))
+  digest = twin_of(fingerprints.next_digest(settings.key, 0, 32, [0, 0, 0, 0]))
   lookalike = List.filled_by(32, turn => {
-    check = fingerprints.long_check(settings.key, digest, 6, :long_check, Role.all[turn % 2])
+    check = fingerprints.long_check(settings.key, digest, 6, :needs_more, Role.all[turn % 2])
     ((check >> (turn / 2)) & 1) == 1
   })
 

@@ -104,7 +104,7 @@ spec data Pace {
   activity: Activity,
   part: Part,
   bits_left: Int,
-  // This only matters while the side is pausing.
+  // This only matters while the side is checking a point.
   point: Point?,
   ending: Ending,
 }
@@ -118,7 +118,7 @@ spec fn Side.pace(self) -> Pace {
     activity: @run.activity,
     part: @run.part,
     bits_left: @run.bits_left_in_part,
-    point: if @run.activity is :pausing { some(@run.point) } else { none },
+    point: if @run.activity is :checking_point { some(@run.point) } else { none },
     ending: @ending,
   }
 }
@@ -143,7 +143,12 @@ spec fn Pace.after_part(self, settings: Settings, is_over: Bool) -> Pace? {
   match @part {
     :body => {
       bits = min(settings.stretch / 2, 64)
-      ending = if @activity is :confirming { try after_clean_reply(@ending, bits) } else { @ending }
+      ending = if @activity is :checking_whole {
+        try after_clean_reply(@ending, bits)
+      } else {
+        @ending
+      }
+
       point: Point? = if @point is some(paused) {
         some(try after_clean_point_reply(paused, bits))
       } else {
@@ -158,11 +163,11 @@ spec fn Pace.after_part(self, settings: Settings, is_over: Bool) -> Pace? {
       position = @position + Int(@activity is :talking)
       point = if is_over { none } else { @next_point(settings) }
       activity: Activity = if is_over {
-        :confirming
+        :checking_whole
       } else if point is none {
         :talking
       } else {
-        :pausing
+        :checking_point
       }
 
       Pace {
@@ -182,7 +187,7 @@ spec fn Pace.after_part(self, settings: Settings, is_over: Bool) -> Pace? {
 // The point at which a side spends the next round, if its conversation isn't over.
 spec fn Pace.next_point(self, settings: Settings) -> Point? {
   if @point is some(paused) {
-    return if paused.is_confirmed and paused.has_heard_farewell { none } else { some(paused) }
+    return if paused.is_confirmed and paused.is_other_done { none } else { some(paused) }
   }
 
   if settings.has_point_at(@position + 1) { some(Point.new(is_confirmed: false)) } else { none }
@@ -225,21 +230,21 @@ spec fn Pace.is_punctual(self, settings: Settings, total: Size) -> Bool {
       :talking => saved_slots < total
         and @turns == min(saved_slots + body_bits, total)
         and @round <= rounds_to_reach(settings, @position + 1)
-      :pausing => @turns == saved_slots < total
+      :checking_point => @turns == saved_slots < total
         and settings.has_point_at(@position)
         and @point is some(point)
         and if point.is_confirmed {
-          @part is not :body and point.has_heard_farewell and long_checks <= 4
+          @part is not :body and point.is_other_done and long_checks <= 4
         } else {
           16 * long_checks <= point.matched_bits < 64
         }
       :searching => false
-      :confirming => @turns == total
+      :checking_whole => @turns == total
         and @position == total.ceil_div(settings.stretch)
         and (@ending.is_agreed or 16 * long_checks <= @ending.matched_bits < 64)
     }
-    and (@activity is :confirming or @ending.matched_bits == 0)
-    and (@activity is :pausing or @point is none)
+    and (@activity is :checking_whole or @ending.matched_bits == 0)
+    and (@activity is :checking_point or @point is none)
 }
 
 proof fn stays_punctual(pace: Pace, next: Pace, settings: Settings, total: Size) {
@@ -258,8 +263,8 @@ proof fn agrees_in_time(pace: Pace, settings: Settings, total: Size) {
 // On a clean link, a side hears the same message that it sends.
 fn reply_to(message: Message) -> Reply {
   match message {
-    :long_check => :long_check
-    :farewell => :farewell
+    :needs_more => :needs_more
+    :done => :done
     :receipt => :receipt
   }
 }
@@ -300,12 +305,12 @@ spec fn Side.has_ended_body(self, before: Side<C>) -> Bool {
     and @history.saved.position == before.history.saved.position
     and identical(@run.search, before.run.search)
     and @holds_what_it_agreed()
-    and (if @run.activity is :confirming {
+    and (if @run.activity is :checking_whole {
       identical(some(@ending), after_clean_reply(before.ending, bits))
     } else {
       identical(@ending, before.ending)
     })
-    and (@run.activity is not :pausing
+    and (@run.activity is not :checking_point
       or (identical(some(@run.point), after_clean_point_reply(before.run.point, bits))
         and not @run.point.may_go_on))
 }
@@ -321,17 +326,17 @@ spec fn Side.has_passed_round(self, before: Side<C>) -> Bool {
     and @holds_what_it_agreed()
     and match @run.activity {
       :talking => identical(@run.point, Point.new(is_confirmed: false))
-      :pausing => @run.point.may_go_on
-          == (before.run.point.is_confirmed and before.run.point.has_heard_farewell)
+      :checking_point => @run.point.may_go_on
+          == (before.run.point.is_confirmed and before.run.point.is_other_done)
         and (@run.point.may_go_on or identical(@run.point, before.run.point))
-      :searching | :confirming => true
+      :searching | :checking_whole => true
     }
 }
 
 // Whether a side that has agreed is still where it did so.
 spec fn Side.holds_what_it_agreed(self) -> Bool {
   digest = @agreed_digest else return true
-  @run.activity is :confirming
+  @run.activity is :checking_whole
     and @history.conversation.is_over()
     and @history.confirmed.transcript.turns() == @history.transcript.turns()
     and digest == @history.saved.latest().digest
@@ -344,7 +349,7 @@ spec fn Side.is_on_track(self) -> Bool {
     and @run.activity is not :searching
     and @history.turns_undone == 0
     and @history.holds_all_confirmed()
-    and (@run.activity is not :pausing or not @run.point.may_go_on)
+    and (@run.activity is not :checking_point or not @run.point.may_go_on)
     and @run.bits_left_in_part
       <= (if @run.part is :body { @settings.stretch } else { @settings.check_bits })
     and @holds_what_it_agreed()
@@ -368,7 +373,7 @@ spec fn Side.has_swapped_hashes(self) -> Bool {
 // The hash that a side sends in this part of the round.
 spec fn Side.hash_from(self, sender: Role) -> u64 {
   if @run.part is not :body { return @run.checks.sent_by(sender) }
-  if @run.activity is :pausing {
+  if @run.activity is :checking_point {
     return @point_check(sender, @run.point.message(@settings.long_check_part()))
   }
 

@@ -6,7 +6,7 @@ fn Side.read_point_check(edit self) {
   proved require @is_listening()
   proved require @run.bits_left_in_part == 0
     and @run.part is :body
-    and @run.activity is :pausing
+    and @run.activity is :checking_point
     and @fits_checks()
 
   claim if (old self).is_on_track() {
@@ -48,7 +48,7 @@ fn Side.point_reply(self) -> Reply {
   }
 
   claim if @is_listening() and result is not :mismatch {
-    digest = point_digest(@history.saved.latest().digest)
+    digest = twin_of(@history.saved.latest().digest)
     is_long_check(@evidence.received, @new_match(), @settings.key, digest, @role.other())
   }
 
@@ -58,18 +58,18 @@ fn Side.point_reply(self) -> Reply {
   if not is_possible { return :mismatch }
 
   sender = @role.other()
-  if @run.heard.matches(@point_check(sender, :long_check)) { return :long_check }
-  if @run.heard.matches(@point_check(sender, :farewell)) { :farewell } else { :mismatch }
+  if @run.heard.matches(@point_check(sender, :needs_more)) { return :needs_more }
+  if @run.heard.matches(@point_check(sender, :done)) { :done } else { :mismatch }
 }
 
 fn Side.point_check(self, sender: Role, message: Message) -> u64 {
-  digest = point_digest(@history.saved.latest().digest)
+  digest = twin_of(@history.saved.latest().digest)
   fingerprints.long_check(@settings.key, digest, @run.round, message, sender)
 }
 
 fn Side.read_long_check(edit self) {
   proved require @run.bits_left_in_part == 0 and @run.part is :body and @is_listening()
-  proved require @ending.is_agreed or (@run.activity is :confirming and @fits_checks())
+  proved require @ending.is_agreed or (@run.activity is :checking_whole and @fits_checks())
 
   claim if (old self).is_on_track() {
     not @run.is_round_failed
@@ -79,7 +79,7 @@ fn Side.read_long_check(edit self) {
   }
 
   reply = @reply()
-  if reply is :mismatch and @run.activity is :confirming { @run.is_round_failed = true }
+  if reply is :mismatch and @run.activity is :checking_whole { @run.is_round_failed = true }
   spec matches = if reply is :mismatch { [] } else { @evidence.matches + [@new_match()] }
   @evidence =
     proof_only(if @ending.is_agreed { @evidence } else { Evidence { ..@evidence, matches } })
@@ -112,8 +112,8 @@ fn Side.reply(self) -> Reply {
   if not @ending.is_agreed and not @history.holds_all_confirmed() { return :mismatch }
 
   sender = @role.other()
-  if @run.heard.matches(@long_check(sender, :long_check)) { return :long_check }
-  if @run.heard.matches(@long_check(sender, :farewell)) { return :farewell }
+  if @run.heard.matches(@long_check(sender, :needs_more)) { return :needs_more }
+  if @run.heard.matches(@long_check(sender, :done)) { return :done }
 
   // A receipt answers a farewell. To accept one any sooner would weaken the long check.
   if @ending.is_agreed and @run.heard.matches(@long_check(sender, :receipt)) { return :receipt }

@@ -10,14 +10,13 @@ part of side
 
 type Part = body | first_check | second_check
 
-// What a side uses a round's body for. Each has its own check, so that a round only passes if both
-// sides were doing the same thing. Pausing is the long check of a point, and confirming is that of
-// the whole conversation.
-table Activity | check: Purpose {
-  talking      | :stretch_check
-  searching    | :meeting_check
-  pausing      | :point_check
-  confirming   | :ending_check
+// What a side uses a round's body for. Each has its own short check, so that a round only passes if
+// both sides were doing the same thing. The last two are long checks.
+table Activity   | check: Purpose {
+  talking        | :stretch_check
+  searching      | :meeting_check
+  checking_point | :point_check
+  checking_whole | :ending_check
 }
 
 // Whether the next bit on the link is a turn of the conversation.
@@ -85,7 +84,7 @@ fn Side.end_part(edit self) {
 fn Side.start_round(edit self) {
   proved require @run.bits_left_in_part == 0 and @history.new_turns() == 0
 
-  claim if @run.activity is :pausing | :confirming { @has_swapped_hashes() }
+  claim if @run.activity is :checking_point | :checking_whole { @has_swapped_hashes() }
 
   @run.round += 1
   @run.activity = @next_activity()
@@ -97,17 +96,17 @@ fn Side.start_round(edit self) {
   @run.outgoing = match @run.activity {
     :talking => 0
     :searching => @offer()
-    :pausing => @point_check(@role, @run.point.message(@settings.long_check_part()))
-    :confirming => @long_check(@role, @ending.message())
+    :checking_point => @point_check(@role, @run.point.message(@settings.long_check_part()))
+    :checking_whole => @long_check(@role, @ending.message())
   }
 }
 
 fn Side.next_activity(self) -> Activity {
   // Once both have agreed there's nothing to look for, and every round is a chance to say so.
-  if @ending.has_heard_farewell() { return :confirming }
+  if @ending.has_heard_farewell() { return :checking_whole }
   if @run.search.is_needed() { return :searching }
-  if @history.conversation.is_over() { return :confirming }
-  if @is_at_point() and not @run.point.may_go_on { :pausing } else { :talking }
+  if @history.conversation.is_over() { return :checking_whole }
+  if @is_at_point() and not @run.point.may_go_on { :checking_point } else { :talking }
 }
 
 // Whether a point falls at the latest saved state, if the conversation goes on from there.
@@ -125,9 +124,9 @@ fn Side.end_body(edit self) {
   claim if (old self).is_on_track() { @has_ended_body(old self) }
 
   // A side that has agreed listens whatever it's doing, since the other may be about to leave.
-  if @run.activity is :confirming or @ending.is_agreed { @read_long_check() }
+  if @run.activity is :checking_whole or @ending.is_agreed { @read_long_check() }
   if @run.activity is :searching { @follow_offer() }
-  if @run.activity is :pausing { @read_point_check() }
+  if @run.activity is :checking_point { @read_point_check() }
 
   // Turns can look like a long check by chance, so it's left to the short checks to fail the round.
   if @run.activity is :talking and @is_at_point() and @point_reply() is not :mismatch {
@@ -136,8 +135,8 @@ fn Side.end_body(edit self) {
 
   @run.digest = match @run.activity {
     :talking => @history.digest(@settings.key)
-    :searching | :pausing => @history.saved.latest().digest
-    :confirming => @final_digest()
+    :searching | :checking_point => @history.saved.latest().digest
+    :checking_whole => @final_digest()
   }
 
   @run.checks =
@@ -185,11 +184,11 @@ fn Side.end_round(edit self) {
       @run.search.note_progress()
     }
     :searching => @run.search.note_meeting()
-    :pausing => {
+    :checking_point => {
       @run.point.note_pass()
       if @run.point.may_go_on { @catch_up.note_going_on() }
       @run.search.note_progress()
     }
-    :confirming => @run.search.note_progress()
+    :checking_whole => @run.search.note_progress()
   }
 }

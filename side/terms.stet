@@ -26,7 +26,7 @@ spec fn Side.has_long_check_of(self, transcript: Transcript) -> Bool {
 // Whether it has received as many of the other's long check for a point after all of a transcript.
 spec fn Side.has_point_check_of(self, transcript: Transcript) -> Bool {
   digest = digest_of(@evidence.confirming_key, @settings.stretch, transcript.turns())
-  @was_confirmed_by(point_digest(digest))
+  @was_confirmed_by(twin_of(digest))
 }
 
 spec fn Side.was_confirmed_by(self, digest: u64) -> Bool {
@@ -71,8 +71,9 @@ spec fn Side.fits_checks(self) -> Bool {
     :talking => @history.has_whole_stretch(@settings.stretch)
       and @run.digest == digest_of(@settings.key, @settings.stretch, @history.transcript.turns())
     :searching => @history.new_turns() == 0
-    :pausing => @history.new_turns() == 0 and @is_at_point() and not @history.conversation.is_over()
-    :confirming =>
+    :checking_point =>
+      @history.new_turns() == 0 and @is_at_point() and not @history.conversation.is_over()
+    :checking_whole =>
       @history.new_turns() == 0 and (@ending.is_agreed or @history.conversation.is_over())
   }
 }
