@@ -18,9 +18,10 @@
 // every second offer (`mark_for`). It doesn't mark them all, since a side that has never started
 // again doesn't know the mark.
 
-import ./ending { Ending, long_check_bits }
+import ./ending { Ending }
 import ./fingerprints { HeardOffer, Mark }
 import ./history { Conversation, History }
+import ./long_check { long_check_bits }
 import ./search { Search }
 
 pub type CatchUp {

@@ -7,10 +7,7 @@
 // check into a good one.
 
 import ./fingerprints { Message }
-
-// How many bits have to match to make a long check or a farewell. They may not fit in one body, so
-// they're added up over rounds, each with a fresh hash.
-pub const long_check_bits = 64
+import ./long_check { LongCheck, Reply, long_check_bits }
 
 // Once both have agreed, a side only stays so that the other can hear that and leave too. It can't
 // tell whether the other has already gone, so it gives up after this many rounds.
@@ -21,13 +18,8 @@ const max_rounds_waited = 16
 // first mismatch would leave a side waiting too often, since the other only stays for a while.
 const rounds_to_forget_farewell = 16
 
-// What a side heard from the other in a round of the long check.
-pub type Reply = mismatch | needs_more | done | receipt
-
 pub type Ending {
-  // The bits of long check that have matched since the last mismatch.
-  pub readonly matched_bits: Size = 0,
-  pub readonly is_agreed: Bool = false,
+  pub readonly check: LongCheck,
 
   // The bits of farewell or receipt that this side has heard since it agreed.
   farewell_bits: Size = 0,
@@ -37,48 +29,46 @@ pub type Ending {
   rounds_waited: Size = 0,
   pub readonly may_leave: Bool = false,
 }
-  claim if @may_leave { @is_agreed }
+  claim if @may_leave { @is_agreed() }
   claim every pub method except [note_reply] {
-    @is_agreed == old @is_agreed and @matched_bits <= old @matched_bits
+    @is_agreed() == (old self).is_agreed() and @check.matched_bits <= old @check.matched_bits
   }
 
 // A side that agreed in an earlier run only has to take leave.
 pub fn Ending.new(is_agreed: Bool = false) -> Ending {
-  claim result.is_agreed == is_agreed and result.matched_bits == 0
+  claim result.is_agreed() == is_agreed and result.check.matched_bits == 0
 
-  Ending { is_agreed }
+  Ending { check: LongCheck.new(is_complete: is_agreed) }
 }
+
+pub fn Ending.is_agreed(self) -> Bool { @check.is_complete }
 
 // Returns what this side has to say in a round of the long check.
 pub fn Ending.message(self) -> Message {
-  if not @is_agreed { return :needs_more }
+  if not @is_agreed() { return :needs_more }
   if @has_heard_farewell() { :receipt } else { :done }
 }
 
 // Whether this side has agreed, and then heard a whole farewell, so it knows that both have.
-pub fn Ending.has_heard_farewell(self) -> Bool { @is_agreed and @farewell_bits >= long_check_bits }
+pub fn Ending.has_heard_farewell(self) -> Bool {
+  @is_agreed() and @farewell_bits >= long_check_bits
+}
 
 // Takes in a reply of `bits` bits.
 pub fn Ending.note_reply(edit self, reply: Reply, bits: Size) {
-  claim @is_agreed == (old @is_agreed or reply is not :mismatch and old @matched_bits + bits >= 64)
-  claim if not @is_agreed {
-    @matched_bits == if reply is :mismatch { 0 } else { old @matched_bits + bits }
-  }
-
-  if @is_agreed {
+  if @is_agreed() {
     if reply is :done | :receipt { @farewell_bits_this_round = bits }
     @has_receipt_this_round = reply is :receipt
   } else {
-    @matched_bits = if reply is :mismatch { 0 } else { @matched_bits + bits }
-    @is_agreed = @matched_bits >= long_check_bits
+    @check.note_reply(reply, bits)
   }
 }
 
 // What matched so far was about a transcript that this side no longer has.
-pub fn Ending.note_rewind(edit self) { @matched_bits = 0 }
+pub fn Ending.note_rewind(edit self) { @check = LongCheck.new(@check.is_complete) }
 
 pub fn Ending.note_round(edit self, has_passed: Bool) {
-  if not @is_agreed { return }
+  if not @is_agreed() { return }
   if @has_heard_farewell() {
     @rounds_waited += 1
     @may_leave = (@has_receipt_this_round and has_passed) or @rounds_waited >= max_rounds_waited

@@ -9,16 +9,16 @@ fn after_replies(replies: [Reply]) -> Ending {
 }
 
 test "it takes 64 matching bits in a row to agree" {
-  expect not after_replies([:needs_more, :mismatch, :needs_more]).is_agreed
-  expect after_replies([:mismatch, :needs_more, :done]).is_agreed
-  expect after_replies([:needs_more, :needs_more, :mismatch]).is_agreed
+  expect not after_replies([:needs_more, :mismatch, :needs_more]).is_agreed()
+  expect after_replies([:mismatch, :needs_more, :done]).is_agreed()
+  expect after_replies([:needs_more, :needs_more, :mismatch]).is_agreed()
 }
 
 test "a rewind starts the long check again" {
   var ending = after_replies([:needs_more])
   ending.note_rewind()
   ending.note_reply(:needs_more, 32)
-  expect not ending.is_agreed
+  expect not ending.is_agreed()
 }
 
 test "a side stays until it has heard 64 bits of farewell since it agreed" {

@@ -9,9 +9,9 @@ fn after_replies(replies: [Reply], is_confirmed: Bool = false) -> Point {
 }
 
 test "it takes 64 matching bits in a row to confirm a point" {
-  expect not after_replies([:needs_more, :mismatch, :done]).is_confirmed
-  expect after_replies([:mismatch, :needs_more, :needs_more]).is_confirmed
-  expect after_replies([:needs_more, :done, :mismatch]).is_confirmed
+  expect not after_replies([:needs_more, :mismatch, :done]).is_confirmed()
+  expect after_replies([:mismatch, :needs_more, :needs_more]).is_confirmed()
+  expect after_replies([:needs_more, :done, :mismatch]).is_confirmed()
 }
 
 test "a side says that it's done from the round that can complete its check" {
@@ -33,5 +33,5 @@ test "a side only stops again at a point that it has confirmed if the other is w
   var point = Point.new(is_confirmed: true)
   expect point.may_go_on
   point.note_other_waiting()
-  expect point.is_confirmed and not point.may_go_on
+  expect point.is_confirmed() and not point.may_go_on
 }

@@ -12,12 +12,13 @@
 part side/clean_link, side/long_checks, side/rounds, side/searching, side/terms
 
 import ./catching_up { CatchUp }
-import ./ending { Ending, Reply }
+import ./ending { Ending }
 import ./evidence { Evidence, Match, bits_in, is_long_check, spells }
 import ./fingerprints {
   Heard, HeardOffer, Key, Message, Purpose, Role, ShortChecks, digest_of, twin_of,
 }
 import ./history { Confirmed, Conversation, Count, History }
+import ./long_check { LongCheck, Reply }
 import ./outcome { Agreement, Cost, Failure, SameKey }
 import ./point { Point }
 import ./replay { both_end_together, ends_after, replayed }
@@ -77,8 +78,8 @@ pub type Side<C: Conversation> {
   // What's confirmed is never taken back.
   claim every method {
     is_prefix((old @history).confirmed.transcript.turns(), @history.confirmed.transcript.turns())
-      and (not old @ending.is_agreed
-        or (@ending.is_agreed and identical(@history.confirmed, old @history.confirmed)))
+      and (not (old @ending).is_agreed()
+        or (@ending.is_agreed() and identical(@history.confirmed, old @history.confirmed)))
   }
   // While a side has one key, its rounds never count back, so it can't be played an earlier one.
   claim every method {
@@ -90,10 +91,10 @@ pub type Side<C: Conversation> {
     @evidence.confirming_key == @settings.key
       or (@evidence.confirming_key == old @evidence.confirming_key
         and @history.confirmed.transcript.size == old @history.confirmed.transcript.size
-        and @ending.is_agreed == old @ending.is_agreed)
+        and @ending.is_agreed() == (old @ending).is_agreed())
   }
   claim @run.bits_used <= @settings.budget
-  claim (@agreed_digest is not none) == @ending.is_agreed
+  claim (@agreed_digest is not none) == @ending.is_agreed()
   // In each run, a side gives up at most one saved stretch for each round that has failed, apart
   // from returning to its previous point.
   claim @history.stretches_given_up.value + @run.search.allowance <= @run.failed_rounds.value
@@ -101,29 +102,29 @@ pub type Side<C: Conversation> {
   claim @history.has_true_digests(@settings.key, @settings.stretch)
   // Whatever was rewound, the conversation is in the state that the transcript leads to.
   claim @history.has_true_states(@role)
-  claim if @ending.is_agreed {
+  claim if @ending.is_agreed() {
     @is_led_to(@history.confirmed.transcript, @history.confirmed.conversation)
   }
   // Only bits that matched for the transcript that a side has now count toward agreeing on it.
-  claim if @ending.is_agreed {
+  claim if @ending.is_agreed() {
     @has_long_check_of(@history.confirmed.transcript)
   } else {
-    @ending.matched_bits <= bits_in(@evidence.matches)
+    @ending.check.matched_bits <= bits_in(@evidence.matches)
       and @has_heard(@evidence.matches, @history.saved.latest().digest)
       and (@evidence.matches.is_empty() or @history.saved.latest().conversation.is_over())
   }
   claim every part in @evidence.matches { part.round <= @run.round }
   // The same goes for a point.
-  claim @ending.is_agreed
+  claim @ending.is_agreed()
     or @history.confirmed.transcript.size == 0
     or @has_point_check_of(@history.confirmed.transcript)
-  claim @run.point.is_confirmed
-    or (@run.point.matched_bits <= bits_in(@evidence.point_matches)
+  claim @run.point.is_confirmed()
+    or (@run.point.check.matched_bits <= bits_in(@evidence.point_matches)
       and @has_heard(@evidence.point_matches, twin_of(@history.saved.latest().digest)))
   claim every part in @evidence.point_matches { part.round <= @run.round }
   claim @history.has_confirmed_stretches(@settings.stretch)
   claim @history.has_true_positions(@settings.stretch) and @history.new_turns() <= @settings.stretch
-  claim if @run.point.is_confirmed {
+  claim if @run.point.is_confirmed() {
     @history.confirmed_turns_held == @history.saved.latest().turns
   }
   // A side takes no turn past a point that it hasn't confirmed.
@@ -136,7 +137,7 @@ pub type Side<C: Conversation> {
   claim @run.bits_left_in_part == 0 or @fits_its_round()
 
 pub fn Side.new(role: Role, take conversation: C, settings: Settings) -> Side<C> {
-  claim result.run.bits_used == 0 and result.settings == settings and not result.ending.is_agreed
+  claim result.run.bits_used == 0 and result.settings == settings and not result.ending.is_agreed()
   claim result.role == role and result.evidence.received.is_empty()
   claim result.evidence.confirming_key == settings.key
   claim result.earlier_bits == 0 and result.history.saved.pins() == 0
@@ -158,7 +159,7 @@ pub fn Side.action(self) -> Action {
   claim if @run.bits_used == @settings.budget { result is :stop }
 
   // A side never gives up while it has bits left.
-  claim if result is :stop { @ending.is_agreed or @run.bits_used == @settings.budget }
+  claim if result is :stop { @ending.is_agreed() or @run.bits_used == @settings.budget }
 
   if @ending.may_leave or @run.bits_used >= @settings.budget { return :stop }
   is_firsts_bit = match @run.part {
@@ -241,7 +242,7 @@ pub fn Side.confirmed(self) -> read Confirmed<C> {
 
 // Whether the whole conversation is agreed, so that `finish` would succeed. The other side may
 // still need this one, and can fail if it leaves before `action` says to stop.
-pub fn Side.is_agreed(self) -> Bool { @ending.is_agreed }
+pub fn Side.is_agreed(self) -> Bool { @ending.is_agreed() }
 
 // Begins a new run from what's confirmed, and drops any later turns. It may be called at any time.
 // A side that has found the other to be a point behind begins at that point instead.
@@ -289,8 +290,8 @@ pub fn Side.start_again(edit self, key: Key, budget: Size) fails SameKey {
   @history.start_again(key, @settings.stretch)
   digest = @history.saved.latest().digest
   @catch_up = @catch_up.next_run(@history.transcript.size, digest, @ending)
-  @ending = Ending.new(is_agreed: @ending.is_agreed)
-  if @ending.is_agreed { @agreed_digest = digest }
+  @ending = Ending.new(is_agreed: @ending.is_agreed())
+  if @ending.is_agreed() { @agreed_digest = digest }
   @evidence = proof_only(Evidence { ..@evidence, matches: [], point_matches: [] })
 
   if @catch_up.is_ahead { @history.return_to_previous_point(@settings.stretch) }
@@ -300,11 +301,11 @@ pub fn Side.start_again(edit self, key: Key, budget: Size) fails SameKey {
 // Returns the agreed transcript. It may be called at any time, such as when the link is lost.
 pub fn Side.finish(take self) -> Agreement<C> fails Failure {
   claim fails == not (old self).is_agreed()
-  claim if not old @ending.is_agreed and old @run.bits_used == old @settings.budget {
+  claim if not (old @ending).is_agreed() and old @run.bits_used == old @settings.budget {
     fails :out_of_budget(_)
   }
 
-  claim if not old @ending.is_agreed and old @run.bits_used < old @settings.budget {
+  claim if not (old @ending).is_agreed() and old @run.bits_used < old @settings.budget {
     fails :stopped_early(_)
   }
 

@@ -153,11 +153,11 @@ test "bits of long check that matched before a rewind don't count after it" {
   }
 
   for _ in 0..4 {
-    expect not first.ending.is_agreed
+    expect not first.ending.is_agreed()
     pass_round(edit first, edit second, are_checks_flipped: false)
   }
 
-  expect first.ending.is_agreed
+  expect first.ending.is_agreed()
 }
 
 test "a side gives up at most one saved stretch for each round that has failed" {
@@ -197,7 +197,7 @@ fn stray(
 
   var first = Side.new(:first, chatter(1, 8 * settings.stretch), settings)
   var second = Side.new(:second, chatter(2, 8 * settings.stretch), settings)
-  while not first.ending.is_agreed or first.run.part is not :body {
+  while not first.ending.is_agreed() or first.run.part is not :body {
     pass_bit(edit first, edit second, is_flipped: false)
   }
 
@@ -444,7 +444,7 @@ test "if noise looks like an offer behind where a side started again, the other 
   var rng = random.new(1)
   while first.confirmed().transcript.size < 32 * 300 {
     pass_round(edit first, edit second, are_checks_flipped: false)
-    if first.run.point.is_confirmed {
+    if first.run.point.is_confirmed() {
       key = random_key(edit rng)
       first.start_again(key, 1_000_000)
       second.start_again(key, 1_000_000)

@@ -49,7 +49,7 @@ internal fn run_on_clean_link<A: Conversation, B: Conversation>(
   (first, second)
 }
 
-internal spec fn Side.has_agreed(self) -> Bool { @ending.is_agreed }
+internal spec fn Side.has_agreed(self) -> Bool { @ending.is_agreed() }
 
 internal spec fn have_stopped_in_step<A: Conversation, B: Conversation>(
   first: Side<A>,
@@ -187,7 +187,7 @@ spec fn Pace.after_part(self, settings: Settings, is_over: Bool) -> Pace? {
 // The point at which a side spends the next round, if its conversation isn't over.
 spec fn Pace.next_point(self, settings: Settings) -> Point? {
   if @point is some(paused) {
-    return if paused.is_confirmed and paused.is_other_done { none } else { some(paused) }
+    return if paused.is_confirmed() and paused.is_other_done { none } else { some(paused) }
   }
 
   if settings.has_point_at(@position + 1) { some(Point.new(is_confirmed: false)) } else { none }
@@ -233,17 +233,17 @@ spec fn Pace.is_punctual(self, settings: Settings, total: Size) -> Bool {
       :checking_point => @turns == saved_slots < total
         and settings.has_point_at(@position)
         and @point is some(point)
-        and if point.is_confirmed {
+        and if point.is_confirmed() {
           @part is not :body and point.is_other_done and long_checks <= 4
         } else {
-          16 * long_checks <= point.matched_bits < 64
+          16 * long_checks <= point.check.matched_bits < 64
         }
       :searching => false
       :checking_whole => @turns == total
         and @position == total.ceil_div(settings.stretch)
-        and (@ending.is_agreed or 16 * long_checks <= @ending.matched_bits < 64)
+        and (@ending.is_agreed() or 16 * long_checks <= @ending.check.matched_bits < 64)
     }
-    and (@activity is :checking_whole or @ending.matched_bits == 0)
+    and (@activity is :checking_whole or @ending.check.matched_bits == 0)
     and (@activity is :checking_point or @point is none)
 }
 
@@ -257,7 +257,7 @@ proof fn stays_punctual(pace: Pace, next: Pace, settings: Settings, total: Size)
 proof fn agrees_in_time(pace: Pace, settings: Settings, total: Size) {
   require pace.is_punctual(settings, total)
 
-  claim pace.ending.is_agreed or pace.bits_used < ample_budget(settings, total)
+  claim pace.ending.is_agreed() or pace.bits_used < ample_budget(settings, total)
 }
 
 // On a clean link, a side hears the same message that it sends.
@@ -295,6 +295,16 @@ spec fn Side.has_ended_part(self, before: Side<C>) -> Bool {
     and @history.transcript.turns() == before.history.transcript.turns()
 }
 
+spec fn Side.has_read_long_check(self, before: Side<C>, subject: Subject) -> Bool {
+  bits = @settings.long_check_part()
+  not @run.is_round_failed and @history.holds_all_confirmed() and match subject {
+    :point => not @run.point.may_go_on
+      and identical(some(@run.point), after_clean_point_reply(before.run.point, bits))
+    :whole =>
+      @holds_what_it_agreed() and identical(some(@ending), after_clean_reply(before.ending, bits))
+  }
+}
+
 spec fn Side.has_ended_body(self, before: Side<C>) -> Bool {
   bits = @settings.long_check_part()
   not @run.is_round_failed
@@ -327,7 +337,7 @@ spec fn Side.has_passed_round(self, before: Side<C>) -> Bool {
     and match @run.activity {
       :talking => identical(@run.point, Point.new(is_confirmed: false))
       :checking_point => @run.point.may_go_on
-          == (before.run.point.is_confirmed and before.run.point.is_other_done)
+          == (before.run.point.is_confirmed() and before.run.point.is_other_done)
         and (@run.point.may_go_on or identical(@run.point, before.run.point))
       :searching | :checking_whole => true
     }
@@ -373,11 +383,8 @@ spec fn Side.has_swapped_hashes(self) -> Bool {
 // The hash that a side sends in this part of the round.
 spec fn Side.hash_from(self, sender: Role) -> u64 {
   if @run.part is not :body { return @run.checks.sent_by(sender) }
-  if @run.activity is :checking_point {
-    return @point_check(sender, @run.point.message(@settings.long_check_part()))
-  }
-
-  @long_check(sender, @ending.message())
+  subject: Subject = if @run.activity is :checking_point { :point } else { :whole }
+  @long_check(subject, sender, @message(subject))
 }
 
 // How many bits a side has sent in this part of the round.

@@ -1,128 +1,114 @@
 part of side
 
-// The body of a round of the long check, at a point or at the end of the conversation.
+// The body of a round of the long check. It's the same at a point and at the end of the
+// conversation, except where the code asks for the `Subject`. What a side does once the check is
+// complete is up to point.stet and ending.stet.
 
-fn Side.read_point_check(edit self) {
-  proved require @is_listening()
-  proved require @run.bits_left_in_part == 0
-    and @run.part is :body
-    and @run.activity is :checking_point
-    and @fits_checks()
+// What a long check is about, and the activity that sends it.
+table Subject | activity: Activity {
+  point       | :checking_point
+  whole       | :checking_whole
+}
 
-  claim if (old self).is_on_track() {
-    not @run.is_round_failed
-      and @history.holds_all_confirmed()
-      and not @run.point.may_go_on
-      and identical(
-        some(@run.point),
-        after_clean_point_reply(old @run.point, @settings.long_check_part()),
-      )
-  }
-
-  reply = @point_reply()
-  if reply is :mismatch { @run.is_round_failed = true }
-  spec point_matches = if reply is :mismatch {
-    []
-  } else {
-    @evidence.point_matches + [@new_match()]
-  }
-
-  @evidence = proof_only(Evidence { ..@evidence, point_matches })
-  was_confirmed = @run.point.is_confirmed
-  @run.point.note_reply(reply, @run.heard.size)
-  if @run.point.is_confirmed and not was_confirmed {
-    @history.confirm()
-    @evidence = proof_only(
-      Evidence { ..@evidence, confirming_matches: point_matches, confirming_key: @settings.key }
-    )
+fn Side.progress(self, subject: Subject) -> LongCheck {
+  match subject {
+    :point => @run.point.check
+    :whole => @ending.check
   }
 }
 
-fn Side.point_reply(self) -> Reply {
-  spec message = @run.point.message(@settings.long_check_part())
+// Returns what this side has to say in this round.
+fn Side.message(self, subject: Subject) -> Message {
+  match subject {
+    :point => @run.point.message(@settings.long_check_part())
+    :whole => @ending.message()
+  }
+}
+
+// These differ, so confirming some turns is never taken for agreeing that they're all there are.
+fn Side.digest_to_check(self, subject: Subject) -> u64 {
+  match subject {
+    :point => twin_of(@history.saved.latest().digest)
+    :whole => @final_digest()
+  }
+}
+
+// The digest of the whole conversation. Once it's agreed, no rewind changes it.
+fn Side.final_digest(self) -> u64 { @agreed_digest else @history.saved.latest().digest }
+
+fn Side.long_check(self, subject: Subject, sender: Role, message: Message) -> u64 {
+  fingerprints.long_check(@settings.key, @digest_to_check(subject), @run.round, message, sender)
+}
+
+// Returns what the other side has said in this round.
+fn Side.reply(self, subject: Subject) -> Reply {
   claim if @history.holds_all_confirmed()
-      and not @ending.is_agreed
+      and (subject is :whole or not @ending.is_agreed())
       and @run.heard.size >= 2
-      and is_start_of(@run.heard, @point_check(@role.other(), message)) {
-    result == reply_to(message)
+      and is_start_of(@run.heard, @long_check(subject, @role.other(), @message(subject))) {
+    result == reply_to(@message(subject))
   }
 
-  claim if @is_listening() and result is not :mismatch {
-    digest = twin_of(@history.saved.latest().digest)
+  claim if result is not :mismatch and not @progress(subject).is_complete {
+    @history.holds_all_confirmed() and not @ending.is_agreed()
+  }
+
+  claim if @is_listening() and result is :needs_more | :done {
+    digest = @digest_to_check(subject)
     is_long_check(@evidence.received, @new_match(), @settings.key, digest, @role.other())
   }
 
+  claim if result is :receipt { subject is :whole and @ending.is_agreed() }
+
   // Whatever the hashes say, nothing may contradict what's confirmed, or follow what's agreed.
-  is_possible =
-    @run.point.is_confirmed or (@history.holds_all_confirmed() and not @ending.is_agreed)
-  if not is_possible { return :mismatch }
+  is_complete = @progress(subject).is_complete
+  if not is_complete and (@ending.is_agreed() or not @history.holds_all_confirmed()) {
+    return :mismatch
+  }
 
   sender = @role.other()
-  if @run.heard.matches(@point_check(sender, :needs_more)) { return :needs_more }
-  if @run.heard.matches(@point_check(sender, :done)) { :done } else { :mismatch }
-}
-
-fn Side.point_check(self, sender: Role, message: Message) -> u64 {
-  digest = twin_of(@history.saved.latest().digest)
-  fingerprints.long_check(@settings.key, digest, @run.round, message, sender)
-}
-
-fn Side.read_long_check(edit self) {
-  proved require @run.bits_left_in_part == 0 and @run.part is :body and @is_listening()
-  proved require @ending.is_agreed or (@run.activity is :checking_whole and @fits_checks())
-
-  claim if (old self).is_on_track() {
-    not @run.is_round_failed
-      and @history.holds_all_confirmed()
-      and @holds_what_it_agreed()
-      and identical(some(@ending), after_clean_reply(old @ending, @settings.long_check_part()))
-  }
-
-  reply = @reply()
-  if reply is :mismatch and @run.activity is :checking_whole { @run.is_round_failed = true }
-  spec matches = if reply is :mismatch { [] } else { @evidence.matches + [@new_match()] }
-  @evidence =
-    proof_only(if @ending.is_agreed { @evidence } else { Evidence { ..@evidence, matches } })
-  @ending.note_reply(reply, @run.heard.size)
-  if @ending.is_agreed and @agreed_digest is none {
-    @history.confirm()
-    @evidence = proof_only(
-      Evidence { ..@evidence, confirming_matches: matches, confirming_key: @settings.key }
-    )
-    @agreed_digest = @history.saved.latest().digest
-  }
-}
-
-fn Side.reply(self) -> Reply {
-  proved require @is_listening()
-
-  claim if @history.holds_all_confirmed()
-      and @run.heard.size >= 2
-      and is_start_of(@run.heard, @long_check(@role.other(), @ending.message())) {
-    result == reply_to(@ending.message())
-  }
-
-  claim if not @ending.is_agreed and result is not :mismatch {
-    digest = @history.saved.latest().digest
-    @history.holds_all_confirmed()
-      and is_long_check(@evidence.received, @new_match(), @settings.key, digest, @role.other())
-  }
-
-  // Whatever the hashes say, nothing may contradict a point that's confirmed.
-  if not @ending.is_agreed and not @history.holds_all_confirmed() { return :mismatch }
-
-  sender = @role.other()
-  if @run.heard.matches(@long_check(sender, :needs_more)) { return :needs_more }
-  if @run.heard.matches(@long_check(sender, :done)) { return :done }
+  if @run.heard.matches(@long_check(subject, sender, :needs_more)) { return :needs_more }
+  if @run.heard.matches(@long_check(subject, sender, :done)) { return :done }
 
   // A receipt answers a farewell. To accept one any sooner would weaken the long check.
-  if @ending.is_agreed and @run.heard.matches(@long_check(sender, :receipt)) { return :receipt }
-  :mismatch
+  if subject is :point or not is_complete { return :mismatch }
+  if @run.heard.matches(@long_check(subject, sender, :receipt)) { :receipt } else { :mismatch }
 }
 
-fn Side.long_check(self, sender: Role, message: Message) -> u64 {
-  fingerprints.long_check(@settings.key, @final_digest(), @run.round, message, sender)
-}
+// Takes in the other side's reply, and confirms the transcript if that completes the check.
+fn Side.read_long_check(edit self, subject: Subject) {
+  proved require @run.bits_left_in_part == 0 and @run.part is :body and @is_listening()
+  proved require (subject is :whole and @ending.is_agreed())
+    or (@run.activity == subject.activity and @fits_checks())
 
-// The digest that the long checks are about. Once it's agreed, no rewind changes it.
-fn Side.final_digest(self) -> u64 { @agreed_digest else @history.saved.latest().digest }
+  claim if (old self).is_on_track() and @run.activity == subject.activity {
+    @has_read_long_check(old self, subject)
+  }
+
+  reply = @reply(subject)
+  if reply is :mismatch and @run.activity == subject.activity { @run.is_round_failed = true }
+
+  was_complete = @progress(subject).is_complete
+  spec earlier = if subject is :point { @evidence.point_matches } else { @evidence.matches }
+  spec matches = if reply is :mismatch { [] } else { earlier + [@new_match()] }
+  match subject {
+    :point => {
+      @run.point.note_reply(reply, @run.heard.size)
+      @evidence = proof_only(Evidence { ..@evidence, point_matches: matches })
+    }
+    :whole => {
+      @ending.note_reply(reply, @run.heard.size)
+      @evidence =
+        proof_only(if was_complete { @evidence } else { Evidence { ..@evidence, matches } })
+    }
+  }
+
+  // This can't ask `progress`, since the side's claims don't hold again until it has confirmed.
+  is_complete = if subject is :point { @run.point.is_confirmed() } else { @ending.is_agreed() }
+  if was_complete or not is_complete { return }
+
+  @history.confirm()
+  @evidence =
+    proof_only(Evidence { ..@evidence, confirming_matches: matches, confirming_key: @settings.key })
+  if subject is :whole { @agreed_digest = @history.saved.latest().digest }
+}

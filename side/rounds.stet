@@ -96,8 +96,8 @@ fn Side.start_round(edit self) {
   @run.outgoing = match @run.activity {
     :talking => 0
     :searching => @offer()
-    :checking_point => @point_check(@role, @run.point.message(@settings.long_check_part()))
-    :checking_whole => @long_check(@role, @ending.message())
+    :checking_point => @long_check(:point, @role, @message(:point))
+    :checking_whole => @long_check(:whole, @role, @message(:whole))
   }
 }
 
@@ -124,12 +124,12 @@ fn Side.end_body(edit self) {
   claim if (old self).is_on_track() { @has_ended_body(old self) }
 
   // A side that has agreed listens whatever it's doing, since the other may be about to leave.
-  if @run.activity is :checking_whole or @ending.is_agreed { @read_long_check() }
+  if @run.activity is :checking_whole or @ending.is_agreed() { @read_long_check(:whole) }
   if @run.activity is :searching { @follow_offer() }
-  if @run.activity is :checking_point { @read_point_check() }
+  if @run.activity is :checking_point { @read_long_check(:point) }
 
   // Turns can look like a long check by chance, so it's left to the short checks to fail the round.
-  if @run.activity is :talking and @is_at_point() and @point_reply() is not :mismatch {
+  if @run.activity is :talking and @is_at_point() and @reply(:point) is not :mismatch {
     @run.point.note_other_waiting()
   }
 

@@ -60,7 +60,7 @@ spec fn Side.fits_its_round(self) -> Bool {
   if @run.part is not :body or @run.activity is not :talking { return @fits_checks() }
   slots = @settings.stretch - @run.bits_left_in_part
   not @history.saved.latest().conversation.is_over()
-    and (@run.point.is_confirmed or not @is_at_point())
+    and (@run.point.is_confirmed() or not @is_at_point())
     and @history.new_turns() <= slots
     and (@history.new_turns() == slots or @history.conversation.is_over())
 }
@@ -74,7 +74,7 @@ spec fn Side.fits_checks(self) -> Bool {
     :checking_point =>
       @history.new_turns() == 0 and @is_at_point() and not @history.conversation.is_over()
     :checking_whole =>
-      @history.new_turns() == 0 and (@ending.is_agreed or @history.conversation.is_over())
+      @history.new_turns() == 0 and (@ending.is_agreed() or @history.conversation.is_over())
   }
 }
 
