@@ -2,27 +2,8 @@
 // the package takes for each bit.
 
 import random
-import rewind { Conversation, Settings, Side }
-
-// Each bit depends on all those before it, and takes almost no time to work out.
-data Walk { secret: u64, turns_left: Size, state: u64 = 0 }
-
-fn Walk.step(edit self, bit: Bool) {
-  @state = (@state +% u64(Int(bit)) +% 1) *% 0x9e37_79b9_7f4a_7c15
-  @turns_left -= 1
-}
-
-Walk is Conversation {
-  fn is_over(self) -> Bool { @turns_left == 0 }
-
-  fn say(edit self) -> Bool {
-    bit = ((@state ^ @secret) >> 63) == 1
-    @step(bit)
-    bit
-  }
-
-  fn hear(edit self, bit: Bool) { @step(bit) }
-}
+import rewind { Settings, Side }
+import ../tests/helpers/walk { walks }
 
 // Returns how many bits get through before the next flip, if one in `period` is flipped at random.
 fn clean_run(edit rng: random.Rng, period: Int) -> Int {
@@ -38,8 +19,8 @@ fn measure(
   interval: rewind.Interval? = none,
 ) {
   settings = Settings { key: [7; 16], budget: 100 * turns, stretch, check_bits, interval }
-  var first = Side.new(:first, Walk { secret: 1 << 63, turns_left: turns }, settings)
-  var second = Side.new(:second, Walk { secret: 0, turns_left: turns }, settings)
+  (ann, bo) = walks(turns)
+  var first = Side.new(:first, ann, settings), second = Side.new(:second, bo, settings)
   var rng = random.new(1), next_flip = period.map(n => clean_run(edit rng, n)) else -1
 
   start = Clock.monotonic()

@@ -2,28 +2,9 @@
 // that a long conversation is quick to start again and to catch up.
 
 import rewind { Conversation, Settings, Side }
+import ../tests/helpers/walk { Walk, walks }
 
 const turns = 10_000_000
-
-// Each bit depends on all those before it, and so does the state.
-data Walk { secret: u64, turns_left: Size = turns, state: u64 = 0 }
-
-fn Walk.step(edit self, bit: Bool) {
-  @state = (@state +% u64(Int(bit)) +% 1) *% 0x9e37_79b9_7f4a_7c15
-  @turns_left -= 1
-}
-
-Walk is Conversation {
-  fn is_over(self) -> Bool { @turns_left == 0 }
-
-  fn say(edit self) -> Bool {
-    bit = ((@state ^ @secret) >> 63) == 1
-    @step(bit)
-    bit
-  }
-
-  fn hear(edit self, bit: Bool) { @step(bit) }
-}
 
 // Follows a side from its confirmed turns alone.
 data Caller { walk: Walk, points: Size = 0 }
@@ -39,7 +20,7 @@ fn Caller.ask(edit self, side: Side<Walk>) {
 
 fn ask_after_every_bit() {
   settings = Settings { key: [7; 16], budget: 40_000_000, interval: 1 }
-  var ann = Caller { walk: Walk { secret: 1 << 63 } }, bo = Caller { walk: Walk { secret: 0 } }
+  var ann = Caller { walk: walks(turns).0 }, bo = Caller { walk: walks(turns).1 }
   var first = Side.new(:first, ann.walk, settings), second = Side.new(:second, bo.walk, settings)
 
   start = Clock.monotonic()
@@ -67,7 +48,7 @@ fn ask_after_every_bit() {
 
 fn start_again_late() {
   settings = Settings { key: [7; 16], budget: 30_000_000, interval: 1 }
-  var ann = Caller { walk: Walk { secret: 1 << 63 } }, bo = Caller { walk: Walk { secret: 0 } }
+  var ann = Caller { walk: walks(turns).0 }, bo = Caller { walk: walks(turns).1 }
   var first = Side.new(:first, ann.walk, settings), second = Side.new(:second, bo.walk, settings)
 
   start = Clock.monotonic()
@@ -95,8 +76,8 @@ fn start_again_late() {
 
 fn catch_up_on_all() {
   settings = Settings { key: [7; 16], budget: 20_000_000 }
-  var first = Side.new(:first, Walk { secret: 1 << 63 }, settings)
-  var second = Side.new(:second, Walk { secret: 0 }, settings)
+  (ann, bo) = walks(turns)
+  var first = Side.new(:first, ann, settings), second = Side.new(:second, bo, settings)
 
   // The second side agrees as it sends the last bit of its long check, and that bit is lost.
   while not second.is_agreed() {

@@ -3,28 +3,8 @@
 
 import random
 import ../chatter { random_key, unprotected }
-import ../rewind { CheckBits, Conversation, Settings, Side }
-
-// Each bit depends on all those before it, and the state stays small.
-pub data Walk { secret: u64, turns_left: Size, state: u64 = 0 }
-
-fn Walk.step(edit self, bit: Bool) {
-  product = (@state +% u64(Int(bit)) +% 1) *% 0x9e37_79b9_7f4a_7c15
-  @state = product ^ (product >> 29)
-  @turns_left -= 1
-}
-
-pub Walk is Conversation {
-  fn is_over(self) -> Bool { @turns_left == 0 }
-
-  fn say(edit self) -> Bool {
-    bit = (@state & @secret).count_ones() % 2 == 1
-    @step(bit)
-    bit
-  }
-
-  fn hear(edit self, bit: Bool) { @step(bit) }
-}
+import ../rewind { CheckBits, Settings, Side }
+import ./helpers/walk { Walk, walks }
 
 pub data Pair {
   first: Side<Walk>,
@@ -35,8 +15,7 @@ pub data Pair {
 }
 
 pub fn pair(turns: Size, settings: Settings) -> Pair {
-  first = Walk { secret: 0x5555_5555, turns_left: turns }
-  second = Walk { secret: 0xffff_0000, turns_left: turns }
+  (first, second) = walks(turns)
   expected = unprotected(first, second)
   var end = copy first
   for bit in expected { end.step(bit) }
