@@ -1,4 +1,4 @@
-import ./chatter { Chatter, chatter }
+import ./tests/helpers/chatter { Chatter, chatter }
 
 const key: Key = [7; 16]
 

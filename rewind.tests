@@ -1,7 +1,8 @@
 import random
 import siphash
-import ./chatter { Chatter, chatter, random_key, unprotected }
-import ./weather { Forecast, Weather, arrival, weather_by_bit }
+import ./tests/helpers/chatter { Chatter, chatter, unprotected }
+import ./tests/helpers/draws { random_key }
+import ./tests/helpers/weather { Forecast, Weather, arrival, weather_by_bit }
 
 // A round of these settings has 32 bits of body, and then two checks of 8.
 const round_bits = 48
@@ -16,7 +17,7 @@ fn pair(turns: Size, settings: Settings, secret: u64 = 1, max_ones: Size? = none
   Pair {
     first: Side.new(:first, first, settings),
     second: Side.new(:second, second, settings),
-    expected: unprotected(first, second),
+    expected: unprotected(first, second).turns,
   }
 }
 

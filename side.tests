@@ -2,7 +2,8 @@
 
 import random
 import siphash
-import ./chatter { Chatter, chatter, random_key, unprotected }
+import ./tests/helpers/chatter { Chatter, chatter, unprotected }
+import ./tests/helpers/draws { random_key }
 import ./rewind { CheckBits, Interval, connect }
 
 test "a side keeps what it agreed on, even if it's then rewound" {
@@ -14,7 +15,7 @@ test "a side keeps what it agreed on, even if it's then rewound" {
   // chance.
   var rng = random.new(1)
   connect(edit first, edit second, (at, bit) => if at < 7 * 48 { bit } else { rng.chance(0.5) })
-  expected = unprotected(chatter(1, 96), chatter(2, 96))
+  expected = unprotected(chatter(1, 96), chatter(2, 96)).turns
   expect first.history.transcript.bits() != expected
   expect first.finish().transcript.bits() == expected
 }
@@ -34,8 +35,8 @@ test "a side that noise has rewound after it agreed still hears that the other i
     // After the noise, one receipt makes up the farewell, and it takes a round to answer that.
     expect end.run.bits_used == (25 + 1 + 1) * 48
     agreement = end.finish()
-    expect agreement.transcript.bits() == unprotected(a, b)
-    expect agreement.conversation.log == unprotected(a, b)
+    expect agreement.transcript.bits() == unprotected(a, b).turns
+    expect agreement.conversation.log == unprotected(a, b).turns
   }
 }
 
@@ -90,7 +91,7 @@ fn expect_cheap_burst(seed: u32) -> Int {
   settings = Settings { key: random_key(edit rng), budget: 100_000, stretch: 32 }
   var first = Side.new(:first, chatter(1, 32 * 60), settings)
   var second = Side.new(:second, chatter(~u64(1), 32 * 60), settings)
-  expected = unprotected(first.history.conversation, second.history.conversation)
+  expected = unprotected(first.history.conversation, second.history.conversation).turns
 
   var wrong_saves = 0
   while first.action() is not :stop and second.action() is not :stop {
@@ -330,7 +331,7 @@ test "the long check on the link is a fresh hash of the whole transcript in each
     bit
   })
 
-  said = unprotected(chatter(1, turns), chatter(2, turns))
+  said = unprotected(chatter(1, turns), chatter(2, turns)).turns
   talking_rounds = turns.ceil_div(settings.stretch)
   for done in talking_rounds..talking_rounds + 64.ceil_div(half_stretch) {
     for sender in 0..2 {
@@ -383,7 +384,7 @@ test "a wrong stretch that's saved at a point isn't confirmed" {
   settings = Settings { key: [7; 16], budget: 100_000, stretch: 32, check_bits: 4, interval: 2 }
   var first = Side.new(:first, chatter(1, 1000), settings)
   var second = Side.new(:second, chatter(2, 1000), settings)
-  expected = unprotected(chatter(1, 1000), chatter(2, 1000))
+  expected = unprotected(chatter(1, 1000), chatter(2, 1000)).turns
   var rng = random.new(1), wrong_points = 0
   while not first.is_agreed() {
     position = first.history.saved.position
@@ -474,7 +475,8 @@ test "if noise looks like an offer behind where a side started again, the other 
   // They meet nearby, and not at the conversation's start.
   connect(edit deaf.side, edit misled.side, (_, bit) => bit)
   for end in [deaf.side, misled.side] {
-    expect end.finish().transcript.bits() == unprotected(chatter(1, 32 * 400), chatter(2, 32 * 400))
+    expect end.finish().transcript.bits()
+      == unprotected(chatter(1, 32 * 400), chatter(2, 32 * 400)).turns
     expect end.cost().repeating <= 32 * 30
   }
 }

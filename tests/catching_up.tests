@@ -1,18 +1,23 @@
 // Tests of sides that start again a point apart.
 
 import random
-import ../chatter { random_key }
 import ../rewind { CheckBits, Cost, Settings }
-import ./pairs { Gap, Pair, clean_bits, pair, round_bits }
-import ./runs { Run, clean, is_firsts, run_for, with_points, without_points }
+import ./helpers/chatter { Chatter }
+import ./helpers/draws { Gap, random_key }
+import ./helpers/pair {
+  Pair, clean, clean_bits, is_firsts, quick_pair, round_bits, watched_pair, with_points,
+  without_points,
+}
+import ./helpers/walk { Walk }
 
 // Returns how many of some fresh keys have a clean run finish within a number of bits.
-fn keys_within(stopped: Pair, keys: Size, bits: Size) -> Size {
+fn keys_within(stopped: Pair<Walk>, keys: Size, bits: Size) -> Size {
   var rng = random.new(1), count: Size = 0
   for _ in 0..keys {
     var both = copy stopped
-    both.start_again(edit rng, 1_000_000)
-    if both.run_clean() <= bits { count += 1 }
+    both.start_again(random_key(edit rng), 1_000_000)
+    both.run(clean)
+    if both.bits <= bits { count += 1 }
     both.expect_finished()
   }
 
@@ -20,14 +25,14 @@ fn keys_within(stopped: Pair, keys: Size, bits: Size) -> Size {
 }
 
 test "with points off, a side that has agreed alone costs 20 rounds more than a new conversation" {
-  var both = pair(100_000, Settings { ..without_points, budget: 1_000_000 })
+  var both = quick_pair(100_000, Settings { ..without_points, budget: 1_000_000 })
   both.lose_bit(125_184)
   expect not both.first.is_agreed() and both.second.is_agreed()
   expect keys_within(both, 100, 127_040) >= 95
 }
 
 test "sides that are a long interval apart cost 20 rounds more than if both were at the earlier" {
-  var both = pair(100_000, Settings { ..with_points, stretch: 32, interval: 1000 })
+  var both = quick_pair(100_000, Settings { ..with_points, stretch: 32, interval: 1000 })
   both.lose_bit(96_368)
   expect both.counts() == (32_000, 64_000)
   expect keys_within(both, 100, 103_776) >= 95
@@ -53,53 +58,46 @@ test "the README's budget for catching up is enough for 99 keys in 100" {
 }
 
 // Asks after every bit, so this also expects that nothing confirmed or agreed is taken back.
-fn expect_short_runs_to_finish(take stopped: Run, seed: Int) {
-  var rng = random.new(seed), run = stopped
+fn expect_short_runs_to_finish(take stopped: Pair<Chatter>, seed: Int) {
+  var rng = random.new(seed), both = stopped
   for _ in 0..10 {
-    if run.sides().all(side => side.is_agreed()) { break }
-    run.start_again(random_key(edit rng), 500)
-    run.pass_all(clean)
+    if both.is_agreed() { break }
+    both.start_again(random_key(edit rng), 500)
+    both.run(clean)
   }
 
-  run.expect_finished()
-}
-
-// The second side sends the nth bit, and the first never receives it.
-fn after_losing(nth: Size) -> Run {
-  var run = run_for(1000, with_points)
-  run.pass_until(nth - 1, clean)
-  _ = run.second.side.send()
-  run.second.ask(run.expected, run.span)
-  run
+  both.expect_finished()
 }
 
 test "short runs finish after one lost bit has left the sides a point apart" {
-  run = after_losing(464)
-  expect run.first.count() == 0 and run.second.count() == 256
-  expect_short_runs_to_finish(run, each(0..20))
+  var both = watched_pair(1000, with_points)
+  both.lose_bit(464)
+  expect both.counts() == (0, 256)
+  expect_short_runs_to_finish(both, each(0..20))
 }
 
 test "short runs finish after one flipped bit has left the sides a point apart" {
-  var run = run_for(1000, Settings { ..with_points, budget: 500 })
-  run.pass_all((at, bit) => bit != (at == 462))
-  expect run.first.count() == 256 and run.second.count() == 0
-  expect_short_runs_to_finish(run, each(0..20))
+  var both = watched_pair(1000, Settings { ..with_points, budget: 500 })
+  both.run_flipping(at => at == 462)
+  expect both.counts() == (256, 0)
+  expect_short_runs_to_finish(both, each(0..20))
 }
 
 test "short runs finish after one side has agreed alone" {
-  run = after_losing(1904)
-  expect run.first.count() == 768 and run.second.side.is_agreed()
-  expect_short_runs_to_finish(run, each(0..20))
+  var both = watched_pair(1000, with_points)
+  both.lose_bit(1904)
+  expect both.counts().0 == 768 and both.second.is_agreed()
+  expect_short_runs_to_finish(both, each(0..20))
 }
 
 test "short runs with 1 flip in 1000 finish 5000 turns" {
   var rng = random.new(1)
   for _ in 0..200 {
-    var both = pair(5000, Settings { ..with_points, key: random_key(edit rng), budget: 500 })
+    var both = quick_pair(5000, Settings { ..with_points, key: random_key(edit rng), budget: 500 })
     for runs in 0..200 {
       if both.is_agreed() { break }
-      if runs > 0 { both.start_again(edit rng, 500) }
-      _ = both.run(_ => rng.chance(0.001))
+      if runs > 0 { both.start_again(random_key(edit rng), 500) }
+      both.run_flipping(_ => rng.chance(0.001))
     }
 
     both.expect_finished()
@@ -107,11 +105,16 @@ test "short runs with 1 flip in 1000 finish 5000 turns" {
 }
 
 // Returns how many clean runs it takes to finish, which mustn't be more than `most`.
-fn runs_to_finish(take stopped: Pair, edit rng: random.Rng, budget: Size, most: Size) -> Size {
+fn runs_to_finish(
+  take stopped: Pair<Walk>,
+  edit rng: random.Rng,
+  budget: Size,
+  most: Size,
+) -> Size {
   var both = stopped, runs: Size = 0
   while not both.is_agreed() and runs < most {
-    both.start_again(edit rng, budget)
-    _ = both.run_clean()
+    both.start_again(random_key(edit rng), budget)
+    both.run(clean)
     runs += 1
   }
 
@@ -138,7 +141,7 @@ test "with any budget that lets level sides finish, sides that are apart take tw
 
   var rng = random.new(1)
   settings = gap.settings(check_bits: 32)
-  (level, apart) = (pair(gap.turns_left(), settings), gap.stopped(32))
+  (level, apart) = (quick_pair(gap.turns_left(), settings), gap.stopped(32))
 
   // These end at every stage of a run that has to find the other side first.
   for spare_bits in 0..8 * round_bits(settings) by 32 {
@@ -160,14 +163,14 @@ table Noise | flips_per_bit: F64 {
 }
 
 fn pass_window(
-  edit both: Pair,
+  edit both: Pair<Walk>,
   window: Window,
   budget: Size,
   settings: Settings,
   edit rng: random.Rng,
 ) {
-  both.start_again(edit rng, budget * window.tenths / 10)
-  _ = both.run(at => {
+  both.start_again(random_key(edit rng), budget * window.tenths / 10)
+  both.run_flipping(at => {
     noise = if is_firsts(at, settings) { window.noise_for_second } else { window.noise_for_first }
     rng.chance(noise.flips_per_bit)
   })
@@ -196,20 +199,21 @@ test "a side that starts again can still take all its turns again for a new side
   var rng = random.new(seed), both = gap.stopped(8)
   key = random_key(edit rng)
   both.first.start_again(key, 1_000_000)
-  both.second = pair(both.expected.size, Settings { ..settings, key, budget: 1_000_000 }).second
-  _ = both.run(_ => rng.chance(0.003))
+  both.second =
+    quick_pair(both.expected.turns.size, Settings { ..settings, key, budget: 1_000_000 }).second
+  both.run_flipping(_ => rng.chance(0.003))
   both.expect_finished()
 }
 
 test "runs that are empty or all noise don't make a side forget that it's ahead" {
-  var rng = random.new(each(0..10)), both = pair(1000, with_points)
+  var rng = random.new(each(0..10)), both = quick_pair(1000, with_points)
   both.lose_bit(464)
   for _ in 0..6 {
-    both.start_again(edit rng, 0)
-    both.start_again(edit rng, 500)
-    _ = both.run(_ => rng.chance(0.5))
-    both.start_again(edit rng, 500)
-    _ = both.run_clean()
+    both.start_again(random_key(edit rng), 0)
+    both.start_again(random_key(edit rng), 500)
+    both.run_flipping(_ => rng.chance(0.5))
+    both.start_again(random_key(edit rng), 500)
+    both.run(clean)
   }
 
   both.expect_finished()
@@ -228,18 +232,18 @@ test "wherever a run that catches up is cut short, the next costs no more than i
   var rng = random.new(1), catching_up = gap.stopped(32)
   later = max(catching_up.counts().0, catching_up.counts().1)
   apart_bits = clean_bits(gap.turns_left(), settings) + 6 * round_bits(settings)
-  catching_up.start_again(edit rng, 1_000_000)
+  catching_up.start_again(random_key(edit rng), 1_000_000)
   while catching_up.first.action() is not :stop {
     for _ in 0..32 { catching_up.pass_bit() }
     var both = copy catching_up
     (firsts, seconds) = both.counts()
-    both.start_again(edit rng, 1_000_000)
+    both.start_again(random_key(edit rng), 1_000_000)
     var in_short_runs = copy both
-    bits = both.run_clean()
+    both.run(clean)
     both.expect_finished()
-    expect bits <= apart_bits
-    if firsts == seconds and later < firsts < both.expected.size {
-      expect bits == clean_bits(both.expected.size - firsts, settings)
+    expect both.bits <= apart_bits
+    if firsts == seconds and later < firsts < both.expected.turns.size {
+      expect both.bits == clean_bits(both.expected.turns.size - firsts, settings)
     }
 
     // Level sides take three runs. One more finds the gap, and one finds that it has closed.
@@ -248,23 +252,25 @@ test "wherever a run that catches up is cut short, the next costs no more than i
 }
 
 test "sides that have caught up and taken leave only take leave again" {
-  var rng = random.new(1), both = pair(1000, without_points)
+  var rng = random.new(1), both = quick_pair(1000, without_points)
   both.stop_apart(1000, is_first_ahead: each(true, false))
-  both.start_again(edit rng, 100_000)
-  _ = both.run_clean()
-  both.start_again(edit rng, 100_000)
-  expect both.run_clean() <= 400
+  both.start_again(random_key(edit rng), 100_000)
+  both.run(clean)
+  both.start_again(random_key(edit rng), 100_000)
+  both.run(clean)
+  expect both.bits <= 400
 }
 
 // Starts both sides again, and returns the bits of a clean run.
-fn next_run(edit both: Pair, edit rng: random.Rng, budget: Size = 100_000) -> Size {
-  both.start_again(edit rng, budget)
-  both.run_clean()
+fn next_run(edit both: Pair<Walk>, edit rng: random.Rng, budget: Size = 100_000) -> Size {
+  both.start_again(random_key(edit rng), budget)
+  both.run(clean)
+  both.bits
 }
 
 test "a side that has heard a whole farewell knows that the other has caught up" {
   var rng = random.new(each(0..10))
-  var both = pair(1000, Settings { ..without_points, check_bits: 32 })
+  var both = quick_pair(1000, Settings { ..without_points, check_bits: 32 })
   both.lose_bit(2240)
   expect not both.first.is_agreed() and both.second.is_agreed()
   expect next_run(edit both, edit rng) == 3200 and both.is_agreed()
@@ -276,12 +282,13 @@ test "a side that has heard a whole farewell knows that the other has caught up"
 }
 
 test "a side that has found that it's ahead begins its next run at its previous point" {
-  var rng = random.new(each(0..10)), both = pair(1000, Settings { ..with_points, check_bits: 32 })
+  var rng = random.new(each(0..10))
+  var both = quick_pair(1000, Settings { ..with_points, check_bits: 32 })
   both.lose_bit(704)
   expect both.counts() == (0, 256)
   expect next_run(edit both, edit rng, budget: 768) == 768 and both.counts() == (0, 256)
 
-  both.start_again(edit rng, 0)
+  both.start_again(random_key(edit rng), 0)
   expect both.counts() == (0, 256)
   expect both.second.cost() == Cost { conversation: 0, checking: 960, repeating: 512 }
 
@@ -292,7 +299,8 @@ test "a side that has found that it's ahead begins its next run at its previous 
 }
 
 test "a side that has agreed alone on no turns lets the other agree too" {
-  var rng = random.new(each(0..10)), both = pair(0, Settings { ..with_points, check_bits: 32 })
+  var rng = random.new(each(0..10))
+  var both = quick_pair(0, Settings { ..with_points, check_bits: 32 })
   both.lose_bit(192)
   expect not both.first.is_agreed() and both.second.is_agreed()
   expect next_run(edit both, edit rng) == 640

@@ -3,41 +3,40 @@
 
 import random
 import siphash
-import ../chatter { random_key }
 import ../rewind { CheckBits, Settings }
-import ./runs { Run, clean, run_for, stopped_apart, with_points }
+import ./helpers/chatter { Chatter }
+import ./helpers/draws { random_key }
+import ./helpers/pair { Pair, clean, watched_pair, with_points }
 
 // How two sides stand when they start again.
 type Standing = level | first_ahead | second_ahead | first_agreed | second_agreed
 
-fn Standing.sides(self, check_bits: CheckBits) -> Run {
-  settings = Settings { ..with_points, check_bits }
+fn Standing.sides(self, check_bits: CheckBits) -> Pair<Chatter> {
+  var both = watched_pair(1000, Settings { ..with_points, check_bits })
   match self {
-    :level => {
-      var run = run_for(1000, settings)
-      run.pass_until(1000, clean)
-      run
-    }
-    :first_ahead => stopped_apart(1000, settings, 512, is_first_ahead: true)
-    :second_ahead => stopped_apart(1000, settings, 512, is_first_ahead: false)
-    :first_agreed => stopped_apart(1000, settings, 1000, is_first_ahead: true)
-    :second_agreed => stopped_apart(1000, settings, 1000, is_first_ahead: false)
+    :level => both.run_until(1000, clean)
+    :first_ahead => both.stop_apart(512, is_first_ahead: true)
+    :second_ahead => both.stop_apart(512, is_first_ahead: false)
+    :first_agreed => both.stop_apart(1000, is_first_ahead: true)
+    :second_agreed => both.stop_apart(1000, is_first_ahead: false)
   }
+
+  both
 }
 
 // Starts the sides again until both have agreed. Returns the number of bits that they sent, and the
 // hash of those.
-fn record_new_runs(take stopped: Run, budget: Size, flips_per_bit: F64) -> (Int, u64) {
-  var run = stopped, rng = random.new(1), sent = List<u8>()
-  while not run.sides().all(side => side.is_agreed()) {
-    run.start_again(random_key(edit rng), budget)
-    run.pass_all((_, bit) => {
+fn record_new_runs(take stopped: Pair<Chatter>, budget: Size, flips_per_bit: F64) -> (Int, u64) {
+  var both = stopped, rng = random.new(1), sent = List<u8>()
+  while not both.is_agreed() {
+    both.start_again(random_key(edit rng), budget)
+    both.run((_, bit) => {
       sent.push(u8(Int(bit)))
       bit != rng.chance(flips_per_bit)
     })
   }
 
-  run.expect_finished()
+  both.expect_finished()
   (sent.size, siphash.siphash13([7; 16], 0, sent))
 }
 

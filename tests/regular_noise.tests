@@ -2,18 +2,19 @@
 
 import random
 import ../rewind { CheckBits, Interval, Settings }
-import ./pairs { Gap, Pair, pair, round_bits }
-import ./runs { without_points }
+import ./helpers/draws { Gap, random_key }
+import ./helpers/pair { Pair, quick_pair, round_bits, without_points }
+import ./helpers/walk { Walk }
 
-fn flip_steadily(edit both: Pair, spacing: Size, place: Size) {
-  _ = both.run(at => at % spacing == place)
+fn flip_steadily(edit both: Pair<Walk>, spacing: Size, place: Size) {
+  both.run_flipping(at => at % spacing == place)
 }
 
 test "one flip in every five rounds doesn't stop a conversation, wherever it falls" {
   stretch = each(32, 64, 128)
   interval: Interval? = each(none, some(1), some(4))
   round = stretch + 16
-  start = pair(1000, Settings { ..without_points, budget: 3000 * round, stretch, interval })
+  start = quick_pair(1000, Settings { ..without_points, budget: 3000 * round, stretch, interval })
   for place in 0..5 * round {
     var both = copy start
     flip_steadily(edit both, 5 * round, place)
@@ -33,10 +34,10 @@ test "flips five rounds or more apart stop neither new sides nor ones that have 
   settings = Settings { ..gap.settings(check_bits), budget: 10_000_000 }
   round = round_bits(settings)
   var rng = random.new(seed), apart = gap.stopped(check_bits)
-  apart.start_again(edit rng, settings.budget)
+  apart.start_again(random_key(edit rng), settings.budget)
   spacing = rounds * round + each(0, rng.below(round))
   place = rng.below(rounds) * round + each(round - 1, rng.below(round))
-  for start in [pair(gap.turns_left(), settings), apart] {
+  for start in [quick_pair(gap.turns_left(), settings), apart] {
     var both = copy start
     flip_steadily(edit both, spacing, place)
     both.expect_finished()
@@ -44,12 +45,12 @@ test "flips five rounds or more apart stop neither new sides nor ones that have 
 }
 
 test "flips four rounds apart can stop a conversation, and a shorter stretch gets through them" {
-  var stopped = pair(1000, Settings { ..without_points, budget: 1_000_000 })
+  var stopped = quick_pair(1000, Settings { ..without_points, budget: 1_000_000 })
   flip_steadily(edit stopped, 320, 79)
   expect stopped.counts() == (0, 0)
 
   // This is the longest stretch that the README's rule allows.
-  start = pair(1000, Settings { ..without_points, stretch: 48 })
+  start = quick_pair(1000, Settings { ..without_points, stretch: 48 })
   for place in 0..320 {
     var both = copy start
     flip_steadily(edit both, 320, place)
@@ -60,11 +61,11 @@ test "flips four rounds apart can stop a conversation, and a shorter stretch get
 // The README warns of this.
 test "after other noise, flips that are exactly five rounds apart can hold up the rest of a run" {
   settings = Settings { ..without_points, budget: 300_000, stretch: 32, check_bits: 32 }
-  var rng = random.new(1), both = pair(1000, settings)
-  _ = both.run(at => at == 204 or at % 480 == 366)
+  var rng = random.new(1), both = quick_pair(1000, settings)
+  both.run_flipping(at => at == 204 or at % 480 == 366)
   expect both.counts() == (0, 0)
 
-  both.start_again(edit rng, 300_000)
+  both.start_again(random_key(edit rng), 300_000)
   flip_steadily(edit both, 480, 366)
   both.expect_finished()
 }

@@ -1,8 +1,6 @@
 // A conversation for tests, and the plain, unprotected way to hold it.
 
-import random
-import ./fingerprints { Key }
-import ./history { Conversation }
+import ../../rewind { Conversation }
 
 // Each bit depends on this side's secret and on every bit before it, so one wrong bit changes all
 // that follows. It remembers all that it said and heard, which shows what state it's really in.
@@ -44,8 +42,11 @@ pub Chatter is Conversation {
 
 pub fn chatter(secret: u64, turns: Size) -> Chatter { Chatter { secret, turns } }
 
+// A whole conversation's turns, and the states that they leave the two sides in.
+pub data Talk<C: Conversation> { turns: List<Bool>, first: C, second: C }
+
 // Returns what two sides say to each other over a perfect link, with no protection.
-pub fn unprotected<C: Conversation>(take first: C, take second: C) -> List<Bool> {
+pub fn unprotected<C: Conversation>(take first: C, take second: C) -> Talk<C> {
   var a = first, b = second, bits = List<Bool>()
   while not a.is_over() {
     is_firsts_turn = bits.size % 2 == 0
@@ -54,11 +55,5 @@ pub fn unprotected<C: Conversation>(take first: C, take second: C) -> List<Bool>
     bits.push(bit)
   }
 
-  bits
-}
-
-pub fn random_key(edit rng: random.Rng) -> Key {
-  var key: Key = [0; 16]
-  for edit byte in key { byte = u8.wrap(rng.next()) }
-  key
+  Talk { turns: bits, first: a, second: b }
 }
