@@ -1,47 +1,9 @@
 import random
 import siphash
-import ./tests/helpers/chatter { Chatter, chatter, unprotected }
-import ./tests/helpers/draws { random_key }
-import ./tests/helpers/weather { Forecast, Weather, arrival, weather_by_bit }
-
-// A round of these settings has 32 bits of body, and then two checks of 8.
-const round_bits = 48
-
-fn settings_with(budget: Size) -> Settings { Settings { key: [7; 16], budget, stretch: 32 } }
-
-data Pair { first: Side<Chatter>, second: Side<Chatter>, expected: List<Bool> }
-
-fn pair(turns: Size, settings: Settings, secret: u64 = 1, max_ones: Size? = none) -> Pair {
-  first = Chatter { secret, turns, max_ones }
-  second = Chatter { secret: ~secret, turns, max_ones }
-  Pair {
-    first: Side.new(:first, first, settings),
-    second: Side.new(:second, second, settings),
-    expected: unprotected(first, second).turns,
-  }
-}
-
-fn Pair.run(edit self, is_flipped: fn(Size) -> Bool) {
-  connect(edit @first, edit @second, (at, bit) => bit != is_flipped(at))
-}
-
-// Expects a side to end with the unprotected conversation, and in the state that it leads to.
-fn Pair.expect_right(self, end: Side<Chatter>) -> Cost {
-  agreement = end.finish()
-  expect agreement.transcript.bits() == @expected
-  expect agreement.conversation.log == @expected
-  expect agreement.cost.conversation == @expected.size
-  agreement.cost
-}
-
-// Returns the first side's cost.
-fn Pair.expect_both_right(self) -> Cost {
-  _ = @expect_right(@second)
-  @expect_right(@first)
-}
-
-type Turns = Int where 0 <= it <= 700
-type HalfStretch = Int where 16 <= it <= 100
+import ./tests/helpers/chatter { Chatter, chatter }
+import ./tests/helpers/draws { HalfStretch, Length, ShortInterval, Trial, Turns, random_key }
+import ./tests/helpers/pair { Pair, clean, pair, short_round, short_rounds, without_points }
+import ./tests/helpers/weather { Forecast, Weather, weather_by_bit }
 
 test "a clean link gives the unprotected conversation, and nothing is rewound" (
   key: Key,
@@ -52,105 +14,94 @@ test "a clean link gives the unprotected conversation, and nothing is rewound" (
   interval: ShortInterval?,
 ) {
   settings = Settings { key, budget: 100_000, stretch: 2 * half_stretch, check_bits, interval }
-  var both = pair(turns, settings, secret), bits_carried = 0
-  both.run(_ => {
-    bits_carried += 1
-    false
-  })
-
-  for cost in [both.expect_right(both.first), both.expect_right(both.second)] {
-    expect cost.repeating == 0 and cost.total() == bits_carried
+  var both = pair(turns, settings, secret)
+  both.run(clean)
+  both.expect_finished()
+  for side in both.sides() {
+    expect side.cost().repeating == 0 and side.cost().total() == both.bits
   }
 }
 
 test "a farewell isn't missed where its hash matches the long check's" {
   key: Key = [0, 0, 2, 2, 0, 2, 225, 225, 2, 2, 1, 2, 1, 1, 0, 0]
   var both = pair(1, Settings { key, budget: 100_000, stretch: 32, check_bits: 4 }, 0)
-  both.run(_ => false)
-  expect both.expect_right(both.first).total() == 10 * 40
-  expect both.expect_right(both.second).total() == 10 * 40
+  both.run(clean)
+  both.expect_finished()
+  expect both.totals() == (10 * 40, 10 * 40)
 }
 
 test "on a clean link, the turns cross as they are" {
-  var both = pair(100, settings_with(1000)), bodies = List<Bool>()
-  connect(edit both.first, edit both.second, (at, bit) => {
-    if at % round_bits < 32 { bodies.push(bit) }
+  var both = pair(100, short_rounds(1000)), bodies = List<Bool>()
+  both.run((at, bit) => {
+    if at % short_round < 32 { bodies.push(bit) }
     bit
   })
 
-  expect bodies[..100] == both.expected
+  expect bodies[..100] == both.expected.turns
 }
 
 test "the link is given the bits of a side that stays after the other has left" {
-  var both = pair(96, Settings { key: [7; 16], budget: 100_000 }), bits_carried = 0
+  var both = pair(96, without_points)
 
   // The first side misses the check that follows the second's receipt, and waits for another.
-  both.run(at => {
-    bits_carried += 1
-    at == 7 * 80 - 1
-  })
-
-  expect both.expect_right(both.second).total() == 7 * 80
-  expect both.expect_right(both.first).total() == bits_carried
+  both.run_flipping(at => at == 7 * 80 - 1)
+  both.expect_finished()
+  expect both.totals() == (both.bits, 7 * 80)
 }
 
 test "a flipped turn, or a flip in the first check, costs one repeated stretch" {
-  flipped = round_bits + each(0..40)
-  var both = pair(96, settings_with(1000))
-  both.run(at => at == flipped)
-  expect both.expect_both_right().repeating == 32
+  flipped = short_round + each(0..40)
+  var both = pair(96, short_rounds(1000))
+  both.run_flipping(at => at == flipped)
+  both.expect_finished()
+  expect both.first.cost().repeating == 32
 }
 
 // Three rounds of talk, then three of long check, and the body of a fourth.
-const bits_to_agree_on_96_turns = 6 * round_bits + 32
+const bits_to_agree_on_96_turns = 6 * short_round + 32
 
 test "it fails exactly when the budget ends before the long checks agree" {
   budget = each(0..400)
-  var both = pair(96, settings_with(budget))
-  both.run(_ => false)
-  for end in [both.first, both.second] {
-    if budget >= bits_to_agree_on_96_turns {
-      expect both.expect_right(end).total() <= budget
-    } else {
-      _ = end.finish() catch failure {
-        expect failure is :out_of_budget(cost) and cost.total() == budget
-        continue
-      }
-
-      expect false
-    }
+  var both = pair(96, short_rounds(budget))
+  both.run(clean)
+  for side in both.sides() {
+    expect side.is_agreed() == (budget >= bits_to_agree_on_96_turns)
   }
+
+  both.expect_right_or_out_of(budget)
 }
 
 // The rest of that round, four rounds of farewells, and one of receipts.
-const bits_to_leave_after_96_turns = 12 * round_bits
+const bits_to_leave_after_96_turns = 12 * short_round
 
 test "a mismatch starts the long check again" {
-  var both = pair(96, settings_with(1000))
+  var both = pair(96, short_rounds(1000))
 
   // This damages what each side hears in the third round of the long check.
-  both.run(at => at == 5 * round_bits or at == 5 * round_bits + 1)
-  expect both.expect_both_right().total() == bits_to_leave_after_96_turns + 3 * round_bits
+  both.run_flipping(at => at == 5 * short_round or at == 5 * short_round + 1)
+  both.expect_finished()
+  expect both.first.cost().total() == bits_to_leave_after_96_turns + 3 * short_round
 }
 
 test "any one flip in 64 bits of long check keeps the side that hears it from agreeing" {
   stretch = each(32, 64, 128)
   round = stretch + 16
-  clean = pair(stretch, Settings { key: [7; 16], budget: round + 128 / stretch * round, stretch })
+  unharmed =
+    pair(stretch, Settings { key: [7; 16], budget: round + 128 / stretch * round, stretch })
   for bit in 0..128 {
-    var both = copy clean
-    both.run(at => at == round + bit / stretch * round + bit % stretch)
+    var both = copy unharmed
+    both.run_flipping(at => at == round + bit / stretch * round + bit % stretch)
     hearer = if bit % 2 == 0 { both.second } else { both.first }
     expect hearer.finish() fails :out_of_budget(_)
   }
 }
 
 test "one round of long check that's replayed never adds up to a whole one" {
-  var both = pair(96, settings_with(10_000)), sent = List<Bool>()
-  connect(edit both.first, edit both.second, (at, bit) => {
+  var both = pair(96, short_rounds(10_000)), sent = List<Bool>()
+  both.run((at, bit) => {
     sent.push(bit)
-    if at >= 4 * round_bits and at % round_bits < 32 {
-      sent[3 * round_bits + at % round_bits]
+    if at >= 4 * short_round and at % short_round < 32 {
+      sent[3 * short_round + at % short_round]
     } else {
       bit
     }
@@ -161,7 +112,7 @@ test "one round of long check that's replayed never adds up to a whole one" {
 }
 
 test "finishing early is a different failure" {
-  var end = Side.new(:first, chatter(1, 96), settings_with(1000))
+  var end = Side.new(:first, chatter(1, 96), short_rounds(1000))
   _ = end.send()
   expect end.finish() fails :stopped_early(Cost { conversation: 1, checking: 0, repeating: 0 })
 }
@@ -179,53 +130,38 @@ test "settings outside their ranges are refused" {
 }
 
 test "a flip in the second check leaves one side a stretch ahead, and a search brings it back" {
-  flipped = round_bits + each(40..48)
-  var both = pair(256, settings_with(2000))
-  both.run(at => at == flipped)
+  flipped = short_round + each(40..48)
+  var both = pair(256, short_rounds(2000))
+  both.run_flipping(at => at == flipped)
 
   // Eight rounds of talk, four that are lost, four of long check, and five to take leave.
-  expect both.expect_both_right().total() == (8 + 4 + 4 + 5) * round_bits
+  both.expect_finished()
+  expect both.first.cost().total() == (8 + 4 + 4 + 5) * short_round
 }
 
-// Has a side spend some rounds with an impostor, who has the key and so passes every check. After
-// `clean_rounds`, their link turns every bit around.
-fn mislead(
-  edit victim: Side<Chatter>,
-  take impostor: Side<Chatter>,
-  rounds: Int,
-  clean_rounds: Int,
-) {
-  var other = impostor
-  for at in 0..rounds * round_bits {
-    is_flipped = at >= clean_rounds * round_bits
-    if victim.action() is :send {
-      other.receive(victim.send() != is_flipped)
-    } else {
-      victim.receive(other.send() != is_flipped)
-    }
-  }
-}
-
-// Returns two sides whose transcripts share some stretches, and then differ for some more.
-fn led_apart(turns: Size, shared_stretches: Int, first_extra: Int, second_extra: Int) -> Pair {
-  settings = settings_with(1_000_000)
-  var both = pair(turns, settings)
+// Returns two sides whose transcripts share some stretches, and then differ for some more. Each has
+// talked to an impostor, who has the key and so passes every check.
+fn led_apart(
+  turns: Size,
+  shared_stretches: Size,
+  first_extra: Size,
+  second_extra: Size,
+) -> Pair<Chatter> {
+  settings = short_rounds(1_000_000)
+  both = pair(turns, settings)
   fake_first = Chatter { ..chatter(1, turns), lie_at: 32 * shared_stretches }
   fake_second = Chatter { ..chatter(~u64(1), turns), lie_at: 32 * shared_stretches + 1 }
-  rounds = shared_stretches + max(first_extra, second_extra)
-  mislead(
-    edit both.first,
-    Side.new(:second, fake_second, settings),
-    rounds,
-    shared_stretches + first_extra,
+  var firsts = Pair { ..both, second: Side.new(:second, fake_second, settings) }
+  var seconds = Pair { ..both, first: Side.new(:first, fake_first, settings) }
+
+  // Once a side has all its extra stretches, its link inverts every bit.
+  end = (shared_stretches + max(first_extra, second_extra)) * short_round
+  firsts.run_until(end, (at, bit) => bit != (at >= (shared_stretches + first_extra) * short_round))
+  seconds.run_until(
+    end,
+    (at, bit) => bit != (at >= (shared_stretches + second_extra) * short_round),
   )
-  mislead(
-    edit both.second,
-    Side.new(:first, fake_first, settings),
-    rounds,
-    shared_stretches + second_extra,
-  )
-  both
+  Pair { ..firsts, second: seconds.second }
 }
 
 test "sides that went separate ways meet again, at a cost in proportion to how far they went" {
@@ -233,38 +169,40 @@ test "sides that went separate ways meet again, at a cost in proportion to how f
   first_extra = each(0, 1, 2, 5, 40)
   second_extra = each(0, 1, 3, 40)
   var both = led_apart(32 * 120, shared_stretches, first_extra, second_extra)
-  both.run(_ => false)
+  both.run(clean)
   apart = max(first_extra, second_extra)
-  cost = both.expect_both_right()
+  both.expect_finished()
+  cost = both.first.cost()
   expect cost.repeating >= 32 * first_extra
-  expect cost.total() <= (120 + 9 + 20 * apart) * round_bits
+  expect cost.total() <= (120 + 9 + 20 * apart) * short_round
 }
 
 test "the long check catches sides that each finished a different conversation" {
   var both = led_apart(32 * 10, 6, 4, 4)
-  both.run(_ => false)
-  expect both.expect_both_right().repeating >= 4 * 32
+  both.run(clean)
+  both.expect_finished()
+  expect both.first.cost().repeating >= 4 * 32
 }
 
 test "whichever one or two bits are flipped, both sides agree and leave" {
-  one = each(0..12 * round_bits)
+  one = each(0..12 * short_round)
 
   // That's 12 rounds on a clean link, and the rest for the flips and a wait for a side that's gone.
   for gap in [0, 1, 8, 47, 48, 100] {
-    var both = pair(70, settings_with(100_000))
-    both.run(at => at == one or at == one + gap)
-    expect both.expect_right(both.first).total() <= (12 + 23) * round_bits
-    expect both.expect_right(both.second).total() <= (12 + 23) * round_bits
+    var both = pair(70, short_rounds(100_000))
+    both.run_flipping(at => at == one or at == one + gap)
+    both.expect_finished()
+    for side in both.sides() { expect side.cost().total() <= (12 + 23) * short_round }
   }
 }
 
 test "noise that damages a farewell and mends the check that says so leaves nobody waiting" {
-  var both = pair(96, Settings { key: [7; 16], budget: 100_000 })
-  both.run(at => 383 <= at <= 391)
+  var both = pair(96, without_points)
+  both.run_flipping(at => 383 <= at <= 391)
 
   // That's one round more than on a clean link.
-  expect both.expect_right(both.first).total() == 8 * 80
-  expect both.expect_right(both.second).total() == 8 * 80
+  both.expect_finished()
+  expect both.totals() == (8 * 80, 8 * 80)
 }
 
 // Inverts one side's first bit in each default round, and then the checks that would say so.
@@ -273,34 +211,36 @@ fn is_hidden_flip(at: Size, side: Int) -> Bool { at % 80 == side or at % 80 >= 6
 test "wherever a burst of up to ten rounds falls, both sides leave at a cost in proportion" {
   length = each(9, 17, 90, 170, 330, 480, 640, 800)
   only_side = each(none, some(0), some(1))
-  clean = pair(8 * 64, Settings { key: [7; 16], budget: 100_000 })
+  unharmed = pair(8 * 64, without_points)
   for start in 0..13 * 80 by 3 {
-    var both = copy clean
-    both.run(at => {
+    var both = copy unharmed
+    both.run_flipping(at => {
       start <= at < start + length and (only_side.map(side => is_hidden_flip(at, side)) else true)
     })
 
-    for end in [both.first, both.second] {
+    both.expect_finished()
+    for side in both.sides() {
       // That's 13 rounds on a clean link, 4 to meet again, and the wait for a side that's gone.
-      expect both.expect_right(end).total() <= (13 + 4 + 16) * 80 + length
+      expect side.cost().total() <= (13 + 4 + 16) * 80 + length
     }
   }
 }
 
 // No protocol can rule this out, as the README explains.
 test "a side that misses every farewell and receipt stays until its budget ends, and succeeds" {
-  var both = pair(96, Settings { key: [7; 16], budget: 100_000 })
-  both.run(at => 4 * 80 <= at < 22 * 80 and is_hidden_flip(at, 1))
-  expect both.expect_right(both.first).total() == 100_000
-  expect both.expect_right(both.second).total() == 22 * 80
+  var both = pair(96, without_points)
+  both.run_flipping(at => 4 * 80 <= at < 22 * 80 and is_hidden_flip(at, 1))
+  both.expect_finished()
+  expect both.totals() == (100_000, 22 * 80)
 }
 
 test "a side that has agreed stays for one that hasn't" {
-  var both = pair(96, settings_with(100_000))
+  var both = pair(96, short_rounds(100_000))
 
   // For 30 rounds of the long check, the second side can't hear the first.
-  both.run(at => 3 * round_bits <= at < 33 * round_bits and at % round_bits == 0)
-  expect both.expect_both_right().total() < 50 * round_bits
+  both.run_flipping(at => 3 * short_round <= at < 33 * short_round and at % short_round == 0)
+  both.expect_finished()
+  expect both.first.cost().total() < 50 * short_round
 }
 
 test "a side that has agreed stays through a long outage for one that hasn't" {
@@ -310,17 +250,16 @@ test "a side that has agreed stays through a long outage for one that hasn't" {
 
   // The second side misses the last round of the long check, and then the link sticks at 1. With
   // this secret, four of the rounds that follow look like farewells.
-  connect(edit both.first, edit both.second, (at, bit) => {
-    5 * 40 <= at < outage_end or bit != (at == 4 * 40)
-  })
+  both.run((at, bit) => { 5 * 40 <= at < outage_end or bit != (at == 4 * 40) })
 
-  expect both.expect_both_right().total() < outage_end + 100 * 40
+  both.expect_finished()
+  expect both.first.cost().total() < outage_end + 100 * 40
 }
 
 test "if the budget ends before one side has heard the long check, only that side fails" {
-  var both = pair(96, settings_with(8 * round_bits))
-  both.run(at => at == 6 * round_bits)
-  _ = both.expect_right(both.first)
+  var both = pair(96, short_rounds(8 * short_round))
+  both.run_flipping(at => at == 6 * short_round)
+  both.expect_right(:first)
   expect both.second.finish() fails :out_of_budget(_)
 }
 
@@ -332,8 +271,8 @@ fn weakest_settings(edit rng: random.Rng, budget: Size) -> Settings {
 fn expect_steady_noise_survived(seed: u32, turns: Turns) {
   var rng = random.new(seed)
   var both = pair(turns, weakest_settings(edit rng, 40_000), seed)
-  both.run(_ => rng.chance(0.01))
-  _ = both.expect_both_right()
+  both.run_flipping(_ => rng.chance(0.01))
+  both.expect_finished()
 }
 
 test "steady noise of 1 in 100 is survived, even with the shortest checks" (
@@ -345,27 +284,6 @@ test "steady noise of 1 in 100 is survived, even with the shortest checks" (
 
 test "a side doesn't leave because one round looked like a farewell" {
   expect_steady_noise_survived(2_681_615_416, 141)
-}
-
-// Runs both sides through the weather of each bit, and then over a clean link.
-fn Pair.run_through(edit self, weathers: [Weather], edit rng: random.Rng) {
-  var sent = List<Bool>()
-  connect(edit @first, edit @second, (at, bit) => {
-    sent.push(bit)
-    arrival(sent, weathers.get(at) else :clean, edit rng)
-  })
-}
-
-fn Pair.expect_right_or_out_of(self, budget: Size) {
-  for end in [@first, @second] {
-    expect end.cost().total() <= budget
-    _ = end.finish() catch failure {
-      expect failure is :out_of_budget(cost) and cost.total() == budget
-      continue
-    }
-
-    _ = @expect_right(end)
-  }
 }
 
 test "whatever the link does, a side ends with the right transcript or at the end of its budget" (
@@ -389,100 +307,87 @@ test "whatever the link did, both sides finish once it's clean" (
   noisy_bits = weather_by_bit(forecast).size
   var both = pair(turns, weakest_settings(edit rng, 2 * turns + 4 * noisy_bits + 4000), seed)
   both.run_through(weather_by_bit(forecast), edit rng)
-  _ = both.expect_both_right()
-}
-
-// Any settings, and a conversation whose length may depend on what's said.
-data Trial {
-  seed: u32,
-  half_stretch: HalfStretch,
-  check_bits: CheckBits,
-  interval: ShortInterval?,
-  ending: Length,
-}
-
-type ShortInterval = Int where 1 <= it <= 5
-type Length = after_turns(Turns) | after_ones(Turns)
-
-fn Trial.pair(self, edit rng: random.Rng, budget: Size) -> Pair {
-  key = random_key(edit rng)
-  settings = Settings {
-    key,
-    budget,
-    stretch: 2 * @half_stretch,
-    check_bits: @check_bits,
-    interval: @interval,
-  }
-
-  match @ending {
-    :after_turns(turns) => pair(turns, settings, @seed)
-    :after_ones(ones) => pair(2000, settings, @seed, max_ones: ones)
-  }
+  both.expect_finished()
 }
 
 test "with any settings and any link, a side is right or has spent its budget" (
   trial: Trial,
+  interval: ShortInterval?,
+  length: Length,
   forecast: Forecast,
 ) {
   var rng = random.new(trial.seed)
   budget = rng.below(8000)
-  var both = trial.pair(edit rng, budget)
+  var both = trial.pair(edit rng, budget, interval, length)
   both.run_through(weather_by_bit(forecast), edit rng)
   both.expect_right_or_out_of(budget)
 }
 
 test "with any settings, both sides finish once the link is clean" (
   trial: Trial,
+  interval: ShortInterval?,
+  length: Length,
   forecast: Forecast,
 ) {
   var rng = random.new(trial.seed)
-  var both = trial.pair(edit rng, 100_000)
+  var both = trial.pair(edit rng, 100_000, interval, length)
   both.run_through(weather_by_bit(forecast), edit rng)
-  _ = both.expect_both_right()
+  both.expect_finished()
 }
 
 test "with any settings, a burst of up to ten rounds near the end leaves nobody waiting" (
   trial: Trial,
+  interval: ShortInterval?,
+  length: Length,
   weather: Weather,
 ) {
   var rng = random.new(trial.seed)
   round = 2 * (trial.half_stretch + trial.check_bits)
-  var both = trial.pair(edit rng, 1_000_000)
-  var clean = copy both
-  clean.run(_ => false)
-  clean_bits = clean.expect_both_right().total()
+  var both = trial.pair(edit rng, 1_000_000, interval, length)
+  var unharmed = copy both
+  unharmed.run(clean)
+  unharmed.expect_finished()
+  clean_bits = unharmed.bits
 
   start = max(clean_bits - rng.below(10 * round), 0)
-  length = rng.below(10 * round + 1)
-  both.run_through(List.filled(start, Weather.clean) + List.filled(length, weather), edit rng)
-  first_bits = both.expect_right(both.first).total()
-  second_bits = both.expect_right(both.second).total()
+  burst = rng.below(10 * round + 1)
+  both.run_through(List.filled(start, Weather.clean) + List.filled(burst, weather), edit rng)
+  both.expect_finished()
+  (first_bits, second_bits) = both.totals()
   expect (first_bits - second_bits).abs() <= 16 * round
 
   // This leaves room to mend a few stretches that passed a short check by chance.
   expect max(first_bits, second_bits) <= clean_bits + 100 * round
 }
 
-test "the link is given every bit once and in order, whichever side stops first" (trial: Trial) {
+test "the link is given every bit once and in order, whichever side stops first" (
+  trial: Trial,
+  interval: ShortInterval?,
+  length: Length,
+) {
   var rng = random.new(trial.seed), numbers = List<Size>()
-  var both = trial.pair(edit rng, 10_000)
-  both.run(at => {
+  var both = trial.pair(edit rng, 10_000, interval, length)
+  both.run_flipping(at => {
     numbers.push(at)
     rng.chance(0.005)
   })
 
-  bits_used = max(both.first.cost().total(), both.second.cost().total())
+  bits_used = max(both.totals().0, both.totals().1)
   expect numbers.size == bits_used
   for at, number in numbers { expect number == at }
 }
 
 // Heavy noise fails a stretch in many places at once, which would hide a part that isn't hashed.
-test "with any settings, about one flip in every three rounds is survived" (trial: Trial) {
+test "with any settings, about one flip in every three rounds is survived" (
+  trial: Trial,
+  interval: ShortInterval?,
+  length: Length,
+) {
   var rng = random.new(trial.seed)
-  var both = trial.pair(edit rng, 100_000)
+  var both = trial.pair(edit rng, 100_000, interval, length)
   flips_per_bit = 1.0 / F64(6 * (trial.half_stretch + trial.check_bits))
-  both.run(_ => rng.chance(flips_per_bit))
-  _ = both.expect_both_right()
+  both.run_flipping(_ => rng.chance(flips_per_bit))
+  both.expect_finished()
 }
 
 test "a flip in any turn is caught, wherever in a byte the stretches and the conversation end" {
@@ -491,8 +396,9 @@ test "a flip in any turn is caught, wherever in a byte the stretches and the con
   start = pair(turns, Settings { key: [7; 16], budget: 10_000, stretch, check_bits: 32 })
   for turn in 0..turns {
     var both = copy start
-    both.run(at => at == turn + 64 * (turn / stretch))
-    expect both.expect_both_right().repeating == min(stretch, turns - turn / stretch * stretch)
+    both.run_flipping(at => at == turn + 64 * (turn / stretch))
+    both.expect_finished()
+    expect both.first.cost().repeating == min(stretch, turns - turn / stretch * stretch)
   }
 }
 
@@ -501,32 +407,31 @@ test "a flip that ends the conversation too soon or too late for one side is men
   start = pair(1000, Settings { key: [7; 16], budget: 10_000 }, max_ones: each(24..42))
   for flipped in 0..160 {
     var both = copy start
-    both.run(at => at == flipped)
-    _ = both.expect_both_right()
+    both.run_flipping(at => at == flipped)
+    both.expect_finished()
   }
 }
 
 test "sides with different keys never agree" {
-  var both = pair(96, settings_with(100_000))
-  both.second = pair(96, Settings { ..settings_with(100_000), key: [8; 16] }).second
-  both.run(_ => false)
+  var both = pair(96, short_rounds(100_000))
+  both.second = pair(96, Settings { ..short_rounds(100_000), key: [8; 16] }).second
+  both.run(clean)
   expect both.first.finish() fails :out_of_budget(_)
   expect both.second.finish() fails :out_of_budget(_)
 }
 
 test "sides that disagree about where a point falls never agree" {
-  var both = pair(96, Settings { ..settings_with(100_000), interval: 1 })
-  both.second =
-    pair(96, Settings { ..settings_with(100_000), interval: each(none, some(2)) }).second
-  both.run(_ => false)
+  var both = pair(96, Settings { ..short_rounds(100_000), interval: 1 })
+  both.second = pair(96, Settings { ..short_rounds(100_000), interval: each(none, some(2)) }).second
+  both.run(clean)
   expect both.first.finish() fails :out_of_budget(_)
   expect both.second.finish() fails :out_of_budget(_)
 }
 
 test "sides that disagree about when the conversation is over never agree" {
-  var both = pair(96, settings_with(100_000))
-  both.second = pair(each(64, 95, 97), settings_with(100_000)).second
-  both.run(_ => false)
+  var both = pair(96, short_rounds(100_000))
+  both.second = pair(each(64, 95, 97), short_rounds(100_000)).second
+  both.run(clean)
   expect both.first.finish() fails :out_of_budget(_)
   expect both.second.finish() fails :out_of_budget(_)
 }
@@ -538,7 +443,7 @@ fn record_runs(interval: Interval?) -> List<(Int, u64)> {
     var rng = random.new(1), sent = List<u8>()
     var both =
       pair(1000, Settings { key: [7; 16], budget: 100_000, stretch, check_bits: 4, interval })
-    connect(edit both.first, edit both.second, (_, bit) => {
+    both.run((_, bit) => {
       sent.push(u8(Int(bit)))
       bit != rng.chance(flips_per_bit)
     })

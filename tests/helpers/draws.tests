@@ -8,7 +8,11 @@ import ./walk { Walk }
 
 pub type HalfStretch = Int where 16 <= it <= 100
 pub type ShortInterval = Int where 1 <= it <= 5
+pub type Turns = Int where 0 <= it <= 700
 pub type Ones = Int where 0 <= it <= 400
+
+// A conversation's length, which may depend on what's said.
+pub type Length = after_turns(Turns) | after_ones(Turns)
 
 pub fn random_key(edit rng: random.Rng) -> Key {
   var key: Key = [0; 16]
@@ -22,6 +26,20 @@ pub data Trial { seed: u32, half_stretch: HalfStretch, check_bits: CheckBits }
 fn Trial.settings(self, edit rng: random.Rng, budget: Size, interval: Interval?) -> Settings {
   key = random_key(edit rng)
   Settings { key, budget, stretch: 2 * @half_stretch, check_bits: @check_bits, interval }
+}
+
+pub fn Trial.pair(
+  self,
+  edit rng: random.Rng,
+  budget: Size,
+  interval: Interval?,
+  length: Length,
+) -> Pair<Chatter> {
+  settings = @settings(edit rng, budget, interval)
+  match length {
+    :after_turns(turns) => pair(turns, settings, @seed)
+    :after_ones(ones) => pair(2000, settings, @seed, max_ones: ones)
+  }
 }
 
 // Returns sides with points on, and a conversation that's long enough for some, unless it ends

@@ -1,12 +1,19 @@
 // Two sides and the link between them, which is how every test holds a conversation.
 
+import random
 import ../../rewind { Conversation, Key, Role, Settings, Side }
 import ./caller { Caller }
 import ./chatter { Chatter, Talk, chatter, unprotected }
 import ./walk { Walk, walks }
+import ./weather { Weather, arrival }
 
 pub const without_points = Settings { key: [7; 16], budget: 100_000 }
 pub const with_points = Settings { ..without_points, interval: 4 }
+
+// A round of these settings has 32 bits of body, and then two checks of 8.
+pub fn short_rounds(budget: Size) -> Settings { Settings { ..without_points, budget, stretch: 32 } }
+
+pub const short_round = 48
 
 pub fn round_bits(settings: Settings) -> Size { settings.stretch + 2 * settings.check_bits }
 
@@ -142,6 +149,15 @@ pub fn Pair.run_flipping(edit self, is_flipped: fn(Size) -> Bool) {
   @run((at, bit) => bit != is_flipped(at))
 }
 
+// Runs both sides through the weather of each bit, and then over a clean link.
+pub fn Pair.run_through(edit self, weathers: [Weather], edit rng: random.Rng) {
+  var sent = List<Bool>()
+  @run((at, bit) => {
+    sent.push(bit)
+    arrival(sent, weathers.get(at) else :clean, edit rng)
+  })
+}
+
 pub fn Pair.pass_bit(edit self, is_flipped: Bool = false) {
   @run_until(@bits + 1, (_, bit) => bit != is_flipped)
 }
@@ -216,7 +232,20 @@ pub fn Pair.expect_right(self, role: Role) {
   expect agreement.cost == side.cost() and agreement.cost.conversation == @expected.turns.size
 }
 
-// Expects that of both sides, and that their callers were told of each point in turn.
+// Expects that of each side that hasn't failed at the very end of its budget.
+pub fn Pair.expect_right_or_out_of(self, budget: Size) {
+  for at, side in @sides() {
+    expect side.cost().total() <= budget
+    _ = side.finish() catch failure {
+      expect failure is :out_of_budget(cost) and cost.total() == budget
+      continue
+    }
+
+    @expect_right(Role.all[at])
+  }
+}
+
+// Expects it of both sides, and that their callers were told of each point in turn.
 pub fn Pair.expect_finished(self) {
   for role in Role.all { @expect_right(role) }
   for caller in @callers {
