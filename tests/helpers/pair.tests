@@ -162,6 +162,8 @@ pub fn Pair.pass_bit(edit self, is_flipped: Bool = false) {
   @run_until(@bits + 1, (_, bit) => bit != is_flipped)
 }
 
+pub fn Pair.pass_round(edit self) { @run_until(@bits + round_bits(@settings), clean) }
+
 // Passes a round in which every offer arrives, but the first side's short check doesn't.
 pub fn Pair.fail_round(edit self) {
   (start, settings) = (@bits, @settings)
