@@ -1,10 +1,9 @@
 // Tests that look inside a side, or forge what it hears from what's there.
 
 import random
-import siphash
 import ./rewind { CheckBits, Interval }
 import ./tests/helpers/chatter { Chatter, chatter }
-import ./tests/helpers/draws { HalfStretch, Turns, random_key }
+import ./tests/helpers/draws { HalfStretch, random_key }
 import ./tests/helpers/pair { Pair, clean, pair, pair_of, short_rounds }
 
 // These secrets are lucky for the tests that need a hash to match by chance.
@@ -260,47 +259,6 @@ test "wherever noise has led a side that agreed, it leaves if it hears 64 bits o
   expect alone.side.finish().transcript == agreed
 }
 
-// Works out a round's long check from the turns alone, with none of the package's code.
-fn plain_long_check(settings: Settings, turns: [Bool], round: Size, sender: Int) -> u64 {
-  var digest: u64 = 0
-  for start in 0..turns.size by settings.stretch {
-    end = min(start + settings.stretch, turns.size)
-    var bytes = List.filled(end.ceil_div(8), u8(0))
-    for turn in 0..end {
-      if turns[turn] { bytes[turn / 8] |= u8(128) >> (turn % 8) }
-    }
-
-    digest = siphash.siphash13(settings.key, digest +% u64(end), bytes[start / 8..])
-  }
-
-  siphash.siphash13(settings.key, digest, u64(16 * round + 8 + sender).le_bytes()) <<% 1
-}
-
-test "the long check on the link is a fresh hash of the whole transcript in each round" (
-  key: Key,
-  turns: Turns,
-  half_stretch: HalfStretch,
-) {
-  settings = Settings { key, budget: 100_000, stretch: 2 * half_stretch }
-  var both = sides(turns, settings)
-  var link = List<Bool>()
-  both.run((_, bit) => {
-    link.push(bit)
-    bit
-  })
-
-  said = both.expected.turns
-  talking_rounds = turns.ceil_div(settings.stretch)
-  for done in talking_rounds..talking_rounds + 64.ceil_div(half_stretch) {
-    for sender in 0..2 {
-      expected = plain_long_check(settings, said, done + 1, sender)
-      for at in 0..min(half_stretch, 64) {
-        expect link[done * (settings.stretch + 16) + 2 * at + sender] == ((expected >> at) & 1 == 1)
-      }
-    }
-  }
-}
-
 // Says the given turns, whichever side they fall to.
 data Script { turns: List<Bool>, taken: Size = 0 }
 
@@ -345,38 +303,6 @@ test "a wrong stretch that's saved at a point isn't confirmed" {
   }
 
   expect wrong_points > 0
-}
-
-// Always says the same bit, until there have been enough ones.
-data Steady { bit: Bool, ones_left: Size }
-
-Steady is Conversation {
-  fn is_over(self) -> Bool { @ones_left == 0 }
-
-  fn say(edit self) -> Bool {
-    @ones_left -= Int(@bit)
-    @bit
-  }
-
-  fn hear(edit self, bit: Bool) { @ones_left -= Int(bit) }
-}
-
-// An impostor who has the key stands in for a coincidence in the long hash.
-test "a side never confirms or agrees on turns that contradict those that it has confirmed" {
-  // With the impostor, the conversation either ends before the first point, or reaches it.
-  ones_left = each(20, 100)
-  settings = Settings { key: [7; 16], budget: 20_000, stretch: 32, interval: 1 }
-  (ones, zeros) = (Steady { bit: true, ones_left }, Steady { bit: false, ones_left })
-  var both = pair_of(ones, zeros, settings), impostors = pair_of(ones, ones, settings)
-  both.run_until(5 * 48, clean)
-  impostors.lose_link(5 * 48)
-
-  confirmed = copy both.first.confirmed()
-  expect confirmed.transcript.size == 32
-  both.second = impostors.second
-  both.run(clean)
-  expect both.second.confirmed().transcript.size == min(ones_left, 32)
-  expect both.first.confirmed() == confirmed and not both.first.is_agreed()
 }
 
 test "if noise looks like an offer behind where a side started again, the other follows it there" {

@@ -3,10 +3,87 @@
 
 import random
 import siphash
-import ../rewind { CheckBits, Settings }
+import ../rewind { CheckBits, Interval, Key, Settings }
 import ./helpers/chatter { Chatter }
-import ./helpers/draws { random_key }
-import ./helpers/pair { Pair, clean, watched_pair, with_points }
+import ./helpers/draws { HalfStretch, Turns, random_key }
+import ./helpers/pair { Pair, clean, pair, watched_pair, with_points }
+
+// Works out a round's long check from the turns alone, with none of the package's code.
+fn plain_long_check(settings: Settings, turns: [Bool], round: Size, sender: Int) -> u64 {
+  var digest: u64 = 0
+  for start in 0..turns.size by settings.stretch {
+    end = min(start + settings.stretch, turns.size)
+    var bytes = List.filled(end.ceil_div(8), u8(0))
+    for turn in 0..end {
+      if turns[turn] { bytes[turn / 8] |= u8(128) >> (turn % 8) }
+    }
+
+    digest = siphash.siphash13(settings.key, digest +% u64(end), bytes[start / 8..])
+  }
+
+  siphash.siphash13(settings.key, digest, u64(16 * round + 8 + sender).le_bytes()) <<% 1
+}
+
+test "the long check on the link is a fresh hash of the whole transcript in each round" (
+  key: Key,
+  turns: Turns,
+  half_stretch: HalfStretch,
+) {
+  settings = Settings { key, budget: 100_000, stretch: 2 * half_stretch }
+  var both = watched_pair(turns, settings)
+  var link = List<Bool>()
+  both.run((_, bit) => {
+    link.push(bit)
+    bit
+  })
+
+  said = both.expected.turns
+  talking_rounds = turns.ceil_div(settings.stretch)
+  for done in talking_rounds..talking_rounds + 64.ceil_div(half_stretch) {
+    for sender in 0..2 {
+      expected = plain_long_check(settings, said, done + 1, sender)
+      for at in 0..min(half_stretch, 64) {
+        expect link[done * (settings.stretch + 16) + 2 * at + sender] == ((expected >> at) & 1 == 1)
+      }
+    }
+  }
+}
+
+// Returns the number of bits that are sent, and their hash, for each of four first runs.
+fn record_first_runs(interval: Interval?) -> List<(Int, u64)> {
+  var recorded = List<(Int, u64)>()
+  for (stretch, flips_per_bit) in [(64, 0.0), (32, 0.02), (70, 0.01), (256, 0.002)] {
+    var rng = random.new(1), sent = List<u8>()
+    var both =
+      pair(1000, Settings { key: [7; 16], budget: 100_000, stretch, check_bits: 4, interval })
+    both.run((_, bit) => {
+      sent.push(u8(Int(bit)))
+      bit != rng.chance(flips_per_bit)
+    })
+
+    recorded.push((sent.size, siphash.siphash13([7; 16], 0, sent)))
+  }
+
+  recorded
+}
+
+test "with points off, a first run sends the bits that were recorded" {
+  expect record_first_runs(none) == [
+    (1512, 10_567_043_225_710_852_054),
+    (9800, 4_837_755_081_780_517_517),
+    (3276, 7_526_711_427_384_118_786),
+    (5544, 16_298_507_459_409_514_128),
+  ]
+}
+
+test "with points on, a first run sends the bits that were recorded" {
+  expect record_first_runs(3) == [
+    (2232, 7_930_546_264_452_682_611),
+    (23_360, 4_691_856_931_525_647_205),
+    (12_480, 15_848_902_373_465_600_564),
+    (3960, 13_947_146_181_918_701_018),
+  ]
+}
 
 // How two sides stand when they start again.
 type Standing = level | first_ahead | second_ahead | first_agreed | second_agreed

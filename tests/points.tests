@@ -1,9 +1,9 @@
-// Tests of what a caller is told along the way.
+// Tests of points, and of what a caller is told along the way.
 
 import random
-import ../rewind { Cost, Interval, Settings }
+import ../rewind { Conversation, Cost, Interval, Settings }
 import ./helpers/draws { Ones, ShortInterval, Trial, random_key }
-import ./helpers/pair { clean, is_firsts, pair, watched_pair, with_points, without_points }
+import ./helpers/pair { clean, is_firsts, pair, pair_of, watched_pair, with_points, without_points }
 import ./helpers/weather { Forecast, arrival, weather_by_bit }
 
 test "each point is confirmed after its long check" {
@@ -253,4 +253,36 @@ test "wherever a burst falls among the points, nobody is left waiting" {
     both.expect_finished()
     expect both.bits <= unharmed.bits + (2 * rounds + 10) * round
   }
+}
+
+// Always says the same bit, until there have been enough ones.
+data Steady { bit: Bool, ones_left: Size }
+
+Steady is Conversation {
+  fn is_over(self) -> Bool { @ones_left == 0 }
+
+  fn say(edit self) -> Bool {
+    @ones_left -= Int(@bit)
+    @bit
+  }
+
+  fn hear(edit self, bit: Bool) { @ones_left -= Int(bit) }
+}
+
+// An impostor who has the key stands in for a coincidence in the long hash.
+test "a side never confirms or agrees on turns that contradict those that it has confirmed" {
+  // With the impostor, the conversation either ends before the first point, or reaches it.
+  ones_left = each(20, 100)
+  settings = Settings { key: [7; 16], budget: 20_000, stretch: 32, interval: 1 }
+  (ones, zeros) = (Steady { bit: true, ones_left }, Steady { bit: false, ones_left })
+  var both = pair_of(ones, zeros, settings), impostors = pair_of(ones, ones, settings)
+  both.run_until(5 * 48, clean)
+  impostors.lose_link(5 * 48)
+
+  confirmed = copy both.first.confirmed()
+  expect confirmed.transcript.size == 32
+  both.second = impostors.second
+  both.run(clean)
+  expect both.second.confirmed().transcript.size == min(ones_left, 32)
+  expect both.first.confirmed() == confirmed and not both.first.is_agreed()
 }
