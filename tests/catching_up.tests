@@ -38,6 +38,36 @@ test "sides that are a long interval apart cost 20 rounds more than if both were
   expect keys_within(both, 100, 103_776) >= 95
 }
 
+test "a side that's a point ahead, or has agreed alone, goes back just as far as the other needs" {
+  interval = each(1, 2, 3, 4, 5, 7, 12, 100)
+  settings = Settings { ..with_points, stretch: 32, check_bits: 32, interval }
+  turns = 25 * 32 - 5
+  for earlier in 0..turns by 32 * interval {
+    later = min(earlier + 32 * interval, turns)
+    for is_first_ahead in [true, false] {
+      var both = watched_pair(turns, settings)
+      both.stop_apart(later, is_first_ahead)
+      both.start_again([8; 16], 100_000)
+      both.run(clean)
+      both.expect_finished()
+
+      // One side drops the turns between the two, and the other is rewound over them. Each also
+      // loses the two stretches that it tried before the search.
+      for side in both.sides() { expect side.cost().repeating <= later - earlier + 2 * 32 }
+      expect both.bits == clean_bits(turns - earlier, settings) + 6 * 96
+    }
+  }
+}
+
+test "with points off, a side that has agreed alone takes all the turns again for the other" {
+  var both = watched_pair(1000, without_points)
+  both.stop_apart(1000, is_first_ahead: each(true, false))
+  both.start_again([8; 16], 100_000)
+  both.run(clean)
+  both.expect_finished()
+  expect both.bits == 1680 + 4 * 80
+}
+
 test "however far apart the points are, catching up costs six rounds unless a hash is lucky" (
   gap: Gap,
 ) {

@@ -1,4 +1,5 @@
-// Tests of sides that start again from what they've confirmed.
+// Tests of sides that start again from what they've confirmed. Those about sides that are a point
+// apart are in catching_up.tests.
 
 import random
 import ../rewind { Cost, Key, SameKey, Settings }
@@ -288,36 +289,6 @@ test "a side that's refused in the middle of a run sends the same bits as if it 
   expect refused.first.start_again(with_points.key, 10) fails SameKey {}
   expect refused.second.start_again(with_points.key, 10) fails SameKey {}
   expect bits_to_come(refused) == bits_to_come(both)
-}
-
-test "a side that's a point ahead, or has agreed alone, goes back just as far as the other needs" {
-  interval = each(1, 2, 3, 4, 5, 7, 12, 100)
-  settings = Settings { ..with_points, stretch: 32, check_bits: 32, interval }
-  turns = 25 * 32 - 5
-  for earlier in 0..turns by 32 * interval {
-    later = min(earlier + 32 * interval, turns)
-    for is_first_ahead in [true, false] {
-      var both = watched_pair(turns, settings)
-      both.stop_apart(later, is_first_ahead)
-      both.start_again(new_key, 100_000)
-      both.run(clean)
-      both.expect_finished()
-
-      // One side drops the turns between the two, and the other is rewound over them. Each also
-      // loses the two stretches that it tried before the search.
-      for side in both.sides() { expect side.cost().repeating <= later - earlier + 2 * 32 }
-      expect both.bits == clean_bits(turns - earlier, settings) + 6 * 96
-    }
-  }
-}
-
-test "with points off, a side that has agreed alone takes all the turns again for the other" {
-  var both = watched_pair(1000, without_points)
-  both.stop_apart(1000, is_first_ahead: each(true, false))
-  both.start_again(new_key, 100_000)
-  both.run(clean)
-  both.expect_finished()
-  expect both.bits == 1680 + 4 * 80
 }
 
 test "wherever the link is lost, and whichever side last heard the other, the sides finish" {
