@@ -6,7 +6,6 @@ import ./tests/helpers/chatter { Chatter, chatter }
 import ./tests/helpers/draws { HalfStretch, random_key }
 import ./tests/helpers/pair { Pair, clean, pair, pair_of, short_rounds }
 
-// These secrets are lucky for the tests that need a hash to match by chance.
 fn sides(turns: Size, settings: Settings) -> Pair<Chatter> {
   pair_of(chatter(1, turns), chatter(2, turns), settings)
 }
