@@ -26,9 +26,13 @@ Swap is Conversation {
 }
 
 fn main() {
+  // Draw a fresh key for every conversation, and give it to both devices.
   var key: rewind.Key = [0; 16]
   key.copy_from(Random.bytes(16))
-  settings = Settings { key, budget: 2000 }
+
+  // With short checks of the default 8 bits, about one key in 100 would miss the flip at first, and
+  // mending it would cost more than is printed below.
+  settings = Settings { key, budget: 2000, check_bits: 32 }
   var ann = Side.new(:first, Swap { mine: 17 }, settings)
   var bo = Side.new(:second, Swap { mine: 200 }, settings)
 
@@ -42,25 +46,36 @@ fn main() {
 ```
 ```text
 heard 200 in 1000000110000101
-528 bits of checking, 16 repeated
+864 bits of checking, 16 repeated
 ```
 
-The package does no input or output. On a real device, drive one side yourself, where `Link` is your own port:
+The package does no input or output. On a real device, you drive one side yourself, over a port of your own:
 
 ```stet
-loop {
-  match side.action() {
-    :send => Link.put(side.send())
-    :receive => side.receive(Link.get())
-    :stop => break
-  }
+import you/rewind { Agreement, Conversation, Side }
+
+pub port Link {
+  put(bit: Bool)
+  get() -> Bool
 }
 
-agreement = side.finish()
+pub fn converse<C: Conversation>(take new_side: Side<C>) -> Agreement<C> {
+  var side = new_side
+  loop {
+    match side.action() {
+      :send => Link.put(side.send())
+      :receive => side.receive(Link.get())
+      :stop => break
+    }
+  }
+
+  side.finish()
+}
 ```
 
 - **The sides alternate,** one bit each, and `:first` starts. Given the same transcript, both have to agree on when it's over.
-- **A conversation is copied to save it, and may be resumed from a copy.** Keep all its state in it, and put large inputs in a `Frozen`. It may hear bits that were never said, so it mustn't panic on those. Act only on what `confirmed` or `finish` gives you.
+- **A conversation is copied to save it, and may be resumed from a copy.** Keep all its state in it. It may hear bits that were never said, so it mustn't panic on those. Act only on what `confirmed` or `finish` gives you.
+- **Keep a conversation's state small,** since it's copied after every stretch. One that kept its turns in a list took about 1 s for a million turns, and 12 s for three million. Put large inputs in a `Frozen`, which the copies share.
 - **The link may change any bit, but not lose or add one.** If nothing arrives in a bit's time, receive either value. If the link is gone for good, call `finish`, which fails with `:stopped_early` unless the transcript was already agreed. If it may come back, see "Starting again".
 - **One side can succeed while the other fails,** if the budget ends during the long checks. No protocol can rule that out.
 - **Long noise at the very end can use up the budget.** If it lasts more than ten rounds while the sides take leave, one may miss that the other has gone. That side stays until its budget ends, and then succeeds. It can't leave sooner without the risk of deserting a side that still needs it, so don't make the budget longer than you'd wait. Shorter noise only does this if it happens to look like the other side's last message, which is about one round in a million with the smallest settings.
@@ -264,9 +279,9 @@ Beyond that, use a repair code. A side takes 3 to 6 ns for each bit. Besides its
 ### Regular noise
 Those shares are for random flips. **Flips that keep time with the rounds can stop a conversation altogether,** at a rate that would otherwise cost little. With the defaults, one flip every 320 bits, in the last bit of a round, leaves both sides with nothing however long the budget is.
 
-**Single flips at a steady spacing of five rounds or more never stop a conversation,** at any settings, though they can make it several times longer. So if a flip comes every `spacing` bits, choose a `stretch` of at most `spacing / 5 - 2 * check_bits`. For 320 bits and checks of 8, that's 48. No settings are safe for a spacing of under 200 bits, which needs a repair code.
+**Single flips at a steady spacing of five rounds or more never stop a conversation, if they're a run's only noise.** That holds at any settings, though they can make it several times longer. After other noise, even one stray flip, flips that are exactly five or seven rounds apart in the second side's check can hold up the rest of the run, until you start again.
 
-That limit is for a run with no other noise. After other noise, flips that are exactly five or seven rounds apart, in the second side's check, can hold up the rest of the run, until you start again. If the link has both kinds, choose a stretch at which the spacing is neither.
+So if a flip comes every `spacing` bits, choose a `stretch` of less than `spacing / 5 - 2 * check_bits`, at which the spacing isn't exactly seven rounds. For 320 bits and checks of 8, choose 46, since 48 would make it exactly five. No settings are safe for a spacing of under 200 bits, which needs a repair code.
 
 ## What's proved
 The proofs are for any conversation and any settings, with or without points. All but the first hold however often a side starts again. Those about two sides together are in proved.stet.

@@ -49,13 +49,23 @@ test "flips four rounds apart can stop a conversation, and a shorter stretch get
   flip_steadily(edit stopped, 320, 79)
   expect stopped.counts() == (0, 0)
 
-  // This is the longest stretch that the README's rule allows.
-  start = quick_pair(1000, Settings { ..without_points, stretch: 48 })
+  // The README advises 46. With no other noise, 48 will do, which makes it exactly five rounds.
+  start = quick_pair(1000, Settings { ..without_points, stretch: each(46, 48) })
   for place in 0..320 {
     var both = copy start
     flip_steadily(edit both, 320, place)
     both.expect_finished()
   }
+}
+
+test "the README's stretch for a flip every 320 bits gets through a stray flip as well" (
+  seed: u32,
+) {
+  var rng = random.new(seed)
+  var both = quick_pair(1000, Settings { ..without_points, key: random_key(edit rng), stretch: 46 })
+  (stray, place) = (rng.below(2000), rng.below(320))
+  both.run_flipping(at => at == stray or at % 320 == place)
+  both.expect_finished()
 }
 
 // The README warns of this.
