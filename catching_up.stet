@@ -126,7 +126,7 @@ fn CatchUp.is_in_doubt(self, confirmed_turns: Size) -> Bool {
 
 // Counts `bits` bits of an offer of the previous point.
 fn CatchUp.count_offer(edit self, mark: Mark, round: Size, bits: Size) -> Verdict {
-  edit run = @run else panic("only a side that has started again is in doubt")
+  edit run = @run else return :search_on
   if not run.is_counting(round) { run.streak = Streak {} }
 
   // However long a round is, it takes two to be sure that there's no mark.
