@@ -277,6 +277,7 @@ pub fn History.rewind_to(edit self, position: Size) {
   @restore(position)
 }
 
+// Does the work of a rewind, without counting the stretches that are given up.
 fn History.restore(edit self, position: Size) {
   proved require @saved.get(position) is not none
 

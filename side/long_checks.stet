@@ -81,6 +81,13 @@ fn Side.read_long_check(edit self, subject: Subject) {
   proved require (subject is :whole and @ending.is_agreed())
     or (@run.activity == subject.activity and @fits_checks())
 
+  // It leaves the other subject alone.
+  claim if subject is :point {
+    identical(@ending, old @ending) and @agreed_digest == old @agreed_digest
+  } else {
+    identical(@run.point, old @run.point)
+  }
+
   claim if (old self).is_on_track() and @run.activity == subject.activity {
     @has_read_long_check(old self, subject)
   }

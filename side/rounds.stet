@@ -61,24 +61,33 @@ fn Side.end_part(edit self) {
       // As above.
       prove if before.is_on_track() { @has_ended_part(before) }
     }
-    :second_check => {
-      @end_check()
-      @end_round()
-      @start_round()
-
-      // As above.
-      prove if before.is_on_track() {
-        identical(
-          some(@pace()),
-          before.pace().after_part(@settings, before.history.conversation.is_over()),
-        )
-      } by {
-        cases before.run.activity
-      }
-
-      prove if before.is_on_track() { @has_ended_part(before) } by { cases before.run.activity }
-    }
+    :second_check => @next_round()
   }
+}
+
+// Ends the last part of a round, and starts the next round.
+fn Side.next_round(edit self) {
+  proved require @run.bits_left_in_part == 0 and @run.part is :second_check and @fits_checks()
+
+  claim if (old self).is_on_track() { @has_ended_part(old self) }
+
+  spec before = self
+  @end_check()
+  @end_round()
+  prove if before.is_on_track() { @has_passed_round(before) }
+  @start_round()
+
+  // The proof is far quicker if it takes each activity alone.
+  prove if before.is_on_track() {
+    identical(
+      some(@pace()),
+      before.pace().after_part(@settings, before.history.conversation.is_over()),
+    )
+  } by {
+    cases before.run.activity
+  }
+
+  prove if before.is_on_track() { @has_ended_part(before) } by { cases before.run.activity }
 }
 
 fn Side.start_round(edit self) {
