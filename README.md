@@ -309,7 +309,7 @@ Sides that start again a point apart fail two rounds, and then search. The one t
 If the hashes (SipHash-1-3) behave as random ones, a wrong transcript has a chance of about 2^-60 each time that it reaches a long check. The design follows Haeupler's meeting points, from "Interactive Channel Capacity Revisited" (2014), but is a simpler variant, and doesn't claim that paper's rates.
 
 ## What's proved
-The proofs are for any conversation and any settings, with or without points. All but the first hold however often a side starts again. Those about two sides together are in proved.stet. Run `stet prove --thorough` to check them, which takes about five minutes.
+The proofs are for any conversation and any settings, with or without points. All but the first hold however often a side starts again. Those about two sides together are in proved.stet. Run `stet prove --thorough` to check them, which takes some minutes.
 
 They leave out three things:
 - **They don't show that the hashes catch a wrong transcript.** So it's only tested that what a side confirms or agrees on is what the other side really said. The chance of 2^-60 supposes that SipHash is sound.

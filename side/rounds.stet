@@ -51,8 +51,8 @@ fn Side.end_part(edit self) {
       @end_body()
       @start_check(:first_check)
 
-      // The proof is far quicker if it takes each part and activity alone.
-      prove if before.is_on_track() { @has_ended_part(before) } by { cases before.run.activity }
+      // The proof is far quicker if it takes each part alone.
+      prove if before.is_on_track() { @has_ended_part(before) }
     }
     :first_check => {
       @end_check()
@@ -87,7 +87,7 @@ fn Side.next_round(edit self) {
     cases before.run.activity
   }
 
-  prove if before.is_on_track() { @has_ended_part(before) } by { cases before.run.activity }
+  prove if before.is_on_track() { @has_ended_part(before) }
 }
 
 fn Side.start_round(edit self) {
